@@ -1,0 +1,31 @@
+// The command line. This is the only module that reads or prints anything.
+import cli
+import io
+import ./brackets
+
+// Finds date phrases in dated notes, and works out the dates that they mean.
+type Command =
+  | strip(file: cli.FileOrDash?)  // print the notes without the added brackets
+
+Command is cli.Cli
+
+fn read(file: cli.FileOrDash?) -> List<u8> {
+  reader = io.reader_or_stdin(file?.path())
+  reader.read_all()
+}
+
+fn run(command: Command) -> List<u8> {
+  match command {
+    :strip(file) => brackets.remove(read(file))
+  }
+}
+
+fn main() -> u8 {
+  command = cli.read<Command>("datephrases") catch e { return cli.report(e) }
+  output = run(command) catch e { return io.report(2, "datephrases: {e}") }
+  io.with_stdout(add => add(output)) catch e {
+    return io.report(3, "datephrases: the output is incomplete: {e}")
+  }
+
+  0
+}

@@ -1,0 +1,22 @@
+// These tests run the real main on a simulated machine.
+import server/scenarios { CommandResult, run_command }
+
+fn with_files(files: [(Str, Str)], scene: fn()) {
+  scenarios.run(main, autostart: false, files: files.map(x => (x.0, x.1.bytes)), scene)
+}
+
+test "strip reads a file or standard input" with scenarios {
+  with_files([("notes", "today [= Wed 2027-01-06].\r\n")], () => {
+    expect run_command("strip notes") == CommandResult { stdout: "today.\r\n" }
+    expect run_command("strip", input: "a [= b]") == CommandResult { stdout: "a" }
+    expect run_command("strip -", input: "") == CommandResult {}
+  })
+}
+
+test "a missing file or a wrong command exits with 2" with scenarios {
+  with_files([], () => {
+    expect run_command("strip x")
+      == CommandResult { exit_code: 2, stderr: "datephrases: \"x\": no such file or folder\n" }
+    expect run_command("resolve").exit_code == 2
+  })
+}
