@@ -1,0 +1,85 @@
+// The points on which English speakers differ. A user's Conventions allow one or more answers to
+// each point, and a Choice takes one answer to each. A phrase is read once for each Choice, so all
+// the parts of a nested phrase are read in the same way.
+import ./calendar { Month, Weekday }
+
+// Whether "next Friday" is the first one to come, or the one in the calendar's next week.
+pub type NextRule = nearest | calendar
+
+// Whether "the end of the week" is its last working day, or the last of its seven.
+pub type WeekEdges = work | full
+
+pub type DateOrder = dmy | mdy
+
+// What "Friday" means when it's written on a Friday.
+pub type SameDay = today | week_away
+
+// Which "Friday", "15th" or "March" is meant. `recent` is like `ahead`, except that it takes a
+// month or a quarter that has only just ended.
+pub type Direction = ahead | recent | behind
+
+// Whether a year from April 2027 to March 2028 is called 2027 or 2028.
+pub type YearName = start | end
+
+pub data Choice {
+  next: NextRule,
+  week_start: Weekday,
+  week_edges: WeekEdges,
+  date_order: DateOrder,
+  same_day: SameDay,
+  direction: Direction,
+  year_start: Month,
+  year_name: YearName,
+}
+
+pub data Conventions {
+  next: List<NextRule> = [:nearest, :calendar],
+  week_start: List<Weekday> = [:monday],
+  week_edges: List<WeekEdges> = [:work, :full],
+  date_order: List<DateOrder> = [:dmy, :mdy],
+  same_day: List<SameDay> = [:today, :week_away],
+  direction: List<Direction> = [:ahead, :recent],
+  year_start: List<Month> = [:january],
+  year_name: List<YearName> = [:start, :end],
+}
+
+pub spec fn Conventions.allows(self, choice: Choice) -> Bool {
+  @next.has(choice.next)
+    and @week_start.has(choice.week_start)
+    and @week_edges.has(choice.week_edges)
+    and @date_order.has(choice.date_order)
+    and @same_day.has(choice.same_day)
+    and @direction.has(choice.direction)
+    and @year_start.has(choice.year_start)
+    and @year_name.has(choice.year_name)
+}
+
+pub fn Conventions.choices(self) -> List<Choice> {
+  claim every choice: Choice { result.has(choice) == @allows(choice) }
+
+  weeks = pairs(pairs(@next, @week_start), pairs(@week_edges, @same_day))
+  dates = pairs(pairs(@date_order, @direction), pairs(@year_start, @year_name))
+  combinations = pairs(weeks, dates)
+  prove every c: Choice {
+    week = ((c.next, c.week_start), (c.week_edges, c.same_day))
+    date = ((c.date_order, c.direction), (c.year_start, c.year_name))
+    if @allows(c) { combinations.has((week, date)) }
+  }
+
+  combinations.map(((week, date)) => {
+    ((next, week_start), (week_edges, same_day)) = week
+    ((date_order, direction), (year_start, year_name)) = date
+    Choice { next, week_start, week_edges, date_order, same_day, direction, year_start, year_name }
+  })
+}
+
+fn pairs<A: Copy + Equal, B: Copy + Equal>(lefts: [A], rights: [B]) -> List<(A, B)> {
+  claim every pair: (A, B) {
+    result.has(pair) == (lefts.has(pair.0) and rights.has(pair.1))
+  }
+
+  lefts.flat_map(left => rights.map(right => (left, right)))
+}
+
+expect Conventions {}.choices().size == 64
+expect Conventions { week_start: [:monday, :sunday], next: [:nearest] }.choices().size == 64
