@@ -1,0 +1,142 @@
+// What a phrase means on one day, under one choice of conventions.
+import ./calendar {
+  Day, Month, Problem, Span, Weekday, date_of, day_from, month_index, months, only, span,
+  weekday_of,
+}
+import ./conventions { Choice }
+import ./phrases { Anchor, Period, Which }
+
+// For this many months after a month or a quarter has ended, its name may still mean that one.
+const recent_months = 3
+
+// All that a phrase's meaning depends on. `written` is the date of its note, if that has one.
+pub data Context { written: Day?, choice: Choice }
+
+fn Context.today(self) -> Day { @written else fail Problem.undated_note }
+
+fn Context.anchor(self, anchor: Anchor) -> Span {
+  match anchor {
+    :days_away(count) => only(@today() + count)
+    :periods_away(period, count) => @periods_away(period, @today(), count)
+    :weekend(which) => @weekend(which)
+    :weekday(weekday, some(which)) => only(@qualified_weekday(weekday, which))
+    :weekday(weekday, none) => only(@bare_weekday(weekday))
+    :month(month, some(which)) => months(@qualified_month(month, which), 1)
+    :month(month, none) => @yearly(Int(month), 1)
+    :quarter(quarter) => @yearly(Int(@choice.year_start) + (quarter - 1) * 3, 3)
+    :day_of_month(number) => @day_of_month(number)
+    :year(year) => months(year * 12, 12)
+    :iso(year, month, day) => only(day_from(year, month, day))
+    :numeric(left, right, year) => match @choice.date_order {
+      :dmy => @written_date(year, right, left)
+      :mdy => @written_date(year, left, right)
+    }
+  }
+}
+
+// The period that is `count` periods after the one that holds `day`.
+fn Context.periods_away(self, period: Period, day: Day, count: Int) -> Span {
+  (length, start) = match period {
+    :week => return calendar.week_holding(calendar.day_of(day + count * 7), @choice.week_start)
+    :month => (1, Month.january)
+    :quarter => (3, @choice.year_start)
+    :year => (12, Month.january)
+    :fiscal_year => (12, @choice.year_start)
+  }
+
+  months(calendar.period_start(month_index(day), length, start) + count * length, length)
+}
+
+// A weekend belongs to the Monday before it, on whichever day the user's weeks start.
+fn Context.weekend(self, which: Which?) -> Span {
+  saturday = calendar.weekday_on_or_before(@today(), :monday) + 5
+  is_to_come = @today() < saturday
+  weeks_away = match which {
+    some(:next) if is_to_come and @choice.next == :nearest => 0
+    some(word) => word.offset
+    none if is_to_come and @choice.direction == :behind => -1
+    none => 0
+  }
+
+  span(saturday + weeks_away * 7, saturday + weeks_away * 7 + 1)
+}
+
+fn Context.qualified_weekday(self, weekday: Weekday, which: Which) -> Day {
+  claim if succeeds { weekday_of(result) == weekday }
+
+  // "Next Friday" is always after the note, "last Friday" before it, and both within two weeks.
+  claim if succeeds and @written is some(today) {
+    match which {
+      :next => today < result < today + 14
+      :this => today - 7 < result < today + 7
+      :last => today - 14 < result < today
+    }
+  }
+
+  match (@choice.next, which) {
+    (:nearest, :next) => calendar.weekday_after(@today(), weekday)
+    (:nearest, :this) => calendar.weekday_on_or_after(@today(), weekday)
+    (:nearest, :last) => calendar.weekday_before(@today(), weekday)
+    (:calendar, _) => {
+      week = @periods_away(:week, @today(), which.offset)
+      calendar.weekday_on_or_after(week.first, weekday)
+    }
+  }
+}
+
+fn Context.bare_weekday(self, weekday: Weekday) -> Day {
+  claim if succeeds { weekday_of(result) == weekday }
+  claim if succeeds and @written is some(today) { today - 7 <= result <= today + 7 }
+
+  if weekday_of(@today()) == weekday and @choice.same_day == :today { return @today() }
+  match @choice.direction {
+    :ahead | :recent => calendar.weekday_after(@today(), weekday)
+    :behind => calendar.weekday_before(@today(), weekday)
+  }
+}
+
+// Returns the month's index.
+fn Context.qualified_month(self, month: Month, which: Which) -> Int {
+  now = month_index(@today())
+  match (@choice.next, which) {
+    (:nearest, :next) => calendar.period_start(now, 12, month) + 12
+    (:nearest, :this) => calendar.period_start(now - 1, 12, month) + 12
+    (:nearest, :last) => calendar.period_start(now - 1, 12, month)
+    (:calendar, _) => calendar.period_start(now, 12, :january) + which.offset * 12 + Int(month)
+  }
+}
+
+// Finds the `length` months that begin `offset` months after a January. If the note was written in
+// them, they're the ones that are meant.
+fn Context.yearly(self, offset: Int, length: Int) -> Span {
+  now = month_index(@today())
+  months_since_start = (now - offset).floor_mod(12)
+  is_latest = match @choice.direction {
+    :ahead => months_since_start < length
+    :recent => months_since_start < length + recent_months
+    :behind => true
+  }
+
+  months(now - months_since_start + if is_latest { 0 } else { 12 }, length)
+}
+
+fn Context.day_of_month(self, number: Int) -> Span {
+  today = date_of(@today())
+  months_away = match @choice.direction {
+    :ahead | :recent => if number < today.day { 1 } else { 0 }
+    :behind => if number > today.day { -1 } else { 0 }
+  }
+
+  day_in(@periods_away(:month, @today(), months_away), number)
+}
+
+fn Context.written_date(self, year: Int?, month: Int, day: Int) -> Span {
+  if year is some(known) { return only(day_from(known, month, day)) }
+  if not 1 <= month <= 12 { fail Problem.no_such_date }
+  day_in(@yearly(month - 1, 1), day)
+}
+
+fn day_in(month: Span, number: Int) -> Span {
+  if not 1 <= number <= month.size() { fail Problem.no_such_date }
+  only(month.first + number - 1)
+}
