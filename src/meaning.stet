@@ -3,14 +3,88 @@ import ./calendar {
   Day, Month, Problem, Span, Weekday, date_of, day_from, month_index, months, only, span,
   weekday_of,
 }
-import ./conventions { Choice }
-import ./phrases { Anchor, Period, Which }
+import ./conventions { Choice, Direction }
+import ./phrases {
+  Anchor, Chain, Counted, Grain, Length, Part, Period, Phrase, Step, Unit, Way, Which,
+}
+
+part steps
 
 // For this many months after a month or a quarter has ended, its name may still mean that one.
 const recent_months = 3
 
 // All that a phrase's meaning depends on. `written` is the date of its note, if that has one.
 pub data Context { written: Day?, choice: Choice }
+
+// A weekday that was written with a date, which falls on another.
+pub data Clash { written: Weekday, day: Day }
+
+pub data Reading { days: Span, clashes: List<Clash> = [] }
+
+pub fn Context.read(self, phrase: Phrase) -> Reading {
+  start = @read_chain(phrase.chain)
+  until = phrase.until else return start
+
+  // In "Friday through Monday", it's the Monday after that Friday.
+  from_start = Context {
+    written: start.days.first,
+    choice: Choice { ..@choice, direction: :ahead },
+  }
+
+  end = if until.anchor.is_floating() { from_start.read_chain(until) } else { @read_chain(until) }
+  Reading { days: span(start.days.first, end.days.last), clashes: start.clashes + end.clashes }
+}
+
+fn Context.read_chain(self, chain: Chain) -> Reading {
+  // If a phrase names its own weekday, its date is on that weekday or it's flagged.
+  claim if succeeds and chain.steps.last() is some(:check(weekday, _)) {
+    weekday_of(result.days.first) == weekday or not result.clashes.is_empty()
+  }
+
+  @facing(@direction_for(chain)).follow(chain.anchor, chain.steps)
+}
+
+fn Context.facing(self, direction: Direction) -> Context {
+  Context { ..self, choice: Choice { ..@choice, direction } }
+}
+
+// A weekday can say which date is meant. "Monday the 4th" is the nearest 4th if that's a Monday,
+// and "last Monday the 4th" is behind the note.
+fn Context.direction_for(self, chain: Chain) -> Direction {
+  at = chain.steps.find_where(step => step is :check(_, _)) else return @choice.direction
+  :check(weekday, which) = chain.steps[at] else panic("that step is a check")
+  if which == :last { return :behind }
+  if which == :next { return :ahead }
+
+  today = @written else return @choice.direction
+  dates = [Direction.ahead, Direction.behind].filter_map(direction => {
+    date = @facing(direction).follow(chain.anchor, chain.steps[..at]) catch _ { return none }
+    some((direction, date.days.first))
+  })
+
+  match dates.min_by(((_, day)) => (day - today).abs()) {
+    some((direction, day)) if weekday_of(day) == weekday => direction
+    else => @choice.direction
+  }
+}
+
+fn Context.follow(self, anchor: Anchor, steps: [Step]) -> Reading {
+  // A weekday is never flagged when it's right.
+  claim if succeeds {
+    every clash in result.clashes { weekday_of(clash.day) != clash.written }
+  }
+
+  var days = @anchor(anchor), grain = anchor.grain(), clashes = List<Clash>()
+  for step in steps {
+    days = @apply(step, days, grain)
+    grain = step.grain()
+    if step is :check(weekday, _) and weekday_of(days.first) != weekday {
+      clashes.push(Clash { written: weekday, day: days.first })
+    }
+  }
+
+  Reading { days, clashes }
+}
 
 fn Context.today(self) -> Day { @written else fail Problem.undated_note }
 

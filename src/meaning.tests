@@ -69,3 +69,68 @@ test "only a full date needs no note" {
   expect shown(undated.anchor(:iso(2027, 3, 15))) == "2027-03-15"
   expect undated.anchor(:days_away(1)) fails :undated_note
 }
+
+fn nested(anchor: Anchor, steps: [Step], choice: Choice = usual) -> Text {
+  shown(context(choice).read(Phrase { chain: Chain { anchor, steps: copy steps } }).days)
+}
+
+fn exactly(count: phrases.Count, unit: Unit) -> Length {
+  Length { least: count, most: count, unit }
+}
+
+test "steps apply from the inside out" {
+  expect nested(:weekday(:tuesday, :next), [:slide(exactly(1, :week))]) == "2027-01-19"
+  expect nested(:periods_away(:quarter, 1), [:part(:end)]) == "2027-06-30"
+  expect nested(:day_of_month(15), [:beyond(1, :weekday(:friday), :after)]) == "2027-01-22"
+  expect nested(:month(:may, none), [:part(:end), :shift(exactly(2, :working_day), :before)])
+    == "2027-05-27"
+}
+
+test "a range is counted from its nearer end, or moved as a whole" {
+  february = Anchor.month(:february, none)
+  expect nested(february, [:shift(exactly(1, :day), :after)]) == "2027-03-01"
+  expect nested(february, [:shift(exactly(1, :day), :before)]) == "2027-01-31"
+  expect nested(february, [:slide(exactly(1, :month))]) == "2027-03-01 2027-03-31"
+}
+
+test "a place in a month has to be in it" {
+  february = Anchor.month(:february, none)
+  expect nested(february, [:last_in(:working_day)]) == "2027-02-26"
+  expect nested(february, [:nth_in(5, :weekday(:friday))]) fails :no_such_date
+  expect nested(february, [:days_in(30, 30)]) fails :no_such_date
+}
+
+test "a year that starts in April has two names" {
+  from_april = Choice { ..usual, year_start: :april }
+  expect nested(:year(2028), [:quarter_in(1)], from_april) == "2028-04-01 2028-06-30"
+  expect nested(:year(2028), [:quarter_in(1)], Choice { ..from_april, year_name: :end })
+    == "2027-04-01 2027-06-30"
+}
+
+test "a weekday chooses the nearest date if it fits, and clashes otherwise" {
+  expect nested(:day_of_month(4), [:check(:monday, none)]) == "2027-01-04"
+  wrong = Chain {
+    anchor: :day_of_month(15),
+    steps: [:check(:thursday, none), :slide(exactly(1, :week))],
+  }
+
+  expect context(usual).read(Phrase { chain: wrong }) == Reading {
+    days: only(day_from(2027, 1, 22)),
+    clashes: [Clash { written: :thursday, day: day_from(2027, 1, 15) }],
+  }
+}
+
+test "the end of a range is counted from its start" {
+  range = Phrase {
+    chain: Chain { anchor: :weekday(:monday, none) },
+    until: Chain { anchor: :weekday(:friday, none) },
+  }
+
+  expect shown(context(usual).read(range).days) == "2027-01-11 2027-01-15"
+}
+
+// This ends in a date or a Problem, and never in a panic.
+test "any steps on any day" (written: Day, choice: Choice, month: Month, steps: List<Step>) {
+  chain = Chain { anchor: :month(month, none), steps }
+  _ = Context { written, choice }.read(Phrase { chain }) catch _ { return }
+}

@@ -27,3 +27,90 @@ pub type Anchor =
   | year(time.Year)                             // the 2027 in "March 2027"
   | iso(year: Count, month: Count, day: Count)  // 2027-03-15
   | numeric(Count, Count, year: Count?)         // 15/3, 3/15/2027
+
+pub table Way | sign: Int {
+  after       | 1
+  before      | -1
+}
+
+pub type Unit = day | working_day | week | fortnight | month | quarter | year
+
+// "Two weeks", or "two to three weeks".
+pub data Length { least: Count, most: Count, unit: Unit } where least <= most
+
+// What "the second" or "the last" counts.
+pub type Counted = day | working_day | weekday(Weekday) | weekend | period(Period)
+pub type Ordinal = Count where it >= 1
+
+pub type Part = start | end | early | mid | late | first_half | second_half
+
+// Words that come before a phrase, X, and make a new phrase of it.
+pub type Step =
+  | shift(Length, Way)             // two days after X
+  | slide(Length)                  // a week from X
+  | within(Length, Way)            // within three days of X
+  | beyond(Ordinal, Counted, Way)  // the Friday after X, the second week before X
+  | nth_in(Ordinal, Counted)       // the second Friday of X
+  | last_in(Counted)               // the last working day of X
+  | part(Part)                     // the end of X
+  | holding(Period)                // the week of X
+  | weekday_in(Weekday)            // Friday of X
+  | days_in(Count, Count)          // the 15th of X, 15-17 X
+  | month_in(Month)                // March of X
+  | quarter_in(Quarter)            // Q3 of X
+  | check(Weekday, Which?)         // the Friday in "Friday 15 March" or in "last Friday the 15th"
+
+// A nested phrase. Its steps are in the order that they apply, so the last was written first. It's
+// a list and not a tree, so that no depth of nesting can overflow the stack.
+pub data Chain { anchor: Anchor, steps: List<Step> = [] }
+
+// With `until`, it's a range such as "Monday through Friday".
+pub data Phrase { chain: Chain, until: Chain? = none }
+
+// The kind of span that a phrase gives, which decides the steps that can be put before it.
+pub type Grain = day | week | month | year | range
+
+fn Period.grain(self) -> Grain {
+  match self {
+    :week => :week
+    :month => :month
+    :quarter => :range
+    :year | :fiscal_year => :year
+  }
+}
+
+pub fn Anchor.grain(self) -> Grain {
+  match self {
+    :days_away(_) | :weekday(_, _) | :day_of_month(_) | :iso(_, _, _) | :numeric(_, _, _) => :day
+    :periods_away(period, _) => period.grain()
+    :month(_, _) => :month
+    :year(_) => :year
+    :weekend(_) | :quarter(_) => :range
+  }
+}
+
+pub fn Step.grain(self) -> Grain {
+  match self {
+    :shift(length, _) | :slide(length) => if length.least == length.most { :day } else { :range }
+    :beyond(_, counted, _) | :nth_in(_, counted) | :last_in(counted) => match counted {
+      :day | :working_day | :weekday(_) => :day
+      :weekend => :range
+      :period(period) => period.grain()
+    }
+    :part(:start | :end) | :weekday_in(_) | :check(_, _) => :day
+    :days_in(first, last) => if first == last { :day } else { :range }
+    :holding(period) => period.grain()
+    :month_in(_) => :month
+    :within(_, _) | :part(_) | :quarter_in(_) => :range
+  }
+}
+
+// Whether the anchor is a name alone, which could be ahead of the note or behind it.
+pub fn Anchor.is_floating(self) -> Bool {
+  self is :weekend(none)
+    | :weekday(_, none)
+    | :month(_, none)
+    | :quarter(_)
+    | :day_of_month(_)
+    | :numeric(_, _, none)
+}
