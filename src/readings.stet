@@ -1,0 +1,85 @@
+// Gathers a phrase's readings under all the choices that the conventions allow, and words them.
+import ./calendar { Day, Problem, Span, date_of, weekday_of }
+import ./conventions { Choice }
+import ./meaning { Clash, Context, Reading }
+import ./phrases { Phrase }
+
+type Readings = List<Reading> where it.size > 0
+
+// A choice that gives no date only matters if none does: 13/4 is plainly in April.
+pub type Resolution = dated(Readings) | failed(Problem)
+
+type Outcome = dated(Reading) | failed(Problem)
+
+// The note's heading is read under the same choice as the phrase, since it may be ambiguous too.
+fn outcome(phrase: Phrase, heading: Phrase?, choice: Choice) -> Outcome {
+  context = Context { written: written_on(heading, choice), choice }
+  :dated(context.read(phrase) catch problem { return :failed(problem) })
+}
+
+fn written_on(heading: Phrase?, choice: Choice) -> Day? {
+  date = try heading
+  reading = Context { written: none, choice }.read(date) catch _ { return none }
+  reading.days.first
+}
+
+pub fn resolve(phrase: Phrase, heading: Phrase?, choices: [Choice]) -> Resolution {
+  require choices.size > 0
+
+  // Every choice's reading is there, and each reading is some choice's.
+  claim every choice in choices {
+    if outcome(phrase, heading, choice) is :dated(reading) {
+      result is :dated(readings) and readings.has(reading)
+    }
+  }
+
+  claim if result is :dated(readings) {
+    every reading in readings {
+      any choice in choices { outcome(phrase, heading, choice) == :dated(reading) }
+    }
+  }
+
+  var readings = List<Reading>(), problem: Problem? = none
+  for choice in choices {
+    match outcome(phrase, heading, choice) {
+      :dated(reading) => readings.push_unique(reading)
+      :failed(reason) => problem = problem else reason
+    }
+  }
+
+  if readings.is_empty() {
+    return :failed(problem else panic("a choice gives a date or a problem"))
+  }
+
+  readings.sort_by(reading => (reading.days.first, reading.days.last))
+  :dated(readings)
+}
+
+pub fn Resolution.is_doubtful(self) -> Bool {
+  not (self is :dated([reading]) and reading.clashes.is_empty())
+}
+
+pub fn Resolution.label(self) -> Text {
+  match self {
+    :dated(readings) => readings.map(reading_label).join(" or ")
+    :failed(problem) => "! {problem.message}"
+  }
+}
+
+fn reading_label(reading: Reading) -> Text {
+  var label = day_label(reading.days.first)
+  if reading.days.size() > 1 { label.add(" to {day_label(reading.days.last)}") }
+  for clash in reading.clashes { label.add(" (! {clash_label(clash, reading.days)})") }
+  label
+}
+
+fn day_label(day: Day) -> Text { "{weekday_of(day).title.first_bytes(3)} {date_of(day)}" }
+
+fn clash_label(clash: Clash, days: Span) -> Text {
+  denial = "not a {clash.written.title}"
+  if days.size() == 1 and days.first == clash.day {
+    denial
+  } else {
+    "{date_of(clash.day)} is {denial}"
+  }
+}
