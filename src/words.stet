@@ -1,0 +1,206 @@
+// The vocabulary: a Cursor's `eat_` methods each read one small thing, such as a weekday or a
+// length of time. One that finds nothing leaves the cursor where it was.
+import ./calendar { Month, Weekday }
+import ./phrases { Count, Counted, Length, Ordinal, Period, Quarter, Unit, Which }
+import ./tokens { Kind, Token }
+
+pub data Cursor { tokens: [Token], at: Int }
+
+// The text of the token that's `offset` places on, or "." beyond either end.
+pub fn Cursor.peek(self, offset: Int = 0) -> Str {
+  if @tokens.get(@at + offset) is some(token) { token.text } else { "." }
+}
+
+pub fn Cursor.kind(self) -> Kind { @tokens.get(@at)?.kind else :mark }
+
+pub fn Cursor.is_capitalized(self) -> Bool { @tokens.get(@at)?.is_capitalized else false }
+
+// Reads these words, if they come next. A hyphen may join them, as in "end-of".
+pub fn Cursor.eat(edit self, words: Str) -> Bool {
+  var offset = 0
+  for word in words.split(' ') {
+    if offset > 0 and @peek(offset) == "-" { offset += 1 }
+    if @peek(offset) != word { return false }
+    offset += 1
+  }
+
+  @at += offset
+  true
+}
+
+pub fn Cursor.eat_any(edit self, choices: [Str]) -> Bool {
+  for words in choices {
+    if @eat(words) { return true }
+  }
+
+  false
+}
+
+// Passes over one of these, if it's there.
+pub fn Cursor.skip(edit self, choices: [Str]) { _ = @eat_any(choices) }
+
+// Runs a rule, and goes back if it finds nothing.
+pub fn Cursor.attempt<T>(edit self, rule: fn(edit Cursor) -> T?) -> T? {
+  start = @at
+  found = rule(edit self)
+  if found is none { @at = start }
+  found
+}
+
+// Whether a rule would find something here.
+pub fn Cursor.sees<T>(self, rule: fn(edit Cursor) -> T?) -> Bool {
+  var ahead = Cursor { tokens: @tokens, at: @at }
+  rule(edit ahead) is not none
+}
+
+// Names
+
+pub fn Cursor.eat_weekday(edit self) -> Weekday? {
+  word = @peek()
+  if word is "sat" | "sun" | "wed" and not @is_capitalized() { return none }
+  weekday = try Weekday.all.first_where(day => {
+    word == day.name
+      or (word.size == 3 or word is "tues" | "thur" | "thurs") and day.name.starts_with(word)
+  })
+
+  @pass_name(is_short: word != weekday.name)
+  weekday
+}
+
+pub fn Cursor.eat_month(edit self) -> Month? {
+  word = @peek()
+  if word == "may" and not @is_capitalized() and @peek(-1) != "of" { return none }
+  month = try Month.all.first_where(month => {
+    word == month.name or (word.size == 3 or word == "sept") and month.name.starts_with(word)
+  })
+
+  @pass_name(is_short: word != month.name)
+  month
+}
+
+// The full stop of "Jan. 15" is part of the name, but that of "in Jan. We" isn't.
+fn Cursor.pass_name(edit self, is_short: Bool) {
+  @at += 1
+  if is_short and @peek() == "." and @peek(1).get(0) is some('0'..='9') { @at += 1 }
+}
+
+pub fn Cursor.eat_which(edit self) -> Which? {
+  if @eat_any(["this past", "last"]) { return :last }
+  if @eat("next") { return :next }
+  if @eat("this") { :this } else { none }
+}
+
+pub fn Cursor.eat_period(edit self) -> Period? {
+  if @eat_any(["fiscal year", "financial year"]) { return :fiscal_year }
+  if @eat_any(["fiscal quarter", "financial quarter"]) { return :quarter }
+  period = try Period.from_name(@peek())
+  @at += 1
+  period
+}
+
+pub fn Cursor.eat_counted(edit self) -> Counted? {
+  if @eat("day") { return :day }
+  if @eat_any(["working day", "business day", "workday", "weekday"]) { return :working_day }
+  if @eat("weekend") { return :weekend }
+  if @eat_weekday() is some(weekday) { :weekday(weekday) } else { :period(try @eat_period()) }
+}
+
+// "Q3" or "third quarter".
+pub fn Cursor.eat_quarter(edit self) -> Quarter? {
+  @attempt(cursor => {
+    if ["q1", "q2", "q3", "q4"].find(cursor.peek()) is some(index) {
+      cursor.at += 1
+      return Quarter.of(index + 1)
+    }
+
+    cursor.skip(["the"])
+    nth = try cursor.eat_ordinal()
+    if cursor.eat("quarter") { Quarter.of(nth) } else { none }
+  })
+}
+
+// Numbers
+
+const cardinals: [Str; 19] = [
+  "one", "two", "three", "four", "five", "six", "seven", "eight", "nine", "ten", "eleven", "twelve",
+  "thirteen", "fourteen", "fifteen", "sixteen", "seventeen", "eighteen", "nineteen",
+]
+
+const ordinals: [Str; 20] = [
+  "first", "second", "third", "fourth", "fifth", "sixth", "seventh", "eighth", "ninth", "tenth",
+  "eleventh", "twelfth", "thirteenth", "fourteenth", "fifteenth", "sixteenth", "seventeenth",
+  "eighteenth", "nineteenth", "twentieth",
+]
+
+const tens: [Str; 8] = [
+  "twenty", "thirty", "forty", "fifty", "sixty", "seventy", "eighty", "ninety",
+]
+
+// Reads a word of a list that counts from 1.
+fn Cursor.eat_numbered(edit self, names: [Str]) -> Int? {
+  index = try names.find(@peek())
+  @at += 1
+  index + 1
+}
+
+// The "-one" of "twenty-one", or the " first" of "twenty first".
+fn Cursor.eat_units(edit self, names: [Str]) -> Int? {
+  @attempt(cursor => {
+    cursor.skip(["-"])
+    cursor.eat_numbered(names[..9])
+  })
+}
+
+pub fn Cursor.eat_number(edit self) -> Count? {
+  :number(number) = @kind() else return none
+  @at += 1
+  number
+}
+
+fn Cursor.eat_count(edit self) -> Count? {
+  if @eat_any(["a couple of", "a couple"]) { return 2 }
+  if @eat("a") { return 1 }
+  if @eat_numbered(tens) is some(ten) { return (ten + 1) * 10 + (@eat_units(cardinals) else 0) }
+  @eat_number() else Count.of(try @eat_numbered(cardinals))
+}
+
+pub fn Cursor.eat_ordinal(edit self) -> Ordinal? {
+  @attempt(cursor => {
+    if cursor.kind() is :ordinal(number) {
+      cursor.at += 1
+      return Ordinal.of(number)
+    }
+
+    if cursor.eat("thirtieth") { return 30 }
+    if cursor.eat_numbered(tens) is some(ten) {
+      return Ordinal.of((ten + 1) * 10 + try cursor.eat_units(ordinals))
+    }
+
+    Ordinal.of(try cursor.eat_numbered(ordinals))
+  })
+}
+
+fn Cursor.eat_unit(edit self) -> Unit? {
+  kind = @peek()
+  words = if kind is "working" | "business" | "calendar" { 2 } else { 1 }
+  name = @peek(words - 1).trim_suffix("s")
+  unit = match (kind, name) {
+    ("working" | "business", "day") | (_, "workday" | "weekday") => Unit.working_day
+    ("working" | "business", _) => return none
+    else => try Unit.from_name(name)
+  }
+
+  @at += words
+  unit
+}
+
+// "A week", "ten working days", "2-3 months" or "a day or two".
+pub fn Cursor.eat_length(edit self) -> Length? {
+  @attempt(cursor => {
+    least = try cursor.eat_count()
+    var most = if cursor.eat_any(["-", "to", "or"]) { try cursor.eat_count() } else { least }
+    unit = try cursor.eat_unit()
+    if most == 1 and cursor.eat("or two") { most = 2 }
+    if least <= most { Length { least, most, unit } } else { none }
+  })
+}
