@@ -1,0 +1,69 @@
+// What the words around a phrase say about whether it's a date at all.
+part of grammar
+
+// A phrase can't start in the middle of a word or a number, or as a rate or a repeated day.
+fn can_start_phrase(cursor: Cursor) -> Bool {
+  before = cursor.peek(-1)
+  if before is "every" | "each" | "any" | "per" | "half" | "hundred" | "thousand" { return false }
+  if before == "and" and cursor.peek(-2) is "hundred" | "thousand" { return false }
+  is_rate = before is "once" | "twice" | "times" | "hours" | "days"
+    and (cursor.peek() == "a" or (cursor.peek() == "in" and cursor.peek(1) == "a"))
+  not is_rate
+}
+
+// Whether the word before is one that a date often follows.
+fn follows_date_word(cursor: Cursor) -> Bool {
+  cursor.peek(if cursor.peek(-1) == ":" { -2 } else { -1 }) is "on" | "by" | "due" | "deadline"
+    | "until" | "till" | "before" | "after" | "since" | "from" | "to" | "through" | "for"
+    | "between"
+}
+
+// "Every Monday and Thursday", "the following Friday", "Black Friday".
+fn is_some_other_day(cursor: Cursor) -> Bool {
+  var earlier = Cursor { tokens: cursor.tokens, at: cursor.at - 1 }
+  if earlier.sees(c => c.eat_ordinal())
+      or earlier.peek() is "a" | "that" | "following" | "previous" | "same" | "last" | "black"
+        | "good" | "cyber" | "easter" {
+    return true
+  }
+
+  // A list of weekdays has at most seven, with a word or two between each pair.
+  for _ in 0..20 {
+    if earlier.peek() is "every" | "each" | "other" | "alternate" { return true }
+    if earlier.peek() is not "and" | "or" | "," | "/" | "-" | "to"
+        and not earlier.sees(c => c.eat_weekday()) {
+      break
+    }
+
+    earlier.at -= 1
+  }
+
+  false
+}
+
+// "In two weeks from launch" isn't counted from the note.
+fn has_own_start(cursor: Cursor) -> Bool { cursor.peek() is "of" | "from" | "after" | "before" }
+
+// Whether the next word makes a quantity of the number before it, as in "March 5 people".
+fn measures_something(cursor: Cursor) -> Bool {
+  cursor.peek().trim_suffix("s") is "%" | "percent" | "am" | "pm" | "minute" | "hour" | "day"
+    | "week" | "month" | "year" | "people" | "user" | "time" | "inch"
+}
+
+// Whether the next word is one that an ordinal or a fraction often has, as in "the 3rd floor".
+fn counts_something(cursor: Cursor) -> Bool {
+  if cursor.peek() == "-" and cursor.peek(1).get(0) is some('a'..='z') { return true }
+  measures_something(cursor)
+    or cursor.peek().trim_suffix("s") is "of" | "percentile" | "century" | "attempt" | "try"
+      | "round" | "place" | "floor" | "street" | "avenue" | "anniversary" | "birthday" | "edition"
+      | "draft" | "version" | "item" | "line" | "page" | "row" | "party" | "sprint" | "release"
+      | "meeting" | "review" | "support"
+}
+
+// Whether what comes next can't be the noun that an ordinal describes.
+fn ends_noun(cursor: Cursor) -> Bool {
+  if cursor.kind() == :mark { return not counts_something(cursor) }
+  cursor.peek() is "and" | "or" | "but" | "so" | "if" | "when" | "then" | "because" | "unless"
+    | "as" | "at" | "in" | "to" | "through" | "for" | "with" | "instead" | "is" | "was" | "will"
+    | "works" | "i" | "we" | "they" | "the"
+}
