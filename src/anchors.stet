@@ -2,33 +2,38 @@
 // so call it through `attempt`.
 part of grammar
 
-fn eat_anchor(edit cursor: Cursor) -> Chain? {
-  cursor.attempt(c => named_day(edit c))
-    else cursor.attempt(c => figures(edit c))
-    else cursor.attempt(c => qualified(edit c))
+// `outer` is the step whose words come just before. After one, a date is expected.
+fn eat_anchor(edit cursor: Cursor, outer: Step?) -> Chain? {
+  is_expected = outer is not none or follows_date_word(cursor)
+  cursor.attempt(c => named_day(edit c, outer))
+    else cursor.attempt(c => figures(edit c, is_expected))
+    else cursor.attempt(c => after_next(edit c))
+    else cursor.attempt(c => qualified(edit c, outer))
     else cursor.attempt(c => counted_from_today(edit c))
-    else cursor.attempt(c => weekday_alone(edit c))
-    else cursor.attempt(c => month_alone(edit c))
+    else cursor.attempt(c => weekday_alone(edit c, is_expected))
+    else cursor.attempt(c => month_alone(edit c, outer, is_expected))
     else cursor.attempt(c => quarter_alone(edit c))
-    else cursor.attempt(c => day_alone(edit c))
+    else cursor.attempt(c => day_alone(edit c, is_expected))
+    else cursor.attempt(c => current_period(edit c, outer))
+    else cursor.attempt(c => year(edit c, outer))
 }
 
 fn alone(anchor: Anchor) -> Chain { Chain { anchor } }
 
 fn from_today(take steps: List<Step>) -> Chain { Chain { anchor: :days_away(0), steps } }
 
-fn named_day(edit cursor: Cursor) -> Chain? {
+fn named_day(edit cursor: Cursor, outer: Step?) -> Chain? {
   if cursor.eat_any(["today", "tonight", "this morning", "this afternoon", "this evening"]) {
     return alone(:days_away(0))
   }
 
+  if outer is some(:slide(_) | :within(_, _)) and cursor.eat("now") { return alone(:days_away(0)) }
   if cursor.eat("tomorrow") { return alone(:days_away(1)) }
   if cursor.eat_any(["yesterday", "last night"]) { alone(:days_away(-1)) } else { none }
 }
 
-fn figures(edit cursor: Cursor) -> Chain? {
+fn figures(edit cursor: Cursor, is_expected: Bool) -> Chain? {
   :figures(date) = cursor.kind() else return none
-  is_expected = follows_date_word(cursor)
   cursor.at += 1
 
   // With no year, it could well be a fraction or a score.
@@ -40,19 +45,42 @@ fn figures(edit cursor: Cursor) -> Chain? {
   alone(date)
 }
 
+// "The week after next", "the Friday before last".
+fn after_next(edit cursor: Cursor) -> Chain? {
+  cursor.skip(["the"])
+  counted = try cursor.eat_counted()
+  (which, way) = if cursor.eat("after next") {
+    (Which.next, Way.after)
+  } else if cursor.eat("before last") {
+    (Which.last, Way.before)
+  } else {
+    return none
+  }
+
+  if counts_something(cursor) { return none }
+  Chain { anchor: try qualified_anchor(counted, which), steps: [:beyond(1, counted, way)] }
+}
+
+fn qualified_anchor(counted: Counted, which: Which) -> Anchor? {
+  match counted {
+    :weekday(weekday) => :weekday(weekday, which)
+    :weekend => :weekend(which)
+    :period(period) => :periods_away(period, which.offset)
+    :day | :working_day => none
+  }
+}
+
 // "Next Friday", "this coming weekend", "last quarter", "next March".
-fn qualified(edit cursor: Cursor) -> Chain? {
+fn qualified(edit cursor: Cursor, outer: Step?) -> Chain? {
   if cursor.eat_any(["this coming", "the coming"]) {
     counted = try cursor.eat_counted()
     return from_today([:beyond(1, counted, :after)])
   }
 
+  if outer is not none { cursor.skip(["the"]) }
   which = try cursor.eat_which()
   anchor: Anchor = match cursor.eat_counted() {
-    some(:weekday(weekday)) => :weekday(weekday, which)
-    some(:weekend) => :weekend(which)
-    some(:period(period)) => :periods_away(period, which.offset)
-    some(:day | :working_day) => return none
+    some(counted) => try qualified_anchor(counted, which)
     none => :month(try cursor.eat_month(), which)
   }
 
@@ -98,25 +126,27 @@ fn eat_lengths(edit cursor: Cursor) -> List<Length>? {
   if second is not none or cursor.eat("and a half") { none } else { [first] }
 }
 
-fn weekday_alone(edit cursor: Cursor) -> Chain? {
+fn weekday_alone(edit cursor: Cursor, is_expected: Bool) -> Chain? {
   if is_some_other_day(cursor) { return none }
-  if cursor.peek() is "sun" | "sat" | "wed" | "mon" and not follows_date_word(cursor) {
-    return none
-  }
+  if cursor.peek() is "sun" | "sat" | "wed" | "mon" and not is_expected { return none }
 
-  alone(:weekday(try cursor.eat_weekday(), none))
+  weekday = try cursor.eat_weekday()
+  is_one_of_many = cursor.peek() is "in" | "of" and cursor.ahead(1).sees(c => c.eat_month())
+  if is_one_of_many { none } else { alone(:weekday(weekday, none)) }
 }
 
 // "In March" or "March 15". A month can be a person's name, so it needs some sign of being a date.
-fn month_alone(edit cursor: Cursor) -> Chain? {
-  is_expected = follows_date_word(cursor) or cursor.peek(-1) is "in" | "during"
-  is_jan = cursor.peek() == "jan" and cursor.peek(-1) != "in"
+fn month_alone(edit cursor: Cursor, outer: Step?, is_expected: Bool) -> Chain? {
+  is_date = outer is not none
+    or cursor.peek(-1) is "in" | "during"
+    or (is_expected and cursor.peek() != "jan")
   month = try cursor.eat_month()
-  if cursor.attempt(c => days_after_month(edit c)) is some(days) {
+  if outer is not some(:days_in(_, _))
+      and cursor.attempt(c => days_after_month(edit c)) is some(days) {
     return Chain { anchor: :month(month, none), steps: [days] }
   }
 
-  if is_expected and not is_jan { alone(:month(month, none)) } else { none }
+  if is_date { alone(:month(month, none)) } else { none }
 }
 
 // The days of "March 15", "March the 15th" or "March 15-17".
@@ -128,10 +158,14 @@ fn days_after_month(edit cursor: Cursor) -> Step? {
 }
 
 // "15", "15th" or "15-17".
-fn eat_days(edit cursor: Cursor) -> Step? {
+fn eat_days(edit cursor: Cursor, joiner: Str = "-") -> Step? {
   first = try eat_day(edit cursor)
   last = cursor.attempt(c => {
-    if c.eat("-") and eat_day(edit c) is some(day) and day > first { day } else { none }
+    if c.eat_any(["-", joiner]) and eat_day(edit c) is some(day) and day > first {
+      day
+    } else {
+      none
+    }
   })
 
   :days_in(first, last else first)
@@ -149,8 +183,7 @@ fn quarter_alone(edit cursor: Cursor) -> Chain? {
 }
 
 // "The 15th", but not "the 15th floor".
-fn day_alone(edit cursor: Cursor) -> Chain? {
-  is_expected = follows_date_word(cursor)
+fn day_alone(edit cursor: Cursor, is_expected: Bool) -> Chain? {
   if not cursor.eat("the") and not is_expected { return none }
   is_in_figures = cursor.kind() is :ordinal(_)
   day = try cursor.eat_ordinal()
@@ -161,4 +194,40 @@ fn day_alone(edit cursor: Cursor) -> Chain? {
   }
 
   if is_date and day <= 31 { alone(:day_of_month(day)) } else { none }
+}
+
+// The last words of "over the weekend", "the end of the month" or "mid-week".
+fn current_period(edit cursor: Cursor, outer: Step?) -> Chain? {
+  is_expected = outer is not none
+    or cursor.peek(-1) is "over" | "at" | "on" | "by" | "during" | "until" | "before" | "after"
+  has_the = cursor.eat("the")
+  anchor: Anchor = if is_expected and has_the and cursor.eat("weekend") {
+    :weekend(none)
+  } else if outer is some(:part(_))
+      or (has_the and outer is some(:nth_in(_, _) | :last_in(_, _) | :days_in(_, _))) {
+    :periods_away(try cursor.eat_period(), 0)
+  } else {
+    return none
+  }
+
+  if has_own_start(cursor) { none } else { alone(anchor) }
+}
+
+// A year only counts as part of a longer phrase: "March 2028", "Q1 FY28", "the end of 2028".
+fn year(edit cursor: Cursor, outer: Step?) -> Chain? {
+  step = try outer
+  is_short = cursor.eat("'") or (step is :quarter_in(_) and cursor.peek().starts_with("fy"))
+  digits = cursor.peek().trim_prefix(if step is :quarter_in(_) { "fy" } else { "" })
+  written = try time.Year.of(try digits.parse_digits(10))
+  cursor.at += 1
+  if is_short and digits.size == 2 { return alone(:year(2000 + written)) }
+
+  is_likely = match step {
+    :month_in(_) | :quarter_in(_) => not measures_something(cursor) or 1900 <= written < 2100
+    :part(_) | :nth_in(_, _) | :last_in(_, _) =>
+      1900 <= written < 2100 and not measures_something(cursor)
+    else => false
+  }
+
+  if digits.size == 4 and is_likely { alone(:year(written)) } else { none }
 }

@@ -1,9 +1,10 @@
 // Finds the phrases in a paragraph's tokens. PHRASES.md describes them for users.
-import ./phrases { Anchor, Chain, Count, Length, Period, Phrase, Step, Which }
+import time
+import ./phrases { Anchor, Chain, Count, Counted, Grain, Length, Ordinal, Phrase, Step, Way, Which }
 import ./tokens { Token }
 import ./words { Cursor }
 
-part anchors, surroundings
+part anchors, prefixes, surroundings
 
 // A phrase that's made of the tokens from `start` up to `end`.
 pub data Found { phrase: Phrase, start: Int, end: Int }
@@ -12,12 +13,43 @@ pub fn find(tokens: [Token]) -> List<Found> {
   var all = List<Found>(), cursor = Cursor { tokens, at: 0 }
   while cursor.at < tokens.size {
     start = cursor.at
-    if can_start_phrase(cursor) and cursor.attempt(c => eat_anchor(edit c)) is some(chain) {
+    if can_start_phrase(cursor) and eat_chain(edit cursor) is some(chain) {
       all.push(Found { phrase: Phrase { chain }, start, end: cursor.at })
-    } else {
-      cursor.at += 1
     }
+
+    cursor.at = max(cursor.at, start + 1)
   }
 
   all
 }
+
+// A place where an anchor could begin, and the number of steps that are written before it.
+type Opening { at: Int, depth: Int }
+
+// Reads all the prefixes that fit together, and then the anchor after as many of them as possible.
+// If there's none, the cursor is left after the prefixes, so that the Friday in "the Friday after
+// the launch" isn't taken for this Friday.
+fn eat_chain(edit cursor: Cursor) -> Chain? {
+  var steps = List<Step>(), openings: List<Opening> = [Opening { at: cursor.at, depth: 0 }]
+  while cursor.attempt(c => {
+    prefix = try eat_prefix(edit c, steps.last())
+    if fits(steps.last(), prefix[0].grain()) { prefix } else { none }
+  }) is some(prefix) {
+    steps.append(prefix)
+    openings.push(Opening { at: cursor.at, depth: steps.size })
+  }
+
+  after_prefixes = cursor.at
+  for opening in reverse openings {
+    cursor.at = opening.at
+    steps.truncate(opening.depth)
+    if eat_anchor(edit cursor, steps.last()) is some(inner) and fits(steps.last(), inner.grain()) {
+      return Chain { anchor: inner.anchor, steps: inner.steps + steps.reversed() }
+    }
+  }
+
+  cursor.at = after_prefixes
+  none
+}
+
+fn fits(outer: Step?, inner: Grain) -> Bool { outer?.accepts(inner) else true }

@@ -71,7 +71,88 @@ test "words that only look like dates" {
     "in two weeks from launch, or within 3 days of delivery",
     "in a week and a half, or half a year ago",
     "twice in a week",
+    "the Friday after the launch, two days before the 3rd review",
+    "the first Monday of each month, the last Friday of the sprint",
+    "at the end of the day, from now on, late in the week of the audit",
+    "15 may be enough",
     "see https://example.org/2027-03-15",
   )
   expect found(line) == ""
+}
+
+test "the spec's phrases" {
+  expect_meaning("a week from next Tuesday", "Tue 2027-01-19")
+  expect_meaning("end of next quarter", "Wed 2027-06-30")
+  expect_meaning("the Friday after the 15th", "Fri 2027-01-22")
+}
+
+test "dates with a month's name" {
+  words = each(
+    "15 March",
+    "the 15th of March",
+    "15-Mar-2027",
+    "March 15th, 2027",
+    "15 Mar '27",
+    "the fifteenth of March this year",
+  )
+  expect_meaning(words, "Mon 2027-03-15")
+  expect_meaning("4 July 1776", "Thu 1776-07-04")
+  expect_meaning("15 to 17 March 2028", "Wed 2028-03-15 to Fri 2028-03-17")
+  expect_meaning("the 31st of next month", "! no such date")
+  expect found("on 15 March 10 of us met") == "15 March = Mon 2027-03-15"
+}
+
+test "counting from another phrase" {
+  expect_meaning("the day after tomorrow", "Fri 2027-01-08")
+  expect_meaning("two weeks and a day from now", "Thu 2027-01-21")
+  expect_meaning("a week on Friday", "Fri 2027-01-15")
+  expect_meaning("within 3 days of the 15th", "Fri 2027-01-15 to Mon 2027-01-18")
+  expect_meaning("the second Monday before Q3", "Mon 2027-06-21")
+  expect_meaning("the weekend after the 15th", "Sat 2027-01-16 to Sun 2027-01-17")
+  expect_meaning("the week after next", "Mon 2027-01-18 to Sun 2027-01-24")
+  expect_meaning("the Friday after next", "Fri 2027-01-15 or Fri 2027-01-22")
+  expect_meaning("3 working days before the last Friday of the month after next", "Tue 2027-03-23")
+}
+
+test "parts of a period" {
+  expect_meaning("the end of the week", "Fri 2027-01-08 or Sun 2027-01-10")
+  expect_meaning("mid-February", "Wed 2027-02-10 to Fri 2027-02-19")
+  expect_meaning("early next week", "Mon 2027-01-11 to Tue 2027-01-12")
+  expect_meaning("the first half of 2028", "Sat 2028-01-01 to Fri 2028-06-30")
+  expect_meaning("the first quarter of next year", "Sat 2028-01-01 to Fri 2028-03-31")
+  expect_meaning("end Q2 FY28", "Fri 2028-06-30")
+  expect_meaning("the second-to-last working day of May", "Fri 2027-05-28")
+  expect_meaning("the last week of April", "Sat 2027-04-24 to Fri 2027-04-30")
+  expect_meaning("Thursday of the week of 15 March", "Thu 2027-03-18")
+  expect_meaning("Friday morning next week", "Fri 2027-01-15")
+}
+
+test "a weekday is checked against its date" {
+  expect_meaning(
+    each("Friday the 15th", "Fri, Jan. 15", "Friday 2027-01-15", "next Friday 15/1"),
+    "Fri 2027-01-15",
+  )
+  expect_meaning(
+    each("Thursday 15th", "Thursday, 15 January 2027"),
+    "Fri 2027-01-15 (! not a Thursday)",
+  )
+  expect_meaning("last Friday the 18th", "Fri 2026-12-18")
+  expect_meaning("Saturday 3/4/2027", "Thu 2027-03-04 (! not a Saturday) or Sat 2027-04-03")
+  expect_meaning(
+    "a week after Thursday the 15th",
+    "Fri 2027-01-22 (! 2027-01-15 is not a Thursday)",
+  )
+}
+
+test "a phrase stops where its words stop making sense" {
+  expect found("Friday after lunch") == "Friday = Fri 2027-01-08"
+  expect found("some Friday in May") == "May = Sat 2027-05-01 to Mon 2027-05-31"
+  expect found("it will end next month") == "next month = Mon 2027-02-01 to Sun 2027-02-28"
+  expect found("five days a week from Monday") == "Monday = Mon 2027-01-11"
+  expect found("Friday, next month")
+    == "Friday = Fri 2027-01-08; next month = Mon 2027-02-01 to Sun 2027-02-28"
+}
+
+test "nesting has no limit" {
+  expect found("the day after ".repeat(3650) + "today").ends_with("today = Sat 2037-01-03")
 }

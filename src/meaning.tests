@@ -95,7 +95,7 @@ test "a range is counted from its nearer end, or moved as a whole" {
 
 test "a place in a month has to be in it" {
   february = Anchor.month(:february, none)
-  expect nested(february, [:last_in(:working_day)]) == "2027-02-26"
+  expect nested(february, [:last_in(1, :working_day)]) == "2027-02-26"
   expect nested(february, [:nth_in(5, :weekday(:friday))]) fails :no_such_date
   expect nested(february, [:days_in(30, 30)]) fails :no_such_date
 }

@@ -51,7 +51,7 @@ pub type Step =
   | within(Length, Way)            // within three days of X
   | beyond(Ordinal, Counted, Way)  // the Friday after X, the second week before X
   | nth_in(Ordinal, Counted)       // the second Friday of X
-  | last_in(Counted)               // the last working day of X
+  | last_in(Ordinal, Counted)      // the last working day of X
   | part(Part)                     // the end of X
   | holding(Period)                // the week of X
   | weekday_in(Weekday)            // Friday of X
@@ -92,7 +92,7 @@ pub fn Anchor.grain(self) -> Grain {
 pub fn Step.grain(self) -> Grain {
   match self {
     :shift(length, _) | :slide(length) => if length.least == length.most { :day } else { :range }
-    :beyond(_, counted, _) | :nth_in(_, counted) | :last_in(counted) => match counted {
+    :beyond(_, counted, _) | :nth_in(_, counted) | :last_in(_, counted) => match counted {
       :day | :working_day | :weekday(_) => :day
       :weekend => :range
       :period(period) => period.grain()
@@ -104,6 +104,20 @@ pub fn Step.grain(self) -> Grain {
     :within(_, _) | :part(_) | :quarter_in(_) => :range
   }
 }
+
+pub fn Step.accepts(self, inner: Grain) -> Bool {
+  match self {
+    :shift(_, _) | :slide(_) | :within(_, _) | :beyond(_, _, _) | :part(:start | :end) => true
+    :nth_in(_, _) | :last_in(_, _) | :part(_) => inner != :day
+    :holding(period) => inner == :day or inner == period.grain()
+    :weekday_in(_) => inner == :week
+    :days_in(_, _) => inner == :month
+    :month_in(_) | :quarter_in(_) => inner == :year
+    :check(_, _) => inner == :day
+  }
+}
+
+pub fn Chain.grain(self) -> Grain { @steps.last()?.grain() else @anchor.grain() }
 
 // Whether the anchor is a name alone, which could be ahead of the note or behind it.
 pub fn Anchor.is_floating(self) -> Bool {

@@ -15,7 +15,7 @@ fn Context.apply(self, step: Step, days: Span, grain: Grain) -> Span {
     :beyond(nth, counted, :after) => @count_from(days.last, counted, nth)
     :beyond(nth, counted, :before) => @count_from(days.first, counted, -nth)
     :nth_in(nth, counted) => @count_in(days, counted, nth)
-    :last_in(counted) => @count_in(days, counted, -1)
+    :last_in(nth, counted) => @count_in(days, counted, -nth)
     :part(part) => @part(days, grain, part)
     :holding(period) => @periods_away(period, days.first, 0)
     :weekday_in(weekday) => @count_in(days, :weekday(weekday), 1)

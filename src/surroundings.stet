@@ -20,7 +20,7 @@ fn follows_date_word(cursor: Cursor) -> Bool {
 
 // "Every Monday and Thursday", "the following Friday", "Black Friday".
 fn is_some_other_day(cursor: Cursor) -> Bool {
-  var earlier = Cursor { tokens: cursor.tokens, at: cursor.at - 1 }
+  var earlier = cursor.ahead(-1)
   if earlier.sees(c => c.eat_ordinal())
       or earlier.peek() is "a" | "that" | "following" | "previous" | "same" | "last" | "black"
         | "good" | "cyber" | "easter" {

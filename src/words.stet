@@ -15,11 +15,13 @@ pub fn Cursor.kind(self) -> Kind { @tokens.get(@at)?.kind else :mark }
 
 pub fn Cursor.is_capitalized(self) -> Bool { @tokens.get(@at)?.is_capitalized else false }
 
+pub fn Cursor.ahead(self, offset: Int) -> Cursor { Cursor { tokens: @tokens, at: @at + offset } }
+
 // Reads these words, if they come next. A hyphen may join them, as in "end-of".
 pub fn Cursor.eat(edit self, words: Str) -> Bool {
   var offset = 0
   for word in words.split(' ') {
-    if offset > 0 and @peek(offset) == "-" { offset += 1 }
+    if offset > 0 and word != "-" and @peek(offset) == "-" { offset += 1 }
     if @peek(offset) != word { return false }
     offset += 1
   }
@@ -49,8 +51,8 @@ pub fn Cursor.attempt<T>(edit self, rule: fn(edit Cursor) -> T?) -> T? {
 
 // Whether a rule would find something here.
 pub fn Cursor.sees<T>(self, rule: fn(edit Cursor) -> T?) -> Bool {
-  var ahead = Cursor { tokens: @tokens, at: @at }
-  rule(edit ahead) is not none
+  var scout = @ahead(0)
+  rule(edit scout) is not none
 }
 
 // Names
