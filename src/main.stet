@@ -1,11 +1,14 @@
 // The command line. This is the only module that reads or prints anything.
 import cli
 import io
+import ./annotate { annotate }
 import ./brackets
+import ./conventions { Conventions }
 
 // Finds date phrases in dated notes, and works out the dates that they mean.
 type Command =
-  | strip(file: cli.FileOrDash?)  // print the notes without the added brackets
+  | annotate(file: cli.FileOrDash?)  // print the notes with a bracket after each phrase
+  | strip(file: cli.FileOrDash?)     // print the notes without the added brackets
 
 Command is cli.Cli
 
@@ -16,6 +19,7 @@ fn read(file: cli.FileOrDash?) -> List<u8> {
 
 fn run(command: Command) -> List<u8> {
   match command {
+    :annotate(file) => annotate(read(file), Conventions {})
     :strip(file) => brackets.remove(read(file))
   }
 }

@@ -5,6 +5,14 @@ fn with_files(files: [(Str, Str)], scene: fn()) {
   scenarios.run(main, autostart: false, files: files.map(x => (x.0, x.1.bytes)), scene)
 }
 
+test "annotate prints the notes with their dates" with scenarios {
+  with_files([("notes", "# 2027-01-06\nShip at the end of next quarter.\n")], () => {
+    expect run_command("annotate notes") == CommandResult {
+      stdout: "# 2027-01-06\nShip at the end of next quarter [= Wed 2027-06-30].\n",
+    }
+  })
+}
+
 test "strip reads a file or standard input" with scenarios {
   with_files([("notes", "today [= Wed 2027-01-06].\r\n")], () => {
     expect run_command("strip notes") == CommandResult { stdout: "today.\r\n" }

@@ -1,5 +1,3 @@
-import time
-
 const usual = Choice {
   next: :nearest,
   week_start: :monday,

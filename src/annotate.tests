@@ -1,0 +1,73 @@
+// Each case is written as its annotated text, and the input is that text without its brackets.
+fn expect_annotated(expected: Str) {
+  expect annotate(brackets.remove(expected), Conventions {}).utf8_lossy() == expected
+}
+
+test "each form of heading starts a note" {
+  heading = each(
+    "# 2027-03-01",
+    "# Standup on Monday, 1 March 2027",
+    "## March 1st, 2027: planning",
+    "Date: 2027-03-01T09:00",
+    "**1 March 2027**",
+    "=== 1 Mar 2027 ===",
+    "2027-03-01 Standup",
+    "\u{feff}2027-03-01\r",
+  )
+  expect_annotated("2027-01-06\ntoday [= Wed 2027-01-06]\n\n{heading}\ntoday [= Mon 2027-03-01]\n")
+}
+
+test "other lines with a date don't" {
+  date = "1 March 2027 [= Mon 2027-03-01]"
+  line = each(
+    "## Launch on {date}",
+    "- {date}: launch",
+    "{date}: launch",
+    "{date} is the launch",
+    "Next meeting: {date}",
+    "Deadline:\n{date}",
+    "We ship on\n{date}",
+    "{date}.",
+  )
+  expect_annotated("# 2027-01-06\n\n{line}\ntoday [= Wed 2027-01-06]")
+}
+
+test "a note with no usable date never borrows another's" {
+  undated = "today [= ! the note has no date], or 1 March 2027 [= Mon 2027-03-01]"
+  expect_annotated("{undated}\n# 2027-01-06")
+  expect_annotated("# 2027-01-06\n# 2027-02-30 [= ! no such date]\n{undated}")
+  expect_annotated("# 2027-01-06\n# 13 January [= ! the note has no date]\n{undated}")
+}
+
+test "a doubtful heading gets a bracket" {
+  expect_annotated(
+    "# Tue 6 Jan 2027 [= Wed 2027-01-06 (! not a Tuesday)]\ntoday [= Wed 2027-01-06]"
+  )
+  expect_annotated(
+    "3/4/2027 [= Thu 2027-03-04 or Sat 2027-04-03]\ntoday [= Thu 2027-03-04 or Sat 2027-04-03]"
+  )
+}
+
+test "a phrase runs on across a wrapped line" {
+  expect_annotated("# 2027-01-06\n> a week from\r\n> next\r\n> Tuesday [= Tue 2027-01-19]")
+  expect_annotated(
+    "# 2027-01-06\nAnn and Bob will send the draft of the contract by 15\nMarch [= Mon 2027-03-15]"
+  )
+}
+
+test "a phrase doesn't run on into another item" {
+  friday = "Friday [= Fri 2027-01-08]"
+  week = "week [= Mon 2027-01-11 to Sun 2027-01-17]"
+  expect_annotated("# 2027-01-06\nann: {friday}\nnext {week}: launch")
+  expect_annotated(
+    "# 2027-01-06\nAnn and Bob will send the draft of the contract by {friday}\nNext {week} we launch"
+  )
+  expect_annotated("# 2027-01-06\na week from\n\n{friday}\n- a week from\n- {friday}")
+}
+
+test "annotating twice can be undone twice" {
+  once = annotate("# 2027-01-06\ntoday", Conventions {})
+  twice = annotate(once, Conventions {})
+  expect twice == "# 2027-01-06\ntoday [= Wed 2027-01-06] [ [=]= Wed 2027-01-06]".bytes
+  expect brackets.remove(twice) == once
+}

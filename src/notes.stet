@@ -1,0 +1,101 @@
+// Goes through a file of notes, and resolves each phrase from the date of the note that it's in.
+import ./conventions { Choice, Conventions }
+import ./grammar { Found }
+import ./headings { Above, Style }
+import ./phrases { Phrase }
+import ./readings { Resolution }
+import ./tokens { Token }
+import ./words { Cursor }
+
+// A line that's this long may have been wrapped in the middle of a phrase.
+const wrapped_line_bytes = 50
+
+// A phrase that takes up the bytes from `start` up to `end`.
+pub data Finding { start: Int, end: Int, resolution: Resolution }
+
+type Scanner {
+  choices: List<Choice>,
+  written: Phrase? = none,  // the date of the current note
+  style: Style? = none,
+  passage: List<Token> = [],  // the latest lines, while a phrase may still run on from them
+  findings: List<Finding> = [],
+}
+
+// The findings are in the order of the text. A heading's own date is only among them if it's
+// doubtful.
+pub fn scan(text: [u8], conventions: Conventions) -> List<Finding> {
+  var scanner = Scanner { choices: conventions.choices() }, offset = 0, above_size = 0
+  var above = Above.gap
+  for line in text.split('\n') {
+    line_tokens = tokens.split(line, offset)
+    offset += line.size + 1
+    if headings.read(line_tokens, above, scanner.style) is some(heading) {
+      scanner.end_passage()
+      scanner.written = heading.date.phrase
+      scanner.style = heading.style
+      scanner.add_findings(line_tokens, own_date: heading.date.start)
+      above = :text
+      continue
+    }
+
+    // A quotation's marks are at the start of each of its lines, even in the middle of a phrase.
+    words = line_tokens[line_tokens.find_where(token => token.text != ">") else line_tokens.size..]
+    if not runs_on(scanner.passage, above_size, words) { scanner.end_passage() }
+    scanner.passage.extend(words)
+    above = above_next_line(words)
+    above_size = line.size
+  }
+
+  scanner.end_passage()
+  scanner.findings
+}
+
+fn above_next_line(line: [Token]) -> Above {
+  if line.all(token => token.kind == :mark) { return :gap }
+  last = line[line.size - 1]
+  if last.text == ":" or is_unfinished(last) { :lead_in } else { :text }
+}
+
+// Whether a line carries on from the passage above it, or is an item of its own.
+fn runs_on(passage: [Token], above_size: Int, line: [Token]) -> Bool {
+  (some(last), some(first)) = (passage.last(), line.first()) else return false
+  is_numbered_item =
+    first.kind is :number(_) and line.get(1)?.text is some("." | ")") and line.size > 2
+  if passage[0].text == "#" or first.kind == :mark { return false }
+  if is_unfinished(last) { return true }
+  if is_numbered_item { return false }
+  if first.text is "from" | "after" | "before" | "of" | "ago" and not first.is_capitalized {
+    return true
+  }
+
+  cursor = Cursor { tokens: line, at: 0 }
+  is_name = cursor.sees(c => c.eat_month())
+    or cursor.sees(c => c.eat_weekday())
+    or cursor.sees(c => c.eat_quarter())
+  above_size >= wrapped_line_bytes and (is_name or not first.is_capitalized)
+}
+
+fn is_unfinished(last: Token) -> Bool {
+  not last.is_capitalized
+    and last.text is "a" | "the" | "of" | "from" | "after" | "before" | "next" | "last" | "this"
+      | "in" | "on" | "by" | "to" | "and" | "or" | "until" | "within"
+}
+
+fn Scanner.end_passage(edit self) {
+  passage = replace(edit @passage, [])
+  @add_findings(passage, own_date: none)
+}
+
+// `own_date` is the token at which a heading's date starts.
+fn Scanner.add_findings(edit self, passage: [Token], own_date: Int?) {
+  for found in grammar.find(passage) {
+    is_heading = own_date == found.start
+    resolution = readings.resolve(found.phrase, if is_heading { none } else { @written }, @choices)
+    if is_heading and not resolution.is_doubtful() { continue }
+    @findings.push(Finding {
+      start: passage[found.start].start,
+      end: passage[found.end - 1].end,
+      resolution,
+    })
+  }
+}
