@@ -4,7 +4,7 @@ import ./phrases { Anchor, Chain, Count, Counted, Grain, Length, Ordinal, Phrase
 import ./tokens { Token }
 import ./words { Cursor }
 
-part anchors, prefixes, surroundings
+part anchors, prefixes, suffixes, surroundings
 
 // A phrase that's made of the tokens from `start` up to `end`.
 pub data Found { phrase: Phrase, start: Int, end: Int }
@@ -13,13 +13,14 @@ pub fn find(tokens: [Token]) -> List<Found> {
   var all = List<Found>(), cursor = Cursor { tokens, at: 0 }
   while cursor.at < tokens.size {
     start = cursor.at
-    if can_start_phrase(cursor) and eat_chain(edit cursor) is some(chain) {
-      all.push(Found { phrase: Phrase { chain }, start, end: cursor.at })
+    if can_start_phrase(cursor) and eat_phrase(edit cursor) is some(phrase) {
+      all.push(Found { phrase, start, end: cursor.at })
     }
 
     cursor.at = max(cursor.at, start + 1)
   }
 
+  share_along_lists(edit all, tokens)
   all
 }
 

@@ -156,3 +156,43 @@ test "a phrase stops where its words stop making sense" {
 test "nesting has no limit" {
   expect found("the day after ".repeat(3650) + "today").ends_with("today = Sat 2037-01-03")
 }
+
+test "words after a phrase narrow it or check it" {
+  expect_meaning(each("next week Friday", "next week on Friday"), "Fri 2027-01-15")
+  expect_meaning("next month on the 15th", "Mon 2027-02-15")
+  expect_meaning("tomorrow (Friday)", "Thu 2027-01-07 (! not a Friday)")
+  expect_meaning(
+    each("Thursday (15 January)", "2027-01-15 Thu", "15 January, Thursday"),
+    "Fri 2027-01-15 (! not a Thursday)",
+  )
+  expect found("if not today, Friday") == "today = Wed 2027-01-06; Friday = Fri 2027-01-08"
+}
+
+test "ranges" {
+  expect_meaning(
+    each("Monday-Wednesday", "Monday through Wednesday next week"),
+    "Mon 2027-01-11 to Wed 2027-01-13",
+  )
+  expect_meaning("15 March–2 April 2028", "Wed 2028-03-15 to Sun 2028-04-02")
+  expect_meaning("2027-03-02 through 2027-03-01", "! ends before it starts")
+  expect found("between the 15th and the 2nd")
+    == "the 15th and the 2nd = Fri 2027-01-15 to Tue 2027-02-02"
+  expect found("between 1 and 3 May") == "1 and 3 May = Sat 2027-05-01 to Mon 2027-05-03"
+  expect found("moved from Monday to Friday") == "Monday = Mon 2027-01-11; Friday = Fri 2027-01-08"
+}
+
+test "both ends of a range are read by the same convention" {
+  expect_meaning(
+    "next Thursday through next Friday",
+    "Thu 2027-01-07 to Fri 2027-01-08 or Thu 2027-01-14 to Fri 2027-01-15",
+  )
+}
+
+test "a list shares its week, month or year" {
+  expect found("Thursday or Friday next week")
+    == "Thursday = Thu 2027-01-14; Friday next week = Fri 2027-01-15"
+  expect found("Friday or Monday next week")
+    == "Friday = Fri 2027-01-08; Monday next week = Mon 2027-01-11"
+  expect found("the 1st, the 8th and the 15th of March 2028")
+    == "the 1st = Wed 2028-03-01; the 8th = Wed 2028-03-08; the 15th of March 2028 = Wed 2028-03-15"
+}

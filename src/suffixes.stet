@@ -1,0 +1,96 @@
+// The words after a phrase that narrow it, check it or join it to the next one.
+part of grammar
+
+fn eat_phrase(edit cursor: Cursor) -> Phrase? {
+  is_between = cursor.peek(-1) == "between"
+  start = cursor.at
+  chain = try eat_chain_and_suffix(edit cursor)
+  until = cursor.attempt(c => {
+    // "From Monday to Friday" is left as two phrases, since something may have moved between them.
+    is_range = c.eat_any(["-", "through", "thru"]) or (is_between and c.eat("and"))
+    if is_range { eat_chain_and_suffix(edit c) } else { none }
+  })
+
+  // The phrase "Friday (15 January)" ends after its parenthesis.
+  marks = cursor.tokens[start..cursor.at]
+  if marks.count(token => token.text == "(") > marks.count(token => token.text == ")") {
+    cursor.skip([")"])
+  }
+
+  last = until else return Phrase { chain }
+  Phrase { chain: sharing(chain, last) else chain, until: last }
+}
+
+fn eat_chain_and_suffix(edit cursor: Cursor) -> Chain? {
+  var chain = try eat_chain(edit cursor)
+  if cursor.attempt(c => narrowing(edit c, chain.grain())) is some(step) { chain.steps.push(step) }
+  if cursor.attempt(c => weekday_check(edit c, chain)) is some(step) { chain.steps.push(step) }
+  chain
+}
+
+// "Next week on Friday", "next month on the 15th".
+fn narrowing(edit cursor: Cursor, grain: Grain) -> Step? {
+  has_on = cursor.eat("on")
+  if grain == :week {
+    weekday = try cursor.eat_weekday()
+    has_own_date = starts_date(cursor.ahead(if cursor.peek() is "," | "(" { 1 } else { 0 }))
+    return if has_own_date { none } else { :weekday_in(weekday) }
+  }
+
+  if grain != :month or not has_on { return none }
+  :day_of_month(day) = (try day_alone(edit cursor, is_expected: true)).anchor else return none
+  :days_in(day, day)
+}
+
+// "Tomorrow (Thursday)", "2027-01-07 Thu", or "7 January, Thursday" at the end of a sentence.
+fn weekday_check(edit cursor: Cursor, chain: Chain) -> Step? {
+  if chain.grain() != :day { return none }
+  if cursor.eat("(") {
+    cursor.skip(["a"])
+    weekday = try cursor.eat_weekday()
+    return if cursor.eat(")") { :check(weekday, none) } else { none }
+  }
+
+  is_date =
+    chain.anchor is :iso(_, _, _) | :numeric(_, _, _) or chain.steps.last() is some(:days_in(_, _))
+  has_comma = cursor.eat(",")
+  weekday = try cursor.eat_weekday()
+  is_last = cursor.peek() is "." | ":" | "—" | ")"
+  if is_date and (is_last or not (has_comma or starts_date(cursor))) {
+    :check(weekday, none)
+  } else {
+    none
+  }
+}
+
+// In "Monday or Tuesday next week", both days are next week.
+fn share_along_lists(edit all: [Found], tokens: [Token]) {
+  for i in reverse 1..all.size {
+    between = tokens[all[i - 1].end..all[i].start].map(token => token.text)
+    is_list = between is ["and" | "or" | "to" | "until" | "," | "/"] | [",", "and" | "or"]
+    if is_list
+        and all[i - 1].phrase.until is none
+        and sharing(all[i - 1].phrase.chain, all[i].phrase.chain) is some(chain) {
+      all[i - 1].phrase.chain = chain
+    }
+  }
+}
+
+// Puts a name that's alone in the week, month or year of the phrase after it. That's only done if
+// it comes earlier there, since in "Friday or Monday next week" the Friday may be this week's.
+fn sharing(first: Chain, second: Chain) -> Chain? {
+  for at, step in reverse second.steps {
+    own: Step = match (first.anchor, step) {
+      (:weekday(day, none), :weekday_in(later)) if Int(day) < Int(later) => :weekday_in(day)
+      (:day_of_month(day), :days_in(later, _)) if day < later => :days_in(day, day)
+      (:month(month, none), :month_in(later)) if Int(month) <= Int(later) => :month_in(month)
+      (:quarter(quarter), :quarter_in(later)) if quarter < later => :quarter_in(quarter)
+      (_, :days_in(_, _) | :check(_, _) | :part(_)) => continue
+      else => return none
+    }
+
+    return Chain { anchor: second.anchor, steps: second.steps[..at] + [own] + first.steps }
+  }
+
+  none
+}
