@@ -9,6 +9,8 @@ fn eat_anchor(edit cursor: Cursor, outer: Step?) -> Chain? {
     else cursor.attempt(c => figures(edit c, is_expected))
     else cursor.attempt(c => after_next(edit c))
     else cursor.attempt(c => qualified(edit c, outer))
+    else cursor.attempt(c => rolling_period(edit c))
+    else cursor.attempt(c => shorthand(edit c))
     else cursor.attempt(c => counted_from_today(edit c))
     else cursor.attempt(c => weekday_alone(edit c, is_expected))
     else cursor.attempt(c => month_alone(edit c, outer, is_expected))
@@ -116,6 +118,60 @@ fn counted_from_today(edit cursor: Cursor) -> Chain? {
   } else {
     none
   }
+}
+
+// "Over the next week" is the seven days from the note, and not the calendar's next week.
+fn rolling_period(edit cursor: Cursor) -> Chain? {
+  is_rolling = cursor.eat("within") or cursor.peek(-1) is "in" | "over" | "during" | "for"
+  way: Way = if cursor.eat("the past") or (is_rolling and cursor.eat("the last")) {
+    :before
+  } else if is_rolling and cursor.eat("the next") {
+    :after
+  } else {
+    return none
+  }
+
+  unit = try Unit.from_name(cursor.peek())
+  cursor.at += 1
+  if unit is :day | :quarter or has_own_start(cursor) { return none }
+  from_today([:within(Length { least: 1, most: 1, unit }, way)])
+}
+
+// "EOD", "EOM", "year-end", "2027-Q3".
+fn shorthand(edit cursor: Cursor) -> Chain? {
+  if eat_end_of_day(edit cursor) { return alone(:days_away(0)) }
+  if cursor.peek().size == 4 and cursor.eat_number() is some(number) {
+    cursor.skip(["-"])
+    quarter = try cursor.eat_quarter()
+    return Chain { anchor: :year(try time.Year.of(number)), steps: [:quarter_in(quarter)] }
+  }
+
+  if cursor.eat("midweek") {
+    return Chain { anchor: :periods_away(:week, 0), steps: [:part(:mid)] }
+  }
+
+  period: Period = if cursor.eat("eow") {
+    :week
+  } else if cursor.eat_any(["eom", "month end"]) {
+    :month
+  } else if cursor.eat_any(["eoq", "quarter end"]) {
+    :quarter
+  } else if cursor.eat_any(["fiscal year end", "financial year end"]) {
+    :fiscal_year
+  } else if cursor.eat_any(["eoy", "year end"]) {
+    :year
+  } else {
+    return none
+  }
+
+  Chain { anchor: :periods_away(period, 0), steps: [:part(:end)] }
+}
+
+// "At the end of the day" is only a figure of speech.
+fn eat_end_of_day(edit cursor: Cursor) -> Bool {
+  cursor.eat_any(["eod", "cob", "close of business", "end of day"])
+    or (cursor.peek(-1) is "by" | "before"
+      and cursor.eat_any(["the end of the day", "end of the day"]))
 }
 
 // "Two weeks", or "two weeks and three days".

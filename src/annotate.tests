@@ -71,3 +71,29 @@ test "annotating twice can be undone twice" {
   expect twice == "# 2027-01-06\ntoday [= Wed 2027-01-06] [ [=]= Wed 2027-01-06]".bytes
   expect brackets.remove(twice) == once
 }
+
+test "a sentence in the past tense also gets the date that's behind" {
+  sentence = each("We met on ###.", "On ### we shipped", "It was due by ###", "Down since ###")
+  expect_annotated(
+    "# 2027-01-06\n" + sentence.replace("###", "Monday [= Mon 2027-01-04 or Mon 2027-01-11]")
+  )
+}
+
+test "a promise only gets the date that's ahead" {
+  sentence =
+    each("We met. Ship by ###", "We'll send the revised plan on ###", "Postponed to ###", "Due ###")
+  expect_annotated("# 2027-01-06\n" + sentence.replace("###", "20 December [= Mon 2027-12-20]"))
+}
+
+test "with no tense, a month that has just ended is offered too" {
+  expect_annotated("# 2027-01-06\nThe invoice of 20 December [= Sun 2026-12-20 or Mon 2027-12-20]")
+}
+
+test "another sentence's tense doesn't count" {
+  expect_annotated("# 2027-01-06\nWe met. Ship on Monday [= Mon 2027-01-11]. It was agreed.")
+}
+
+test "a direction that the user gives is used whatever the tense" {
+  expect annotate("# 2027-01-06\nIt will be Monday", Conventions { direction: [:behind] })
+    .ends_with("Monday [= Mon 2027-01-04]")
+}

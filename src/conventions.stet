@@ -38,7 +38,7 @@ pub data Conventions {
   week_edges: List<WeekEdges> = [:work, :full],
   date_order: List<DateOrder> = [:dmy, :mdy],
   same_day: List<SameDay> = [:today, :week_away],
-  direction: List<Direction> = [:ahead, :recent],
+  direction: List<Direction> = [],  // If it's empty, each sentence's tense decides.
   year_start: List<Month> = [:january],
   year_name: List<YearName> = [:start, :end],
 }
@@ -81,5 +81,5 @@ fn pairs<A: Copy + Equal, B: Copy + Equal>(lefts: [A], rights: [B]) -> List<(A, 
   lefts.flat_map(left => rights.map(right => (left, right)))
 }
 
-expect Conventions {}.choices().size == 64
-expect Conventions { week_start: [:monday, :sunday], next: [:nearest] }.choices().size == 64
+expect Conventions { direction: [:ahead, :behind] }.choices().size == 64
+expect Conventions { week_start: [:monday, :sunday], direction: [:ahead] }.choices().size == 64

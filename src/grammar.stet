@@ -1,6 +1,8 @@
 // Finds the phrases in a paragraph's tokens. PHRASES.md describes them for users.
 import time
-import ./phrases { Anchor, Chain, Count, Counted, Grain, Length, Ordinal, Phrase, Step, Way, Which }
+import ./phrases {
+  Anchor, Chain, Count, Counted, Grain, Length, Ordinal, Period, Phrase, Step, Unit, Way, Which,
+}
 import ./tokens { Token }
 import ./words { Cursor }
 

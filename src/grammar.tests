@@ -9,7 +9,7 @@ fn found(line: Str) -> Text {
   find(all)
     .map(each_found => {
       words = line[all[each_found.start].start..all[each_found.end - 1].end]
-      "{words} = {readings.resolve(each_found.phrase, heading, Conventions {}.choices()).label()}"
+      "{words} = {readings.resolve(each_found.phrase, heading, Conventions { direction: [:ahead, :recent] }.choices()).label()}"
     })
     .join("; ")
 }
@@ -195,4 +195,18 @@ test "a list shares its week, month or year" {
     == "Friday = Fri 2027-01-08; Monday next week = Mon 2027-01-11"
   expect found("the 1st, the 8th and the 15th of March 2028")
     == "the 1st = Wed 2028-03-01; the 8th = Wed 2028-03-08; the 15th of March 2028 = Wed 2028-03-15"
+}
+
+test "office shorthand" {
+  expect_meaning(each("EOD", "close of business", "the end of the day"), "Wed 2027-01-06")
+  expect_meaning(each("EOD Friday", "end of day on Friday"), "Fri 2027-01-08")
+  expect_meaning(each("EOM", "month-end", "end of month"), "Sun 2027-01-31")
+  expect_meaning("a week before year end", "Fri 2027-12-24")
+  expect_meaning("2028-Q2", "Sat 2028-04-01 to Fri 2028-06-30")
+}
+
+test "a period can roll from the note" {
+  expect found("over the next week") == "the next week = Wed 2027-01-06 to Wed 2027-01-13"
+  expect_meaning("within the next month", "Wed 2027-01-06 to Sat 2027-02-06")
+  expect_meaning("the past week", "Wed 2026-12-30 to Wed 2027-01-06")
 }

@@ -4,6 +4,7 @@ import ./grammar { Found }
 import ./headings { Above, Style }
 import ./phrases { Phrase }
 import ./readings { Resolution }
+import ./sentences { Extent, Tense }
 import ./tokens { Token }
 import ./words { Cursor }
 
@@ -14,8 +15,8 @@ const wrapped_line_bytes = 50
 pub data Finding { start: Int, end: Int, resolution: Resolution }
 
 type Scanner {
-  choices: List<Choice>,
-  written: Phrase? = none,  // the date of the current note
+  choices: List<List<Choice>>,  // for each Tense
+  written: Phrase? = none,      // the date of the current note
   style: Style? = none,
   passage: List<Token> = [],  // the latest lines, while a phrase may still run on from them
   findings: List<Finding> = [],
@@ -24,7 +25,9 @@ type Scanner {
 // The findings are in the order of the text. A heading's own date is only among them if it's
 // doubtful.
 pub fn scan(text: [u8], conventions: Conventions) -> List<Finding> {
-  var scanner = Scanner { choices: conventions.choices() }, offset = 0, above_size = 0
+  var scanner = Scanner { choices: Tense.all.map(tense => tense.choices(conventions)) }
+  var offset = 0
+  var above_size = 0
   var above = Above.gap
   for line in text.split('\n') {
     line_tokens = tokens.split(line, offset)
@@ -89,8 +92,11 @@ fn Scanner.end_passage(edit self) {
 // `own_date` is the token at which a heading's date starts.
 fn Scanner.add_findings(edit self, passage: [Token], own_date: Int?) {
   for found in grammar.find(passage) {
+    extent = Extent { start: found.start, end: found.end }
+    sentence = sentences.around(passage, extent)
+    choices = @choices[Int(sentences.tense(passage, sentence, extent))]
     is_heading = own_date == found.start
-    resolution = readings.resolve(found.phrase, if is_heading { none } else { @written }, @choices)
+    resolution = readings.resolve(found.phrase, if is_heading { none } else { @written }, choices)
     if is_heading and not resolution.is_doubtful() { continue }
     @findings.push(Finding {
       start: passage[found.start].start,

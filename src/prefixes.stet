@@ -40,6 +40,11 @@ fn offset(edit cursor: Cursor) -> List<Step>? {
 
 // "The end of", "early", "mid-", "the second half of".
 fn part(edit cursor: Cursor) -> List<Step>? {
+  if eat_end_of_day(edit cursor) {
+    cursor.skip(["on"])
+    return [:part(:end)]
+  }
+
   is_expected = follows_date_word(cursor)
   cursor.skip(["the"])
   if cursor.eat_any(["start of", "beginning of"]) { return [:part(:start)] }

@@ -122,7 +122,9 @@ fn push_word(edit tokens: List<Token>, word: [u8], start: Int) {
   loop {
     (piece, rest) = word[at..].cut_bytes(separator)
     part = simple(piece, start + at)
-    is_plain = part.kind != :word or part.text.bytes.all(byte => byte.is_letter())
+    is_plain = part.kind != :word
+      or part.text is "q1" | "q2" | "q3" | "q4"
+      or part.text.bytes.all(byte => byte.is_letter())
     if not is_plain or (separator == "/" and (part.kind != :word or parts.size > 2)) {
       return tokens.push(whole)
     }

@@ -1,0 +1,74 @@
+// The sentence around a phrase, and what its tense says about a name such as "Monday".
+import ./conventions { Choice, Conventions, Direction }
+import ./tokens { Token }
+
+// In a long sentence, only this many tokens on each side of a phrase are looked at or quoted.
+const reach = 16
+
+// The tokens from `start` up to `end`.
+pub data Extent { start: Int, end: Int }
+
+pub fn around(tokens: [Token], phrase: Extent) -> Extent {
+  var start = phrase.start, end = phrase.end
+  while start > max(phrase.start - reach, 0) and not ends_sentence(tokens[start - 1]) { start -= 1 }
+  while end < min(phrase.end + reach, tokens.size) and not ends_sentence(tokens[end - 1]) {
+    end += 1
+  }
+
+  Extent { start, end }
+}
+
+fn ends_sentence(token: Token) -> Bool { token.text is "." | "!" | "?" | ";" }
+
+pub type Tense = future | past | unclear
+
+// The tense is only a guess, so no tense rules out the date that's ahead.
+fn Tense.directions(self) -> List<Direction> {
+  claim result.has(:ahead)
+
+  match self {
+    :future => [:ahead]
+    :past => [:ahead, :behind]
+    :unclear => [:ahead, :recent]
+  }
+}
+
+pub fn Tense.choices(self, conventions: Conventions) -> List<Choice> {
+  if not conventions.direction.is_empty() { return conventions.choices() }
+  Conventions { ..conventions, direction: @directions() }.choices()
+}
+
+// A verb such as "will" or "was" counts for more than a hint such as "by" or an "-ed", and the
+// nearest word before the phrase counts for more than any after it.
+pub fn tense(tokens: [Token], sentence: Extent, phrase: Extent) -> Tense {
+  before = tokens[sentence.start..phrase.start]
+  after = tokens[phrase.end..sentence.end]
+  before.filter_map(verb_tense).last()
+    else before.filter_map(hinted_tense).last()
+    else after
+      .filter_map(token => verb_tense(token) else if is_past_form(token) { :past } else { none })
+      .first()
+    else :unclear
+}
+
+fn verb_tense(token: Token) -> Tense? {
+  match token.text {
+    "will" | "won't" | "shall" | "must" | "should" => :future
+    "was" | "were" | "had" | "did" | "wasn't" | "weren't" | "hadn't" | "didn't" | "since" => :past
+    else => if token.text.ends_with("'ll") { :future } else { none }
+  }
+}
+
+fn hinted_tense(token: Token) -> Tense? {
+  if token.text is "by" | "due" | "until" | "deadline" | "to" | "for" { return :future }
+  if is_past_form(token) { :past } else { none }
+}
+
+fn is_past_form(token: Token) -> Bool {
+  is_regular =
+    token.text.size > 3 and token.text.ends_with("ed") and not token.text.ends_with("eed")
+  is_regular
+    or token.text is "met" | "sent" | "went" | "came" | "saw" | "said" | "told" | "spoke" | "wrote"
+      | "got" | "took" | "gave" | "made" | "left" | "held" | "paid" | "began" | "broke" | "ran"
+      | "found" | "done" | "been"
+}
