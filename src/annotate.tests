@@ -80,13 +80,20 @@ test "a sentence in the past tense also gets the date that's behind" {
 }
 
 test "a promise only gets the date that's ahead" {
-  sentence =
-    each("We met. Ship by ###", "We'll send the revised plan on ###", "Postponed to ###", "Due ###")
+  sentence = each(
+    "We met. Ship by ###",
+    "We'll send the revised plan on ###",
+    "Postponed until ###",
+    "Due by ###",
+  )
   expect_annotated("# 2027-01-06\n" + sentence.replace("###", "20 December [= Mon 2027-12-20]"))
 }
 
 test "with no tense, a month that has just ended is offered too" {
-  expect_annotated("# 2027-01-06\nThe invoice of 20 December [= Sun 2026-12-20 or Mon 2027-12-20]")
+  sentence = each("The invoice of ###", "Due ###", "Moved to ###", "We'll send the figures for ###")
+  expect_annotated(
+    "# 2027-01-06\n" + sentence.replace("###", "20 December [= Sun 2026-12-20 or Mon 2027-12-20]")
+  )
 }
 
 test "another sentence's tense doesn't count" {

@@ -43,12 +43,16 @@ pub fn Tense.choices(self, conventions: Conventions) -> List<Choice> {
 pub fn tense(tokens: [Token], sentence: Extent, phrase: Extent) -> Tense {
   before = tokens[sentence.start..phrase.start]
   after = tokens[phrase.end..sentence.end]
-  before.filter_map(verb_tense).last()
+  guess = before.filter_map(verb_tense).last()
     else before.filter_map(hinted_tense).last()
     else after
       .filter_map(token => verb_tense(token) else if is_past_form(token) { :past } else { none })
       .first()
     else :unclear
+
+  // "We'll send the figures for December" may well be about the past.
+  is_topic = before.last()?.text is some("for" | "from" | "of")
+  if guess == :future and is_topic { :unclear } else { guess }
 }
 
 fn verb_tense(token: Token) -> Tense? {
@@ -60,7 +64,8 @@ fn verb_tense(token: Token) -> Tense? {
 }
 
 fn hinted_tense(token: Token) -> Tense? {
-  if token.text is "by" | "due" | "until" | "deadline" | "to" | "for" { return :future }
+  if token.text is "by" | "until" { return :future }
+  if token.text is "to" | "for" | "due" | "deadline" { return :unclear }
   if is_past_form(token) { :past } else { none }
 }
 
