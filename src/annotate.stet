@@ -7,7 +7,7 @@ pub fn annotate(text: [u8], conventions: Conventions) -> List<u8> {
   claim brackets.without_brackets(result) == text
 
   added = notes.scan(text, conventions).map(finding => {
-    Bracket { at: finding.end, label: concat([" ", finding.resolution.label()]) }
+    Bracket { at: finding.phrase.end, label: concat([" ", finding.resolution.label()]) }
   })
 
   brackets.add(text, added)

@@ -4,11 +4,14 @@ import io
 import ./annotate { annotate }
 import ./brackets
 import ./conventions { Conventions }
+import ./listing
 
 // Finds date phrases in dated notes, and works out the dates that they mean.
 type Command =
   | annotate(file: cli.FileOrDash?)  // print the notes with a bracket after each phrase
-  | strip(file: cli.FileOrDash?)     // print the notes without the added brackets
+  // list every phrase in date order, with ? before doubtful ones
+  | list(files: List<cli.FileOrDash>)
+  | strip(file: cli.FileOrDash?)  // print the notes without the added brackets
 
 Command is cli.Cli
 
@@ -17,9 +20,20 @@ fn read(file: cli.FileOrDash?) -> List<u8> {
   reader.read_all()
 }
 
+fn list(files: [cli.FileOrDash], conventions: Conventions) -> List<u8> {
+  var entries = List<listing.Entry>()
+  if files.is_empty() { entries = listing.entries("-", read(none), conventions) }
+  for file in files {
+    entries.append(listing.entries(file.text(), read(file), conventions))
+  }
+
+  listing.report(entries).into_bytes()
+}
+
 fn run(command: Command) -> List<u8> {
   match command {
     :annotate(file) => annotate(read(file), Conventions {})
+    :list(files) => list(files, Conventions {})
     :strip(file) => brackets.remove(read(file))
   }
 }

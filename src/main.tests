@@ -13,6 +13,17 @@ test "annotate prints the notes with their dates" with scenarios {
   })
 }
 
+test "list merges its files" with scenarios {
+  with_files([("a", "# 2027-01-06\nnext month"), ("b", "# 2027-01-20\n\ntomorrow")], () => {
+    expect run_command("list a b") == CommandResult {
+      stdout: "  Thu 2027-01-21\n    b:3: «tomorrow»\n  Mon 2027-02-01 to Sun 2027-02-28\n    a:2: «next month»\n",
+    }
+
+    expect run_command("list", input: "no dates") == CommandResult {}
+    expect run_command("list a x").exit_code == 2
+  })
+}
+
 test "strip reads a file or standard input" with scenarios {
   with_files([("notes", "today [= Wed 2027-01-06].\r\n")], () => {
     expect run_command("strip notes") == CommandResult { stdout: "today.\r\n" }

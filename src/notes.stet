@@ -11,8 +11,8 @@ import ./words { Cursor }
 // A line that's this long may have been wrapped in the middle of a phrase.
 const wrapped_line_bytes = 50
 
-// A phrase that takes up the bytes from `start` up to `end`.
-pub data Finding { start: Int, end: Int, resolution: Resolution }
+// The extents count bytes of the text.
+pub data Finding { phrase: Extent, sentence: Extent, resolution: Resolution }
 
 type Scanner {
   choices: List<List<Choice>>,  // for each Tense
@@ -99,9 +99,13 @@ fn Scanner.add_findings(edit self, passage: [Token], own_date: Int?) {
     resolution = readings.resolve(found.phrase, if is_heading { none } else { @written }, choices)
     if is_heading and not resolution.is_doubtful() { continue }
     @findings.push(Finding {
-      start: passage[found.start].start,
-      end: passage[found.end - 1].end,
+      phrase: bytes_of(passage, extent),
+      sentence: bytes_of(passage, sentence),
       resolution,
     })
   }
+}
+
+fn bytes_of(passage: [Token], extent: Extent) -> Extent {
+  Extent { start: passage[extent.start].start, end: passage[extent.end - 1].end }
 }

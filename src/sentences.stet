@@ -5,7 +5,7 @@ import ./tokens { Token }
 // In a long sentence, only this many tokens on each side of a phrase are looked at or quoted.
 const reach = 16
 
-// The tokens from `start` up to `end`.
+// The tokens, or the bytes, from `start` up to `end`.
 pub data Extent { start: Int, end: Int }
 
 pub fn around(tokens: [Token], phrase: Extent) -> Extent {

@@ -1,0 +1,37 @@
+import ./annotate { annotate }
+
+fn listed(text: [u8]) -> Text { report(entries("notes", text, Conventions {})) }
+
+const sample = """
+  # 2027-01-06
+  Ann is away. She will send it a week
+  from tomorrow, at noon.
+  Bob: 30 February, or else next Friday.
+
+  # 2027-01-13
+  Call them tomorrow! Sign on Thursday the 15th.
+  """
+
+test "phrases are in date order, ties are in the text's order, and doubtful ones are marked" {
+  expect listed(sample) == """
+    ? Fri 2027-01-08 or Fri 2027-01-15
+        notes:4: Bob: 30 February, or else «next Friday».
+      Thu 2027-01-14
+        notes:2: She will send it «a week from tomorrow», at noon.
+      Thu 2027-01-14
+        notes:7: Call them «tomorrow»!
+    ? Fri 2027-01-15 (! not a Thursday)
+        notes:7: Sign on «Thursday the 15th».
+    ? ! no such date
+        notes:4: Bob: «30 February», or else next Friday.
+
+    """
+}
+
+test "annotated notes give the same list" {
+  expect listed(annotate(sample, Conventions {})) == listed(sample)
+}
+
+test "a note can't send codes to the terminal" {
+  expect not listed("2027-01-06\n\u{1b}[2J today").contains("\u{1b}")
+}
