@@ -1,6 +1,7 @@
 // The points on which English speakers differ. A user's Conventions allow one or more answers to
 // each point, and a Choice takes one answer to each. A phrase is read once for each Choice, so all
 // the parts of a nested phrase are read in the same way.
+import cli
 import ./calendar { Month, Weekday }
 
 // Whether "next Friday" is the first one to come, or the one in the calendar's next week.
@@ -32,15 +33,35 @@ pub data Choice {
   year_name: YearName,
 }
 
+// Each option can be repeated, to allow several readings.
 pub data Conventions {
+  // "next Friday" is the first to come (nearest), or the one in next week (calendar)
   next: List<NextRule> = [:nearest, :calendar],
+  // the first day of a week
   week_start: List<Weekday> = [:monday],
+  // "the end of the week" is its last working day (work), or its seventh day (full)
   week_edges: List<WeekEdges> = [:work, :full],
+  // 3/4 is 3 April (dmy), or March 4 (mdy)
   date_order: List<DateOrder> = [:dmy, :mdy],
+  // what "Friday" means on a Friday
   same_day: List<SameDay> = [:today, :week_away],
-  direction: List<Direction> = [],  // If it's empty, each sentence's tense decides.
+  // where to look for "Friday", "the 15th" or "March"; without this, the sentence's tense decides
+  direction: List<Direction> = [],
+  // the first month of Q1 and of the fiscal year
   year_start: List<Month> = [:january],
+  // whether the year in "Q1 2028" is the one that the fiscal year starts in or ends in
   year_name: List<YearName> = [:start, :end],
+}
+
+pub Conventions is cli.Cli {
+  next as "--next",
+  week_start as "--week-start",
+  week_edges as "--week-edges",
+  date_order as "--date-order",
+  same_day as "--same-day",
+  direction as "--direction",
+  year_start as "--year-start",
+  year_name as "--year-name"
 }
 
 pub spec fn Conventions.allows(self, choice: Choice) -> Bool {

@@ -8,9 +8,10 @@ import ./listing
 
 // Finds date phrases in dated notes, and works out the dates that they mean.
 type Command =
-  | annotate(file: cli.FileOrDash?)  // print the notes with a bracket after each phrase
+  // print the notes with a bracket after each phrase
+  | annotate(file: cli.FileOrDash?, Conventions)
   // list every phrase in date order, with ? before doubtful ones
-  | list(files: List<cli.FileOrDash>)
+  | list(files: List<cli.FileOrDash>, Conventions)
   | strip(file: cli.FileOrDash?)  // print the notes without the added brackets
 
 Command is cli.Cli
@@ -32,8 +33,17 @@ fn list(files: [cli.FileOrDash], conventions: Conventions) -> List<u8> {
 
 fn run(command: Command) -> List<u8> {
   match command {
-    :annotate(file) => annotate(read(file), Conventions {})
-    :list(files) => list(files, Conventions {})
+    :annotate(file, conventions) => {
+      text = read(file)
+      if brackets.remove(text).size < text.size {
+        io.print_error(
+          "datephrases: the notes already have [= brackets]; to replace them, strip them first"
+        )
+      }
+
+      annotate(text, conventions)
+    }
+    :list(files, conventions) => list(files, conventions)
     :strip(file) => brackets.remove(read(file))
   }
 }
