@@ -1,3 +1,5 @@
+import ./listing
+
 // Each case is written as its annotated text, and the input is that text without its brackets.
 fn expect_annotated(expected: Str) {
   expect annotate(brackets.remove(expected), Conventions {}).utf8_lossy() == expected
@@ -103,4 +105,27 @@ test "another sentence's tense doesn't count" {
 test "a direction that the user gives is used whatever the tense" {
   expect annotate("# 2027-01-06\nIt will be Monday", Conventions { direction: [:behind] })
     .ends_with("Monday [= Mon 2027-01-04]")
+}
+
+const vocabulary: [Str; 56] = [
+  "the", "a", "of", "in", "on", "by", "from", "after", "before", "ago", "within", "between", "and",
+  "or", "to", "through", "next", "last", "this", "end", "mid", "early", "first", "second", "day",
+  "days", "week", "month", "quarter", "year", "weekend", "working", "today", "Friday", "March",
+  "Q1", "EOD", "0", "2", "31st", "2027", "9999", "999999999", "3/4", "0000-01-01", "9999-12-31",
+  "-", ",", "(", ")", ".", "\n", "\n# ", "[=", "]", "’",
+]
+
+type WordNumber = Int where 0 <= it < 56
+
+test "any jumble of date words comes back, and is listed" (
+  words: List<(WordNumber, Bool)>,
+  is_early: Bool,
+) {
+  var text = if is_early { "# 0000-01-01\n" } else { "# 9999-12-31\n" }
+  for (word, is_joined) in words {
+    text.add("{if is_joined and word > 45 { "" } else { " " }}{vocabulary[word]}")
+  }
+
+  expect brackets.remove(annotate(text, Conventions {})) == text.bytes
+  _ = listing.report(listing.entries("notes", text, Conventions {}))
 }

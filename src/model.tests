@@ -1,0 +1,247 @@
+// Compares annotate with a slow model, which is written from PHRASES.md. The model turns over the
+// calendar's pages one at a time, and calls nothing of the program's or of the time library's.
+import ./annotate { annotate }
+import ./conventions { Conventions }
+
+data Page { year: Int, month: Int, day: Int, weekday: Int }  // Monday is 0.
+data Days { first: Page, last: Page }
+
+const weekday_names: [Str; 7] = [
+  "Monday", "Tuesday", "Wednesday", "Thursday", "Friday", "Saturday", "Sunday",
+]
+
+fn month_size(year: Int, month: Int) -> Int {
+  is_leap = year % 400 == 0 or (year % 4 == 0 and year % 100 != 0)
+  [31, if is_leap { 29 } else { 28 }, 31, 30, 31, 30, 31, 31, 30, 31, 30, 31][month - 1]
+}
+
+// `way` is 1 or -1.
+fn Page.turn(self, way: Int) -> Page {
+  weekday = (@weekday + 7 + way) % 7
+  if 1 <= @day + way <= month_size(@year, @month) {
+    return Page { ..self, day: @day + way, weekday }
+  }
+
+  month = (@month + 11 + way) % 12 + 1
+  year = if month == @month + way { @year } else { @year + way }
+  Page { year, month, day: if way == 1 { 1 } else { month_size(year, month) }, weekday }
+}
+
+// The first page that's wanted, starting with this one.
+fn Page.seek(self, way: Int, is_wanted: fn(Page) -> Bool) -> Page {
+  var page = self
+  while not is_wanted(page) { page = page.turn(way) }
+  page
+}
+
+// The nth page that's wanted, leaving out this one.
+fn Page.nth(self, count: Int, way: Int, is_wanted: fn(Page) -> Bool) -> Page {
+  var page = self
+  for _ in 0..count { page = page.turn(way).seek(way, is_wanted) }
+  page
+}
+
+fn Page.key(self) -> Int { (@year * 100 + @month) * 100 + @day }
+
+fn Page.iso(self) -> Text { "{@year}-{@month.zero_pad(2)}-{@day.zero_pad(2)}" }
+
+fn Page.label(self) -> Text { "{weekday_names[@weekday].first_bytes(3)} {@iso()}" }
+
+fn one(page: Page) -> Days { Days { first: page, last: page } }
+
+type Small = Int where 1 <= it <= 3
+type WeekdayNumber = Int where 0 <= it <= 6
+type DayNumber = Int where 1 <= it <= 28
+type Period = week | month | quarter
+
+table Which | way: Int {
+  last      | -1
+  this      | 0
+  next      | 1
+}
+
+table Way | way: Int {
+  before  | -1
+  after   | 1
+}
+
+data Rules { by_calendar: Bool, from_sunday: Bool, from_february: Bool, working_week: Bool }
+
+fn Rules.begins(self, period: Period, page: Page) -> Bool {
+  match period {
+    :week => page.weekday == if @from_sunday { 6 } else { 0 }
+    :month => page.day == 1
+    :quarter => page.day == 1 and page.month % 3 == if @from_february { 2 } else { 1 }
+  }
+}
+
+// The period that holds a page, or the one before or after that.
+fn Rules.period(self, period: Period, page: Page, way: Int) -> Days {
+  start = page.seek(-1, p => @begins(period, p))
+  first = start.nth(way.abs(), way, p => @begins(period, p))
+  Days { first, last: first.nth(1, 1, p => @begins(period, p)).turn(-1) }
+}
+
+type Inner =
+  | tomorrow
+  | weekday(Which, WeekdayNumber)
+  | day(DayNumber)
+  | period(Which, Period)
+  | last_working_day(Which, Period)
+  | end(Which, Period)
+  | nth_weekday(Small, WeekdayNumber, Which)
+
+type Outer =
+  | days(Small, Way)
+  | working_days(Small, Way)
+  | weeks(Small, Way)
+  | months(Small, Way)
+  | weekday(WeekdayNumber, Way)
+  | period(Period, Way)
+
+fn Inner.words(self) -> Text {
+  match self {
+    :tomorrow => "tomorrow"
+    :weekday(which, weekday) => "{which.name} {weekday_names[weekday]}"
+    :day(day) => "the {day}{if day is 1 | 21 { "st" } else if day is 2 | 22 { "nd" } else if day is 3 | 23 { "rd" } else { "th" }}"
+    :period(which, period) => "{which.name} {period.name}"
+    :last_working_day(which, period) => "the last working day of {which.name} {period.name}"
+    :end(which, period) => "the end of {which.name} {period.name}"
+    :nth_weekday(nth, weekday, which) =>
+      "the {["first", "second", "third"][nth - 1]} {weekday_names[weekday]} of {which.name} month"
+  }
+}
+
+fn Inner.days(self, today: Page, rules: Rules) -> Days {
+  match self {
+    :tomorrow => one(today.turn(1))
+    :weekday(which, weekday) if rules.by_calendar =>
+      one(rules.period(:week, today, which.way).first.seek(1, p => p.weekday == weekday))
+    :weekday(:this, weekday) => one(today.seek(1, p => p.weekday == weekday))
+    :weekday(which, weekday) => one(today.nth(1, which.way, p => p.weekday == weekday))
+    :day(day) => one(today.seek(1, p => p.day == day))
+    :period(which, period) => rules.period(period, today, which.way)
+    :last_working_day(which, period) =>
+      one(rules.period(period, today, which.way).last.seek(-1, p => p.weekday < 5))
+    :end(which, period) => one(
+      rules.period(period, today, which.way).last
+        .seek(-1, p => p.weekday < 5 or period != :week or not rules.working_week)
+    )
+    :nth_weekday(nth, weekday, which) => one(
+      rules.period(:month, today, which.way).first.turn(-1).nth(nth, 1, p => p.weekday == weekday)
+    )
+  }
+}
+
+fn Outer.words(self) -> Text {
+  match self {
+    :days(count, way) => "{count} days {way.name}"
+    :working_days(count, way) => "{count} working days {way.name}"
+    :weeks(count, way) => "{["a week", "two weeks", "three weeks"][count - 1]} {way.name}"
+    :months(count, way) => "{count} months {way.name}"
+    :weekday(weekday, way) => "the {weekday_names[weekday]} {way.name}"
+    :period(period, way) => "the {period.name} {way.name}"
+  }
+}
+
+fn Days.edge(self, way: Way) -> Page {
+  if way == :after { @last } else { @first }
+}
+
+fn Outer.apply(self, inner: Days, rules: Rules) -> Days {
+  match self {
+    :days(count, way) => one(inner.edge(way).nth(count, way.way, _ => true))
+    :working_days(count, way) => one(inner.edge(way).nth(count, way.way, p => p.weekday < 5))
+    :weeks(count, way) => one(inner.edge(way).nth(count * 7, way.way, _ => true))
+    :months(count, way) => {
+      day = inner.edge(way).day
+      one(inner.edge(way).nth(count, way.way, p => p.day == min(day, month_size(p.year, p.month))))
+    }
+    :weekday(weekday, way) => one(inner.edge(way).nth(1, way.way, p => p.weekday == weekday))
+    :period(period, way) => rules.period(period, inner.edge(way), way.way)
+  }
+}
+
+// Which answers to a yes-or-no question the user allows.
+table Allowed | answers: List<Bool> {
+  no          | [false]
+  yes         | [true]
+  both        | [false, true]
+}
+
+data Options {
+  by_calendar: Allowed,
+  from_sunday: Allowed,
+  from_february: Allowed,
+  working_week: Allowed,
+}
+
+fn Options.rules(self) -> List<Rules> {
+  var all = List<Rules>()
+  for by_calendar in @by_calendar.answers {
+    for from_sunday in @from_sunday.answers {
+      for from_february in @from_february.answers {
+        for working_week in @working_week.answers {
+          all.push(Rules { by_calendar, from_sunday, from_february, working_week })
+        }
+      }
+    }
+  }
+
+  all
+}
+
+fn Options.conventions(self) -> Conventions {
+  Conventions {
+    next: @by_calendar.answers.map(yes => if yes { :calendar } else { :nearest }),
+    week_start: @from_sunday.answers.map(yes => if yes { :sunday } else { :monday }),
+    year_start: @from_february.answers.map(yes => if yes { :february } else { :january }),
+    week_edges: @working_week.answers.map(yes => if yes { :work } else { :full }),
+  }
+}
+
+// These notes are written from 2027 to 2030, which has a leap year in it.
+type Age = Int where 0 <= it <= 1460
+data Note { age: Age, inner: Inner, outers: List<Outer> }
+
+fn Note.today(self) -> Page {
+  Page { year: 2027, month: 1, day: 1, weekday: 4 }.nth(@age, 1, _ => true)
+}
+
+fn Note.label(self, options: Options) -> Text {
+  today = @today()
+  var readings = options.rules().map(rules => {
+    var days = @inner.days(today, rules)
+    for outer in reverse @outers { days = outer.apply(days, rules) }
+    days
+  })
+
+  readings.sort_by(days => (days.first.key(), days.last.key()))
+  readings.dedup()
+  readings
+    .map(days => if days.first == days.last {
+      days.first.label()
+    } else {
+      "{days.first.label()} to {days.last.label()}"
+    })
+    .join(" or ")
+}
+
+test "nested phrases in several notes match the model" (notes: List<Note>, options: Options) {
+  var text = "", expected = ""
+  for note in notes {
+    words = (note.outers.map(outer => outer.words()) + [note.inner.words()]).join(" ")
+    text.add("# {note.today().iso()}\nAnn will ship it {words}.\n")
+    expected.add("# {note.today().iso()}\nAnn will ship it {words} [= {note.label(options)}].\n")
+  }
+
+  expect annotate(text, options.conventions()).utf8_lossy() == expected
+}
+
+test "a weekday is flagged just when it contradicts its date" (age: Age, weekday: WeekdayNumber) {
+  page = Note { age, inner: :tomorrow, outers: [] }.today()
+  words = "{weekday_names[weekday]} {page.iso()}"
+  flag = if weekday == page.weekday { "" } else { " (! not a {weekday_names[weekday]})" }
+  expect annotate("by {words}", Conventions {}).utf8_lossy()
+    == "by {words} [= {page.label()}{flag}]"
+}
