@@ -4,7 +4,7 @@ part of grammar
 
 // `outer` is the step whose words come just before. After one, a date is expected.
 fn eat_anchor(edit cursor: Cursor, outer: Step?) -> Chain? {
-  is_expected = outer is not none or follows_date_word(cursor)
+  is_expected = outer is not none or follows_date_word(cursor) or is_paired(cursor)
   cursor.attempt(c => named_day(edit c, outer))
     else cursor.attempt(c => figures(edit c, is_expected))
     else cursor.attempt(c => after_next(edit c))
@@ -92,6 +92,20 @@ fn qualified(edit cursor: Cursor, outer: Step?) -> Chain? {
 
 // "In two weeks", "within a month", "three days ago", "the next ten days".
 fn counted_from_today(edit cursor: Cursor) -> Chain? {
+  if cursor.eat("this time") {
+    way: Way = if cursor.eat("next") {
+      :after
+    } else if cursor.eat("last") {
+      :before
+    } else {
+      return none
+    }
+
+    unit = try Unit.from_name(cursor.peek())
+    cursor.at += 1
+    return from_today([:shift(Length { least: 1, most: 1, unit }, way)])
+  }
+
   if cursor.eat("in") {
     lengths = try eat_lengths(edit cursor)
     _ = cursor.eat_any(["time", "' time"])
@@ -140,10 +154,10 @@ fn rolling_period(edit cursor: Cursor) -> Chain? {
 // "EOD", "EOM", "year-end", "2027-Q3".
 fn shorthand(edit cursor: Cursor) -> Chain? {
   if eat_end_of_day(edit cursor) { return alone(:days_away(0)) }
-  if cursor.peek().size == 4 and cursor.eat_number() is some(number) {
+  if cursor.attempt(c => year(edit c, :quarter_in(1))) is some(named) {
     cursor.skip(["-"])
-    quarter = try cursor.eat_quarter()
-    return Chain { anchor: :year(try time.Year.of(number)), steps: [:quarter_in(quarter)] }
+    if not cursor.peek().starts_with("q") { return none }
+    return Chain { anchor: named.anchor, steps: [:quarter_in(try cursor.eat_quarter())] }
   }
 
   if cursor.eat("midweek") {
@@ -195,7 +209,7 @@ fn weekday_alone(edit cursor: Cursor, is_expected: Bool) -> Chain? {
 fn month_alone(edit cursor: Cursor, outer: Step?, is_expected: Bool) -> Chain? {
   is_date = outer is not none
     or cursor.peek(-1) is "in" | "during"
-    or (is_expected and cursor.peek() != "jan")
+    or (is_expected and (cursor.peek() != "jan" or is_paired(cursor)))
   month = try cursor.eat_month()
   if outer is not some(:days_in(_, _))
       and cursor.attempt(c => days_after_month(edit c)) is some(days) {

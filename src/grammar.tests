@@ -210,3 +210,16 @@ test "a period can roll from the note" {
   expect_meaning("within the next month", "Wed 2027-01-06 to Sat 2027-02-06")
   expect_meaning("the past week", "Wed 2026-12-30 to Wed 2027-01-06")
 }
+
+test "phrases whose halves would each give a wrong date" {
+  expect_meaning("Friday in two weeks", "Fri 2027-01-22")
+  expect_meaning("Tuesday week", "Tue 2027-01-19")
+  expect_meaning("this time next year", "Thu 2028-01-06")
+  expect_meaning("a few days after Friday", "Sun 2027-01-10 to Wed 2027-01-13")
+  expect_meaning("FY28 Q1", "Sat 2028-01-01 to Fri 2028-03-31")
+  expect found("Mon-Fri") == "Mon-Fri = Mon 2027-01-11 to Fri 2027-01-15"
+  expect found("Jan-Mar 2028") == "Jan-Mar 2028 = Sat 2028-01-01 to Fri 2028-03-31"
+  expect found("30 March - 2 April 2028")
+    == "30 March = Thu 2028-03-30; 2 April 2028 = Sun 2028-04-02"
+  expect found("in March or April").ends_with("; April = Thu 2027-04-01 to Fri 2027-04-30")
+}

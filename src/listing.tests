@@ -6,7 +6,7 @@ const sample = """
   # 2027-01-06
   Ann is away. She will send it a week
   from tomorrow, at noon.
-  Bob: 30 February, or else next Friday.
+  - Bob: 30 February, or else next Friday.
 
   # 2027-01-13
   Call them tomorrow! Sign on Thursday the 15th.

@@ -102,7 +102,7 @@ fn period_of(edit cursor: Cursor) -> List<Step>? {
   if cursor.eat("month of") { [:holding(:month)] } else { none }
 }
 
-// The weekday of "Friday next week", or of "Friday, 15 January".
+// The weekday of "Friday next week", "Friday in two weeks" or "Friday, 15 January".
 fn weekday_of(edit cursor: Cursor) -> List<Step>? {
   if is_some_other_day(cursor) { return none }
   which = if cursor.eat("this coming") { Which.next } else { cursor.eat_which() }
@@ -111,6 +111,14 @@ fn weekday_of(edit cursor: Cursor) -> List<Step>? {
   is_apart = cursor.eat_any([",", "("])
   if starts_date(cursor) { return [:check(weekday, which)] }
   if is_apart or which is not none { return none }
+  if cursor.sees(c => if c.eat("in") and c.eat_length()?.unit == :week {
+    some(true)
+  } else {
+    none
+  }) {
+    return [:weekday_in(weekday), :holding(:week)]
+  }
+
   cursor.skip(["of", "in"])
   [:weekday_in(weekday)]
 }

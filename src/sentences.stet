@@ -15,6 +15,7 @@ pub fn around(tokens: [Token], phrase: Extent) -> Extent {
     end += 1
   }
 
+  if start < phrase.start and tokens[start].text is "—" | "*" { start += 1 }  // a bullet
   Extent { start, end }
 }
 

@@ -23,13 +23,18 @@ fn eat_phrase(edit cursor: Cursor) -> Phrase? {
 
 fn eat_chain_and_suffix(edit cursor: Cursor) -> Chain? {
   var chain = try eat_chain(edit cursor)
-  if cursor.attempt(c => narrowing(edit c, chain.grain())) is some(step) { chain.steps.push(step) }
+  if cursor.attempt(c => narrowing(edit c, chain)) is some(step) { chain.steps.push(step) }
   if cursor.attempt(c => weekday_check(edit c, chain)) is some(step) { chain.steps.push(step) }
   chain
 }
 
-// "Next week on Friday", "next month on the 15th".
-fn narrowing(edit cursor: Cursor, grain: Grain) -> Step? {
+// "Next week on Friday", "next month on the 15th", "Tuesday week".
+fn narrowing(edit cursor: Cursor, chain: Chain) -> Step? {
+  if chain.steps.is_empty() and chain.anchor is :weekday(_, _) and cursor.eat("week") {
+    return if ends_noun(cursor) { :slide(Length { least: 1, most: 1, unit: :week }) } else { none }
+  }
+
+  grain = chain.grain()
   has_on = cursor.eat("on")
   if grain == :week {
     weekday = try cursor.eat_weekday()
@@ -67,7 +72,7 @@ fn weekday_check(edit cursor: Cursor, chain: Chain) -> Step? {
 fn share_along_lists(edit all: [Found], tokens: [Token]) {
   for i in reverse 1..all.size {
     between = tokens[all[i - 1].end..all[i].start].map(token => token.text)
-    is_list = between is ["and" | "or" | "to" | "until" | "," | "/"] | [",", "and" | "or"]
+    is_list = between is ["and" | "or" | "to" | "until" | "," | "/" | "—"] | [",", "and" | "or"]
     if is_list
         and all[i - 1].phrase.until is none
         and sharing(all[i - 1].phrase.chain, all[i].phrase.chain) is some(chain) {

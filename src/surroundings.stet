@@ -18,6 +18,19 @@ fn follows_date_word(cursor: Cursor) -> Bool {
     | "between"
 }
 
+// Whether a month's or a weekday's name is one of a pair: "Mon-Fri", or "in March or April".
+fn is_paired(cursor: Cursor) -> Bool {
+  (cursor.peek(1) is "-" | "/" and is_name(cursor.ahead(2)))
+    or (cursor.peek(-1) is "-" | "/" and is_name(cursor.ahead(-2)))
+    or (cursor.peek(-1) is "and" | "or"
+      and is_name(cursor.ahead(-2))
+      and (follows_date_word(cursor.ahead(-2)) or cursor.peek(-3) is "in" | "during"))
+}
+
+fn is_name(cursor: Cursor) -> Bool {
+  cursor.sees(c => c.eat_month()) or cursor.sees(c => c.eat_weekday())
+}
+
 // "Every Monday and Thursday", "the following Friday", "Black Friday".
 fn is_some_other_day(cursor: Cursor) -> Bool {
   var earlier = cursor.ahead(-1)

@@ -199,6 +199,10 @@ fn Cursor.eat_unit(edit self) -> Unit? {
 // "A week", "ten working days", "2-3 months" or "a day or two".
 pub fn Cursor.eat_length(edit self) -> Length? {
   @attempt(cursor => {
+    if cursor.eat("a few") {
+      return Length { least: 2, most: 5, unit: try cursor.eat_unit() }
+    }
+
     least = try cursor.eat_count()
     var most = if cursor.eat_any(["-", "to", "or"]) { try cursor.eat_count() } else { least }
     unit = try cursor.eat_unit()

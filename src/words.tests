@@ -26,7 +26,8 @@ test "ordinals and quarters" {
 test "lengths" {
   expect eaten("forty-five business days", c => c.eat_length())
     == (Length { least: 45, most: 45, unit: :working_day }, 5)
+  expect eaten("a few days", c => c.eat_length()) == (Length { least: 2, most: 5, unit: :day }, 3)
   expect eaten("2-3 weeks", c => c.eat_length()) == (Length { least: 2, most: 3, unit: :week }, 4)
   expect eaten("a day or two", c => c.eat_length()) == (Length { least: 1, most: 2, unit: :day }, 4)
-  expect eaten(each("a few days", "3-2 days", "two people"), c => c.eat_length()) == (none, 0)
+  expect eaten(each("several days", "3-2 days", "two people"), c => c.eat_length()) == (none, 0)
 }
