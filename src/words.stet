@@ -19,6 +19,7 @@ pub fn Cursor.ahead(self, offset: Int) -> Cursor { Cursor { tokens: @tokens, at:
 
 // Reads these words, if they come next. A hyphen may join them, as in "end-of".
 pub fn Cursor.eat(edit self, words: Str) -> Bool {
+  if not words.starts_with(@peek()) { return false }  // Nearly every call ends here.
   var offset = 0
   for word in words.split(' ') {
     if offset > 0 and word != "-" and @peek(offset) == "-" { offset += 1 }

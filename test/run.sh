@@ -2,5 +2,28 @@
 # Tries the built program, $PROGRAM, in an empty folder.
 set -eu
 
-printf 'caf\351 today [= Wed 2027-01-06]\r\n' | "$PROGRAM" strip > stripped
-printf 'caf\351 today\r\n' | cmp - stripped
+# Latin-1, a NUL, CR LF, a look-alike bracket and no final newline all come back.
+printf '# 2027-01-06\r\ncaf\351 \000 a [= b] by tomorrow\r\nnext Friday' > odd
+"$PROGRAM" annotate odd > annotated 2> warning
+grep -aqF 'by tomorrow [= Thu 2027-01-07]' annotated
+"$PROGRAM" strip annotated | cmp - odd
+
+# 40,000 notes, or about 5 MB.
+awk 'BEGIN {
+  for (i = 0; i < 40000; i++) {
+    printf "# %04d-%02d-%02d\n", 2000 + i % 97, 1 + i % 12, 1 + i % 28
+    print "Ann will send the draft a week from next Tuesday, and Bob will sign by the end of next quarter.\n"
+  }
+}' > many
+"$PROGRAM" annotate many | "$PROGRAM" strip | cmp - many
+"$PROGRAM" list many | grep -v '^    ' | cut -c7-16 > dates
+test "$(wc -l < dates)" -eq 80000
+LC_ALL=C sort -c dates
+
+# One phrase that's nested 100,000 deep.
+awk 'BEGIN { print "2027-01-06"; for (i = 0; i < 100000; i++) printf "the day after "; print "today" }' > deep
+"$PROGRAM" annotate deep | tail -c 25 | grep -qF 'today [= Mon 2300-10-22]'
+
+code=0
+"$PROGRAM" list missing 2> error || code=$?
+test "$code" -eq 2
