@@ -23,8 +23,8 @@ type Scanner {
 }
 
 // The findings are in the order of the text. A heading's own date is only among them if it's
-// doubtful.
-pub fn scan(text: [u8], conventions: Conventions) -> List<Finding> {
+// doubtful. Since this uses no port, they can't depend on the day on which it runs.
+pub fn scan(text: [u8], conventions: Conventions) -> List<Finding> uses nothing {
   var scanner = Scanner { choices: Tense.all.map(tense => tense.choices(conventions)) }
   var offset = 0
   var above_size = 0

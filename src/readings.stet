@@ -39,6 +39,20 @@ pub fn resolve(phrase: Phrase, heading: Phrase?, choices: [Choice]) -> Resolutio
     }
   }
 
+  claim if result is :dated(readings) {
+    every reading in readings { readings[0].days.first <= reading.days.first }
+  }
+
+  // A phrase that isn't marked can be relied on: no allowed choice gives it another date, or finds
+  // a wrong weekday in it.
+  claim if not result.is_doubtful() {
+    every choice in choices {
+      if outcome(phrase, heading, choice) is :dated(reading) {
+        reading.clashes.is_empty() and result is :dated([only]) and only == reading
+      }
+    }
+  }
+
   var readings = List<Reading>(), problem: Problem? = none
   for choice in choices {
     match outcome(phrase, heading, choice) {
