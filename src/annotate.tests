@@ -14,6 +14,7 @@ test "each form of heading starts a note" {
     "**1 March 2027**",
     "=== 1 Mar 2027 ===",
     "2027-03-01 Standup",
+    "# Offsite, 2027-03-01 through 2027-03-03",
     "\u{feff}2027-03-01\r",
   )
   expect_annotated("2027-01-06\ntoday [= Wed 2027-01-06]\n\n{heading}\ntoday [= Mon 2027-03-01]\n")

@@ -58,10 +58,10 @@ fn style_of(line: [Token], date: Found, above: Above, current: Style?) -> Style?
 }
 
 // A date with no year still begins a note. That note has no date, which is better than having the
-// date of the one before it.
+// date of the one before it. A range of dates counts as its first.
 fn is_calendar_date(phrase: Phrase) -> Bool {
   steps = phrase.chain.steps.filter(step => step is not :check(_, _))
-  phrase.until is none and match phrase.chain.anchor {
+  match phrase.chain.anchor {
     :iso(_, _, _) | :numeric(_, _, _) => steps.is_empty()
     :year(_) => steps is [:month_in(_), :days_in(_, _)]
     :month(_, none) => steps is [:days_in(_, _)]
