@@ -16,3 +16,22 @@
 4. I see every reading that my conventions allow, and none that they rule out.
 5. A weekday that contradicts its date is flagged, and so is a date that doesn't exist.
 6. The list has every phrase once, in date order, and every doubtful one is marked.
+
+## Other rules that a user would notice
+- An added bracket is a space, `[=`, a label and `]`, on one line. If the notes have ` [=` of their
+  own, `annotate` adds an empty bracket before the `=`, so that `strip` leaves theirs alone. So
+  annotating twice needs stripping twice, and gives a warning. `strip` on notes that were never
+  annotated removes anything of that shape.
+- A convention under which a phrase has no date is passed over if another gives one: 13/4 is in April.
+- A phrase with no date gets `!` and the reason, and comes last in the list.
+- Text above the first heading, or under a heading whose date is impossible or has no year, has no
+  date. Only full dates are resolved there. A `#` line with no date doesn't begin a note.
+- A heading's own date gets a bracket, and a place in the list, only if it's doubtful. If its weekday
+  is wrong, the note is counted from the date, and its phrases aren't marked for that.
+- If a heading has several dates, or a range, the note is counted from the first.
+- A phrase runs on to the next line if its line ends in a word such as "from" or "next", if the next
+  starts with one such as "of", or if it's long enough to have been wrapped (50 bytes). A blank
+  line or a bullet always ends it.
+- A year with two digits is from 2000 to 2099. Dates outside the years 0 to 9999 are flagged.
+- Phrases with the same dates are listed in the order of the files and their text. The list quotes
+  at most 16 words or marks on each side of a phrase.

@@ -1,0 +1,90 @@
+# The phrases
+
+Each example was written on **Wednesday 6 January 2027**, with the default conventions, after the
+word "by". X is any phrase, so they nest to any depth. Case doesn't matter, except that May, Sat,
+Sun and Wed need their capitals. Numbers can be figures, or words up to ninety-nine.
+
+## By themselves
+| Form | Example | Meaning |
+|-|-|-|
+| today, tonight, tomorrow, yesterday, this morning, last night, EOD, COB | `tomorrow` | Thu 2027-01-07 |
+| a weekday | `Friday` | Fri 2027-01-08 |
+| this, next or last, and a weekday, a month or "weekend" | `next Friday` | Fri 2027-01-08 or Fri 2027-01-15 |
+| this, next or last, and week, month, quarter, year or fiscal year | `next quarter` | Thu 2027-04-01 to Wed 2027-06-30 |
+| this coming, this past | `this coming Monday` | Mon 2027-01-11 |
+| after next, before last | `the week after next` | Mon 2027-01-18 to Sun 2027-01-24 |
+| the weekend | `the weekend` | Sat 2027-01-09 to Sun 2027-01-10 |
+| a day of the month | `the 15th` | Fri 2027-01-15 |
+| a date: 15 March, the 15th of March, Mar. 15, with or without a year | `March 15, 2028` | Wed 2028-03-15 |
+| a date in figures: 2027-03-15, 15/3/2027, 15/3/27, 15.3.2027, 15/3 | `3/4` | Thu 2027-03-04 or Sat 2027-04-03 |
+| a month, with or without a year | `March` | Mon 2027-03-01 to Wed 2027-03-31 |
+| a quarter: Q3, the third quarter, Q3 2028, Q3 FY28, 2028-Q3 | `Q3` | Thu 2027-07-01 to Thu 2027-09-30 |
+| EOW, EOM, EOQ, EOY, month-end, quarter-end, year-end, midweek | `EOM` | Sun 2027-01-31 |
+| in LENGTH, LENGTH from now, LENGTH ago | `in two weeks` | Wed 2027-01-20 |
+| within LENGTH, the next, last or past LENGTH | `within 3 days` | Wed 2027-01-06 to Sat 2027-01-09 |
+| this time next or last week, month or year | `this time next year` | Thu 2028-01-06 |
+
+A LENGTH counts days, working or business days, weeks, fortnights, months, quarters or years. It can
+be "a week", "a couple of days" (2), "a few days" (2 to 5), "2-3 weeks", "a day or two", or "two
+weeks and three days". Working days are Monday to Friday, with no holidays. If a month is too short,
+its last day is used, so a month from 31 January is 28 February.
+
+## Around another phrase
+| Form | Example | Meaning |
+|-|-|-|
+| LENGTH from X, which moves all of X | `a week from next Tuesday` | Tue 2027-01-19 |
+| a week on a weekday, a weekday and "week" | `a week on Friday` | Fri 2027-01-15 |
+| LENGTH after or before X, from its nearer end | `3 working days before Q2` | Mon 2027-03-29 |
+| within LENGTH of, after or before X | `within 3 days of the 15th` | Fri 2027-01-15 to Mon 2027-01-18 |
+| the (second…) THING after or before X, which is never X itself | `the Friday after the 15th` | Fri 2027-01-22 |
+| the first, second…, last or second-to-last THING of X | `the last Friday of next month` | Fri 2027-02-26 |
+| the start, beginning or end of X | `end of next quarter` | Wed 2027-06-30 |
+| early, mid or late X, which are thirds, and the middle of X | `mid-February` | Wed 2027-02-10 to Fri 2027-02-19 |
+| the first or second half of X | `the first half of 2028` | Sat 2028-01-01 to Fri 2028-06-30 |
+| the week or the month of X | `the week of 18 March` | Mon 2027-03-15 to Sun 2027-03-21 |
+| a weekday of a week | `Friday next week` | Fri 2027-01-15 |
+| a day of a month | `the 3rd of next month` | Wed 2027-02-03 |
+| a month or a quarter of a year | `March next year` | Wed 2028-03-01 to Fri 2028-03-31 |
+
+A THING is a day, a working day, a weekday such as Friday, a weekend, a week, a month, a quarter or
+a year. The first week of a month is its first seven days. After "the end of", "the month" is this
+month, and so on.
+
+## Ranges and lists
+| Form | Example | Meaning |
+|-|-|-|
+| X through X, X-X, between X and X | `Friday through Monday` | Fri 2027-01-08 to Mon 2027-01-11 |
+| days of one month | `15-17 March` | Mon 2027-03-15 to Wed 2027-03-17 |
+
+A name alone at the end of a range is counted from the range's start. "From Monday to Friday" is
+two phrases, since something may have moved from one to the other. In "Monday or Tuesday next week"
+or "the 1st and the 15th of March", the earlier name shares the later one's week, month or year.
+
+## Weekdays with dates
+| Form | Example | Meaning |
+|-|-|-|
+| a weekday before a date | `Thursday the 15th` | Fri 2027-01-15 (! not a Thursday) |
+| a weekday after a date | `2027-01-15 Thu` | Fri 2027-01-15 (! not a Thursday) |
+| a weekday in parentheses after any day | `tomorrow (Friday)` | Thu 2027-01-07 (! not a Friday) |
+
+If the month or the year is left out, and the nearest such date falls on the weekday, that's the one.
+
+## Ahead or behind
+"Friday", "the 15th", "March", "15 March" and "Q3" don't say which one they mean. The current month
+or quarter is always itself, so `4 January` is Mon 2027-01-04. Otherwise, unless you give `--direction`:
+
+- After "will", "must", "by" and the like, it's the next one.
+- In the past tense, both the last one and the next one are shown.
+- With no such sign it's the next one, and also a month or a quarter that ended in the three months
+  before the note's month: `The invoice of 20 December` gives Sun 2026-12-20 or Mon 2027-12-20.
+
+## What's left alone
+- Anything that's counted from something with no date: "two days after the launch", "the following
+  week", "the Friday after that".
+- Anything that repeats: "every Monday", "the first Friday of each month".
+- Look-alikes: "the 3rd floor", "3/4 of the team", "Jan will call", links and file names. A month
+  alone, or 3/4 with no year, needs a word such as "by" or "on" before it.
+- Times of day, holidays by name, and years by themselves.
+
+If only the end of a longer expression is known, as in "several days after Friday", the bracket is
+for that part. The list shows just which words were read.
