@@ -60,17 +60,18 @@ Give these to `annotate` or `list`. Repeat an option to allow several readings, 
 ## How far to trust it
 **Proved,** for every input on which the program finishes:
 - Stripping annotated notes gives back the original bytes, whatever they are.
-- Once a phrase has been parsed, it's read under every combination of the allowed conventions and
-  no other, and every date that results is kept. A phrase that isn't doubtful has just one.
-- If a phrase's outermost part names a weekday for its date, the date is on that weekday or the
-  contradiction is recorded, which makes the phrase doubtful. A weekday that's right is never recorded.
-- "Next Friday" and "the second Friday after" land on a Friday, on the right side of the day that
-  they're counted from. "The fifth Friday of February" is never in another month.
+- A set of conventions gives every combination that it allows and no other, and a parsed phrase
+  keeps the date that each combination gives it. A phrase that isn't doubtful has just one.
+- In a phrase like "Thursday 15 January", the date is on that weekday or the contradiction is
+  recorded. A weekday that's right is never recorded, and a phrase with a contradiction is doubtful.
+- The arithmetic for "next Friday" and "the second Friday after" lands on a Friday, on the right
+  side of the day that it starts from. "The fifth Friday of February" is never in another month.
 - Sorting the list loses and repeats nothing, and orders it by each phrase's earliest reading.
 
-**Only tested:** finding phrases and headings, guessing the tense, which weekday a date falls on,
-the exact dates that phrases give, a wrong weekday deep inside a phrase, and the printed wording.
-The dates of the main nested forms are compared with an independent day-by-day model, on generated
-notes. English has more ways to give a date than PHRASES.md has, so the list can miss a promise.
+**Only tested:** finding phrases and headings, guessing the tense, passing the options on, which
+weekday a date falls on, the exact dates that phrases give, a wrong weekday inside a longer phrase
+or a range, and the printed wording. The dates of the main nested forms are compared with an
+independent day-by-day model, on generated notes. English has more ways to give a date than
+PHRASES.md has, so the list can miss a promise.
 
 **Checked at run time:** no label can close its own bracket, and every bracket is placed.

@@ -83,6 +83,7 @@ pub fn add(text: [u8], brackets: [Bracket]) -> List<u8> {
 
   var output = List<u8>(), progress = Progress.nothing, added = 0
   for at, byte in text {
+    // Stripping the output so far gives the text so far, and leaves no bracket open.
     invariant read_all(output).kept == text[..at]
     invariant read_all(output).progress == progress and progress != :label
 
