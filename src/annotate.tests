@@ -35,6 +35,76 @@ test "other lines with a date don't" {
   expect_annotated("# 2027-01-06\n\n{line}\ntoday [= Wed 2027-01-06]")
 }
 
+test "a title, a comma or a dash, and a date start a note" {
+  expect_annotated("""
+    Weekly sync, 6 January 2027
+    Ann will send it tomorrow [= Thu 2027-01-07].
+
+    Budget review - Wednesday 13 January 2027
+    Bob will call tomorrow [= Thu 2027-01-14].
+
+    Board meeting, January 20, 2027
+    We will sign in a week [= Wed 2027-01-27].
+
+    """)
+}
+
+test "a remark that ends in a date isn't a title" {
+  expect_annotated("""
+    2027-01-06 Sync
+    Ann will send it tomorrow [= Thu 2027-01-07].
+
+    Next meeting: 20 January 2027 [= Wed 2027-01-20]
+
+    - Launch, 15 March 2027 [= Mon 2027-03-15]
+
+    We sign in Leeds, 1 March 2027 [= Mon 2027-03-01].
+    Bob will call tomorrow [= Thu 2027-01-07].
+
+    Budget review, Tuesday 13 January 2027 [= Wed 2027-01-13 (! not a Tuesday)]
+    Bob will call tomorrow [= Thu 2027-01-14].
+
+    """)
+}
+
+test "an underlined line counts as it would after # or ##" {
+  expect_annotated("""
+    # Sync, 6 January 2027
+    Ann will send it tomorrow [= Thu 2027-01-07].
+
+    Minutes of 13 January 2027
+    ==========================
+    Bob will call tomorrow [= Thu 2027-01-14].
+
+    Launch on 15 March 2027 [= Mon 2027-03-15]
+    -----------------------
+    We will decide tomorrow [= Thu 2027-01-14].
+
+    """)
+}
+
+test "a # title can have its date on the next line" {
+  expect_annotated("""
+    # Sync 1
+    Date: 6 January 2027
+    Ann will send it tomorrow [= Thu 2027-01-07].
+
+    # Sync 2
+    - Date: 13 January 2027
+    Bob will call tomorrow [= Thu 2027-01-14].
+
+    ## Offsite
+    - Date: 15 March 2027 [= Mon 2027-03-15]
+    We will book it tomorrow [= Thu 2027-01-14].
+
+    # Sync 3
+
+    Meeting date: 20 January 2027
+    We will sign tomorrow [= Thu 2027-01-21].
+
+    """)
+}
+
 test "a note with no usable date never borrows another's" {
   undated = "today [= ! the note has no date], or 1 March 2027 [= Mon 2027-03-01]"
   expect_annotated("{undated}\n# 2027-01-06")
