@@ -1,0 +1,148 @@
+// Draws files that mix every form of heading with remarks that look like them, and compares
+// annotate with a model of README.md's rules. The model knows each line's form without reading it.
+import ./annotate { annotate }
+import ./brackets
+import ./conventions { Conventions }
+
+type Depth = Int where 1 <= it <= 3
+
+table Separator | text: Str {
+  comma         | ", "
+  hyphen        | " - "
+  em_dash       | "—"
+  en_dash       | "–"
+}
+
+table Underline | text: Str | depth: Int {
+  equals        | "==="     | 1
+  hyphens       | "-------" | 2
+}
+
+table DateLabel | text: Str {
+  dash          | "- Date:"
+  star          | "* Date:"
+  meeting       | "Meeting date:"
+  after_blank   | "\n- **Date:**"
+}
+
+// DATE stands for a block's own date, and TODAY for a phrase that's counted from its note.
+table Remark | text: Str {
+  bullet     | "- Launch, DATE"
+  numbered   | "1. Launch, DATE"
+  quoted     | "> Launch, DATE"
+  sentence   | "We sign in Leeds, DATE."
+  question   | "Shall we sign in Leeds, DATE?"
+  next       | "Next meeting: DATE"
+  stray      | "- Date: DATE"
+  late_label | "# Plans\nAll were there.\nMeeting date: DATE"
+  thin_line  | "Launch on DATE\n=="
+  mixed_line | "Launch on DATE\n=-="
+}
+
+type Form =
+  | hash(Depth)
+  | hash_date_first(Depth)
+  | labeled
+  | alone
+  | date_and_title(Underline?)
+  | title_and_date(Separator, Underline?)
+  | underlined(Underline)
+  | title_over_date(Depth, DateLabel)
+  | remark(Remark)
+
+fn Form.text(self) -> Text {
+  match self {
+    :hash(depth) => "{"#".repeat(depth)} Plans for TODAY of DATE"
+    :hash_date_first(depth) => "{"#".repeat(depth)} DATE: plans for TODAY"
+    :labeled => "Date: DATE"
+    :alone => "DATE"
+    :date_and_title(underline) => with_underline("DATE Plans for TODAY", underline)
+    :title_and_date(separator, underline) =>
+      with_underline("Plans for TODAY{separator.text}DATE", underline)
+    :underlined(underline) => with_underline("Plans for TODAY of DATE", underline)
+    :title_over_date(depth, label) => "{"#".repeat(depth)} Plans for TODAY\n{label.text} DATE"
+    :remark(remark) => remark.text
+  }
+}
+
+fn with_underline(line: Str, underline: Underline?) -> Text {
+  if underline is some(marks) { "{line}\n{marks.text}" } else { line }
+}
+
+data Block { form: Form, is_after_blank: Bool, has_weekday: Bool }
+type Blocks = List<Block> where it.size <= 12
+
+// What a heading means for the lines below it. Above the first, any line can be a heading.
+data Rank { depth: Int, allows_titles: Bool }
+
+const top = Rank { depth: 3, allows_titles: true }
+const plain_rank = Rank { depth: 1, allows_titles: true }
+
+fn marked(depth: Int) -> Rank { Rank { depth, allows_titles: false } }
+
+fn as_hash(depth: Int, current: Rank) -> Rank? {
+  if depth <= current.depth { marked(depth) } else { none }
+}
+
+// The rank of a block that's a heading by README.md's first list.
+fn Block.first_list(self, current: Rank) -> Rank? {
+  match @form {
+    :hash(depth) => as_hash(depth, current)
+    :hash_date_first(depth) => marked(depth)
+    :labeled => marked(1)
+    :alone => plain_rank
+    :date_and_title(_) if @is_after_blank and current.allows_titles => plain_rank
+    else => none
+  }
+}
+
+fn Block.second_list(self, current: Rank) -> Rank? {
+  if @form is :title_over_date(depth, _) { return as_hash(depth, current) }
+  if not @is_after_blank { return none }
+  match @form {
+    :underlined(underline) => as_hash(underline.depth, current)
+    :date_and_title(some(underline)) => marked(underline.depth)
+    :title_and_date(_, some(underline)) if underline.depth <= current.depth =>
+      marked(underline.depth)
+    :title_and_date(_, _) if current.allows_titles => plain_rank
+    else => none
+  }
+}
+
+// 1 March 2027 is a Monday.
+fn weekday(day: Int) -> Str {
+  ["Mon", "Tue", "Wed", "Thu", "Fri", "Sat", "Sun"][(day - 1) % 7]
+}
+
+fn bracket(day: Int) -> Text { " [= {weekday(day)} 2027-03-{day.zero_pad(2)}]" }
+
+test "every phrase is counted from the latest heading, in any mix of forms" (
+  blocks: Blocks,
+  has_returns: Bool,
+) {
+  var expected = "", today = "today [= ! the note has no date]"
+  var current = top, without_second_list = top
+  for at, block in blocks {
+    day = at + 1
+    var date = "{if block.has_weekday { "{weekday(day)} " } else { "" }}{day} March 2027"
+    placed = Block { ..block, is_after_blank: block.is_after_blank or at == 0 }
+
+    // A heading of the first list counts wherever it would with none of the second list above it.
+    regardless = placed.first_list(without_second_list)
+    without_second_list = regardless else without_second_list
+    if (regardless else placed.first_list(current) else placed.second_list(current)) is some(rank) {
+      current = rank
+      today = "today{bracket(day)}"
+    } else {
+      date.add(bracket(day))
+    }
+
+    if block.is_after_blank { expected.add("\n") }
+    expected.add(
+      "{block.form.text()}\nWe start TODAY.\n".replace("DATE", date).replace("TODAY", today)
+    )
+  }
+
+  if has_returns { expected = expected.replace("\n", "\r\n") }
+  expect annotate(brackets.remove(expected), Conventions {}).utf8_lossy() == expected
+}
