@@ -7,11 +7,16 @@
   commonly disagree, the default allows both readings.
 - **Where does a phrase with two readings go in the list?** At its earlier one, so that nobody is
   late because of the list.
+- **Does an underlined title, or one above `- Date:`, act wholly like a `#` heading?** The ticket
+  also says that every line that began a note still does, in the same way, and that wins where the
+  two clash. So `2027-03-15 Launch` or `## Launch on 15 March 2027` begins a note below one, unless
+  a heading of README.md's first list stops it. And `2027-01-06 Sync` is a date and a title even if
+  it's underlined, so "Minutes of 13 January 2027" above `---` is only a subheading below it.
 
 ## Rules that must always hold
 1. Removing the added brackets gives me back my notes, byte for byte, whatever they hold.
-2. A phrase is counted from the date of its own note, never from another note's or from the day on
-   which I run the command.
+2. A phrase under a recognized heading is counted from that heading's date, never from another
+   note's or from the day on which I run the command.
 3. The date in a bracket is what the documented phrase means, however the phrases are nested.
 4. I see every reading that my conventions allow, and none that they rule out.
 5. A weekday that contradicts its date is flagged, and so is a date that doesn't exist.
@@ -25,10 +30,14 @@
 - A convention under which a phrase has no date is passed over if another gives one: 13/4 is in April.
 - A phrase with no date gets `!` and the reason, and comes last in the list.
 - Text above the first heading, or under a heading whose date is impossible or has no year, has no
-  date. Only full dates are resolved there. A `#` line with no date doesn't begin a note.
+  date. Only full dates are resolved there. A `#` line with no date doesn't begin a note, unless
+  its date is on the next line with text. The note then begins at the title.
+- Where a heading needs a blank line above it, a line of marks alone, such as `---`, will do. Nor is
+  that a line with text. A `#` line keeps its own depth if it's underlined.
 - A heading's own date gets a bracket, and a place in the list, only if it's doubtful. If its weekday
   is wrong, the note is counted from the date, and its phrases aren't marked for that.
-- If a heading has several dates, or a range, the note is counted from the first.
+- If a heading has several dates, or a range, the note is counted from the first. But in a title, a
+  comma or a dash, and a date, it's counted from the date or range that ends the line.
 - A phrase runs on to the next line if its line ends in a word such as "from" or "next", if the next
   starts with one such as "of", or if it's long enough to have been wrapped (50 bytes). A blank
   line or a bullet always ends it.

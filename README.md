@@ -42,6 +42,27 @@ A file can hold many notes. One begins at each of these lines, whose date has to
 - `2027-01-06 Weekly sync`: a date and a title, at the top or after a blank line. This doesn't count
   while the current note has a `#` or `Date:` heading.
 
+If a line is none of those, these begin a note too:
+
+- `Budget review, 13 January 2027`: a title, a comma or a dash, and a date that ends the line. The
+  date may have its weekday. It counts where a date and a title does, so a bullet, a numbered item, a
+  line that ends in a full stop and "Next meeting: 20 January 2027" don't.
+- A line with a date, at the top or after a blank line, that's underlined by three or more `=` or
+  `-`. It counts as it would after `#` (for `=`) or `##` (for `-`).
+- A `#` title of any depth with no date, whose next line with text is `- Date:`, `* Date:` or
+  `Meeting date:`, and a date. It counts as it would if the title ended in that date. Elsewhere
+  those lines are ordinary text.
+
+A heading of the second list never stops a line of the first from beginning a note.
+
+**Under a heading that isn't recognized, the dates can be wrong, with no warning.** No rule can tell
+every heading from a remark. Such a line is taken for ordinary text, so the phrases below it are
+counted from the last heading that was recognized, and they get no `?` for that. If there's none
+above, they get "the note has no date". A remark that looks like a heading, such as
+"Launch, 15 March 2027" after a blank line, can begin a note in the same way. To check, look at what
+`annotate` prints: a recognized heading's date has no bracket, unless it's doubtful. To mend a
+missed one, put `# ` before it.
+
 ## Conventions
 Give these to `annotate` or `list`. Repeat an option to allow several readings, as in
 `--year-start january --year-start april`.
@@ -71,7 +92,8 @@ Give these to `annotate` or `list`. Repeat an option to allow several readings, 
 **Only tested:** finding phrases and headings, guessing the tense, passing the options on, which
 weekday a date falls on, the exact dates that phrases give, a wrong weekday inside a longer phrase
 or a range, and the printed wording. The dates of the main nested forms are compared with an
-independent day-by-day model, on generated notes. English has more ways to give a date than
+independent day-by-day model, on generated notes, and which note a phrase is in with a model of
+the heading rules, on generated mixes of headings. English has more ways to give a date than
 PHRASES.md has, so the list can miss a promise.
 
 **Checked at run time:** no label can close its own bracket, and every bracket is placed.

@@ -105,11 +105,36 @@ test "a # title can have its date on the next line" {
     """)
 }
 
+test "a title can have dates of its own, and a range counts as its first day" {
+  heading = each(
+    "Review of the 5 May 2026 [= Tue 2026-05-05] outage, 1 March 2027",
+    "15 March [= Mon 2027-03-15] launch -- 2027-03-01",
+    "Offsite, 1 March - 2 April 2027 [= Fri 2027-04-02]",
+    "**Offsite, 1-3 March 2027**",
+    "Sync, 1 March 2027 (Monday)",
+  )
+  expect_annotated("2027-01-06\n\n{heading}\ntoday [= Mon 2027-03-01]")
+}
+
+test "a title needs a comma or a dash, and a year" {
+  line = each("Launch, 1 March", "Launch 1 March 2027", "Orders pre-1 March 2027")
+  expect_annotated("2027-01-06\n\n{line} [= Mon 2027-03-01]\ntoday [= Wed 2027-01-06]")
+}
+
+test "a file's own dated title doesn't swallow the notes below it" {
+  title = each("Log, 4 January 2027", "Log of 4 January 2027\n===", "# Log\n- Date: 4 January 2027")
+  heading = each("## Sync, 1 March 2027", "1 March 2027 Sync")
+  expect_annotated("{title}\n\n{heading}\ntoday [= Mon 2027-03-01]")
+}
+
 test "a note with no usable date never borrows another's" {
   undated = "today [= ! the note has no date], or 1 March 2027 [= Mon 2027-03-01]"
   expect_annotated("{undated}\n# 2027-01-06")
   expect_annotated("# 2027-01-06\n# 2027-02-30 [= ! no such date]\n{undated}")
   expect_annotated("# 2027-01-06\n# 13 January [= ! the note has no date]\n{undated}")
+  expect_annotated("2027-01-06\n\nSync, 30 February 2027 [= ! no such date]\n{undated}")
+  expect_annotated("2027-01-06\n\nSync, 13 January [= ! the note has no date]\n===\n{undated}")
+  expect_annotated("2027-01-06\n# Sync\n- Date: 13 January [= ! the note has no date]\n{undated}")
 }
 
 test "a doubtful heading gets a bracket" {

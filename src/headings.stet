@@ -3,49 +3,61 @@ import ./grammar { Found }
 import ./phrases { Phrase }
 import ./tokens { Token }
 
-pub type Style =
+type Style =
   | markdown(level: Int)  // ## Standup, 6 January 2027
   | labeled               // Date: 2027-01-06
   | plain                 // 2027-01-06 Standup
 
-pub data Heading { date: Found, style: Style }
+// `date_at` is the byte at which the date starts. That can be on a line below the heading's first.
+pub type Heading { pub date: Phrase, pub date_at: Int, style: Style }
+
+fn heading_of(line: [Token], date: Found, style: Style) -> Heading {
+  Heading { date: date.phrase, date_at: line[date.start].start, style }
+}
 
 // What comes before a line: nothing or a blank line, a finished line, or one such as "Ship it by".
 pub type Above = gap | text | lead_in
 
-// `current` is the style of the latest heading, if there has been one.
-pub fn read(line: [Token], above: Above, current: Style?) -> Heading? {
-  if not line.any(token => token.text.bytes.any(byte => byte.is_digit())) { return none }
-  date = try grammar.find(line).first_where(found => is_calendar_date(found.phrase))
-  style = try style_of(line, date, above, current)
-  Heading { date, style }
+// The lines that come after a line, which begin `offset` bytes into their file.
+pub data Below { text: [u8], offset: Int }
+
+// The styles of the latest headings. The basic forms are those of README.md's first list, and the
+// others never stop them: under "Project log, 4 January 2027", each dated ## line is still a note.
+pub type Outline { current: Style? = none, latest_basic: Style? = none }
+
+pub fn Outline.new() -> Outline { Outline {} }
+
+// Call this on each line in turn.
+pub fn Outline.read(edit self, line: [Token], above: Above, below: Below) -> Heading? {
+  dates = calendar_dates(line)
+  regardless = basic(line, dates, above, @latest_basic)
+  if regardless is some(heading) { @latest_basic = heading.style }
+  heading = try (regardless
+    else basic(line, dates, above, @current)
+    else underlined(line, dates, above, below, @current)
+    else title_and_date(line, dates, above, @current)
+    else title_over_date(line, dates, below, @current))
+  @current = heading.style
+  heading
 }
 
-fn style_of(line: [Token], date: Found, above: Above, current: Style?) -> Style? {
+fn basic(line: [Token], dates: [Found], above: Above, current: Style?) -> Heading? {
+  date = try dates.first()
+  heading_of(line, date, try basic_style(line, date, above, current))
+}
+
+fn basic_style(line: [Token], date: Found, above: Above, current: Style?) -> Style? {
   before = line[..date.start]
-  is_first = before.all(token => token.kind == :mark)
-  level = line.find_where(token => token.text != "#") else line.size
-  if level > 0 {
-    // Under "# 2027-01-06", the line "## Launch on 15 March 2027" belongs to the same note.
-    is_subheading = match current {
-      some(:markdown(outer)) => level > outer
-      some(_) => level > 1
-      none => false
-    }
+  level = hash_count(line)
+  if level > 0 { return markdown_style(level, before, date, current) }
+  if is_date_label(before) { return :labeled }
 
-    return if is_subheading and not (is_first and has_year(date.phrase)) {
-      none
-    } else {
-      :markdown(level)
-    }
-  }
-
-  if before.map(token => token.text) is ["date", ":"] | ["date", ":", "\""] { return :labeled }
-  is_item = before is [bullet] and bullet.text is "—" | "*" | "+" | "•" | "|" | ">"
+  is_first = is_only_marks(before)
+  is_item = before is [mark] and is_bullet(mark)
   if not is_first or is_item or above == :lead_in or line[line.size - 1].text == "." { return none }
 
   after = line[date.end..]
-  is_alone = after.all(token => token.kind == :mark)
+  is_alone = is_only_marks(after)
   if is_alone and has_year(date.phrase) { return :plain }
 
   // Anything less clear is only a heading in a file that has no clearer ones.
@@ -54,7 +66,117 @@ fn style_of(line: [Token], date: Found, above: Above, current: Style?) -> Style?
     and not after[0].is_capitalized
     and after[0].text.bytes.all(byte => byte.is_letter())
   is_likely = is_alone or (has_year(date.phrase) and not is_sentence)
-  if is_likely and above == :gap and current is none | some(:plain) { :plain } else { none }
+  if is_likely and allows_plain_title(above, current) { :plain } else { none }
+}
+
+fn allows_plain_title(above: Above, current: Style?) -> Bool {
+  above == :gap and current is none | some(:plain)
+}
+
+// Under "# 2027-01-06", the line "## Launch on 15 March 2027" belongs to the same note.
+fn markdown_style(level: Int, before: [Token], date: Found, current: Style?) -> Style? {
+  is_subheading = match current {
+    some(:markdown(outer)) => level > outer
+    some(_) => level > 1
+    none => false
+  }
+
+  starts_with_date = is_only_marks(before) and has_year(date.phrase)
+  if is_subheading and not starts_with_date { none } else { :markdown(level) }
+}
+
+// "Minutes of 13 January 2027", above "=====".
+fn underlined(
+  line: [Token],
+  dates: [Found],
+  above: Above,
+  below: Below,
+  current: Style?,
+) -> Heading? {
+  date = try dates.first()
+  marks = below.text.cut('\n').0.trim()
+  if above != :gap or hash_count(line) > 0 or marks.size < 3 { return none }
+  if not marks.all(byte => byte == marks[0]) { return none }
+  level = match marks[0] {
+    '=' => 1
+    '-' => 2
+    else => return none
+  }
+
+  heading_of(line, date, try markdown_style(level, line[..date.start], date, current))
+}
+
+// "Budget review, 13 January 2027". The title may have dates of its own.
+fn title_and_date(line: [Token], dates: [Found], above: Above, current: Style?) -> Heading? {
+  last = try dates.last()
+  if last.end < line.size or not is_date_after_title(line, last) { return none }
+  if hash_count(line) > 0 or is_bullet(line[0]) or is_numbered_item(line) { return none }
+  if not allows_plain_title(above, current) { return none }
+
+  // In "Offsite, 30 March - 2 April 2027", the dash makes a range, which counts as its first day.
+  if dates.get(dates.size - 2) is some(first)
+      and line[first.end..last.start] is [mark]
+      and is_dash(mark)
+      and is_date_after_title(line, first) {
+    return heading_of(line, first, :plain)
+  }
+
+  heading_of(line, last, :plain)
+}
+
+fn is_date_after_title(line: [Token], date: Found) -> Bool {
+  before = line[..date.start]
+  has_year(date.phrase)
+    and not is_only_marks(before)
+    and before.last() is some(mark)
+    and (mark.text == "," or is_dash(mark))
+}
+
+// "# Sync", above "- Date: 13 January 2027".
+fn title_over_date(title: [Token], dates: [Found], below: Below, current: Style?) -> Heading? {
+  level = hash_count(title)
+  if level == 0 or not dates.is_empty() { return none }
+  line = try below.first_with_text()
+  if line[0].text is not "—" | "*" | "meeting" { return none }
+  date = try calendar_dates(line).first()
+  if date.start == 0 or not is_date_label(line[1..date.start]) { return none }
+  heading_of(line, date, try markdown_style(level, title, date, current))
+}
+
+// Another # line ends the search even if it has no words, so that no line is searched twice.
+fn Below.first_with_text(self) -> List<Token>? {
+  var offset = @offset
+  for bytes in @text.split('\n') {
+    line = tokens.split(bytes, offset)
+    if not is_only_marks(line) or hash_count(line) > 0 { return line }
+    offset += bytes.size + 1
+  }
+
+  none
+}
+
+fn hash_count(line: [Token]) -> Int { line.find_where(token => token.text != "#") else line.size }
+
+fn is_only_marks(words: [Token]) -> Bool { words.all(token => token.kind == :mark) }
+
+fn is_date_label(words: [Token]) -> Bool {
+  words.map(token => token.text) is ["date", ":"] | ["date", ":", "\""]
+}
+
+fn is_bullet(token: Token) -> Bool { token.text is "—" | "*" | "+" | "•" | "|" | ">" }
+
+pub fn is_numbered_item(line: [Token]) -> Bool {
+  line is [number, mark, _, ..] and number.kind is :number(_) and mark.text is "." | ")"
+}
+
+// An en dash with no spaces has the same text as a hyphen, but more bytes.
+fn is_dash(token: Token) -> Bool {
+  token.text == "—" or (token.text == "-" and token.end - token.start > 1)
+}
+
+fn calendar_dates(line: [Token]) -> List<Found> {
+  if not line.any(token => token.text.bytes.any(byte => byte.is_digit())) { return [] }
+  grammar.find(line).filter(found => is_calendar_date(found.phrase))
 }
 
 // A date with no year still begins a note. That note has no date, which is better than having the

@@ -58,7 +58,7 @@ fn Form.text(self) -> Text {
     :alone => "DATE"
     :date_and_title(underline) => with_underline("DATE Plans for TODAY", underline)
     :title_and_date(separator, underline) =>
-      with_underline("Plans for TODAY{separator.text}DATE", underline)
+      with_underline("Plans for TODAY in Leeds{separator.text}DATE", underline)
     :underlined(underline) => with_underline("Plans for TODAY of DATE", underline)
     :title_over_date(depth, label) => "{"#".repeat(depth)} Plans for TODAY\n{label.text} DATE"
     :remark(remark) => remark.text

@@ -1,8 +1,7 @@
 // Goes through a file of notes, and resolves each phrase from the date of the note that it's in.
 import ./conventions { Choice, Conventions }
 import ./grammar { Found }
-import ./headings { Above, Style }
-import ./phrases { Phrase }
+import ./headings { Above, Below, Heading, Outline }
 import ./readings { Resolution }
 import ./sentences { Extent, Tense }
 import ./tokens { Token }
@@ -16,9 +15,8 @@ pub data Finding { phrase: Extent, sentence: Extent, resolution: Resolution }
 
 type Scanner {
   choices: List<List<Choice>>,  // for each Tense
-  written: Phrase? = none,      // the date of the current note
-  style: Style? = none,
-  passage: List<Token> = [],  // the latest lines, while a phrase may still run on from them
+  heading: Heading? = none,     // that of the current note
+  passage: List<Token> = [],    // the latest lines, while a phrase may still run on from them
   findings: List<Finding> = [],
 }
 
@@ -26,17 +24,23 @@ type Scanner {
 // doubtful. Since this uses no port, they can't depend on the day on which it runs.
 pub fn scan(text: [u8], conventions: Conventions) -> List<Finding> uses nothing {
   var scanner = Scanner { choices: Tense.all.map(tense => tense.choices(conventions)) }
+  var outline = Outline.new()
   var offset = 0
   var above_size = 0
   var above = Above.gap
   for line in text.split('\n') {
-    line_tokens = tokens.split(line, offset)
-    offset += line.size + 1
-    if headings.read(line_tokens, above, scanner.style) is some(heading) {
+    start = offset
+    line_tokens = tokens.split(line, start)
+    offset = min(start + line.size + 1, text.size)
+    if not scanner.is_in_heading(start)
+        and outline.read(line_tokens, above, Below { text: text[offset..], offset })
+          is some(heading) {
       scanner.end_passage()
-      scanner.written = heading.date.phrase
-      scanner.style = heading.style
-      scanner.add_findings(line_tokens, own_date: heading.date.start)
+      scanner.heading = heading
+    }
+
+    if scanner.is_in_heading(start) {
+      scanner.add_findings(line_tokens)
       above = :text
       continue
     }
@@ -53,6 +57,11 @@ pub fn scan(text: [u8], conventions: Conventions) -> List<Finding> uses nothing 
   scanner.findings
 }
 
+// A heading goes on as far as the line that has its date.
+fn Scanner.is_in_heading(self, line_start: Int) -> Bool {
+  @heading is some(heading) and line_start <= heading.date_at
+}
+
 fn above_next_line(line: [Token]) -> Above {
   if line.all(token => token.kind == :mark) { return :gap }
   last = line[line.size - 1]
@@ -62,11 +71,9 @@ fn above_next_line(line: [Token]) -> Above {
 // Whether a line carries on from the passage above it, or is an item of its own.
 fn runs_on(passage: [Token], above_size: Int, line: [Token]) -> Bool {
   (some(last), some(first)) = (passage.last(), line.first()) else return false
-  is_numbered_item =
-    first.kind is :number(_) and line.get(1)?.text is some("." | ")") and line.size > 2
   if passage[0].text == "#" or first.kind == :mark { return false }
   if is_unfinished(last) { return true }
-  if is_numbered_item { return false }
+  if headings.is_numbered_item(line) { return false }
   if first.text is "from" | "after" | "before" | "of" | "ago" and not first.is_capitalized {
     return true
   }
@@ -86,17 +93,17 @@ fn is_unfinished(last: Token) -> Bool {
 
 fn Scanner.end_passage(edit self) {
   passage = replace(edit @passage, [])
-  @add_findings(passage, own_date: none)
+  @add_findings(passage)
 }
 
-// `own_date` is the token at which a heading's date starts.
-fn Scanner.add_findings(edit self, passage: [Token], own_date: Int?) {
+fn Scanner.add_findings(edit self, passage: [Token]) {
   for found in grammar.find(passage) {
     extent = Extent { start: found.start, end: found.end }
     sentence = sentences.around(passage, extent)
     choices = @choices[Int(sentences.tense(passage, sentence, extent))]
-    is_heading = own_date == found.start
-    resolution = readings.resolve(found.phrase, if is_heading { none } else { @written }, choices)
+    is_heading = @heading?.date_at == passage[found.start].start
+    written = if is_heading { none } else { @heading?.date }
+    resolution = readings.resolve(found.phrase, written, choices)
     if is_heading and not resolution.is_doubtful() { continue }
     @findings.push(Finding {
       phrase: bytes_of(passage, extent),
