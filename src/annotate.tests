@@ -203,6 +203,30 @@ test "a direction that the user gives is used whatever the tense" {
     .ends_with("Monday [= Mon 2027-01-04]")
 }
 
+test "a phrase after a length that wasn't read is only a starting point" {
+  expect_annotated("""
+    # 2027-01-06
+    We will file 48 hours before next Tuesday [= Tue 2027-01-12 (! starting point only)].
+    We will pay two and a half weeks from Friday [= Fri 2027-01-08 (! starting point only)].
+    We will ship two sprints after next Friday [= Fri 2027-01-08 or Fri 2027-01-15 (! starting point only)].
+    We will call a week or so after Thursday the 15th [= Fri 2027-01-15 (! not a Thursday) (! starting point only)].
+    We will meet two Fridays from today [= Wed 2027-01-06 (! starting point only)].
+    We will pack the night before 30 February [= ! no such date].
+
+    """)
+}
+
+test "a phrase that's read whole, or follows a repeat or another phrase, isn't a starting point" {
+  expect_annotated("""
+    # 2027-01-06
+    We will pay two weeks prior to 15 March [= Mon 2027-03-01].
+    We will report every week from Monday [= Mon 2027-01-11].
+    We will rehearse this afternoon [= Wed 2027-01-06] before Friday [= Fri 2027-01-08].
+    We will decide after Friday [= Fri 2027-01-08].
+
+    """)
+}
+
 const vocabulary: [Str; 56] = [
   "the", "a", "of", "in", "on", "by", "from", "after", "before", "ago", "within", "between", "and",
   "or", "to", "through", "next", "last", "this", "end", "mid", "early", "first", "second", "day",

@@ -28,6 +28,28 @@ test "phrases are in date order, ties are in the text's order, and doubtful ones
     """
 }
 
+test "a starting point is marked, and keeps its place and its quotation" {
+  text = """
+    Weekly sync, 6 January 2027
+    We will file 48 hours before next Tuesday.
+    We will pay a week from Friday.
+    Ann will call several days after Friday.
+    Bob will call after Monday.
+
+    """
+  expect report(entries("notes.md", text, Conventions {})) == """
+    ? Fri 2027-01-08 (! starting point only)
+        notes.md:4: Ann will call several days after «Friday».
+      Mon 2027-01-11
+        notes.md:5: Bob will call after «Monday».
+    ? Tue 2027-01-12 (! starting point only)
+        notes.md:2: We will file 48 hours before «next Tuesday».
+      Fri 2027-01-15
+        notes.md:3: We will pay «a week from Friday».
+
+    """
+}
+
 test "annotated notes give the same list" {
   expect listed(annotate(sample, Conventions {})) == listed(sample)
 }
