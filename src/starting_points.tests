@@ -1,0 +1,103 @@
+// Draws the words before a phrase, and expects a warning in both outputs just when they make it a
+// starting point. The tables are written from PHRASES.md.
+import ./annotate { annotate }
+import ./conventions { Conventions }
+import ./listing
+
+// None of these makes a length that can be read.
+table Amount | text: Str        | counts: Bool {
+  several    | "several"        | true
+  decimal    | "1.5"            | true
+  half       | "two and a half" | true
+  every      | "every"          | false
+  each       | "each"           | false
+}
+
+const times: [Str; 37] = [
+  "minute", "minutes", "hour", "hours", "day", "days", "night", "nights", "morning", "mornings",
+  "afternoon", "afternoons", "evening", "evenings", "week", "weeks", "wk", "wks", "weekend",
+  "weekends", "fortnight", "fortnights", "month", "months", "quarter", "quarters", "year", "years",
+  "sprint", "Sprints", "Mondays", "Tuesdays", "Wednesdays", "Thursdays", "Fridays", "Saturdays",
+  "Sundays",
+]
+
+const others: [Str; 5] = ["boxes", "seconds", "weekdays", "weekly", "hourss"]
+
+type TimeNumber = Int where 0 <= it < 37
+type OtherNumber = Int where 0 <= it < 5
+
+table Bracketed | text: Str {
+  afternoon     | "this afternoon"
+  night         | "last night"
+  week          | "next week"
+}
+
+type Subject = time(Amount, TimeNumber) | other(Amount, OtherNumber) | bracketed(Bracketed)
+
+fn Subject.text(self) -> Text {
+  match self {
+    :time(amount, number) => "{amount.text} {times[number]}"
+    :other(amount, number) => "{amount.text} {others[number]}"
+    :bracketed(phrase) => phrase.text
+  }
+}
+
+table Tail | text: Str     | counts: Bool {
+  nothing  | ""            | true
+  half     | " and a half" | true
+  joined   | "-and-a-half" | true
+  or_so    | " or so"      | true
+  comma    | ","           | false
+  late     | " late"       | false
+}
+
+table Link  | text: Str   | counts: Bool {
+  from      | "from"      | true
+  after     | "after"     | true
+  before    | "before"    | true
+  following | "following" | true
+  prior     | "prior to"  | true
+  ahead     | "ahead of"  | true
+  until     | "until"     | false
+  to        | "to"        | false
+  apart     | "after, on" | false
+}
+
+table Start | text: Str            | label: Str                          | is_certain: Bool {
+  day       | "next Tuesday"       | "Tue 2027-01-12"                    | true
+  date      | "15 March"           | "Mon 2027-03-15"                    | true
+  nested    | "a week from Friday" | "Fri 2027-01-15"                    | true
+  range     | "Q3"                 | "Thu 2027-07-01 to Thu 2027-09-30"  | true
+  two       | "next Friday"        | "Fri 2027-01-08 or Fri 2027-01-15"  | false
+  clash     | "2027-01-15 Thu"     | "Fri 2027-01-15 (! not a Thursday)" | false
+  undated   | "30 February"        | "! no such date"                    | false
+}
+
+type Place = Int where 0 <= it <= 12
+
+test "a starting point is never shown as certain, and nothing else gets its warning" (
+  subject: Subject,
+  tail: Tail,
+  link: Link,
+  start: Start,
+  wrap: Place,
+) {
+  // The line is wrapped after one of these words, if there are enough of them.
+  var text = "# 2027-01-06\nWe will file "
+  for at, word in "{subject.text()}{tail.text} {link.text}".split(' ').list() {
+    text.add("{word}{if at == wrap { "\n" } else { " " }}")
+  }
+
+  text.add("{start.text}.")
+  is_warned = subject is :time(amount, _)
+    and amount.counts
+    and tail.counts
+    and link.counts
+    and start != :undated
+  label = "{start.label}{if is_warned { " (! starting point only)" } else { "" }}"
+  expect annotate(text, Conventions {}).utf8_lossy().ends_with("{start.text} [= {label}].")
+
+  last = listing.entries("notes", text, Conventions {}).last_items(1)
+  mark = if start.is_certain and not is_warned { " " } else { "?" }
+  expect listing.report(last).starts_with("{mark} {label}\n")
+}
