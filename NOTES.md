@@ -21,6 +21,8 @@
 4. I see every reading that my conventions allow, and none that they rule out.
 5. A weekday that contradicts its date is flagged, and so is a date that doesn't exist.
 6. The list has every phrase once, in date order, and every doubtful one is marked.
+7. A date that's only a starting point, by the rule in PHRASES.md, is never shown as certain, in
+   either output.
 
 ## Other rules that a user would notice
 - An added bracket is a space, `[=`, a label and `]`, on one line. If the notes have ` [=` of their
@@ -35,12 +37,16 @@
 - Where a heading needs a blank line above it, a line of marks alone, such as `---`, will do. Nor is
   that a line with text. A `#` line keeps its own depth if it's underlined.
 - A heading's own date gets a bracket, and a place in the list, only if it's doubtful. If its weekday
-  is wrong, the note is counted from the date, and its phrases aren't marked for that.
+  is wrong, or it's only a starting point, the note is counted from the date, and its phrases aren't
+  marked for that.
 - If a heading has several dates, or a range, the note is counted from the first. But in a title, a
   comma or a dash, and a date, it's counted from the date or range that ends the line.
 - A phrase runs on to the next line if its line ends in a word such as "from" or "next", if the next
   starts with one such as "of", or if it's long enough to have been wrapped (50 bytes). A blank
   line or a bullet always ends it.
+- The words that make a starting point may be joined by hyphens, or broken across lines of any
+  length. A blank line, a bullet or a heading parts them, and so does a capital on a word such as
+  "After" at the start of a line.
 - A year with two digits is from 2000 to 2099. Dates outside the years 0 to 9999 are flagged.
 - Phrases with the same dates are listed in the order of the files and their text. The list quotes
   at most 16 words or marks on each side of a phrase.

@@ -86,5 +86,27 @@ or quarter is always itself, so `4 January` is Mon 2027-01-04. Otherwise, unless
   alone, or 3/4 with no year, needs a word such as "by" or "on" before it.
 - Times of day, holidays by name, and years by themselves.
 
-If only the end of a longer expression is known, as in "several days after Friday", the bracket is
-for that part. The list shows just which words were read.
+## Starting points
+If only the end of a longer expression is known, the bracket is for that part, and the list shows
+just which words were read. One simple rule warns of this. A phrase is only a starting point if it
+comes straight after "from", "after", "before", "following", "prior to" or "ahead of", and that
+comes straight after a word of time, which may have "and a half" or "or so" after it.
+
+The words of time are minute, hour, day, night, morning, afternoon, evening, week, wk, weekend,
+fortnight, month, quarter, year and sprint, singular or plural, and a weekday's plural, such as
+Fridays. One doesn't count if it's part of a phrase that gets a bracket, or if it comes straight
+after "every" or "each".
+
+| Example | Meaning |
+|-|-|
+| `48 hours before next Tuesday` | Tue 2027-01-12 (! starting point only) |
+| `two sprints after next Friday` | Fri 2027-01-08 or Fri 2027-01-15 (! starting point only) |
+| `every week from Monday` | Mon 2027-01-11 |
+| `the night before 30 February` | ! no such date |
+
+The length isn't worked out, so the date is that of the starting point, and the list has it there
+with a `?`. A phrase with no date just gives the reason.
+
+**The rule knows no other words.** "Two iterations after Friday", "48h before Friday" and "3 days at
+most after Friday" all get Friday's date with no warning, as a plain "after Friday" does. Nor is
+there one for "half a week after next Friday", which is read as the Friday of the "week after next".

@@ -25,6 +25,11 @@ any number of files, annotated or not.
       Tue 2027-01-19
         notes.md:2: Ann will send the draft «a week from next Tuesday».
 
+A length that can't be worked out, as in "48 hours before next Tuesday", leaves just the date that
+it's counted from. That gets `(! starting point only)` and a `?`, if the phrase comes straight after
+a word of time and a word such as "before" or "from". Other wordings, such as "two iterations after
+Friday", get no warning. [PHRASES.md](PHRASES.md#starting-points) has the exact rule.
+
 `datephrases strip` removes the added brackets, so this prints nothing:
 
     datephrases annotate notes.md | datephrases strip | cmp - notes.md
@@ -85,6 +90,8 @@ Give these to `annotate` or `list`. Repeat an option to allow several readings, 
   keeps the date that each combination gives it. A phrase that isn't doubtful has just one.
 - In a phrase like "Thursday 15 January", the date is on that weekday or the contradiction is
   recorded. A weekday that's right is never recorded, and a phrase with a contradiction is doubtful.
+- A phrase that was found to be a starting point is doubtful, and if it has a date, its label ends
+  with the warning. Finding starting points is only tested.
 - The arithmetic for "next Friday" and "the second Friday after" lands on a Friday, on the right
   side of the day that it starts from. "The fifth Friday of February" is never in another month.
 - Sorting the list loses and repeats nothing, and orders it by each phrase's earliest reading.

@@ -227,6 +227,46 @@ test "a phrase that's read whole, or follows a repeat or another phrase, isn't a
     """)
 }
 
+test "a length doesn't reach into another paragraph, item, sentence or title" {
+  words = each(
+    "It took 3 days\n\nafter",
+    "It took 3 days\nAfter",
+    "It takes 3 days. After",
+    "- 3 days\n- after",
+    "1. 3 days\n2. after",
+    "## 3 days\nafter",
+    "# 2027-01-06, 3 days\nafter",
+  )
+  expect_annotated("# 2027-01-06\n{words} 15 March 2027 [= Mon 2027-03-15].")
+}
+
+test "only the phrase straight after a length is a starting point" {
+  friday = "Friday [= Fri 2027-01-08 (! starting point only)]"
+  expect_annotated(
+    "# 2027-01-06\n> **48 HOURS**\n> prior to *{friday}*, or today [= Wed 2027-01-06]"
+  )
+  expect_annotated(
+    "# 2027-01-06\nIn a week [= Wed 2027-01-13] or so after Friday [= Fri 2027-01-08]"
+  )
+}
+
+test "a date after \"following\" and its weekday is a starting point" {
+  date = each("Friday the 15th", "Friday, 15 January")
+  expect_annotated(
+    "# 2027-01-06\n48 hours following {date} [= Fri 2027-01-15 (! starting point only)]"
+  )
+}
+
+test "a word of time doesn't count if it's read as part of the week after next" {
+  expect_annotated("# 2027-01-06\n1.5 week after next Friday [= Fri 2027-01-22]")
+}
+
+test "a heading's date can be a starting point" {
+  expect_annotated(
+    "# The night before 6 Jan 2027 [= Wed 2027-01-06 (! starting point only)]\ntoday [= Wed 2027-01-06]"
+  )
+}
+
 const vocabulary: [Str; 56] = [
   "the", "a", "of", "in", "on", "by", "from", "after", "before", "ago", "within", "between", "and",
   "or", "to", "through", "next", "last", "this", "end", "mid", "early", "first", "second", "day",

@@ -9,7 +9,7 @@ fn found(line: Str) -> Text {
   find(all)
     .map(each_found => {
       words = line[all[each_found.start].start..all[each_found.end - 1].end]
-      "{words} = {readings.resolve(each_found.phrase, heading, Conventions { direction: [:ahead, :recent] }.choices()).label()}"
+      "{words} = {readings.resolve(each_found.phrase, :whole, heading, Conventions { direction: [:ahead, :recent] }.choices()).label()}"
     })
     .join("; ")
 }

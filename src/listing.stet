@@ -32,7 +32,7 @@ fn quote(text: [u8], finding: Finding) -> Text {
 // A phrase goes by its earliest reading, and those with no date come last.
 fn position(entry: Entry) -> (Int, Int) {
   match entry.resolution {
-    :dated(readings) => (readings[0].days.first, readings[0].days.last)
+    :dated(readings, _) => (readings[0].days.first, readings[0].days.last)
     :failed(_) => (Int.max_value(), 0)
   }
 }

@@ -4,6 +4,7 @@ import ./grammar { Found }
 import ./headings { Above, Below, Heading, Outline }
 import ./readings { Resolution }
 import ./sentences { Extent, Tense }
+import ./starting_points
 import ./tokens { Token }
 import ./words { Cursor }
 
@@ -17,6 +18,9 @@ type Scanner {
   choices: List<List<Choice>>,  // for each Tense
   heading: Heading? = none,     // that of the current note
   passage: List<Token> = [],    // the latest lines, while a phrase may still run on from them
+  // The latest words that are in no phrase. They outlast their passage, since a line can break
+  // anywhere in "48 hours prior to Friday".
+  unread: List<Token> = [],
   findings: List<Finding> = [],
 }
 
@@ -41,6 +45,7 @@ pub fn scan(text: [u8], conventions: Conventions) -> List<Finding> uses nothing 
 
     if scanner.is_in_heading(start) {
       scanner.add_findings(line_tokens)
+      scanner.unread.clear()
       above = :text
       continue
     }
@@ -48,6 +53,7 @@ pub fn scan(text: [u8], conventions: Conventions) -> List<Finding> uses nothing 
     // A quotation's marks are at the start of each of its lines, even in the middle of a phrase.
     words = line_tokens[line_tokens.find_where(token => token.text != ">") else line_tokens.size..]
     if not runs_on(scanner.passage, above_size, words) { scanner.end_passage() }
+    if starting_points.breaks_off(words) { scanner.unread.clear() }
     scanner.passage.extend(words)
     above = above_next_line(words)
     above_size = line.size
@@ -94,16 +100,28 @@ fn is_unfinished(last: Token) -> Bool {
 fn Scanner.end_passage(edit self) {
   passage = replace(edit @passage, [])
   @add_findings(passage)
+  if passage.first()?.text is some("#") { @unread.clear() }
 }
 
 fn Scanner.add_findings(edit self, passage: [Token]) {
+  written = @heading?.date
+  var read_to = 0
   for found in grammar.find(passage) {
+    @add_unread(passage[read_to..found.start])
+    role = starting_points.role(@unread)
+    @unread.clear()
+    read_to = found.end
+
     extent = Extent { start: found.start, end: found.end }
     sentence = sentences.around(passage, extent)
     choices = @choices[Int(sentences.tense(passage, sentence, extent))]
     is_heading = @heading?.date_at == passage[found.start].start
-    written = if is_heading { none } else { @heading?.date }
-    resolution = readings.resolve(found.phrase, written, choices)
+    resolution = if is_heading {
+      readings.resolve(found.phrase, role, none, choices)
+    } else {
+      readings.resolve(found.phrase, role, written, choices)
+    }
+
     if is_heading and not resolution.is_doubtful() { continue }
     @findings.push(Finding {
       phrase: bytes_of(passage, extent),
@@ -111,6 +129,13 @@ fn Scanner.add_findings(edit self, passage: [Token]) {
       resolution,
     })
   }
+
+  @add_unread(passage[read_to..])
+}
+
+fn Scanner.add_unread(edit self, words: [Token]) {
+  @unread.extend(words.last_items(starting_points.reach))
+  @unread.remove_range(0, max(@unread.size - starting_points.reach, 0))
 }
 
 fn bytes_of(passage: [Token], extent: Extent) -> Extent {

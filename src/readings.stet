@@ -6,8 +6,11 @@ import ./phrases { Phrase }
 
 type Readings = List<Reading> where it.size > 0
 
+// Whether a phrase is all of what was meant, or only the "Friday" of "48 hours before Friday".
+pub type Role = whole | starting_point
+
 // A choice that gives no date only matters if none does: 13/4 is plainly in April.
-pub type Resolution = dated(Readings) | failed(Problem)
+pub type Resolution = dated(Readings, Role) | failed(Problem)
 
 type Outcome = dated(Reading) | failed(Problem)
 
@@ -23,23 +26,23 @@ fn written_on(heading: Phrase?, choice: Choice) -> Day? {
   reading.days.first
 }
 
-pub fn resolve(phrase: Phrase, heading: Phrase?, choices: [Choice]) -> Resolution {
+pub fn resolve(phrase: Phrase, role: Role, heading: Phrase?, choices: [Choice]) -> Resolution {
   require choices.size > 0
 
   // Every choice's reading is there, and each reading is some choice's.
   claim every choice in choices {
     if outcome(phrase, heading, choice) is :dated(reading) {
-      result is :dated(readings) and readings.has(reading)
+      result is :dated(readings, _) and readings.has(reading)
     }
   }
 
-  claim if result is :dated(readings) {
+  claim if result is :dated(readings, _) {
     every reading in readings {
       any choice in choices { outcome(phrase, heading, choice) == :dated(reading) }
     }
   }
 
-  claim if result is :dated(readings) {
+  claim if result is :dated(readings, _) {
     every reading in readings { readings[0].days.first <= reading.days.first }
   }
 
@@ -48,10 +51,14 @@ pub fn resolve(phrase: Phrase, heading: Phrase?, choices: [Choice]) -> Resolutio
   claim if not result.is_doubtful() {
     every choice in choices {
       if outcome(phrase, heading, choice) is :dated(reading) {
-        reading.clashes.is_empty() and result is :dated([only]) and only == reading
+        reading.clashes.is_empty() and result is :dated([only], _) and only == reading
       }
     }
   }
+
+  // A starting point is never certain, and nothing else is taken for one.
+  claim if role == :starting_point { result.is_doubtful() }
+  claim if result is :dated(_, recorded) { recorded == role }
 
   var readings = List<Reading>(), problem: Problem? = none
   for choice in choices {
@@ -66,16 +73,21 @@ pub fn resolve(phrase: Phrase, heading: Phrase?, choices: [Choice]) -> Resolutio
   }
 
   readings.sort_by(reading => (reading.days.first, reading.days.last))
-  :dated(readings)
+  :dated(readings, role)
 }
 
 pub fn Resolution.is_doubtful(self) -> Bool {
-  not (self is :dated([reading]) and reading.clashes.is_empty())
+  not (self is :dated([reading], :whole) and reading.clashes.is_empty())
 }
 
 pub fn Resolution.label(self) -> Text {
+  claim if self is :dated(_, :starting_point) { result.ends_with(" (! starting point only)") }
+
   match self {
-    :dated(readings) => readings.map(reading_label).join(" or ")
+    :dated(readings, role) => {
+      dates = readings.map(reading_label).join(" or ")
+      if role == :starting_point { dates + " (! starting point only)" } else { dates }
+    }
     :failed(problem) => "! {problem.message}"
   }
 }

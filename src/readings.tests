@@ -7,7 +7,7 @@ fn phrase(anchor: Anchor, steps: List<Step> = []) -> Phrase {
 
 // Wednesday 6 January 2027, unless another date is given.
 fn resolved(asked: Phrase, written: Anchor = :iso(2027, 1, 6)) -> Resolution {
-  resolve(asked, phrase(written), Conventions { direction: [:ahead, :recent] }.choices())
+  resolve(asked, :whole, phrase(written), Conventions { direction: [:ahead, :recent] }.choices())
 }
 
 test "readings that differ are all shown, earliest first" {

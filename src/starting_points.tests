@@ -89,13 +89,25 @@ test "a starting point is never shown as certain, and nothing else gets its warn
   }
 
   text.add("{start.text}.")
+  annotated = annotate(text, Conventions {}).utf8_lossy()
+
+  // "Week after next" is a phrase itself, unless it follows "every", "each" or "half" on its line.
+  is_after_next = subject is :time(amount, number)
+    and times[number] is "week" | "weekend" | "month" | "quarter" | "year"
+    and (tail, link) is (:nothing, :after)
+    and start.text.starts_with("next")
+    and (amount is :several | :decimal or text.contains("\n{times[number]}"))
   is_warned = subject is :time(amount, _)
     and amount.counts
     and tail.counts
     and link.counts
     and start != :undated
+    and not is_after_next
+  expect annotated.contains("starting point") == is_warned
+  if is_after_next { return }
+
   label = "{start.label}{if is_warned { " (! starting point only)" } else { "" }}"
-  expect annotate(text, Conventions {}).utf8_lossy().ends_with("{start.text} [= {label}].")
+  expect annotated.ends_with("{start.text} [= {label}].")
 
   last = listing.entries("notes", text, Conventions {}).last_items(1)
   mark = if start.is_certain and not is_warned { " " } else { "?" }
