@@ -20,6 +20,15 @@ awk 'BEGIN {
 test "$(wc -l < dates)" -eq 80000
 LC_ALL=C sort -c dates
 
+# Looking below a title for its date stays quick, with many bare titles or many blank lines.
+awk 'BEGIN {
+  for (i = 0; i < 200000; i++) print "#"
+  print "# Sync"
+  for (i = 0; i < 200000; i++) print ""
+  print "- Date: 6 January 2027\n48 hours before tomorrow"
+}' > sparse
+"$PROGRAM" list sparse | grep -qxF '? Thu 2027-01-07 (! starting point only)'
+
 # One phrase that's nested 100,000 deep.
 awk 'BEGIN { print "2027-01-06"; for (i = 0; i < 100000; i++) printf "the day after "; print "today" }' > deep
 "$PROGRAM" annotate deep | tail -c 25 | grep -qF 'today [= Mon 2300-10-22]'
