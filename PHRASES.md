@@ -73,10 +73,21 @@ If the month or the year is left out, and the nearest such date falls on the wee
 "Friday", "the 15th", "March", "15 March" and "Q3" don't say which one they mean. The current month
 or quarter is always itself, so `4 January` is Mon 2027-01-04. Otherwise, unless you give `--direction`:
 
-- After "will", "must", "by" and the like, it's the next one.
+- After "will", "must", "by" and the like, it's the next one, with the exceptions below.
 - In the past tense, both the last one and the next one are shown.
 - With no such sign it's the next one, and also a month or a quarter that ended in the three months
   before the note's month: `The invoice of 20 December` gives Sun 2026-12-20 or Mon 2027-12-20.
+
+The exceptions are "for", "from" and "of", since "We'll send the figures for December" may well be
+about the past. Straight after one of them, a phrase is read as if it had no sign, even after "will".
+That isn't so if the word is part of the phrase.
+
+| Example | Meaning |
+|-|-|
+| `We will be open on 3 October` | Sun 2027-10-03 |
+| `We will be open from 3 October` | Sat 2026-10-03 or Sun 2027-10-03 |
+| `We will be open from 3 September` | Fri 2027-09-03 |
+| `We will be open a week from 3 October` | Sun 2027-10-10 |
 
 ## What's left alone
 - Anything that's counted from something with no date: "two days after the launch", "the following

@@ -5,6 +5,20 @@ fn expect_annotated(expected: Str) {
   expect annotate(brackets.remove(expected), Conventions {}).utf8_lossy() == expected
 }
 
+const documented: [u8] = embed "../PHRASES.md"
+
+test "every example in the tables of PHRASES.md has the meaning that's beside it" {
+  var count = 0
+  for row in documented.utf8_lossy().lines() {
+    (_, some(rest)) = row.cut_text("| `") else continue
+    (example, some(meaning)) = rest.cut_text("` | ") else panic("an example has a meaning")
+    expect_annotated("# 2027-01-06\nby {example} [= {meaning.trim_suffix(" |")}]")
+    count += 1
+  }
+
+  expect count >= 42  // A change of layout mustn't hide the rows.
+}
+
 test "each form of heading starts a note" {
   heading = each(
     "# 2027-03-01",
@@ -192,6 +206,12 @@ test "with no tense, a month that has just ended is offered too" {
   expect_annotated(
     "# 2027-01-06\n" + sentence.replace("###", "20 December [= Sun 2026-12-20 or Mon 2027-12-20]")
   )
+}
+
+test "for, from and of also offer a month that has just ended, even in a promise" {
+  sentence = each("We will be open from", "We must pay for", "Ship by the morning of")
+  expect_annotated("# 2027-01-06\n{sentence} 3 October [= Sat 2026-10-03 or Sun 2027-10-03]")
+  expect_annotated("# 2027-01-06\n{sentence} 3 September [= Fri 2027-09-03]")
 }
 
 test "another sentence's tense doesn't count" {
