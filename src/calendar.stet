@@ -1,6 +1,8 @@
 // Days, spans of days and the arithmetic on them. Nothing here knows about words.
 import time
 
+part gregorian
+
 // A day as a count from 1 January 1970, in the years 0 to 9999.
 pub type Day = time.DayNumber
 
@@ -46,7 +48,14 @@ pub fn day_of(number: Int) -> Day { Day.of(number) else fail Problem.out_of_rang
 pub fn date_of(day: Day) -> time.Date { time.Date.from_day_number(day) }
 
 pub fn day_from(year: Int, month: Int, day: Int) -> Day {
+  claim if is_real_date(year, month, day) { succeeds } else { fails :no_such_date }
+  claim if succeeds {
+    date = date_of(result)
+    date.year == year and date.month == month and date.day == day
+  }
+
   date = time.Date.of(year, month, day) else fail Problem.no_such_date
+  proof time.epoch_day_round_trip(date)
   date.day_number()
 }
 
@@ -110,6 +119,7 @@ fn working_days_before(day: Int) -> Int {
 // Moves by `count` working days, which is negative to go back.
 pub fn add_working_days(day: Day, count: Int) -> Day {
   claim if succeeds and count != 0 { is_working_day(result) }
+  claim if succeeds { is_working_days_from(day, count, result) }
 
   if count == 0 { return day }
   index = if count > 0 {
@@ -118,7 +128,14 @@ pub fn add_working_days(day: Day, count: Int) -> Day {
     working_days_before(day) + count
   }
 
-  day_of(index.floor_div(5) * 7 + index.floor_mod(5) - 3)
+  reached = day_of(index.floor_div(5) * 7 + index.floor_mod(5) - 3)
+  proof if count > 0 {
+    working_days_by_formula(day + 1, reached + 1)
+  } else {
+    working_days_by_formula(reached, day)
+  }
+
+  reached
 }
 
 // Months
@@ -131,6 +148,9 @@ pub fn month_index(day: Day) -> Int {
 
 // The `count` months that begin with the one numbered `index`.
 pub fn months(index: Int, count: Int) -> Span {
+  claim if 0 <= index and count > 0 and index + count <= 120_000 { succeeds }
+  claim if succeeds { result.is_months(index, count) }
+
   span(
     month_at(index).first_day().day_number(),
     month_at(index + count - 1).last_day().day_number(),
@@ -147,12 +167,17 @@ fn month_at(index: Int) -> time.YearMonth {
 pub fn period_start(index: Int, length: Int, start: Month) -> Int {
   require length > 0
   claim result <= index < result + length
+  claim (result - Int(start)) % length == 0
 
   index - (index - Int(start)).floor_mod(length)
 }
 
 // If the month that's reached is too short, this gives its last day.
 pub fn add_months(day: Day, count: Int) -> Day {
+  claim succeeds == (0 <= month_index(day) + count < 120_000)
+  claim if succeeds { is_months_from(day, count, result) }
+
   date = date_of(day).plus_months(count) else fail Problem.out_of_range
+  proof time.epoch_day_round_trip(date)
   date.day_number()
 }
