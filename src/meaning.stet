@@ -8,7 +8,7 @@ import ./phrases {
   Anchor, Chain, Counted, Grain, Length, Part, Period, Phrase, Step, Unit, Way, Which,
 }
 
-part steps
+part steps, definitions
 
 // For this many months after a month or a quarter has ended, its name may still mean that one.
 const recent_months = 3
@@ -89,6 +89,13 @@ fn Context.follow(self, anchor: Anchor, steps: [Step]) -> Reading {
 fn Context.today(self) -> Day { @written else fail Problem.undated_note }
 
 fn Context.anchor(self, anchor: Anchor) -> Span {
+  claim if succeeds { @is_anchor(result, anchor) }
+
+  // It's only refused if no days fit the definition.
+  claim every days: Span {
+    if @is_anchor(days, anchor) and not @is_at_calendar_edge() { succeeds }
+  }
+
   match anchor {
     :days_away(count) => only(@today() + count)
     :periods_away(period, count) => @periods_away(period, @today(), count)
@@ -110,6 +117,8 @@ fn Context.anchor(self, anchor: Anchor) -> Span {
 
 // The period that is `count` periods after the one that holds `day`.
 fn Context.periods_away(self, period: Period, day: Day, count: Int) -> Span {
+  claim if succeeds { @is_period(result, period, day, count) }
+
   (length, start) = match period {
     :week => return calendar.week_holding(calendar.day_of(day + count * 7), @choice.week_start)
     :month => (1, Month.january)
@@ -123,6 +132,8 @@ fn Context.periods_away(self, period: Period, day: Day, count: Int) -> Span {
 
 // A weekend belongs to the Monday before it, on whichever day the user's weeks start.
 fn Context.weekend(self, which: Which?) -> Span {
+  claim if succeeds { @is_weekend(result, which) }
+
   saturday = calendar.weekday_on_or_before(@today(), :monday) + 5
   is_to_come = @today() < saturday
   weeks_away = match which {
@@ -136,6 +147,7 @@ fn Context.weekend(self, which: Which?) -> Span {
 }
 
 fn Context.qualified_weekday(self, weekday: Weekday, which: Which) -> Day {
+  claim if succeeds { @is_weekday(result, weekday, which) }
   claim if succeeds { weekday_of(result) == weekday }
 
   // "Next Friday" is always after the note, "last Friday" before it, and both within two weeks.
@@ -159,6 +171,7 @@ fn Context.qualified_weekday(self, weekday: Weekday, which: Which) -> Day {
 }
 
 fn Context.bare_weekday(self, weekday: Weekday) -> Day {
+  claim if succeeds { @is_weekday(result, weekday, none) }
   claim if succeeds { weekday_of(result) == weekday }
   claim if succeeds and @written is some(today) { today - 7 <= result <= today + 7 }
 
@@ -171,6 +184,8 @@ fn Context.bare_weekday(self, weekday: Weekday) -> Day {
 
 // Returns the month's index.
 fn Context.qualified_month(self, month: Month, which: Which) -> Int {
+  claim if succeeds { @is_month(result, month, which) }
+
   now = month_index(@today())
   match (@choice.next, which) {
     (:nearest, :next) => calendar.period_start(now, 12, month) + 12
@@ -183,6 +198,12 @@ fn Context.qualified_month(self, month: Month, which: Which) -> Int {
 // Finds the `length` months that begin `offset` months after a January. If the note was written in
 // them, they're the ones that are meant.
 fn Context.yearly(self, offset: Int, length: Int) -> Span {
+  proved require 1 <= length <= 3
+  claim if succeeds {
+    is_yearly(result, offset, length)
+      and @is_in_reach(month_index(result.first), month_index(result.last))
+  }
+
   now = month_index(@today())
   months_since_start = (now - offset).floor_mod(12)
   is_latest = match @choice.direction {
@@ -195,6 +216,8 @@ fn Context.yearly(self, offset: Int, length: Int) -> Span {
 }
 
 fn Context.day_of_month(self, number: Int) -> Span {
+  claim if succeeds { @is_day_of_month(result, number) }
+
   today = date_of(@today())
   months_away = match @choice.direction {
     :ahead | :recent => if number < today.day { 1 } else { 0 }
@@ -205,12 +228,18 @@ fn Context.day_of_month(self, number: Int) -> Span {
 }
 
 fn Context.written_date(self, year: Int?, month: Int, day: Int) -> Span {
+  claim if succeeds { @is_in_figures(result, year, month, day) }
+
   if year is some(known) { return only(day_from(known, month, day)) }
   if not 1 <= month <= 12 { fail Problem.no_such_date }
   day_in(@yearly(month - 1, 1), day)
 }
 
 fn day_in(month: Span, number: Int) -> Span {
+  claim if succeeds and month.is_months(month_index(month.first), 1) {
+    is_date(result, date_of(month.first).year, date_of(month.first).month, number)
+  }
+
   if not 1 <= number <= month.size() { fail Problem.no_such_date }
   only(month.first + number - 1)
 }
