@@ -141,6 +141,10 @@ spec fn Context.is_at_calendar_edge(self) -> Bool {
   @written is some(today) and not 1 <= date_of(today).year <= 9998
 }
 
+spec fn is_inside_calendar(days: Span) -> Bool {
+  1 <= date_of(days.first).year and date_of(days.last).year <= 9998
+}
+
 // The definitions leave no room, so days that fit one are the exact answer.
 pub proof fn an_anchor_has_one_meaning(context: Context, anchor: Anchor, one: Span, other: Span) {
   require context.is_anchor(one, anchor), context.is_anchor(other, anchor)

@@ -89,3 +89,19 @@ pub spec fn is_working_days_from(day: Day, count: Int, reached: Day) -> Bool {
       working_days_between(reached, day) == -count
     }
 }
+
+pub proof fn working_days_reach_one_day(day: Day, count: Int, one: Day, other: Day) {
+  about is_working_days_from(day, count, one), is_working_days_from(day, count, other)
+
+  require is_working_days_from(day, count, one), is_working_days_from(day, count, other)
+
+  claim one == other
+
+  if count > 0 {
+    if day < one { working_days_by_formula(day + 1, one + 1) }
+    if day < other { working_days_by_formula(day + 1, other + 1) }
+  } else {
+    if one < day { working_days_by_formula(one, day) }
+    if other < day { working_days_by_formula(other, day) }
+  }
+}

@@ -8,7 +8,7 @@ import ./phrases {
   Anchor, Chain, Counted, Grain, Length, Part, Period, Phrase, Step, Unit, Way, Which,
 }
 
-part steps, definitions
+part steps, definitions, step_definitions
 
 // For this many months after a month or a quarter has ended, its name may still mean that one.
 const recent_months = 3

@@ -2,6 +2,16 @@
 part of meaning
 
 fn Context.apply(self, step: Step, days: Span, grain: Grain) -> Span {
+  claim if succeeds { @is_step(result, step, days, whole_of(grain)) }
+
+  // It's only refused if no days fit the definition.
+  claim every meant: Span {
+    is_clear = is_inside_calendar(days)
+      and is_inside_calendar(meant)
+      and (grain != :week or days.size() == 7)
+    if is_clear and @is_step(meant, step, days, whole_of(grain)) { succeeds }
+  }
+
   match step {
     :shift(length, :after) =>
       span(moved(days.last, length.unit, length.least), moved(days.last, length.unit, length.most))
@@ -27,6 +37,11 @@ fn Context.apply(self, step: Step, days: Span, grain: Grain) -> Span {
 }
 
 fn moved(day: Day, unit: Unit, count: Int) -> Day {
+  claim if succeeds { is_moved(result, day, unit, count) }
+  claim every meant: Day {
+    if is_moved(meant, day, unit, count) { succeeds and result == meant }
+  }
+
   match unit {
     :day => calendar.day_of(day + count)
     :working_day => calendar.add_working_days(day, count)
@@ -40,6 +55,11 @@ fn moved(day: Day, unit: Unit, count: Int) -> Day {
 
 // Moves both ends. A month from February is all of March, and not just its first 28 days.
 fn slide(days: Span, length: Length) -> Span {
+  claim if succeeds { is_slid(result, days, length) }
+  claim every meant: Span {
+    if is_slid(meant, days, length) and is_inside_calendar(meant) { succeeds }
+  }
+
   first = moved(days.first, length.unit, length.least)
   last = moved(days.last, length.unit, length.most)
   keeps_month_end = days.size() > 1
@@ -53,6 +73,15 @@ fn month_end(day: Day) -> Day { months(month_index(day), 1).last }
 // The nth of something after `day`, or before it if `nth` is negative.
 fn Context.count_from(self, day: Day, counted: Counted, nth: Int) -> Span {
   require nth != 0
+  claim if succeeds { @is_nth_from(result, day, counted, nth) }
+  claim every meant: Span {
+    if @is_nth_from(meant, day, counted, nth) and is_inside_calendar(meant) { succeeds }
+  }
+
+  // "The Friday after the 15th" is never the 15th itself.
+  claim if succeeds {
+    if nth > 0 { result.first > day } else { result.last < day }
+  }
 
   match counted {
     :day => only(day + nth)
@@ -81,6 +110,10 @@ fn nth_weekday(day: Day, weekday: Weekday, nth: Int) -> Day {
 // The nth of something in `days`, counting from their end if `nth` is negative.
 fn Context.count_in(self, days: Span, counted: Counted, nth: Int) -> Span {
   require nth != 0
+  claim if succeeds { @is_nth_in(result, days, counted, nth) }
+  claim every meant: Span {
+    if @is_nth_in(meant, days, counted, nth) and is_inside_calendar(meant) { succeeds }
+  }
 
   // "The fifth Friday of February" never spills into March.
   claim if succeeds { days.has(result.first) and days.has(result.last) }
@@ -106,6 +139,9 @@ fn Context.week_edges(self, week: Span) -> Span {
 
 // A year is divided by its months, so that its first half ends with June.
 fn Context.part(self, days: Span, grain: Grain, part: Part) -> Span {
+  claim if succeeds { @is_part(result, days, whole_of(grain), part) }
+  claim if is_inside_calendar(days) and (grain != :week or days.size() == 7) { succeeds }
+
   if grain == :year and part is not :start | :end {
     (first, last) = part_of(12, part)
     return months(month_index(days.first) + first, last - first + 1)
@@ -120,6 +156,7 @@ fn Context.part(self, days: Span, grain: Grain, part: Part) -> Span {
 // overlap if there are too few things to go round.
 fn part_of(size: Int, part: Part) -> (Int, Int) {
   require size > 0
+  claim is_share(result.0, result.1, part, 0, size - 1)
   claim 0 <= result.0 <= result.1 < size
 
   third = max((size + 1) / 3, 1)
