@@ -8,7 +8,7 @@ import ./phrases {
   Anchor, Chain, Counted, Grain, Length, Part, Period, Phrase, Step, Unit, Way, Which,
 }
 
-part steps, definitions, step_definitions
+part steps, definitions, step_definitions, phrase_definitions
 
 // For this many months after a month or a quarter has ended, its name may still mean that one.
 const recent_months = 3
@@ -22,6 +22,9 @@ pub data Clash { written: Weekday, day: Day }
 pub data Reading { days: Span, clashes: List<Clash> = [] }
 
 pub fn Context.read(self, phrase: Phrase) -> Reading {
+  claim if succeeds { @is_phrase(result, phrase) }
+  claim if @is_possible(phrase) { succeeds }
+
   start = @read_chain(phrase.chain)
   until = phrase.until else return start
 
@@ -36,6 +39,9 @@ pub fn Context.read(self, phrase: Phrase) -> Reading {
 }
 
 fn Context.read_chain(self, chain: Chain) -> Reading {
+  claim if succeeds { @is_chain(result, chain) }
+  claim if @is_dated(chain) { succeeds }
+
   // If a phrase names its own weekday, its date is on that weekday or it's flagged.
   claim if succeeds and chain.steps.last() is some(:check(weekday, _)) {
     weekday_of(result.days.first) == weekday or not result.clashes.is_empty()
@@ -51,6 +57,8 @@ fn Context.facing(self, direction: Direction) -> Context {
 // A weekday can say which date is meant. "Monday the 4th" is the nearest 4th if that's a Monday,
 // and "last Monday the 4th" is behind the note.
 fn Context.direction_for(self, chain: Chain) -> Direction {
+  claim @may_turn(result, chain)
+
   at = chain.steps.find_where(step => step is :check(_, _)) else return @choice.direction
   :check(weekday, which) = chain.steps[at] else panic("that step is a check")
   if which == :last { return :behind }
@@ -69,13 +77,35 @@ fn Context.direction_for(self, chain: Chain) -> Direction {
 }
 
 fn Context.follow(self, anchor: Anchor, steps: [Step]) -> Reading {
+  claim if succeeds { @means(result.days, anchor, steps) }
+  claim if @has_date(anchor, steps) { succeeds }
+  claim if succeeds {
+    every clash: Clash {
+      result.clashes.has(clash) == @is_contradiction(clash, anchor, steps)
+    }
+  }
+
   // A weekday is never flagged when it's right.
   claim if succeeds {
     every clash in result.clashes { weekday_of(clash.day) != clash.written }
   }
 
   var days = @anchor(anchor), grain = anchor.grain(), clashes = List<Clash>()
-  for step in steps {
+  for at, step in steps {
+    invariant @means(days, anchor, steps[..at])
+      and whole_of(grain) == whole_named(anchor, steps[..at])
+    invariant grain != :week or days.size() == 7
+    invariant every clash: Clash {
+      clashes.has(clash) == @is_contradiction(clash, anchor, steps[..at])
+    }
+
+    prove every other: Span {
+      if @means(other, anchor, steps[..at]) { other == days }
+    } by {
+      nested_steps_have_one_meaning(self, anchor, steps[..at], other, days)
+    }
+
+    prove steps[..at + 1][..at] == steps[..at]
     days = @apply(step, days, grain)
     grain = step.grain()
     if step is :check(weekday, _) and weekday_of(days.first) != weekday {

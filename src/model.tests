@@ -218,13 +218,7 @@ fn Note.label(self, options: Options) -> Text {
 
   readings.sort_by(days => (days.first.key(), days.last.key()))
   readings.dedup()
-  readings
-    .map(days => if days.first == days.last {
-      days.first.label()
-    } else {
-      "{days.first.label()} to {days.last.label()}"
-    })
-    .join(" or ")
+  readings.map(days => days.label()).join(" or ")
 }
 
 test "nested phrases in several notes match the model" (notes: List<Note>, options: Options) {
@@ -244,4 +238,61 @@ test "a weekday is flagged just when it contradicts its date" (age: Age, weekday
   flag = if weekday == page.weekday { "" } else { " (! not a {weekday_names[weekday]})" }
   expect annotate("by {words}", Conventions {}).utf8_lossy()
     == "by {words} [= {page.label()}{flag}]"
+}
+
+// A weekday that may be wrong, and a full date.
+data Dated { weekday: WeekdayNumber, age: Age }
+
+fn Dated.page(self) -> Page { Note { age: @age, inner: :tomorrow, outers: [] }.today() }
+
+fn Dated.words(self) -> Text { "{weekday_names[@weekday]} {@page().iso()}" }
+
+fn Dated.flag(self, days: Days) -> Text {
+  if @weekday == @page().weekday { return "" }
+  subject = if days == one(@page()) { "" } else { "{@page().iso()} is " }
+  " (! {subject}not a {weekday_names[@weekday]})"
+}
+
+fn Days.label(self) -> Text {
+  if @first == @last { @first.label() } else { "{@first.label()} to {@last.label()}" }
+}
+
+test "a wrong weekday is flagged at any depth" (dated: Dated, outers: List<Outer>) {
+  rules = Rules {
+    by_calendar: false,
+    from_sunday: false,
+    from_february: false,
+    working_week: false,
+  }
+
+  var days = one(dated.page())
+  for outer in reverse outers { days = outer.apply(days, rules) }
+  words = (outers.map(outer => outer.words()) + [dated.words()]).join(" ")
+  expect annotate("by {words}", Conventions {}).utf8_lossy()
+    == "by {words} [= {days.label()}{dated.flag(days)}]"
+}
+
+test "a wrong weekday is flagged at either end of a range" (start: Dated, end: Dated) {
+  days = Days { first: start.page(), last: end.page() }
+  label = if end.age < start.age {
+    "! ends before it starts"
+  } else {
+    "{days.label()}{start.flag(days)}{end.flag(days)}"
+  }
+
+  words = "{start.words()} {each("through", "and")} {end.words()}"
+  expect annotate("between {words}", Conventions {}).utf8_lossy() == "between {words} [= {label}]"
+}
+
+test "a weekday chooses the 15th that's behind only if that's the nearer, and fits" {
+  today = Page { year: 2027, month: 1, day: 1, weekday: 4 }.nth(each(0..70), 1, _ => true)
+  weekday = each(0..7)
+  var ahead = today, behind = today
+  while ahead.day != 15 and behind.day != 15 { (ahead, behind) = (ahead.turn(1), behind.turn(-1)) }
+  is_behind = ahead.day != 15 and behind.weekday == weekday
+  meant = if is_behind { behind } else { today.seek(1, page => page.day == 15) }
+
+  flag = if weekday == meant.weekday { "" } else { " (! not a {weekday_names[weekday]})" }
+  text = "# {today.iso()}\nby {weekday_names[weekday]} the 15th"
+  expect annotate(text, Conventions {}).utf8_lossy() == "{text} [= {meant.label()}{flag}]"
 }

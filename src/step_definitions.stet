@@ -66,7 +66,7 @@ spec fn Context.is_nth_in(self, days: Span, inner: Span, counted: Counted, nth: 
 }
 
 // A week's parts depend on the conventions, and a year's are whole months.
-spec type Whole = week | year | other
+pub spec type Whole = week | year | other
 
 // Whether `first` to `last` is this part of `start` to `end`. A third is rounded to the nearest.
 spec fn is_share(first: Int, last: Int, part: Part, start: Int, end: Int) -> Bool {
@@ -185,12 +185,11 @@ pub proof fn a_step_has_one_meaning(
   context: Context,
   step: Step,
   inner: Span,
-  grain: Grain,
+  whole: Whole,
   one: Span,
   other: Span,
 ) {
-  require context.is_step(one, step, inner, whole_of(grain)),
-    context.is_step(other, step, inner, whole_of(grain))
+  require context.is_step(one, step, inner, whole), context.is_step(other, step, inner, whole)
   claim one == other by { cases step }
 
   calendar.dates_are_in_order(one.first, other.first)
