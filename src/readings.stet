@@ -1,8 +1,10 @@
 // Gathers a phrase's readings under all the choices that the conventions allow, and words them.
-import ./calendar { Day, Problem, Span, date_of, weekday_of }
+import ./calendar { Day, Problem, Span, Weekday, date_of, weekday_of }
 import ./conventions { Choice }
 import ./meaning { Clash, Context, Reading }
 import ./phrases { Phrase }
+
+part wording
 
 type Readings = List<Reading> where it.size > 0
 
@@ -46,6 +48,15 @@ pub fn resolve(phrase: Phrase, role: Role, heading: Phrase?, choices: [Choice]) 
     every reading in readings { readings[0].days.first <= reading.days.first }
   }
 
+  // No reading is given twice, which would make a certain phrase look doubtful.
+  claim if result is :dated(readings, _) {
+    every reading in readings { readings.count_of(reading) == 1 }
+  }
+
+  claim if result is :failed(problem) {
+    any choice in choices { outcome(phrase, heading, choice) == :failed(problem) }
+  }
+
   // A phrase that isn't marked can be relied on: no allowed choice gives it another date, or finds
   // a wrong weekday in it.
   claim if not result.is_doubtful() {
@@ -77,10 +88,13 @@ pub fn resolve(phrase: Phrase, role: Role, heading: Phrase?, choices: [Choice]) 
 }
 
 pub fn Resolution.is_doubtful(self) -> Bool {
+  claim result == @needs_mark()
+
   not (self is :dated([reading], :whole) and reading.clashes.is_empty())
 }
 
 pub fn Resolution.label(self) -> Text {
+  claim result == @wording()
   claim if self is :dated(_, :starting_point) { result.ends_with(" (! starting point only)") }
 
   match self {
@@ -93,15 +107,23 @@ pub fn Resolution.label(self) -> Text {
 }
 
 fn reading_label(reading: Reading) -> Text {
+  claim result == reading_wording(reading)
+
   var label = day_label(reading.days.first)
   if reading.days.size() > 1 { label.add(" to {day_label(reading.days.last)}") }
   for clash in reading.clashes { label.add(" (! {clash_label(clash, reading.days)})") }
   label
 }
 
-fn day_label(day: Day) -> Text { "{weekday_of(day).title.first_bytes(3)} {date_of(day)}" }
+fn day_label(day: Day) -> Text {
+  claim result == day_wording(day)
+
+  "{weekday_of(day).title.first_bytes(3)} {date_of(day)}"
+}
 
 fn clash_label(clash: Clash, days: Span) -> Text {
+  claim " (! {result})" == clash_wording(clash, days)
+
   denial = "not a {clash.written.title}"
   if days.size() == 1 and days.first == clash.day {
     denial
