@@ -6,6 +6,18 @@ import ./notes
 pub fn annotate(text: [u8], conventions: Conventions) -> List<u8> {
   claim brackets.without_brackets(result) == text
 
+  // Each finding has its own label straight after its last byte, and there are no other brackets.
+  spec findings = notes.scan(text, conventions)
+  claim any added: List<Bracket> {
+    result == brackets.with_brackets(text, added)
+      and added.size == findings.size
+      and every at, finding in findings {
+        0 < finding.phrase.end <= text.size
+          and added[at].at == finding.phrase.end
+          and added[at].label == " " + finding.resolution.wording()
+      }
+  }
+
   added = notes.scan(text, conventions).map(finding => {
     Bracket { at: finding.phrase.end, label: concat([" ", finding.resolution.label()]) }
   })

@@ -60,6 +60,7 @@ pub fn remove(text: [u8]) -> List<u8> {
 
 fn push_bracket(edit output: List<u8>, label: Label) {
   proved require read_all(output).progress != :label
+  claim output == old output + bracketed(label)
   claim read_all(output).kept == read_all(old output).kept
   claim read_all(output).progress == :nothing
 
@@ -77,15 +78,52 @@ fn push_bracket(edit output: List<u8>, label: Label) {
   output.push(']')
 }
 
+pub spec fn bracketed(label: [u8]) -> [u8] { " [=" + label + "]" }
+
+// Each byte of the text, and then the brackets that go after it. Nothing else is added, but for the
+// empty bracket in a " [=" that's the writer's.
+pub spec fn with_brackets(text: [u8], brackets: [Bracket]) -> [u8] {
+  last = text.last() else return []
+  before = with_brackets(text[..text.size - 1], brackets)
+  escape = if last == '=' and before.ends_with(" [") { bracketed("") } else { "" }
+  own = brackets.filter(bracket => bracket.at == text.size)
+  before + escape + [last] + own.flat_map(bracket => bracketed(bracket.label))
+}
+
+spec fn is_in_order(brackets: [Bracket]) -> Bool {
+  every later in 0..brackets.size {
+    brackets[later].at > 0
+      and every earlier in 0..later { brackets[earlier].at < brackets[later].at }
+  }
+}
+
 // The brackets have to be in order of their places, each after a different byte of the text.
 pub fn add(text: [u8], brackets: [Bracket]) -> List<u8> {
   claim without_brackets(result) == text
+  claim result == with_brackets(text, brackets)
+  claim every bracket in brackets { 0 < bracket.at <= text.size }
 
   var output = List<u8>(), progress = Progress.nothing, added = 0
   for at, byte in text {
     // Stripping the output so far gives the text so far, and leaves no bracket open.
     invariant read_all(output).kept == text[..at]
     invariant read_all(output).progress == progress and progress != :label
+    invariant (progress == :space) == output.ends_with(" ")
+    invariant (progress == :square) == output.ends_with(" [")
+
+    // If they're out of order, one is never reached, and this panics below.
+    invariant 0 <= added <= brackets.size and is_in_order(brackets[..added])
+    invariant every bracket in brackets[..added] { bracket.at <= at }
+    invariant if is_in_order(brackets) {
+      output == with_brackets(text[..at], brackets)
+        and every bracket in brackets[added..] { bracket.at > at }
+    }
+
+    prove if is_in_order(brackets) {
+      is_due = added < brackets.size and brackets[added].at == at + 1
+      brackets.filter(bracket => bracket.at == at + 1)
+        == if is_due { [brackets[added]] } else { [] }
+    }
 
     if advance(progress, byte) == :label {
       push_bracket(edit output, [])
