@@ -9,16 +9,48 @@ pub data Entry { resolution: Resolution, source: Text }
 
 // The text may have been annotated already.
 pub fn entries(name: Str, annotated: [u8], conventions: Conventions) -> List<Entry> {
+  // Each finding has one entry, with its own resolution, line number and sentence.
+  spec plain = brackets.remove(annotated)
+  spec findings = notes.scan(plain, conventions)
+  claim result.size == findings.size
+  claim every at, finding in findings {
+    line = line_at(plain, finding.phrase.start)
+    result[at].resolution == finding.resolution
+      and result[at].source == source(name, line, plain, finding)
+  }
+
   text = brackets.remove(annotated)
   var all = List<Entry>(), line = 1, counted = 0
-  for finding in notes.scan(text, conventions) {
+  for at, finding in notes.scan(text, conventions) {
+    invariant 0 <= counted <= text.size and line == line_at(text, counted) and all.size == at
+    invariant every done in 0..at { all[done].resolution == findings[done].resolution }
+    invariant every done in 0..at {
+      all[done].source
+        == source(name, line_at(text, findings[done].phrase.start), text, findings[done])
+    }
+
     line += text[counted..finding.phrase.start].count(byte => byte == '\n')
     counted = finding.phrase.start
-    source = printf.replace_control_chars("{name}:{line}: {quote(text, finding)}")
-    all.push(Entry { resolution: finding.resolution, source })
+    prove line == line_at(text, counted) and identical(finding, findings[at])
+    all.push(Entry { resolution: finding.resolution, source: source(name, line, text, finding) })
   }
 
   all
+}
+
+spec fn line_at(text: [u8], at: Int) -> Int {
+  opaque
+
+  claim 1 <= result <= text.size + 1
+
+  1 + text.first_items(max(at, 0)).count(byte => byte == '\n')
+}
+
+fn source(name: Str, line: Int, text: [u8], finding: Finding) -> Text {
+  // Nothing in a note can start a line of the list, or send codes to the terminal.
+  claim every byte in result.bytes { byte >= ' ' }
+
+  printf.replace_control_chars("{name}:{line}: {quote(text, finding)}")
 }
 
 // The sentence on one line, with the phrase picked out.
@@ -41,10 +73,27 @@ fn in_date_order(all: [Entry]) -> List<Entry> {
   claim is_permutation(result, all)
   claim every i in 1..result.size { position(result[i - 1]) <= position(result[i]) }
 
+  // Nothing is listed below a phrase that starts later, or that has no date.
+  claim every below in 0..result.size {
+    every above in 0..below {
+      if result[below].resolution is :dated(later, _) {
+        result[above].resolution is :dated(earlier, _)
+          and earlier[0].days.first <= later[0].days.first
+      }
+    }
+  }
+
   all.sorted_by(position)
 }
 
+spec fn lines_of(entry: Entry) -> [u8] {
+  mark = if entry.resolution.needs_mark() { "? " } else { "  " }
+  mark + entry.resolution.wording() + "\n    " + entry.source + "\n"
+}
+
 pub fn report(all: [Entry]) -> Text {
+  claim result == in_date_order(all).flat_map(lines_of)
+
   var output = ""
   for entry in in_date_order(all) {
     mark = if entry.resolution.is_doubtful() { "?" } else { " " }

@@ -22,6 +22,21 @@ fn read(file: cli.FileOrDash?) -> List<u8> {
 }
 
 fn list(files: [cli.FileOrDash], conventions: Conventions) -> List<u8> {
+  // Every file is read once, under the user's conventions, and all its entries are reported.
+  claim before listing.entries(_, text, used) {
+    used == conventions and last read returned contents and contents == text
+  }
+
+  claim before read(file) { file == files.get(listing.entries.calls.size) }
+  claim if succeeds { listing.entries.calls.size == max(files.size, 1) }
+  claim before listing.report(all) {
+    all == listing.entries.calls.flat_map(call => call.result else [])
+  }
+
+  claim if succeeds {
+    last listing.report returned report and result == report.bytes
+  }
+
   var entries = List<listing.Entry>()
   if files.is_empty() { entries = listing.entries("-", read(none), conventions) }
   for file in files {
@@ -32,6 +47,16 @@ fn list(files: [cli.FileOrDash], conventions: Conventions) -> List<u8> {
 }
 
 fn run(command: Command) -> List<u8> {
+  claim if succeeds {
+    match command {
+      :annotate(_, conventions) => last read returned text and result == annotate(text, conventions)
+      :list(_, conventions) => any list(_, used) returned report {
+        used == conventions and result == report
+      }
+      :strip(_) => last read returned text and result == brackets.without_brackets(text)
+    }
+  }
+
   match command {
     :annotate(file, conventions) => {
       text = read(file)
@@ -49,6 +74,8 @@ fn run(command: Command) -> List<u8> {
 }
 
 fn main() -> u8 {
+  claim if run returned _ and result == 0 { last run returned output and io.printed() == output }
+
   command = cli.read<Command>("datephrases") catch e { return cli.report(e) }
   output = run(command) catch e { return io.report(2, "datephrases: {e}") }
   io.with_stdout(add => add(output)) catch e {
