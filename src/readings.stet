@@ -18,11 +18,24 @@ type Outcome = dated(Reading) | failed(Problem)
 
 // The note's heading is read under the same choice as the phrase, since it may be ambiguous too.
 fn outcome(phrase: Phrase, heading: Phrase?, choice: Choice) -> Outcome {
+  spec defined = Context { written: written_on(heading, choice), choice }
+  claim if result is :dated(reading) { defined.is_phrase(reading, phrase) }
+  claim if defined.is_possible(phrase) { result is :dated(_) }
+
   context = Context { written: written_on(heading, choice), choice }
   :dated(context.read(phrase) catch problem { return :failed(problem) })
 }
 
 fn written_on(heading: Phrase?, choice: Choice) -> Day? {
+  // A note's day is the first that its heading means.
+  spec undated = Context { written: none, choice }
+  claim if result is some(day) {
+    heading is some(named)
+      and any meant: Reading { undated.is_phrase(meant, named) and meant.days.first == day }
+  }
+
+  claim if heading is some(named) and undated.is_possible(named) { result is not none }
+
   date = try heading
   reading = Context { written: none, choice }.read(date) catch _ { return none }
   reading.days.first

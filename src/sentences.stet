@@ -34,7 +34,29 @@ fn Tense.directions(self) -> List<Direction> {
   }
 }
 
+// Whether these are all the choices that the user allows. The tense only decides the direction, and
+// only if the user gave none.
+pub spec fn Tense.allows_just(self, choices: [Choice], conventions: Conventions) -> Bool {
+  opaque
+  every choice: Choice {
+    is_guessed = match choice.direction {
+      :ahead => true
+      :recent => self == :unclear
+      :behind => self == :past
+    }
+
+    choices.has(choice)
+      == if conventions.direction.is_empty() {
+        is_guessed and Conventions { ..conventions, direction: [choice.direction] }.allows(choice)
+      } else {
+        conventions.allows(choice)
+      }
+  }
+}
+
 pub fn Tense.choices(self, conventions: Conventions) -> List<Choice> {
+  claim @allows_just(result, conventions)
+
   if not conventions.direction.is_empty() { return conventions.choices() }
   Conventions { ..conventions, direction: @directions() }.choices()
 }

@@ -34,11 +34,23 @@ fn class_at(line: [u8], at: Int) -> (Class, Int) {
   (if unicode.is_punctuation_or_symbol(char) { :mark } else { :letter }, size)
 }
 
+// Whether the tokens follow each other, within the bytes from `start` up to `end`.
+pub spec fn are_in_order(tokens: [Token], start: Int, end: Int) -> Bool {
+  every later, token in tokens {
+    start <= token.start <= token.end <= end
+      and every earlier in 0..later { tokens[earlier].end <= token.start }
+  }
+}
+
 // Splits `line`, which begins `offset` bytes into its file.
 pub fn split(line: [u8], offset: Int) -> List<Token> {
+  claim are_in_order(result, offset, offset + line.size)
+
   last_close = line.find_last(']') else -1
   var tokens = List<Token>(), at = 0
   while at < line.size {
+    invariant 0 <= at <= line.size and are_in_order(tokens, offset, offset + at)
+
     (class, size) = class_at(line, at)
     end = match class {
       :letter => word_end(line, at)
@@ -114,12 +126,17 @@ const plain = ascii_set_where(byte => byte.is_letter() or byte.is_digit())
 
 // Pushes "mid-March" or "Monday/Tuesday" as its parts, and anything else as one token.
 fn push_word(edit tokens: List<Token>, word: [u8], start: Int) {
+  claim tokens.starts_with(old tokens)
+    and are_in_order(tokens[old tokens.size..], start, start + word.size)
+
   whole = simple(word, start)
   if whole.kind != :word or word.skip(0, plain) == word.size { return tokens.push(whole) }
 
   separator = if word.contains("–") { "–" } else if word.has('-') { "-" } else { "/" }
   var parts = List<Token>(), at = 0
   loop {
+    invariant 0 <= at <= word.size and are_in_order(parts, start, start + at)
+
     (piece, rest) = word[at..].cut_bytes(separator)
     part = simple(piece, start + at)
     is_plain = part.kind != :word
@@ -142,6 +159,8 @@ fn opaque(word: [u8], start: Int) -> Token {
 }
 
 fn simple(word: [u8], start: Int) -> Token {
+  claim result.start == start and result.end == start + word.size
+
   text = word.utf8_lossy().lower_ascii().replace("’", "'")
   stem = text.trim_suffix("'s")
   is_capitalized = word.first() is some('A'..='Z')
