@@ -12,8 +12,17 @@ part anchors, prefixes, suffixes, surroundings
 pub data Found { phrase: Phrase, start: Int, end: Int }
 
 pub fn find(tokens: [Token]) -> List<Found> {
+  // No token is in two phrases.
+  claim every later, found in result {
+    every earlier in 0..later { result[earlier].end <= found.start }
+  }
+
   var all = List<Found>(), cursor = Cursor { tokens, at: 0 }
   while cursor.at < tokens.size {
+    invariant every later, found in all {
+      found.end <= cursor.at and every earlier in 0..later { all[earlier].end <= found.start }
+    }
+
     start = cursor.at
     if can_start_phrase(cursor) and eat_phrase(edit cursor) is some(phrase) {
       all.push(Found { phrase, start, end: cursor.at })

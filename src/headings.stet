@@ -8,11 +8,12 @@ type Style =
   | labeled               // Date: 2027-01-06
   | plain                 // 2027-01-06 Standup
 
-// `date_at` is the byte at which the date starts. That can be on a line below the heading's first.
-pub type Heading { pub date: Phrase, pub date_at: Int, style: Style }
+// `start` and `date_at` are the bytes at which the heading and its date start. The date can be on a
+// line below the heading's first.
+pub type Heading { pub start: Int, pub date: Phrase, pub date_at: Int, style: Style }
 
 fn heading_of(line: [Token], date: Found, style: Style) -> Heading {
-  Heading { date: date.phrase, date_at: line[date.start].start, style }
+  Heading { start: line[0].start, date: date.phrase, date_at: line[date.start].start, style }
 }
 
 // What comes before a line: nothing or a blank line, a finished line, or one such as "Ship it by".
@@ -29,6 +30,8 @@ pub fn Outline.new() -> Outline { Outline {} }
 
 // Call this on each line in turn.
 pub fn Outline.read(edit self, line: [Token], above: Above, below: Below) -> Heading? {
+  claim if result is some(heading) { line.size > 0 and heading.start == line[0].start }
+
   dates = calendar_dates(line)
   regardless = basic(line, dates, above, @latest_basic)
   if regardless is some(heading) { @latest_basic = heading.style }
@@ -140,7 +143,8 @@ fn title_over_date(title: [Token], dates: [Found], below: Below, current: Style?
   if line[0].text is not "—" | "*" | "meeting" { return none }
   date = try calendar_dates(line).first()
   if date.start == 0 or not is_date_label(line[1..date.start]) { return none }
-  heading_of(line, date, try markdown_style(level, title, date, current))
+  style = try markdown_style(level, title, date, current)
+  Heading { ..heading_of(line, date, style), start: title[0].start }
 }
 
 // Another # line ends the search even if it has no words, so that no line is searched twice.

@@ -2,7 +2,8 @@
 import ./conventions { Choice, Conventions }
 import ./grammar { Found }
 import ./headings { Above, Below, Heading, Outline }
-import ./readings { Resolution }
+import ./phrases { Phrase }
+import ./readings { Resolution, Role }
 import ./sentences { Extent, Tense }
 import ./starting_points
 import ./tokens { Token }
@@ -12,7 +13,29 @@ import ./words { Cursor }
 const wrapped_line_bytes = 50
 
 // The extents count bytes of the text.
-pub data Finding { phrase: Extent, sentence: Extent, resolution: Resolution }
+pub type Finding {
+  pub readonly phrase: Extent,
+  pub readonly sentence: Extent,
+  pub readonly resolution: Resolution,
+  basis: ProofOnly<Basis>,
+}
+  claim @basis.choices.size > 0
+  claim @resolution == readings.resolve(@basis.phrase, @basis.role, @basis.written, @basis.choices)
+
+// What a finding was worked out from.
+data Basis { phrase: Phrase, role: Role, written: Phrase?, tense: Tense, choices: List<Choice> }
+
+// The date of the latest heading that starts at or above byte `at`. A heading's own date has none.
+spec fn date_above(headings: [Heading], at: Int) -> Phrase? {
+  latest = headings.last() else return none
+  if latest.start > at { return date_above(headings[..headings.size - 1], at) }
+  if latest.date_at == at { none } else { latest.date }
+}
+
+// The headings that have been recognized so far, from the top of the file.
+spec fn headings_read() -> [Heading] {
+  Outline.read.calls.filter_map(call => call.result else none)
+}
 
 type Scanner {
   choices: List<List<Choice>>,  // for each Tense
@@ -27,18 +50,49 @@ type Scanner {
 // The findings are in the order of the text. A heading's own date is only among them if it's
 // doubtful. Since this uses no port, they can't depend on the day on which it runs.
 pub fn scan(text: [u8], conventions: Conventions) -> List<Finding> uses nothing {
+  // Each phrase is counted from the latest heading above it, whichever lines are headings.
+  claim every finding in result {
+    finding.basis.written == date_above(headings_read(), finding.phrase.start)
+  }
+
+  // It's read in every way that the user allows, and in no other.
+  claim every finding in result {
+    finding.basis.tense.allows_just(finding.basis.choices, conventions)
+  }
+
   var scanner = Scanner { choices: Tense.all.map(tense => tense.choices(conventions)) }
   var outline = Outline.new()
   var offset = 0
   var above_size = 0
   var above = Above.gap
   for line in text.split('\n') {
+    invariant every tense in Tense.all {
+      scanner.choices.size == 3 and tense.allows_just(scanner.choices[Int(tense)], conventions)
+    }
+
+    invariant every finding in scanner.findings {
+      finding.basis.tense.allows_just(finding.basis.choices, conventions)
+    }
+
+    invariant scanner.heading == headings_read().last()
+    invariant every finding in scanner.findings {
+      finding.phrase.start < offset
+        and finding.basis.written == date_above(headings_read(), finding.phrase.start)
+    }
+
+    // No word that's still to be read is above the current heading.
+    invariant every token in scanner.passage {
+      token.start < offset and (scanner.heading?.start else token.start) <= token.start
+    }
+
+    invariant (scanner.heading?.start else offset) <= offset
+
     start = offset
     line_tokens = tokens.split(line, start)
-    offset = min(start + line.size + 1, text.size)
+    offset = start + line.size + 1
+    below = Below { text: text[min(offset, text.size)..], offset }
     if not scanner.is_in_heading(start)
-        and outline.read(line_tokens, above, Below { text: text[offset..], offset })
-          is some(heading) {
+        and outline.read(line_tokens, above, below) is some(heading) {
       scanner.end_passage()
       scanner.heading = heading
     }
@@ -97,16 +151,36 @@ fn is_unfinished(last: Token) -> Bool {
       | "in" | "on" | "by" | "to" | "and" | "or" | "until" | "within"
 }
 
+// Whether all that happened was that phrases in `passage` were found, under the current heading.
+spec fn Scanner.has_read(self, passage: [Token], before: Scanner) -> Bool {
+  @choices == before.choices
+    and @heading == before.heading
+    and before.findings.size <= @findings.size
+    and identical(@findings[..before.findings.size], before.findings[..])
+    and every finding in @findings[before.findings.size..] {
+      at = finding.phrase.start
+      passage.any(token => token.start == at)
+        and finding.basis.written == (if @heading?.date_at == at { none } else { @heading?.date })
+        and @choices.get(Int(finding.basis.tense)) == finding.basis.choices
+    }
+}
+
 fn Scanner.end_passage(edit self) {
+  claim @has_read(old @passage, old self) and @passage.is_empty()
+
   passage = replace(edit @passage, [])
   @add_findings(passage)
   if passage.first()?.text is some("#") { @unread.clear() }
 }
 
 fn Scanner.add_findings(edit self, passage: [Token]) {
+  claim @has_read(passage, old self) and @passage == old @passage
+
   written = @heading?.date
   var read_to = 0
   for found in grammar.find(passage) {
+    invariant @has_read(passage, old self) and @passage == old @passage
+
     @add_unread(passage[read_to..found.start])
     role = starting_points.role(@unread)
     @unread.clear()
@@ -114,7 +188,8 @@ fn Scanner.add_findings(edit self, passage: [Token]) {
 
     extent = Extent { start: found.start, end: found.end }
     sentence = sentences.around(passage, extent)
-    choices = @choices[Int(sentences.tense(passage, sentence, extent))]
+    tense = sentences.tense(passage, sentence, extent)
+    choices = @choices[Int(tense)]
     is_heading = @heading?.date_at == passage[found.start].start
     resolution = if is_heading {
       readings.resolve(found.phrase, role, none, choices)
@@ -122,11 +197,13 @@ fn Scanner.add_findings(edit self, passage: [Token]) {
       readings.resolve(found.phrase, role, written, choices)
     }
 
+    spec used = if is_heading { none } else { written }
     if is_heading and not resolution.is_doubtful() { continue }
     @findings.push(Finding {
       phrase: bytes_of(passage, extent),
       sentence: bytes_of(passage, sentence),
       resolution,
+      basis: proof_only(Basis { phrase: found.phrase, role, written: used, tense, choices }),
     })
   }
 

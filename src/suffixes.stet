@@ -70,6 +70,10 @@ fn weekday_check(edit cursor: Cursor, chain: Chain) -> Step? {
 
 // In "Monday or Tuesday next week", both days are next week.
 fn share_along_lists(edit all: [Found], tokens: [Token]) {
+  claim every at, found in all {
+    found.start == (old all)[at].start and found.end == (old all)[at].end
+  }
+
   for i in reverse 1..all.size {
     between = tokens[all[i - 1].end..all[i].start].map(token => token.text)
     is_list = between is ["and" | "or" | "to" | "until" | "," | "/" | "—"] | [",", "and" | "or"]
