@@ -9,6 +9,8 @@ import ./starting_points
 import ./tokens { Token }
 import ./words { Cursor }
 
+part note_rules
+
 // A line that's this long may have been wrapped in the middle of a phrase.
 const wrapped_line_bytes = 50
 
@@ -24,18 +26,6 @@ pub type Finding {
 
 // What a finding was worked out from.
 data Basis { phrase: Phrase, role: Role, written: Phrase?, tense: Tense, choices: List<Choice> }
-
-// The date of the latest heading that starts at or above byte `at`. A heading's own date has none.
-spec fn date_above(headings: [Heading], at: Int) -> Phrase? {
-  latest = headings.last() else return none
-  if latest.start > at { return date_above(headings[..headings.size - 1], at) }
-  if latest.date_at == at { none } else { latest.date }
-}
-
-// The headings that have been recognized so far, from the top of the file.
-spec fn headings_read() -> [Heading] {
-  Outline.read.calls.filter_map(call => call.result else none)
-}
 
 type Scanner {
   choices: List<List<Choice>>,  // for each Tense
@@ -58,6 +48,11 @@ pub fn scan(text: [u8], conventions: Conventions) -> List<Finding> uses nothing 
   // It's read in every way that the user allows, and in no other.
   claim every finding in result {
     finding.basis.tense.allows_just(finding.basis.choices, conventions)
+  }
+
+  // No words are in two findings.
+  claim every later, finding in result {
+    every earlier in 0..later { result[earlier].phrase.end <= finding.phrase.start }
   }
 
   var scanner = Scanner { choices: Tense.all.map(tense => tense.choices(conventions)) }
@@ -86,6 +81,8 @@ pub fn scan(text: [u8], conventions: Conventions) -> List<Finding> uses nothing 
     }
 
     invariant (scanner.heading?.start else offset) <= offset
+    invariant come_in_turn(scanner.findings, scanner.passage, offset)
+    invariant scanner.passage.is_empty() or not scanner.is_in_heading(offset)
 
     start = offset
     line_tokens = tokens.split(line, start)
@@ -151,21 +148,11 @@ fn is_unfinished(last: Token) -> Bool {
       | "in" | "on" | "by" | "to" | "and" | "or" | "until" | "within"
 }
 
-// Whether all that happened was that phrases in `passage` were found, under the current heading.
-spec fn Scanner.has_read(self, passage: [Token], before: Scanner) -> Bool {
-  @choices == before.choices
-    and @heading == before.heading
-    and before.findings.size <= @findings.size
-    and identical(@findings[..before.findings.size], before.findings[..])
-    and every finding in @findings[before.findings.size..] {
-      at = finding.phrase.start
-      passage.any(token => token.start == at)
-        and finding.basis.written == (if @heading?.date_at == at { none } else { @heading?.date })
-        and @choices.get(Int(finding.basis.tense)) == finding.basis.choices
-    }
-}
-
 fn Scanner.end_passage(edit self) {
+  claim every end: Int {
+    if come_in_turn(old @findings, old @passage, end) { are_apart(@findings, end) }
+  }
+
   claim @has_read(old @passage, old self) and @passage.is_empty()
 
   passage = replace(edit @passage, [])
@@ -176,10 +163,30 @@ fn Scanner.end_passage(edit self) {
 fn Scanner.add_findings(edit self, passage: [Token]) {
   claim @has_read(passage, old self) and @passage == old @passage
 
+  // Each phrase becomes a finding, unless it's the heading's date, and nothing else does.
+  spec all_found = grammar.find(passage)
+  spec had = old @findings.size
+  claim every found in all_found { @has_taken(found, passage, had) }
+  claim every finding in @findings[had..] {
+    any found in all_found { finding.is_of(found, passage) }
+  }
+
+  claim every end: Int {
+    if come_in_turn(old @findings, passage, end) { are_apart(@findings, end) }
+  }
+
   written = @heading?.date
   var read_to = 0
-  for found in grammar.find(passage) {
+  for at, found in grammar.find(passage) {
     invariant @has_read(passage, old self) and @passage == old @passage
+    invariant every done in all_found[..at] { @has_taken(done, passage, had) }
+    invariant every later in had..@findings.size {
+      any done in all_found[..at] { @findings[later].is_of(done, passage) }
+    }
+
+    invariant every end: Int {
+      if come_in_turn(old @findings, passage, end) { are_apart(@findings, end) }
+    }
 
     @add_unread(passage[read_to..found.start])
     role = starting_points.role(@unread)
