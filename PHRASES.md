@@ -66,8 +66,13 @@ or "the 1st and the 15th of March", the earlier name shares the later one's week
 | a weekday before a date | `Thursday the 15th` | Fri 2027-01-15 (! not a Thursday) |
 | a weekday after a date | `2027-01-15 Thu` | Fri 2027-01-15 (! not a Thursday) |
 | a weekday in parentheses after any day | `tomorrow (Friday)` | Thu 2027-01-07 (! not a Friday) |
+| a weekday before days of one month | `Thursday 15-17 January` | Fri 2027-01-15 to Sun 2027-01-17 (! 2027-01-15 is not a Thursday) |
 
 If the month or the year is left out, and the nearest such date falls on the weekday, that's the one.
+Each day may have its own weekday, as in "Friday 15 to Sunday 17 January".
+
+**A weekday is only checked in these forms.** In "Friday, January 15-17" and "Saturday and Sunday,
+16-17 January", the weekdays are taken for phrases of their own, and are counted from the note.
 
 ## Ahead or behind
 "Friday", "the 15th", "March", "15 March" and "Q3" don't say which one they mean. The current month

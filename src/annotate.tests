@@ -16,7 +16,7 @@ test "every example in the tables of PHRASES.md has the meaning that's beside it
     count += 1
   }
 
-  expect count >= 42  // A change of layout mustn't hide the rows.
+  expect count >= 43  // A change of layout mustn't hide the rows.
 }
 
 test "each form of heading starts a note" {
@@ -308,4 +308,10 @@ test "any jumble of date words comes back, and is listed" (
 
   expect brackets.remove(annotate(text, Conventions {})) == text.bytes
   _ = listing.report(listing.entries("notes", text, Conventions {}))
+}
+
+test "a heading with a weekday at each end of a range is counted from the first" {
+  expect_annotated(
+    "# Monday 15 - Friday 19 March 2027 [= Fri 2027-03-19]\ntoday [= Mon 2027-03-15]"
+  )
 }

@@ -223,3 +223,25 @@ test "phrases whose halves would each give a wrong date" {
     == "30 March = Thu 2028-03-30; 2 April 2028 = Sun 2028-04-02"
   expect found("in March or April").ends_with("; April = Thu 2027-04-01 to Fri 2027-04-30")
 }
+
+test "a weekday is checked against the first of several days, with or without its \"th\"" {
+  th = each("", "th")
+  expect_meaning(
+    "Thursday 15{th}{each("-", "-Sunday ", " through ", " through Sunday ")}17{th} January",
+    "Fri 2027-01-15 to Sun 2027-01-17 (! 2027-01-15 is not a Thursday)",
+  )
+  joiner = each("-", "to", "until", "and", "or")
+  expect found("Monday 15{th} {joiner} Thursday 19{th} March")
+    == "Monday 15{th} = Mon 2027-03-15; "
+      + "Thursday 19{th} March = Fri 2027-03-19 (! not a Thursday)"
+}
+
+test "other numbers after a weekday aren't its date" {
+  expect found(each("Friday 2-3 pm", "Friday 9 to 5", "Friday 15 people"))
+    == "Friday = Fri 2027-01-08"
+  expect found("Friday 9 to Monday") == "Friday = Fri 2027-01-08; Monday = Mon 2027-01-11"
+
+  // The Sunday goes with the 17th, so it mustn't be flagged for the 16th.
+  joiner = each("-", " and ", " to ", "/")
+  expect not found("Saturday{joiner}Sunday, 16-17 January").contains("!")
+}

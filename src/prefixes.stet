@@ -105,10 +105,17 @@ fn period_of(edit cursor: Cursor) -> List<Step>? {
 // The weekday of "Friday next week", "Friday in two weeks" or "Friday, 15 January".
 fn weekday_of(edit cursor: Cursor) -> List<Step>? {
   if is_some_other_day(cursor) { return none }
+  is_second_name = cursor.ahead(-2).sees(c => c.eat_weekday())
   which = if cursor.eat("this coming") { Which.next } else { cursor.eat_which() }
   weekday = try cursor.eat_weekday()
   cursor.skip(["morning", "afternoon", "evening", "night"])
   is_apart = cursor.eat_any([",", "("])
+
+  // In "Saturday and Sunday, 16-17 January", the Sunday isn't the 16th.
+  if is_second_name and cursor.kind() is :number(_) and cursor.sees(c => first_of_days(edit c)) {
+    return none
+  }
+
   if starts_date(cursor) { return [:check(weekday, which)] }
   if is_apart or which is not none { return none }
   if cursor.sees(c => if c.eat("in") and c.eat_length()?.unit == :week {
@@ -127,6 +134,7 @@ fn starts_date(cursor: Cursor) -> Bool {
   cursor.kind() is :figures(_) | :ordinal(_)
     or (cursor.peek() == "the" and cursor.ahead(1).sees(c => c.eat_ordinal()))
     or cursor.sees(c => days_of(edit c))
+    or cursor.sees(c => first_of_days(edit c))
     or cursor.sees(c => if c.eat_month() is none { none } else { days_after_month(edit c) })
 }
 
