@@ -315,3 +315,33 @@ test "a heading with a weekday at each end of a range is counted from the first"
     "# Monday 15 - Friday 19 March 2027 [= Fri 2027-03-19]\ntoday [= Mon 2027-03-15]"
   )
 }
+
+test "a date with no year, and a title, don't begin a note" {
+  expect_annotated("2027-01-06\n\n1 March [= Mon 2027-03-01] Launch\ntoday [= Wed 2027-01-06]")
+}
+
+test "a # title doesn't take the date of a remark below it" {
+  lead = each("- Launch:", "-", "Meeting on", "Launch date:")
+  expect_annotated(
+    "# 2027-01-06\n# Plans\n{lead} 1 March 2027 [= Mon 2027-03-01]\ntoday [= Wed 2027-01-06]"
+  )
+}
+
+test "a numbered item isn't a day of the month above it, however long that line is" {
+  expect_annotated("""
+    # 2027-01-06
+    1. Ann and Bob will send the draft of the contract in March [= Mon 2027-03-01 to Wed 2027-03-31]
+    2. Sign it
+    """)
+}
+
+test "a date that was moved to isn't in the past tense" {
+  sentence = each("Moved to", "Planned for", "Missed deadline:")
+  expect_annotated("# 2027-01-06\n{sentence} Monday [= Mon 2027-01-11]")
+}
+
+test "a length makes only one starting point, even if another phrase comes straight after" {
+  expect_annotated(
+    "# 2027-01-06\n48 hours before tomorrow [= Thu 2027-01-07 (! starting point only)] EOM [= Sun 2027-01-31]"
+  )
+}

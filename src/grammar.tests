@@ -245,3 +245,41 @@ test "other numbers after a weekday aren't its date" {
   joiner = each("-", " and ", " to ", "/")
   expect not found("Saturday{joiner}Sunday, 16-17 January").contains("!")
 }
+
+test "what's counted from something with no date is left alone" {
+  line = each(
+    "by the week after next meeting",
+    "It was last week of the project",
+    "in the past 3 days of the trial",
+    "over the next day",
+    "by Q3 of the plan",
+    "one hundred and two days ago",
+    "the day after next",
+  )
+  expect found(line) == ""
+}
+
+test "words that belong to something else don't narrow a phrase or check it" {
+  expect found("Tuesday week plans") == "Tuesday = Tue 2027-01-12"
+  expect found("next month on the site") == "next month = Mon 2027-02-01 to Sun 2027-02-28"
+  expect found("next week Friday, 22 January").ends_with("; Friday, 22 January = Fri 2027-01-22")
+  expect found("tomorrow (Friday is out)") == "tomorrow = Thu 2027-01-07; Friday = Fri 2027-01-08"
+  expect found("2027-01-15, Monday we rest")
+    == "2027-01-15 = Fri 2027-01-15; Monday = Mon 2027-01-11"
+}
+
+test "only a month is narrowed to a day, and only a day is checked against a weekday" {
+  expect found("tomorrow on the 15th") == "tomorrow = Thu 2027-01-07; the 15th = Fri 2027-01-15"
+  expect found("next week (Friday)")
+    == "next week = Mon 2027-01-11 to Sun 2027-01-17; Friday = Fri 2027-01-08"
+}
+
+test "a phrase doesn't take a parenthesis that it didn't open" {
+  expect found("(due tomorrow)") == "tomorrow = Thu 2027-01-07"
+}
+
+test "a day or a quarter only shares a later one's month or year" {
+  expect found("Q1 or Q2 2028").starts_with("Q1 = Sat 2028-01-01 to Fri 2028-03-31;")
+  expect found("Q2 or Q2 2028").starts_with("Q2 = Thu 2027-04-01 to Wed 2027-06-30;")
+  expect found("the 15th or the 15th of March").starts_with("the 15th = Fri 2027-01-15;")
+}

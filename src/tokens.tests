@@ -42,3 +42,7 @@ test "tokens of any bytes are in order, and inside the line" (line: List<u8>) {
     end = token.end
   }
 }
+
+test "figures with anything else in them aren't a date" {
+  expect kinds(each("3/4th", "2027-03-15test", "2027-03-1x", "3/x")) == [:word]
+}

@@ -36,3 +36,10 @@ awk 'BEGIN { print "2027-01-06"; for (i = 0; i < 100000; i++) printf "the day af
 code=0
 "$PROGRAM" list missing 2> error || code=$?
 test "$code" -eq 2
+
+# Output that's lost is never passed off as complete.
+if [ -w /dev/full ]; then
+  code=0
+  "$PROGRAM" list odd > /dev/full 2> error || code=$?
+  test "$code" -eq 3
+fi
