@@ -108,6 +108,8 @@ pub fn add(text: [u8], brackets: [Bracket]) -> List<u8> {
     // Stripping the output so far gives the text so far, and leaves no bracket open.
     invariant read_all(output).kept == text[..at]
     invariant read_all(output).progress == progress and progress != :label
+
+    // So the writer's own " [=" can be told from the output alone.
     invariant (progress == :space) == output.ends_with(" ")
     invariant (progress == :square) == output.ends_with(" [")
 

@@ -55,7 +55,6 @@ pub fn day_from(year: Int, month: Int, day: Int) -> Day {
   }
 
   date = time.Date.of(year, month, day) else fail Problem.no_such_date
-  proof time.epoch_day_round_trip(date)
   date.day_number()
 }
 
@@ -129,6 +128,8 @@ pub fn add_working_days(day: Day, count: Int) -> Day {
   }
 
   reached = day_of(index.floor_div(5) * 7 + index.floor_mod(5) - 3)
+
+  // In either direction, the formula agrees with counting the days one by one.
   proof if count > 0 {
     working_days_by_formula(day + 1, reached + 1)
   } else {
@@ -178,6 +179,5 @@ pub fn add_months(day: Day, count: Int) -> Day {
   claim if succeeds { is_months_from(day, count, result) }
 
   date = date_of(day).plus_months(count) else fail Problem.out_of_range
-  proof time.epoch_day_round_trip(date)
   date.day_number()
 }

@@ -46,11 +46,6 @@ pub proof fn dates_are_in_order(day: Day, other: Day) {
   spec here = (month_index(day), date_of(day).day)
   spec there = (month_index(other), date_of(other).day)
   claim (day < other) == (here < there) and (day == other) == (here == there)
-
-  time.date_round_trip_from_day(day)
-  time.date_round_trip_from_day(other)
-  time.epoch_day_is_monotonic(date_of(day), date_of(other))
-  time.epoch_day_is_monotonic(date_of(other), date_of(day))
 }
 
 pub spec fn Span.is_months(self, index: Int, count: Int) -> Bool {

@@ -105,7 +105,6 @@ fn Context.follow(self, anchor: Anchor, steps: [Step]) -> Reading {
       nested_steps_have_one_meaning(self, anchor, steps[..at], other, days)
     }
 
-    prove steps[..at + 1][..at] == steps[..at]
     days = @apply(step, days, grain)
     grain = step.grain()
     if step is :check(weekday, _) and weekday_of(days.first) != weekday {

@@ -179,13 +179,8 @@ fn Scanner.add_findings(edit self, passage: [Token]) {
   var read_to = 0
   for at, found in grammar.find(passage) {
     invariant @has_read(passage, old self) and @passage == old @passage
-    invariant every done in all_found[..at] { @has_taken(done, passage, had) }
     invariant every later in had..@findings.size {
       any done in all_found[..at] { @findings[later].is_of(done, passage) }
-    }
-
-    invariant every end: Int {
-      if come_in_turn(old @findings, passage, end) { are_apart(@findings, end) }
     }
 
     @add_unread(passage[read_to..found.start])

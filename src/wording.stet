@@ -67,22 +67,14 @@ pub proof fn a_label_hides_nothing(resolution: Resolution, reading: Reading) {
 
   spec own = reading_wording(reading)
   prove resolution.wording().contains(own)
-  contains_its_parts(resolution.wording(), own, days_wording(reading.days))
   prove every clash in reading.clashes {
     resolution.wording().contains(clash_wording(clash, reading.days))
   } by {
     has_each_clash(reading.clashes, reading.days, clash)
-    prove own.contains(clash_wording(clash, reading.days))
-    contains_its_parts(resolution.wording(), own, clash_wording(clash, reading.days))
   }
 }
 
 proof fn has_each_clash(clashes: [Clash], days: Span, clash: Clash) {
   require clashes.has(clash)
   claim clashes.flat_map(each => clash_wording(each, days)).contains(clash_wording(clash, days))
-}
-
-proof fn contains_its_parts(whole: [u8], part: [u8], piece: [u8]) {
-  require whole.contains(part), part.contains(piece)
-  claim whole.contains(piece)
 }
