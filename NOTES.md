@@ -12,6 +12,11 @@
   two clash. So `2027-03-15 Launch` or `## Launch on 15 March 2027` begins a note below one, unless
   a heading of README.md's first list stops it. And `2027-01-06 Sync` is a date and a title even if
   it's underlined, so "Minutes of 13 January 2027" above `---` is only a subheading below it.
+- **Which wordings pair a weekday with a date?** Rule 5 holds for those in PHRASES.md. In "Friday,
+  January 15-17" and "Saturday and Sunday, 16-17 January", the weekdays are phrases of their own. They
+  aren't checked, and get dates counted from the note, with no `?`. Pairing them needs new forms.
+- **Does `--direction` overrule a weekday?** No. With `--direction ahead`, "Monday the 4th" is still
+  two days ago if that was Monday the 4th, and "last Friday the 18th" is still behind the note.
 
 ## Rules that must always hold
 1. Removing the added brackets gives me back my notes, byte for byte, whatever they hold.

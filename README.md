@@ -84,23 +84,45 @@ Give these to `annotate` or `list`. Repeat an option to allow several readings, 
 | `--year-name` | start, end | both | Whether "Q1 2028" is in the fiscal year that starts or ends in 2028 |
 
 ## How far to trust it
+In short, reading the English is tested, and most of what follows from it is proved.
+
 **Proved,** for every input on which the program finishes:
-- Stripping annotated notes gives back the original bytes, whatever they are.
-- A set of conventions gives every combination that it allows and no other, and a parsed phrase
-  keeps the date that each combination gives it. A phrase that isn't doubtful has just one.
-- In a phrase like "Thursday 15 January", the date is on that weekday or the contradiction is
-  recorded. A weekday that's right is never recorded, and a phrase with a contradiction is doubtful.
-- A phrase that was found to be a starting point is doubtful, and if it has a date, its label ends
-  with the warning. Finding starting points is only tested.
-- The arithmetic for "next Friday" and "the second Friday after" lands on a Friday, on the right
-  side of the day that it starts from. "The fifth Friday of February" is never in another month.
-- Sorting the list loses and repeats nothing, and orders it by each phrase's earliest reading.
+- **Your notes.** Stripping annotated notes gives back the original bytes, whatever they are.
+- **Which note.** A phrase is counted from the latest heading above it, whichever lines are taken
+  for headings, and never from the day on which you run the command. Recognizing a heading and
+  picking out its date are only tested.
+- **The calendar.** Every day from the year 0 to 9999 has the right date and weekday.
+- **The dates.** A parsed phrase gets just the days that its definition gives, however deeply it's
+  nested, and so does a range. So a date that doesn't exist is never shown. A phrase isn't refused if
+  each of its parts has a date in the years 1 to 9998, as its note does, and it doesn't end before
+  it starts. The definitions, in src/*definitions.stet, were written by hand from PHRASES.md, and
+  settle details that it leaves open, such as how a third is rounded. They let a weekday move its
+  date to the other side of the note, as in "Monday the 4th". When it does so is only tested, and so
+  is the reason that's given for a refusal.
+- **Readings.** A phrase is read under every combination that your conventions allow, and no other.
+  Each reading is kept once. Guessing the tense, which stands in for `--direction`, is only tested.
+- **Weekdays.** A weekday that was parsed with a date is flagged just when that date falls on
+  another, at any depth and at either end of a range. Pairing a weekday with its date is only
+  tested, and [some wordings aren't paired](PHRASES.md#weekdays-with-dates).
+- **Labels.** A label shows every reading and every contradiction, and a starting point that has a
+  date ends with its warning. Finding starting points is only tested.
+- **Brackets.** Each finding's own label comes straight after its last byte. Nothing else is added,
+  but for the empty bracket that protects a ` [=` of your own.
+- **The list.** Each finding of each file is printed once, with its own label and line number, in
+  order of its earliest reading. It has `?` just when it has no date, several readings or a
+  contradiction, or is a starting point. The quotation, the file's name and the order of ties are
+  only tested.
 
-**Only tested:** finding phrases and headings, guessing the tense, passing the options on, which
-weekday a date falls on, the exact dates that phrases give, a wrong weekday inside a longer phrase
-or a range, and the printed wording. The dates of the main nested forms are compared with an
-independent day-by-day model, on generated notes, and which note a phrase is in with a model of
-the heading rules, on generated mixes of headings. English has more ways to give a date than
-PHRASES.md has, so the list can miss a promise.
+A finding is a phrase that the parser found, with its readings. Each phrase that's found in a run of
+lines becomes a finding with the same extent, unless it's a heading's own date, and no two findings
+overlap. Passing every line to the parser, and keeping a heading's date if it's doubtful, are only
+tested.
 
-**Checked at run time:** no label can close its own bracket, and every bracket is placed.
+**Also only tested:** finding the phrases, where each begins and ends, and which form its words are;
+reading the options; and writing a date as YYYY-MM-DD. Each example in PHRASES.md's tables is tried,
+and so are its forms inside each other. The main nested forms are compared with an independent
+day-by-day model, on generated notes, and headings with a model of the rules above, on generated
+mixes. English has more ways to give a date than PHRASES.md has, so the list can miss a promise.
+
+**Checked at run time:** no label can close its own bracket, and the brackets are in the order of
+the text.
