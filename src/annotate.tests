@@ -345,3 +345,11 @@ test "a length makes only one starting point, even if another phrase comes strai
     "# 2027-01-06\n48 hours before tomorrow [= Thu 2027-01-07 (! starting point only)] EOM [= Sun 2027-01-31]"
   )
 }
+
+test "a promise's wrong weekday is flagged, even if it fits a date that's over" {
+  expect_annotated(
+    "# 2027-01-06\nWe will ship on Monday the 28th [= Mon 2026-12-28 or Thu 2027-01-28 (! not a Monday)]"
+  )
+  expect annotate("# 2027-01-06\nMonday the 28th", Conventions { direction: [:ahead] })
+    .ends_with("28th [= Thu 2027-01-28 (! not a Monday)]")
+}
