@@ -296,3 +296,20 @@ test "a weekday chooses the 15th that's behind only if that's the nearer, and fi
   text = "# {today.iso()}\nby {weekday_names[weekday]} the 15th"
   expect annotate(text, Conventions {}).utf8_lossy() == "{text} [= {meant.label()}{flag}]"
 }
+
+test "a weekday never hides a promise's next date, or overrules the user's direction" (
+  age: Age,
+  day: DayNumber,
+) {
+  today = Note { age, inner: :tomorrow, outers: [] }.today()
+  for weekday, name in weekday_names {
+    text = "# {today.iso()}\nWe will ship on {name} {Inner.day(day).words()}"
+    for way in Way.all {
+      meant = today.seek(way.way, page => page.day == day)
+      label = meant.label() + if weekday == meant.weekday { "" } else { " (! not a {name})" }
+      told = Conventions { direction: [if way == :after { :ahead } else { :behind }] }
+      expect annotate(text, told).utf8_lossy() == "{text} [= {label}]"
+      if way == :after { expect annotate(text, Conventions {}).contains(label) }
+    }
+  }
+}
