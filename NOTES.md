@@ -15,8 +15,6 @@
 - **Which wordings pair a weekday with a date?** Rule 5 holds for those in PHRASES.md. In "Friday,
   January 15-17" and "Saturday and Sunday, 16-17 January", the weekdays are phrases of their own. They
   aren't checked, and get dates counted from the note, with no `?`. Pairing them needs new forms.
-- **Does `--direction` overrule a weekday?** No. With `--direction ahead`, "Monday the 4th" is still
-  two days ago if that was Monday the 4th, and "last Friday the 18th" is still behind the note.
 
 ## Rules that must always hold
 1. Removing the added brackets gives me back my notes, byte for byte, whatever they hold.
@@ -35,6 +33,7 @@
   annotating twice needs stripping twice, and gives a warning. `strip` on notes that were never
   annotated removes anything of that shape.
 - A convention under which a phrase has no date is passed over if another gives one: 13/4 is in April.
+- "Last Friday the 18th" is looked for behind the note, and "next" ahead, whatever `--direction` says.
 - A phrase with no date gets `!` and the reason, and comes last in the list.
 - Text above the first heading, or under a heading whose date is impossible or has no year, has no
   date. Only full dates are resolved there. A `#` line with no date doesn't begin a note, unless

@@ -69,6 +69,9 @@ or "the 1st and the 15th of March", the earlier name shares the later one's week
 | a weekday before days of one month | `Thursday 15-17 January` | Fri 2027-01-15 to Sun 2027-01-17 (! 2027-01-15 is not a Thursday) |
 
 If the month or the year is left out, and the nearest such date falls on the weekday, that's the one.
+But after "will", "by" and the like, the next such date is shown too, and is flagged if it doesn't
+fit. With `--direction`, a weekday only chooses if you allow both `ahead` and `behind`.
+
 Each day may have its own weekday, as in "Friday 15 to Sunday 17 January".
 
 **A weekday is only checked in these forms.** In "Friday, January 15-17" and "Saturday and Sunday,

@@ -97,8 +97,9 @@ In short, reading the English is tested, and most of what follows from it is pro
   each of its parts has a date in the years 1 to 9998, as its note does, and it doesn't end before
   it starts. The definitions, in src/*definitions.stet, were written by hand from PHRASES.md, and
   settle details that it leaves open, such as how a third is rounded. They let a weekday move its
-  date to the other side of the note, as in "Monday the 4th". When it does so is only tested, and so
-  is the reason that's given for a refusal.
+  date to the other side of the note, as in "Monday the 4th", but not against `--direction`, and a
+  promise keeps its next date too. That it picks the nearer date is only tested, and so is the
+  reason that's given for a refusal.
 - **Readings.** A phrase is read under every combination that your conventions allow, and no other.
   Each reading is kept once. Guessing the tense, which stands in for `--direction`, is only tested.
 - **Weekdays.** A weekday that was parsed with a date is flagged just when that date falls on

@@ -29,6 +29,8 @@ pub data Choice {
   date_order: DateOrder,
   same_day: SameDay,
   direction: Direction,
+  // Whether "Monday the 4th" may go against the direction, if the nearest 4th is a Monday.
+  weekday_decides: Bool = true,
   year_start: Month,
   year_name: YearName,
 }
@@ -75,8 +77,10 @@ pub spec fn Conventions.allows(self, choice: Choice) -> Bool {
     and @year_name.has(choice.year_name)
 }
 
-pub fn Conventions.choices(self) -> List<Choice> {
-  claim every choice: Choice { result.has(choice) == @allows(choice) }
+pub fn Conventions.choices(self, weekday_decides: Bool = true) -> List<Choice> {
+  claim every choice: Choice {
+    result.has(choice) == (@allows(choice) and choice.weekday_decides == weekday_decides)
+  }
 
   weeks = pairs(pairs(@next, @week_start), pairs(@week_edges, @same_day))
   dates = pairs(pairs(@date_order, @direction), pairs(@year_start, @year_name))
@@ -90,7 +94,17 @@ pub fn Conventions.choices(self) -> List<Choice> {
   combinations.map(((week, date)) => {
     ((next, week_start), (week_edges, same_day)) = week
     ((date_order, direction), (year_start, year_name)) = date
-    Choice { next, week_start, week_edges, date_order, same_day, direction, year_start, year_name }
+    Choice {
+      next,
+      week_start,
+      week_edges,
+      date_order,
+      same_day,
+      direction,
+      weekday_decides,
+      year_start,
+      year_name,
+    }
   })
 }
 

@@ -63,6 +63,7 @@ fn Context.direction_for(self, chain: Chain) -> Direction {
   :check(weekday, which) = chain.steps[at] else panic("that step is a check")
   if which == :last { return :behind }
   if which == :next { return :ahead }
+  if not @choice.weekday_decides { return @choice.direction }
 
   today = @written else return @choice.direction
   dates = [Direction.ahead, Direction.behind].filter_map(direction => {

@@ -293,8 +293,16 @@ test "a weekday chooses the 15th that's behind only if that's the nearer, and fi
   meant = if is_behind { behind } else { today.seek(1, page => page.day == 15) }
 
   flag = if weekday == meant.weekday { "" } else { " (! not a {weekday_names[weekday]})" }
-  text = "# {today.iso()}\nby {weekday_names[weekday]} the 15th"
+  text = "# {today.iso()}\non {weekday_names[weekday]} the 15th"
   expect annotate(text, Conventions {}).utf8_lossy() == "{text} [= {meant.label()}{flag}]"
+
+  // A promise also keeps the 15th that's ahead.
+  next = today.seek(1, page => page.day == 15)
+  next_flag = if weekday == next.weekday { "" } else { " (! not a {weekday_names[weekday]})" }
+  earlier = if is_behind { "{behind.label()} or " } else { "" }
+  promise = text.replace("\non ", "\nby ")
+  expect annotate(promise, Conventions {}).utf8_lossy()
+    == "{promise} [= {earlier}{next.label()}{next_flag}]"
 }
 
 test "a weekday never hides a promise's next date, or overrules the user's direction" (

@@ -83,7 +83,8 @@ spec fn Context.turned(self, direction: Direction) -> Context {
 }
 
 // Only a weekday that's written with a date can override the conventions' direction: by its "last"
-// or "next", or by fitting the date on that side. That it's the nearer date is only tested.
+// or "next", or, if the choice lets it, by fitting the date on that side. That it's the nearer date
+// is only tested.
 spec fn Context.may_turn(self, direction: Direction, chain: Chain) -> Bool {
   at = chain.steps.find_where(step => step is :check(_, _))
     else return direction == @choice.direction
@@ -92,7 +93,8 @@ spec fn Context.may_turn(self, direction: Direction, chain: Chain) -> Bool {
     some(:last) => direction == :behind
     some(:next) => direction == :ahead
     some(:this) | none => direction == @choice.direction or any date: Span {
-      @turned(direction).means(date, chain.anchor, chain.steps[..at])
+      @choice.weekday_decides
+        and @turned(direction).means(date, chain.anchor, chain.steps[..at])
         and weekday_of(date.first) == weekday
     }
   }

@@ -35,7 +35,7 @@ fn Tense.directions(self) -> List<Direction> {
 }
 
 // Whether these are all the choices that the user allows. The tense only decides the direction, and
-// only if the user gave none.
+// only if the user gave none. A weekday never overrules the user, or hides a promise's next date.
 pub spec fn Tense.allows_just(self, choices: [Choice], conventions: Conventions) -> Bool {
   opaque
   every choice: Choice {
@@ -47,9 +47,13 @@ pub spec fn Tense.allows_just(self, choices: [Choice], conventions: Conventions)
 
     choices.has(choice)
       == if conventions.direction.is_empty() {
-        is_guessed and Conventions { ..conventions, direction: [choice.direction] }.allows(choice)
+        is_guessed
+          and Conventions { ..conventions, direction: [choice.direction] }.allows(choice)
+          and (choice.weekday_decides or self == :future)
       } else {
         conventions.allows(choice)
+          and choice.weekday_decides
+            == (conventions.direction.has(:ahead) and conventions.direction.has(:behind))
       }
   }
 }
@@ -57,8 +61,14 @@ pub spec fn Tense.allows_just(self, choices: [Choice], conventions: Conventions)
 pub fn Tense.choices(self, conventions: Conventions) -> List<Choice> {
   claim @allows_just(result, conventions)
 
-  if not conventions.direction.is_empty() { return conventions.choices() }
-  Conventions { ..conventions, direction: @directions() }.choices()
+  given = conventions.direction
+  if not given.is_empty() {
+    return conventions.choices(weekday_decides: given.has(:ahead) and given.has(:behind))
+  }
+
+  guessed = Conventions { ..conventions, direction: @directions() }
+  if self != :future { return guessed.choices() }
+  guessed.choices() + guessed.choices(weekday_decides: false)
 }
 
 // A verb such as "will" or "was" counts for more than a hint such as "by" or an "-ed", and the
