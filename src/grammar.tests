@@ -283,3 +283,10 @@ test "a day or a quarter only shares a later one's month or year" {
   expect found("Q2 or Q2 2028").starts_with("Q2 = Thu 2027-04-01 to Wed 2027-06-30;")
   expect found("the 15th or the 15th of March").starts_with("the 15th = Fri 2027-01-15;")
 }
+
+test "both ends of a range can be counted from the same day" {
+  expect_meaning(
+    "the Monday after the 15th through the Friday after the 15th",
+    "Mon 2027-01-18 to Fri 2027-01-22",
+  )
+}
