@@ -321,3 +321,16 @@ test "a weekday never hides a promise's next date, or overrules the user's direc
     }
   }
 }
+
+test "a nested phrase means the same at the end of a range as by itself" (
+  note: Note,
+  outer: Outer,
+) {
+  outers = note.outers + [outer]
+  words = (outers.map(step => step.words()) + [note.inner.words()]).join(" ")
+  options = Options { by_calendar: :no, from_sunday: :no, from_february: :no, working_week: :no }
+  last = Note { ..note, outers }.label(options)
+  text = "# {note.today().iso()}\nIt will run 1900-01-01 through {words}"
+  expect annotate(text, options.conventions()).utf8_lossy()
+    == "{text} [= Mon 1900-01-01 to {last.last_bytes(14)}]"
+}
