@@ -56,7 +56,10 @@ month, and so on.
 | X through X, X-X, between X and X | `Friday through Monday` | Fri 2027-01-08 to Mon 2027-01-11 |
 | days of one month | `15-17 March` | Mon 2027-03-15 to Wed 2027-03-17 |
 
-A name alone at the end of a range is counted from the range's start. "From Monday to Friday" is
+A name alone at the end of a range is counted from the range's start, and so is a part of one, such
+as "the end of March". "The Friday after the 15th" is counted from the note, as it is anywhere else.
+
+"From Monday to Friday" is
 two phrases, since something may have moved from one to the other. In "Monday or Tuesday next week"
 or "the 1st and the 15th of March", the earlier name shares the later one's week, month or year.
 

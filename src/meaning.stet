@@ -34,7 +34,7 @@ pub fn Context.read(self, phrase: Phrase) -> Reading {
     choice: Choice { ..@choice, direction: :ahead },
   }
 
-  end = if until.anchor.is_floating() { from_start.read_chain(until) } else { @read_chain(until) }
+  end = if until.is_name_alone() { from_start.read_chain(until) } else { @read_chain(until) }
   Reading { days: span(start.days.first, end.days.last), clashes: start.clashes + end.clashes }
 }
 

@@ -121,14 +121,18 @@ spec fn Context.is_dated(self, chain: Chain) -> Bool {
 
 // A name alone at the end of a range is counted from the range's start.
 spec fn Context.at_end_of(self, start: Span, until: Chain) -> Context {
-  is_name_alone = match until.anchor {
+  is_name = match until.anchor {
     :weekend(which) | :weekday(_, which) | :month(_, which) => which is none
     :numeric(_, _, year) => year is none
     :quarter(_) | :day_of_month(_) => true
     :days_away(_) | :periods_away(_, _) | :year(_) | :iso(_, _, _) => false
   }
 
-  if is_name_alone {
+  is_alone = every step in until.steps {
+    step is not :shift(_, _) | :slide(_) | :within(_, _) | :beyond(_, _, _)
+  }
+
+  if is_name and is_alone {
     Context { written: start.first, choice: @choice }.turned(:ahead)
   } else {
     self

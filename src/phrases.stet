@@ -119,6 +119,12 @@ pub fn Step.accepts(self, inner: Grain) -> Bool {
 
 pub fn Chain.grain(self) -> Grain { @steps.last()?.grain() else @anchor.grain() }
 
+// Whether it's a name such as "Friday" or "the end of March", with nothing counted from it.
+pub fn Chain.is_name_alone(self) -> Bool {
+  @anchor.is_floating()
+    and not @steps.any(step => step is :shift(_, _) | :slide(_) | :within(_, _) | :beyond(_, _, _))
+}
+
 // Whether the anchor is a name alone, which could be ahead of the note or behind it.
 pub fn Anchor.is_floating(self) -> Bool {
   self is :weekend(none)
