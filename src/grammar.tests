@@ -290,3 +290,8 @@ test "both ends of a range can be counted from the same day" {
     "Mon 2027-01-18 to Fri 2027-01-22",
   )
 }
+
+test "a range's one year dates both its ends" {
+  expect_meaning("30 December-2 January 2029", "Sat 2028-12-30 to Tue 2029-01-02")
+  expect_meaning("15/3-17/3/2028", "Wed 2028-03-15 to Fri 2028-03-17")
+}
