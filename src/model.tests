@@ -334,3 +334,25 @@ test "a nested phrase means the same at the end of a range as by itself" (
   expect annotate(text, options.conventions()).utf8_lossy()
     == "{text} [= Mon 1900-01-01 to {last.last_bytes(14)}]"
 }
+
+const month_names: [Str; 12] = [
+  "January", "February", "March", "April", "May", "June", "July", "August", "September", "October",
+  "November", "December",
+]
+
+type Stay = Int where 1 <= it <= 330
+
+test "a range needn't give the year of its start" (age: Age, stay: Stay, is_in_figures: Bool) {
+  first = Note { age, inner: :tomorrow, outers: [] }.today()
+  last = first.nth(stay, 1, _ => true)
+  words = if is_in_figures {
+    "{first.day}/{first.month}-{last.day}/{last.month}/{last.year}"
+  } else {
+    "{first.day} {month_names[first.month - 1]}-{last.day} {month_names[last.month - 1]} {last.year}"
+  }
+
+  days = Days { first, last }
+  text = "# 2027-01-06\nWe will be away on {words}"
+  expect annotate(text, Conventions { date_order: [:dmy] }).utf8_lossy()
+    == "{text} [= {days.label()}]"
+}
