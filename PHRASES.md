@@ -55,6 +55,7 @@ month, and so on.
 |-|-|-|
 | X through X, X-X, between X and X | `Friday through Monday` | Fri 2027-01-08 to Mon 2027-01-11 |
 | days of one month | `15-17 March` | Mon 2027-03-15 to Wed 2027-03-17 |
+| dates with one year, which is the last one's | `30 December-2 January 2029` | Sat 2028-12-30 to Tue 2029-01-02 |
 
 A name alone at the end of a range is counted from the range's start, and so is a part of one, such
 as "the end of March". "The Friday after the 15th" is counted from the note, as it is anywhere else.

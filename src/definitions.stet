@@ -133,6 +133,9 @@ spec fn Context.is_anchor(self, days: Span, anchor: Anchor) -> Bool {
     :numeric(day, month, year) if @choice.date_order == :dmy =>
       @is_in_figures(days, year, month, day)
     :numeric(month, day, year) => @is_in_figures(days, year, month, day)
+    :range_start(day, month, year, _) if @choice.date_order == :dmy =>
+      is_date(days, year, month, day)
+    :range_start(month, day, _, year) => is_date(days, year, month, day)
   }
 }
 

@@ -294,4 +294,8 @@ test "both ends of a range can be counted from the same day" {
 test "a range's one year dates both its ends" {
   expect_meaning("30 December-2 January 2029", "Sat 2028-12-30 to Tue 2029-01-02")
   expect_meaning("15/3-17/3/2028", "Wed 2028-03-15 to Fri 2028-03-17")
+  expect_meaning(
+    "2/11-5/2/2028",
+    "Tue 2027-11-02 to Sat 2028-02-05 or Fri 2028-02-11 to Tue 2028-05-02",
+  )
 }

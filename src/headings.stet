@@ -188,7 +188,7 @@ fn calendar_dates(line: [Token]) -> List<Found> {
 fn is_calendar_date(phrase: Phrase) -> Bool {
   steps = phrase.chain.steps.filter(step => step is not :check(_, _))
   match phrase.chain.anchor {
-    :iso(_, _, _) | :numeric(_, _, _) => steps.is_empty()
+    :iso(_, _, _) | :numeric(_, _, _) | :range_start(_, _, _, _) => steps.is_empty()
     :year(_) => steps is [:month_in(_), :days_in(_, _)]
     :month(_, none) => steps is [:days_in(_, _)]
     else => false

@@ -142,6 +142,10 @@ fn Context.anchor(self, anchor: Anchor) -> Span {
       :dmy => @written_date(year, right, left)
       :mdy => @written_date(year, left, right)
     }
+    :range_start(left, right, dmy_year, mdy_year) => match @choice.date_order {
+      :dmy => only(day_from(dmy_year, right, left))
+      :mdy => only(day_from(mdy_year, left, right))
+    }
   }
 }
 

@@ -126,6 +126,7 @@ spec fn Context.at_end_of(self, start: Span, until: Chain) -> Context {
     :numeric(_, _, year) => year is none
     :quarter(_) | :day_of_month(_) => true
     :days_away(_) | :periods_away(_, _) | :year(_) | :iso(_, _, _) => false
+    :range_start(_, _, _, _) => false
   }
 
   is_alone = every step in until.steps {

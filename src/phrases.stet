@@ -27,6 +27,8 @@ pub type Anchor =
   | year(time.Year)                             // the 2027 in "March 2027"
   | iso(year: Count, month: Count, day: Count)  // 2027-03-15
   | numeric(Count, Count, year: Count?)         // 15/3, 3/15/2027
+  // the 2/11 in "2/11-5/2/2028", whose year depends on the date order
+  | range_start(Count, Count, dmy_year: Count, mdy_year: Count)
 
 pub table Way | sign: Int {
   after       | 1
@@ -82,6 +84,7 @@ fn Period.grain(self) -> Grain {
 pub fn Anchor.grain(self) -> Grain {
   match self {
     :days_away(_) | :weekday(_, _) | :day_of_month(_) | :iso(_, _, _) | :numeric(_, _, _) => :day
+    :range_start(_, _, _, _) => :day
     :periods_away(period, _) => period.grain()
     :month(_, _) => :month
     :year(_) => :year

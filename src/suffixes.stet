@@ -18,7 +18,26 @@ fn eat_phrase(edit cursor: Cursor) -> Phrase? {
   }
 
   last = until else return Phrase { chain }
-  Phrase { chain: sharing(chain, last) else chain, until: last }
+  Phrase { chain: sharing(chain, last) else dated_by_end(chain, last) else chain, until: last }
+}
+
+// The start of "15/3-17/3/2028" is in its end's year, and that of "30 December-2 January 2028" is
+// in the year before.
+fn dated_by_end(start: Chain, end: Chain) -> Chain? {
+  if not start.is_name_alone() { return none }
+  match (start.anchor, end.anchor, end.steps.first()) {
+    (:month(month, none), :year(named), some(:month_in(later)))
+      if Int(month) > Int(later) => Chain {
+        anchor: :year(try time.Year.of(named - 1)),
+        steps: [Step.month_in(month)] + start.steps,
+      }
+    (:numeric(left, right, none), :numeric(end_left, end_right, some(named)), _) => {
+      dmy_year = try Count.of(if right <= end_right { named } else { named - 1 })
+      mdy_year = try Count.of(if left <= end_left { named } else { named - 1 })
+      Chain { ..start, anchor: :range_start(left, right, dmy_year, mdy_year) }
+    }
+    else => none
+  }
 }
 
 fn eat_chain_and_suffix(edit cursor: Cursor) -> Chain? {
