@@ -299,3 +299,13 @@ test "a range's one year dates both its ends" {
     "Tue 2027-11-02 to Sat 2028-02-05 or Fri 2028-02-11 to Tue 2028-05-02",
   )
 }
+
+test "weekdays are checked in a range, with a full stop, and after \"that\"" {
+  expect_meaning(
+    each("Thursday, January 15-17", "Thursday to Sunday, 15-17 January", "15-17 January (Thu-Sun)"),
+    "Fri 2027-01-15 to Sun 2027-01-17 (! 2027-01-15 is not a Thursday)",
+  )
+  expect_meaning("Thu., Jan. 15", "Fri 2027-01-15 (! not a Thursday)")
+  expect found("He said that Thursday 15 January is fine")
+    == "Thursday 15 January = Fri 2027-01-15 (! not a Thursday)"
+}
