@@ -356,3 +356,57 @@ test "a range needn't give the year of its start" (age: Age, stay: Stay, is_in_f
   expect annotate(text, Conventions { date_order: [:dmy] }).utf8_lossy()
     == "{text} [= {days.label()}]"
 }
+
+// A and B stand for weekdays, X and Y for two days in a row, and M for their month.
+const weekday_wordings: [Str; 13] = [
+  "<A>, <X> <M> 2028",
+  "<A> <M> <X>, 2028",
+  "<a>. <M> <X>, 2028",
+  "<a>., <X> <M> 2028",
+  "<X> <M> 2028 (<a>.)",
+  "<A>, <M> <X>-<Y>, 2028",
+  "<A> <X>-<Y> <M> 2028",
+  "<A> and <B>, <X>-<Y> <M> 2028",
+  "<A> to <B> (<M> <X>-<Y>, 2028)",
+  "<a>-<b> <X>-<Y> <M> 2028",
+  "<a>.-<b>., <M> <X>-<Y>, 2028",
+  "<A>-<B>, <X> <M>-<Y> <M> 2028",
+  "<X>-<Y> <M> 2028 (<a>-<b>)",
+]
+
+type MonthNumber = Int where 1 <= it <= 12
+
+test "each weekday beside a date is checked against its own day, whatever word comes before" (
+  month: MonthNumber,
+  day: DayNumber,
+  weekdays: (WeekdayNumber, WeekdayNumber),
+) {
+  first = Page { year: 2028, month: 1, day: 1, weekday: 5 }.seek(
+    1,
+    page => page.month == month and page.day == day,
+  )
+  (a, b) = (weekday_names[weekdays.0], weekday_names[weekdays.1])
+  for wording in weekday_wordings {
+    words = wording
+      .replace("<A>", a)
+      .replace("<a>", a[..3])
+      .replace("<B>", b)
+      .replace("<b>", b[..3])
+      .replace("<X>", "{day}")
+      .replace("<Y>", "{day + 1}")
+      .replace("<M>", month_names[month - 1])
+    last = if wording.contains("<Y>") { first.turn(1) } else { first }
+    var label = Days { first, last }.label()
+    if weekdays.0 != first.weekday {
+      label.add(" (! {if first == last { "" } else { "{first.iso()} is " }}not a {a})")
+    }
+
+    if wording.lower_ascii().contains("<b>") and weekdays.1 != last.weekday {
+      label.add(" (! {last.iso()} is not a {b})")
+    }
+
+    for lead in ["We meet", "He said that", "on the following"] {
+      expect annotate("{lead} {words}", Conventions {}).utf8_lossy() == "{lead} {words} [= {label}]"
+    }
+  }
+}
