@@ -12,8 +12,8 @@
   two clash. So `2027-03-15 Launch` or `## Launch on 15 March 2027` begins a note below one, unless
   a heading of README.md's first list stops it. And `2027-01-06 Sync` is a date and a title even if
   it's underlined, so "Minutes of 13 January 2027" above `---` is only a subheading below it.
-- **Which wordings pair a weekday with a date?** Rule 5 holds for those in PHRASES.md. In "Friday,
-  January 15-17" and "Saturday and Sunday, 16-17 January", the weekdays are phrases of their own. They
+- **Which wordings pair a weekday with a date?** Rule 5 holds for those in PHRASES.md. In "Thursday at
+  3pm, 15 January" and "Thursday - 15 January", the weekdays are phrases of their own. They
   aren't checked, and get dates counted from the note, with no `?`. Pairing them needs new forms.
 
 ## Rules that must always hold

@@ -71,6 +71,8 @@ or "the 1st and the 15th of March", the earlier name shares the later one's week
 | a weekday after a date | `2027-01-15 Thu` | Fri 2027-01-15 (! not a Thursday) |
 | a weekday in parentheses after any day | `tomorrow (Friday)` | Thu 2027-01-07 (! not a Friday) |
 | a weekday before days of one month | `Thursday 15-17 January` | Fri 2027-01-15 to Sun 2027-01-17 (! 2027-01-15 is not a Thursday) |
+| the same, with the month first | `Thu., Jan. 15-17` | Fri 2027-01-15 to Sun 2027-01-17 (! 2027-01-15 is not a Thursday) |
+| two weekdays before a range, or in parentheses after it | `Saturday to Monday, 16-17 January` | Sat 2027-01-16 to Sun 2027-01-17 (! 2027-01-17 is not a Monday) |
 
 If the month or the year is left out, and the nearest such date falls on the weekday, that's the one.
 But after "will", "by" and the like, the next such date is shown too, and is flagged if it doesn't
@@ -78,8 +80,9 @@ fit. With `--direction`, a weekday only chooses if you allow both `ahead` and `b
 
 Each day may have its own weekday, as in "Friday 15 to Sunday 17 January".
 
-**A weekday is only checked in these forms.** In "Friday, January 15-17" and "Saturday and Sunday,
-16-17 January", the weekdays are taken for phrases of their own, and are counted from the note.
+**A weekday is only checked in these forms.** In "Thursday at 3pm, 15 January", "Thursday - 15
+January" and "Saturday or Sunday, 16 or 17 January", the weekdays are taken for phrases of their own,
+and are counted from the note.
 
 ## Ahead or behind
 "Friday", "the 15th", "March", "15 March" and "Q3" don't say which one they mean. The current month

@@ -222,9 +222,10 @@ fn month_alone(edit cursor: Cursor, outer: Step?, is_expected: Bool) -> Chain? {
 
 // The days of "March 15", "March the 15th" or "March 15-17".
 fn days_after_month(edit cursor: Cursor) -> Step? {
+  joiner = if follows_days_in_a_row(cursor.ahead(-1)) { "and" } else { "-" }
   has_the = cursor.eat("the")
   if has_the and cursor.kind() is :number(_) { return none }
-  days = try eat_days(edit cursor)
+  days = try eat_days(edit cursor, joiner)
   if measures_something(cursor) { none } else { days }
 }
 

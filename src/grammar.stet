@@ -1,5 +1,6 @@
 // Finds the phrases in a paragraph's tokens. PHRASES.md describes them for users.
 import time
+import ./calendar { Weekday }
 import ./phrases {
   Anchor, Chain, Count, Counted, Grain, Length, Ordinal, Period, Phrase, Step, Unit, Way, Which,
 }

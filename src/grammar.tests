@@ -309,3 +309,16 @@ test "weekdays are checked in a range, with a full stop, and after \"that\"" {
   expect found("He said that Thursday 15 January is fine")
     == "Thursday 15 January = Fri 2027-01-15 (! not a Thursday)"
 }
+
+test "two days in a row can be joined by \"and\"" {
+  expect_meaning(
+    "Saturday and Sunday, {each("16 and 17 January", "January 16 and 17")}",
+    "Sat 2027-01-16 to Sun 2027-01-17",
+  )
+}
+
+test "a weekday that ends a sentence doesn't go with the next one's date" {
+  expect found("by Thursday. March 15 is out").starts_with("Thursday = Thu 2027-01-07;")
+  expect found("by Thu. {each("The 15th", "Next week")} is out")
+    .starts_with("Thu = Thu 2027-01-07;")
+}

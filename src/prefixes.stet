@@ -104,14 +104,15 @@ fn period_of(edit cursor: Cursor) -> List<Step>? {
 
 // The weekday of "Friday next week", "Friday in two weeks" or "Friday, 15 January".
 fn weekday_of(edit cursor: Cursor) -> List<Step>? {
-  if is_some_other_day(cursor) { return none }
+  if is_repeated_day(cursor) { return none }
   is_second_name = cursor.ahead(-2).sees(c => c.eat_weekday())
   which = if cursor.eat("this coming") { Which.next } else { cursor.eat_which() }
   weekday = try cursor.eat_weekday()
+  has_stop = cursor.eat_weekday_stop()
   cursor.skip(["morning", "afternoon", "evening", "night"])
-  is_apart = cursor.eat_any([",", "("])
+  is_apart = cursor.eat_any([",", "("]) or has_stop
 
-  // In "Saturday and Sunday, 16-17 January", the Sunday isn't the 16th.
+  // In "Saturday or Sunday, 16 or 17 January", the Sunday isn't the 16th.
   if is_second_name and cursor.kind() is :number(_) and cursor.sees(c => first_of_days(edit c)) {
     return none
   }
@@ -140,7 +141,7 @@ fn starts_date(cursor: Cursor) -> Bool {
 
 // The days of "15 March", "the 15th of next month" or "15 to 17 March".
 fn days_of(edit cursor: Cursor) -> List<Step>? {
-  joiner = if cursor.peek(-1) == "between" { "and" } else { "to" }
+  joiner = if cursor.peek(-1) == "between" or follows_days_in_a_row(cursor) { "and" } else { "to" }
   has_the = cursor.eat("the")
   is_number = cursor.kind() is :number(_)
   is_in_figures = is_number or cursor.kind() is :ordinal(_)

@@ -26,11 +26,7 @@ fn is_length_to_end(start: Cursor) -> Bool {
   cursor.skip(["-"])
   cursor.skip(["and a half", "or so"])
   cursor.skip(["-"])
-  if not cursor.eat_any(links) { return false }
-
-  // Of "following Friday, 15 January", the grammar reads only the date.
-  if cursor.peek(-1) == "following" and cursor.eat_weekday() is not none { cursor.skip([",", "("]) }
-  cursor.at == cursor.tokens.size
+  cursor.eat_any(links) and cursor.at == cursor.tokens.size
 }
 
 fn is_word_of_time(word: Str) -> Bool {

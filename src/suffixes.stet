@@ -2,6 +2,52 @@
 part of grammar
 
 fn eat_phrase(edit cursor: Cursor) -> Phrase? {
+  if cursor.attempt(c => weekdays_and_range(edit c)) is some(range) { return range }
+  phrase = try eat_chain_or_range(edit cursor)
+  cursor.attempt(c => weekdays_after_range(edit c, phrase)) else phrase
+}
+
+// "Friday to Sunday, 15-17 January" or "Friday, January 15-17".
+fn weekdays_and_range(edit cursor: Cursor) -> Phrase? {
+  if is_repeated_day(cursor) { return none }
+  which = cursor.eat_which()
+  (first, last) = try cursor.eat_weekdays()
+  is_enclosed = cursor.eat("(")
+  cursor.skip([","])
+  if not starts_date(cursor) { return none }
+
+  // One weekday straight before a day is that day's own prefix.
+  if last is none and not cursor.sees(c => c.eat_month()) { return none }
+  range = try eat_chain_or_range(edit cursor)
+  if is_enclosed { cursor.skip([")"]) }
+  with_checked_ends(range, :check(first, which), last)
+}
+
+// "15-17 January (Fri-Sun)".
+fn weekdays_after_range(edit cursor: Cursor, range: Phrase) -> Phrase? {
+  if not cursor.eat("(") { return none }
+  (first, last) = try cursor.eat_weekdays()
+  if last is none or not cursor.eat(")") { return none }
+  with_checked_ends(range, :check(first, none), last)
+}
+
+fn with_checked_ends(range: Phrase, first_check: Step, last: Weekday?) -> Phrase? {
+  var start = copy range.chain, end = copy (range.until else range.chain)
+  if range.until is none {
+    :days_in(first_day, last_day) = try range.chain.steps.last() else return none
+    if first_day == last_day { return none }
+    at = range.chain.steps.size - 1
+    start.steps[at] = :days_in(first_day, first_day)
+    end.steps[at] = :days_in(last_day, last_day)
+  }
+
+  if start.grain() != :day or end.grain() != :day { return none }
+  start.steps.push(first_check)
+  if last is some(weekday) { end.steps.push(:check(weekday, none)) }
+  Phrase { chain: start, until: end }
+}
+
+fn eat_chain_or_range(edit cursor: Cursor) -> Phrase? {
   is_between = cursor.peek(-1) == "between"
   start = cursor.at
   chain = try eat_chain_and_suffix(edit cursor)
@@ -72,6 +118,7 @@ fn weekday_check(edit cursor: Cursor, chain: Chain) -> Step? {
   if cursor.eat("(") {
     cursor.skip(["a"])
     weekday = try cursor.eat_weekday()
+    _ = cursor.eat_weekday_stop()
     return if cursor.eat(")") { :check(weekday, none) } else { none }
   }
 

@@ -31,14 +31,17 @@ fn is_name(cursor: Cursor) -> Bool {
   cursor.sees(c => c.eat_month()) or cursor.sees(c => c.eat_weekday())
 }
 
-// "Every Monday and Thursday", "the following Friday", "Black Friday".
+// "Every Monday", "the following Friday", "Black Friday".
 fn is_some_other_day(cursor: Cursor) -> Bool {
+  cursor.ahead(-1).sees(c => c.eat_ordinal())
+    or cursor.peek(-1) is "a" | "that" | "following" | "previous" | "same" | "last" | "black"
+      | "good" | "cyber" | "easter"
+    or is_repeated_day(cursor)
+}
+
+// Either day of "every Monday and Thursday".
+fn is_repeated_day(cursor: Cursor) -> Bool {
   var earlier = cursor.ahead(-1)
-  if earlier.sees(c => c.eat_ordinal())
-      or earlier.peek() is "a" | "that" | "following" | "previous" | "same" | "last" | "black"
-        | "good" | "cyber" | "easter" {
-    return true
-  }
 
   // A list of weekdays has at most seven, with a word or two between each pair.
   for _ in 0..20 {
@@ -52,6 +55,14 @@ fn is_some_other_day(cursor: Cursor) -> Bool {
   }
 
   false
+}
+
+// After "Saturday and Sunday", the days "16 and 17" are a range.
+fn follows_days_in_a_row(cursor: Cursor) -> Bool {
+  var earlier = cursor.ahead(if cursor.peek(-1) is "," | "(" { -4 } else { -3 })
+  earlier.peek(1) == "and"
+    and earlier.eat_weekdays() is some((first, some(second)))
+    and Int(second) == (Int(first) + 1) % 7
 }
 
 // "In two weeks from launch" isn't counted from the note.

@@ -87,6 +87,26 @@ fn Cursor.pass_name(edit self, is_short: Bool) {
   if is_short and @peek() == "." and @peek(1).get(0) is some('0'..='9') { @at += 1 }
 }
 
+// Passes over the full stop of "Thu., Jan. 15", after its weekday. That could also end a sentence,
+// so only keep this if a date goes with the weekday.
+pub fn Cursor.eat_weekday_stop(edit self) -> Bool {
+  not @peek(-1).ends_with("day") and @peek(1) is not "the" | "." and @eat(".")
+}
+
+// "Friday", or the two of "Fri-Sun" or "Saturday and Sunday".
+pub fn Cursor.eat_weekdays(edit self) -> (Weekday, Weekday?)? {
+  first = try @eat_weekday()
+  _ = @eat_weekday_stop()
+  last = @attempt(cursor => {
+    if not cursor.eat_any(["-", "—", "/", "&", "and", "to", "through", "thru"]) { return none }
+    weekday = try cursor.eat_weekday()
+    _ = cursor.eat_weekday_stop()
+    some(weekday)
+  })
+
+  (first, last)
+}
+
 pub fn Cursor.eat_which(edit self) -> Which? {
   if @eat_any(["this past", "last"]) { return :last }
   if @eat("next") { return :next }
