@@ -322,3 +322,13 @@ test "a weekday that ends a sentence doesn't go with the next one's date" {
   expect found("by Thu. {each("The 15th", "Next week")} is out")
     .starts_with("Thu = Thu 2027-01-07;")
 }
+
+test "an amount before a phrase doesn't hide its first word" {
+  expect found("pay half tomorrow and half next Friday")
+    == "tomorrow = Thu 2027-01-07; next Friday = Fri 2027-01-08 or Fri 2027-01-15"
+  expect found("a hundred and twenty{each("-", " ")}five days from now") == ""
+}
+
+test "underscores around a phrase don't hide its first word" {
+  expect found("ship _next Friday_") == "next Friday = Fri 2027-01-08 or Fri 2027-01-15"
+}
