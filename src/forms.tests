@@ -190,3 +190,21 @@ test "every form, alone and inside every other" {
 }
 
 test "forms nest to any depth" (inner: Inner, outers: List<Outer>) { expect_nested(inner, outers) }
+
+test "a phrase is read the same after an amount, and with emphasis" {
+  for inner in Inner.all {
+    meant = Phrase { chain: Chain { anchor: inner.anchor, steps: inner.steps } }
+    for marks in ["*", "**", "_", "__", "**_"] {
+      expect parsed("by {marks}{inner.words}{marks}.").map(found => found.1) == [meant]
+    }
+
+    for amount in ["half", "two hundred", "ten thousand"] {
+      expect parsed("pay {amount} {inner.words}.") == parsed("pay it {inner.words}.")
+    }
+  }
+}
+
+test "a phrase that can't repeat is read the same after \"each\" or \"any\"" {
+  words = each("tomorrow", "yesterday", "next Friday", "this month", "in 2 days", "within a week")
+  expect parsed("pay {each("$5 each", "any")} {words}") == parsed("pay it {words}")
+}
