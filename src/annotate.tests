@@ -353,3 +353,7 @@ test "a promise's wrong weekday is flagged, even if it fits a date that's over" 
   expect annotate("# 2027-01-06\nMonday the 28th", Conventions { direction: [:ahead] })
     .ends_with("28th [= Thu 2027-01-28 (! not a Monday)]")
 }
+
+test "underscores can stress a heading, but a name that has them is no phrase" {
+  expect_annotated("# _13 January 2027_\ntoday [= Wed 2027-01-13], due__today, docs/_tomorrow")
+}

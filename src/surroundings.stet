@@ -4,8 +4,13 @@ part of grammar
 // A phrase can't start in the middle of a word or a number, or as a rate or a repeated day.
 fn can_start_phrase(cursor: Cursor) -> Bool {
   before = cursor.peek(-1)
-  if before is "every" | "each" | "any" | "per" | "half" | "hundred" | "thousand" { return false }
-  if before == "and" and cursor.peek(-2) is "hundred" | "thousand" { return false }
+  if before is "every" | "each" | "any" | "per" {
+    // "$5 each tomorrow" doesn't repeat.
+    return cursor.peek() is "today" | "tonight" | "tomorrow" | "yesterday" | "this" | "next" | "in"
+      | "within"
+  }
+
+  if cursor.is_inside_number() { return false }
   is_rate = before is "once" | "twice" | "times" | "hours" | "days"
     and (cursor.peek() == "a" or (cursor.peek() == "in" and cursor.peek(1) == "a"))
   not is_rate

@@ -62,8 +62,7 @@ pub fn split(line: [u8], offset: Int) -> List<Token> {
 
     piece = line[at..end]
     if class == :letter {
-      is_tagged = at > 0 and line[at - 1] is '#' | '$' | '@' | '/' | '\\' | '_'
-      if is_tagged {
+      if is_tagged(line[..at]) {
         tokens.push(opaque(piece, offset + at))
       } else {
         push_word(edit tokens, piece, offset + at)
@@ -83,9 +82,15 @@ pub fn split(line: [u8], offset: Int) -> List<Token> {
   tokens
 }
 
-// Markdown's stars don't interrupt a phrase, but one that stands alone is a bullet.
+// Whether the word after these bytes is part of a tag, a path or a name such as "due__today".
+fn is_tagged(before: [u8]) -> Bool {
+  last = before.last_where(byte => byte != '_') else return false
+  last is '#' | '$' | '@' | '/' | '\\' or plain.has(last)
+}
+
+// Markdown's stars and underscores don't interrupt a phrase, unless one stands alone.
 fn is_emphasis(line: [u8], at: Int) -> Bool {
-  line[at] == '*' and (class_at(line, at + 1).0 != :space or (at > 0 and line[at - 1] > ' '))
+  line[at] is '*' | '_' and (class_at(line, at + 1).0 != :space or (at > 0 and line[at - 1] > ' '))
 }
 
 fn mark_text(mark: [u8]) -> Text {

@@ -187,6 +187,17 @@ fn Cursor.eat_count(edit self) -> Count? {
   @eat_number() else Count.of(try @eat_numbered(cardinals))
 }
 
+// Whether this is the "a" of "half a", the "two" of "a hundred and two" or the "five" of
+// "sixty-five".
+pub fn Cursor.is_inside_number(self) -> Bool {
+  if @peek(-1) == "half" { return @peek() == "a" }
+  if @peek(if @peek(-1) == "and" { -2 } else { -1 }) is "hundred" | "thousand" {
+    return @kind() == :word and (@sees(c => c.eat_count()) or @sees(c => c.eat_ordinal()))
+  }
+
+  tens.has(@peek(if @peek(-1) == "-" { -2 } else { -1 })) and cardinals[..9].has(@peek())
+}
+
 pub fn Cursor.eat_ordinal(edit self) -> Ordinal? {
   @attempt(cursor => {
     if cursor.kind() is :ordinal(number) {
