@@ -332,3 +332,9 @@ test "an amount before a phrase doesn't hide its first word" {
 test "underscores around a phrase don't hide its first word" {
   expect found("ship _next Friday_") == "next Friday = Fri 2027-01-08 or Fri 2027-01-15"
 }
+
+test "\"within\" takes all of its length" {
+  expect_meaning("within two weeks and three days", "Wed 2027-01-06 to Sat 2027-01-23")
+  expect found("within a week and a half") == ""
+  expect found("within 3 days and a week later we sign").starts_with("within 3 days = ")
+}
