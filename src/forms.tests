@@ -208,3 +208,31 @@ test "a phrase that can't repeat is read the same after \"each\" or \"any\"" {
   words = each("tomorrow", "yesterday", "next Friday", "this month", "in 2 days", "within a week")
   expect parsed("pay {each("$5 each", "any")} {words}") == parsed("pay it {words}")
 }
+
+test "every form that takes a length takes one of two parts" {
+  for large in Unit.all {
+    for small in Unit.all[..Int(large)] {
+      words = "2 {large.name}s and 3 {small.name}s".replace("_", " ")
+      parts = [length(2, large), length(3, small)]
+      for form in ["in #", "# from today"] {
+        expect_parsed(form.replace("#", words), today, parts.map(part => Step.slide(part)))
+      }
+
+      for form in ["# ago", "# before today"] {
+        expect_parsed(form.replace("#", words), today, parts.map(part => Step.shift(part, :before)))
+      }
+
+      for form in ["within #", "the next #", "within # of today"] {
+        expect_parsed(form.replace("#", words), today, parts.map(part => Step.within(part, :after)))
+      }
+
+      for form in ["the past #", "the last #", "within # before today"] {
+        expect_parsed(
+          form.replace("#", words),
+          today,
+          parts.map(part => Step.within(part, :before)),
+        )
+      }
+    }
+  }
+}
