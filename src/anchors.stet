@@ -118,13 +118,13 @@ fn counted_from_today(edit cursor: Cursor) -> Chain? {
   }
 
   if cursor.eat_any(["within the next", "within", "the next", "the coming"]) {
-    length = try cursor.eat_length()
-    return if has_own_start(cursor) { none } else { from_today([:within(length, :after)]) }
+    steps = (try eat_limit(edit cursor)).map(length => Step.within(length, :after))
+    return if has_own_start(cursor) { none } else { from_today(steps) }
   }
 
   if cursor.eat_any(["within the last", "within the past", "the last", "the past"]) {
-    length = try cursor.eat_length()
-    return if has_own_start(cursor) { none } else { from_today([:within(length, :before)]) }
+    steps = (try eat_limit(edit cursor)).map(length => Step.within(length, :before))
+    return if has_own_start(cursor) { none } else { from_today(steps) }
   }
 
   lengths = try eat_lengths(edit cursor)
@@ -195,6 +195,13 @@ fn eat_lengths(edit cursor: Cursor) -> List<Length>? {
   second = cursor.attempt(c => if c.eat("and") { c.eat_length() } else { none })
   if second is some(extra) and Int(extra.unit) < Int(first.unit) { return [first, extra] }
   if second is not none or cursor.eat("and a half") { none } else { [first] }
+}
+
+// The lengths after "within". In "within 3 days and a week later", the week isn't one of them.
+fn eat_limit(edit cursor: Cursor) -> List<Length>? {
+  if cursor.attempt(c => eat_lengths(edit c)) is some(lengths) { return lengths }
+  first = try cursor.eat_length()
+  if cursor.eat("and a half") { none } else { [first] }
 }
 
 fn weekday_alone(edit cursor: Cursor, is_expected: Bool) -> Chain? {

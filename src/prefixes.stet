@@ -21,9 +21,9 @@ fn eat_way(edit cursor: Cursor) -> Way? {
 // "Two days before", "a week from", "a week on" a weekday, "within three days of".
 fn offset(edit cursor: Cursor) -> List<Step>? {
   if cursor.eat("within") {
-    length = try cursor.eat_length()
+    limit = (try eat_limit(edit cursor)).reversed()
     way = if cursor.eat_any(["of", "from"]) { Way.after } else { try eat_way(edit cursor) }
-    return [:within(length, way)]
+    return limit.map(length => Step.within(length, way))
   }
 
   cursor.skip(["in"])
