@@ -277,8 +277,10 @@ test "a date after \"following\" and its weekday is a starting point" {
   )
 }
 
-test "a word of time doesn't count if it's read as part of the week after next" {
-  expect_annotated("# 2027-01-06\n1.5 week after next Friday [= Fri 2027-01-22]")
+test "the \"next\" of \"next Friday\" isn't read as part of the week after next" {
+  expect_annotated(
+    "# 2027-01-06\n{each("1.5", "half a")} week after next Friday [= Fri 2027-01-08 or Fri 2027-01-15 (! starting point only)]"
+  )
 }
 
 test "a heading's date can be a starting point" {
