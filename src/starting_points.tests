@@ -91,20 +91,12 @@ test "a starting point is never shown as certain, and nothing else gets its warn
   text.add("{start.text}.")
   annotated = annotate(text, Conventions {}).utf8_lossy()
 
-  // "Week after next" is a phrase itself, unless it follows "every", "each" or "half" on its line.
-  is_after_next = subject is :time(amount, number)
-    and times[number] is "week" | "weekend" | "month" | "quarter" | "year"
-    and (tail, link) is (:nothing, :after)
-    and start.text.starts_with("next")
-    and (amount is :several | :decimal or text.contains("\n{times[number]}"))
   is_warned = subject is :time(amount, _)
     and amount.counts
     and tail.counts
     and link.counts
     and start != :undated
-    and not is_after_next
   expect annotated.contains("starting point") == is_warned
-  if is_after_next { return }
 
   label = "{start.label}{if is_warned { " (! starting point only)" } else { "" }}"
   expect annotated.ends_with("{start.text} [= {label}].")
@@ -112,4 +104,11 @@ test "a starting point is never shown as certain, and nothing else gets its warn
   last = listing.entries("notes", text, Conventions {}).last_items(1)
   mark = if start.is_certain and not is_warned { " " } else { "?" }
   expect listing.report(last).starts_with("{mark} {label}\n")
+}
+
+test "any period can be counted from any \"next\" or \"last\"" {
+  period = each("week", "weekend", "month", "quarter", "year")
+  start = "{each("after next", "before last")} {each("Friday", "week", "March")}"
+  annotated = annotate("# 2027-01-06\nhalf a {period} {start}", Conventions {}).utf8_lossy()
+  expect annotated.contains("{start} [= ") and annotated.ends_with(" (! starting point only)]")
 }
