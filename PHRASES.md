@@ -134,5 +134,4 @@ The length isn't worked out, so the date is that of the starting point, and the 
 with a `?`. A phrase with no date just gives the reason.
 
 **The rule knows no other words.** "Two iterations after Friday", "48h before Friday" and "3 days at
-most after Friday" all get Friday's date with no warning, as a plain "after Friday" does. Nor is
-there one for "half a week after next Friday", which is read as the Friday of the "week after next".
+most after Friday" all get Friday's date with no warning, as a plain "after Friday" does.

@@ -50,7 +50,7 @@ fn figures(edit cursor: Cursor, is_expected: Bool) -> Chain? {
 
 // "The week after next", "the Friday before last".
 fn after_next(edit cursor: Cursor) -> Chain? {
-  cursor.skip(["the"])
+  has_the = cursor.eat("the")
   counted = try cursor.eat_counted()
   (which, way) = if cursor.eat("after next") {
     (Which.next, Way.after)
@@ -60,7 +60,9 @@ fn after_next(edit cursor: Cursor) -> Chain? {
     return none
   }
 
-  if counts_something(cursor) { return none }
+  // In "half a week after next Friday", the "next" is the Friday's.
+  has_own_noun = cursor.sees(c => c.eat_counted()) or cursor.sees(c => c.eat_month())
+  if counts_something(cursor) or (has_own_noun and not has_the) { return none }
   Chain { anchor: try qualified_anchor(counted, which), steps: [:beyond(1, counted, way)] }
 }
 
