@@ -338,3 +338,5 @@ test "\"within\" takes all of its length" {
   expect found("within a week and a half") == ""
   expect found("within 3 days and a week later we sign").starts_with("within 3 days = ")
 }
+
+test "the EOD of \"Friday EOD\" isn't today" { expect_meaning("Friday EOD", "Fri 2027-01-08") }
