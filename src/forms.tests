@@ -236,3 +236,15 @@ test "every form that takes a length takes one of two parts" {
     }
   }
 }
+
+test "the end of the day after any day is still that day" {
+  for inner in Inner.all.filter(form => form.kind == :day and form != :cob) {
+    for end in ["EOD", "by COB", "at close of business", "end of day", "by the end of the day"] {
+      expect_parsed("{inner.words} {end}", inner.anchor, inner.steps)
+    }
+
+    // Unless it has a day of its own.
+    expect parsed("by {inner.words} EOD Monday").map(found => found.0)
+      == ["{inner.words}", "EOD Monday"]
+  }
+}
