@@ -43,6 +43,7 @@ its last day is used, so a month from 31 January is 28 February.
 | the first or second half of X | `the first half of 2028` | Sat 2028-01-01 to Fri 2028-06-30 |
 | the week or the month of X | `the week of 18 March` | Mon 2027-03-15 to Sun 2027-03-21 |
 | a weekday of a week | `Friday next week` | Fri 2027-01-15 |
+| a day, and EOD or COB | `Friday EOD` | Fri 2027-01-08 |
 | a day of a month | `the 3rd of next month` | Wed 2027-02-03 |
 | a month or a quarter of a year | `March next year` | Wed 2028-03-01 to Fri 2028-03-31 |
 

@@ -90,7 +90,17 @@ fn eat_chain_and_suffix(edit cursor: Cursor) -> Chain? {
   var chain = try eat_chain(edit cursor)
   if cursor.attempt(c => narrowing(edit c, chain)) is some(step) { chain.steps.push(step) }
   if cursor.attempt(c => weekday_check(edit c, chain)) is some(step) { chain.steps.push(step) }
+  if chain.grain() == :day { skip_end_of_day(edit cursor) }
   chain
+}
+
+// The last words of "Friday EOD" or "tomorrow by COB", unless they have a day of their own.
+fn skip_end_of_day(edit cursor: Cursor) {
+  var words = cursor.ahead(if cursor.peek() is "by" | "at" | "before" { 1 } else { 0 })
+  var phrase = words.ahead(0)
+  if not eat_end_of_day(edit words) { return }
+  _ = eat_chain(edit phrase)
+  if phrase.at == words.at { cursor.at = words.at }
 }
 
 // "Next week on Friday", "next month on the 15th", "Tuesday week".
