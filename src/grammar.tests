@@ -340,3 +340,7 @@ test "\"within\" takes all of its length" {
 }
 
 test "the EOD of \"Friday EOD\" isn't today" { expect_meaning("Friday EOD", "Fri 2027-01-08") }
+
+test "a day of a week that has no date is left alone" {
+  expect found("by Friday of the following week") == ""
+}
