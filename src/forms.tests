@@ -248,3 +248,15 @@ test "the end of the day after any day is still that day" {
       == ["{inner.words}", "EOD Monday"]
   }
 }
+
+test "no name is counted from the note if it's of a period that repeats or has no date" {
+  for inner in Inner.all.filter(form => form.anchor.is_floating()) {
+    for which in ["each", "every", "that", "the following", "the previous", "the same"] {
+      for period in ["week", "month", "quarter", "year", "fiscal year"] {
+        expect parsed("by {inner.words} of {which} {period}") == []
+      }
+    }
+  }
+
+  expect parsed("tell them on Friday of the following changes").size == 1
+}
