@@ -53,10 +53,12 @@ fn eat_chain(edit cursor: Cursor) -> Chain? {
   }
 
   after_prefixes = cursor.at
+  if not steps.is_empty() and is_of_undated_period(cursor.ahead(-1)) { return none }
   for opening in reverse openings {
     cursor.at = opening.at
     steps.truncate(opening.depth)
     if eat_anchor(edit cursor, steps.last()) is some(inner) and fits(steps.last(), inner.grain()) {
+      if inner.anchor.is_floating() and is_of_undated_period(cursor) { return none }
       return Chain { anchor: inner.anchor, steps: inner.steps + steps.reversed() }
     }
   }

@@ -70,6 +70,14 @@ fn follows_days_in_a_row(cursor: Cursor) -> Bool {
     and Int(second) == (Int(first) + 1) % 7
 }
 
+// The last words of "Friday of the following week" or "15 March of each year".
+fn is_of_undated_period(cursor: Cursor) -> Bool {
+  var rest = cursor.ahead(0)
+  rest.eat("of")
+    and rest.eat_any(["each", "every", "that", "the following", "the previous", "the same"])
+    and rest.eat_period() is not none
+}
+
 // "In two weeks from launch" isn't counted from the note.
 fn has_own_start(cursor: Cursor) -> Bool { cursor.peek() is "of" | "from" | "after" | "before" }
 
