@@ -15,6 +15,17 @@
 - **Which wordings pair a weekday with a date?** Rule 5 holds for those in PHRASES.md. In "Thursday at
   3pm, 15 January" and "Thursday - 15 January", the weekdays are phrases of their own. They
   aren't checked, and get dates counted from the note, with no `?`. Pairing them needs new forms.
+- **Should fewer lines begin a note?** `#123 fixed on 5 March 2027` does, and so do a dated `#`
+  comment in a code block, and a date that's wrapped onto its own line after "it is due". The phrases
+  below them are miscounted, with no `?`. They stay, since the owner asked that every line that began
+  a note still does. The alternative is to follow Markdown, which would lose `#Sync, 6 January 2027`.
+- **Should other half-read phrases get a `?`** Only the owner's rule for starting points warns. Those
+  under "Half-read phrases" in PHRASES.md look certain. Each needs a new form or a wider warning.
+- **Does "the 30th" skip a month that's too short?** No. On 31 January it's "no such date", and on
+  1 March "We paid on the 30th" is just 30 March, with no `?`. Skipping would also offer 30 January,
+  but would stop flagging "the 31st" in April.
+- **Which numbers after a month are years?** Nearly any four digits, so that "4 July 1776" works. So
+  "15 March 1400 hrs" is in 1400, with no `?`. The alternative is to take only 1900 to 2099.
 
 ## Rules that must always hold
 1. Removing the added brackets gives me back my notes, byte for byte, whatever they hold.
@@ -34,6 +45,9 @@
   annotated removes anything of that shape.
 - A convention under which a phrase has no date is passed over if another gives one: 13/4 is in April.
 - "Last Friday the 18th" is looked for behind the note, and "next" ahead, whatever `--direction` says.
+- A short weekday's full stop doesn't end a sentence if a date follows, so in "Ship Fri. March 15 is
+  the launch", the Friday is checked against 15 March.
+- Phrases inside a ` [=` bracket of the writer's own get no bracket, and aren't listed.
 - A phrase with no date gets `!` and the reason, and comes last in the list.
 - Text above the first heading, or under a heading whose date is impossible or has no year, has no
   date. Only full dates are resolved there. A `#` line with no date doesn't begin a note, unless

@@ -136,3 +136,14 @@ with a `?`. A phrase with no date just gives the reason.
 
 **The rule knows no other words.** "Two iterations after Friday", "48h before Friday" and "3 days at
 most after Friday" all get Friday's date with no warning, as a plain "after Friday" does.
+
+## Half-read phrases
+These aren't among the forms above, so only a part is read. **Its date has no warning.**
+
+| Wording | What's read |
+|-|-|
+| "Q3, 2028", "year-end 2028", "March 15 to 17, 2028", "15-Mar-28" | The year is left out |
+| "15 - 17 March", "16 or 17 March", "2 - 3 weeks from now" | Just the later number |
+| "next week, on Friday", "next week on Monday or Friday" | The Friday is counted from the note |
+| "next March 15" | All of next March |
+| "a week Tuesday", "the Friday of launch week" | Just the weekday |

@@ -97,9 +97,9 @@ In short, reading the English is tested, and most of what follows from it is pro
   each of its parts has a date in the years 1 to 9998, as its note does, and it doesn't end before
   it starts. The definitions, in src/*definitions.stet, were written by hand from PHRASES.md, and
   settle details that it leaves open, such as how a third is rounded. They let a weekday move its
-  date to the other side of the note, as in "Monday the 4th", but not against `--direction`, and a
-  promise keeps its next date too. That it picks the nearer date is only tested, and so is the
-  reason that's given for a refusal.
+  date to the other side of the note, as in "Monday the 4th", but unless it has "last" or "next",
+  never against `--direction`, and what's taken for a promise keeps its next date too. That it picks
+  the nearer date is only tested, and so is the reason that's given for a refusal.
 - **Readings.** A phrase is read under every combination that your conventions allow, and no other.
   Each reading is kept once. Guessing the tense, which stands in for `--direction`, is only tested.
 - **Weekdays.** A weekday that was parsed with a date is flagged just when that date falls on
@@ -120,7 +120,8 @@ overlap. Passing every line to the parser, and keeping a heading's date if it's 
 tested.
 
 **Also only tested:** finding the phrases, where each begins and ends, and which form its words are;
-reading the options; and writing a date as YYYY-MM-DD. Each example in PHRASES.md's tables is tried,
+the month or year that a name takes from the end of its range or list; reading the options; and
+writing a date as YYYY-MM-DD. Each example in PHRASES.md's tables is tried,
 and so are its forms inside each other. The main nested forms are compared with an independent
 day-by-day model, on generated notes, and headings with a model of the rules above, on generated
 mixes. English has more ways to give a date than PHRASES.md has, so the list can miss a promise.
