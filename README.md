@@ -121,7 +121,7 @@ tested.
 
 **Also only tested:** finding the phrases, where each begins and ends, and which form its words are;
 the month or year that a name takes from the end of its range or list; reading the options; and
-writing a date as YYYY-MM-DD. Each example in PHRASES.md's tables is tried,
+writing a date as YYYY-MM-DD. Each example that PHRASES.md's tables give a meaning for is tried,
 and so are its forms inside each other. The main nested forms are compared with an independent
 day-by-day model, on generated notes, and headings with a model of the rules above, on generated
 mixes. English has more ways to give a date than PHRASES.md has, so the list can miss a promise.
