@@ -359,3 +359,27 @@ test "a promise's wrong weekday is flagged, even if it fits a date that's over" 
 test "underscores can stress a heading, but a name that has them is no phrase" {
   expect_annotated("# _13 January 2027_\ntoday [= Wed 2027-01-13], due__today, docs/_tomorrow")
 }
+
+test "an issue's number, a comment in code and a wrapped date don't begin a note" {
+  expect_annotated("""
+    # Sync, 6 January 2027
+    #123 fixed on 5 March 2027 [= Fri 2027-03-05]
+    Ann will send it tomorrow [= Thu 2027-01-07].
+    ```sh
+    # updated 5 March 2026 [= Thu 2026-03-05]
+    make release
+    ```
+    Bob will call tomorrow [= Thu 2027-01-07].
+    The final payment is due
+    15 March 2027 [= Mon 2027-03-15]
+    and Cy will check it tomorrow [= Thu 2027-01-07].
+
+    #Sync, 13 January 2027
+    Ann will send it tomorrow [= Thu 2027-01-14].
+    ```
+
+    # Sync, 20 January 2027
+    Bob will call tomorrow [= Thu 2027-01-21].
+
+    """)
+}
