@@ -383,3 +383,8 @@ test "an issue's number, a comment in code and a wrapped date don't begin a note
 
     """)
 }
+
+test "a line that starts with an issue's number, or ends in \"due\", runs on as any other does" {
+  expect_annotated("# 2027-01-06\n#123 ships a week from\nnext Tuesday [= Tue 2027-01-19]")
+  expect_annotated("# 2027-01-06\nIt is {each("due", "needed by")}\n15/3 [= Mon 2027-03-15]")
+}

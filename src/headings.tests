@@ -37,6 +37,14 @@ table Remark | text: Str {
   late_label | "# Plans\nAll were there.\nMeeting date: DATE"
   thin_line  | "Launch on DATE\n=="
   mixed_line | "Launch on DATE\n=-="
+  issue      | "#123 fixed on DATE"
+  issues     | "##4 and #5 fixed on DATE"
+  issue_date | "#123 is open\n- Date: DATE"
+  due        | "The payment is due\nDATE"
+  by         | "We pay by\nDATE"
+  code_date  | "# Settings\n```\n- Date: DATE\n```"
+  code_title | "```\n# Settings\n```\n- Date: DATE"
+  on_fence   | "``` DATE\n``` DATE"
 }
 
 type Form =
@@ -50,17 +58,23 @@ type Form =
   | title_over_date(Depth, DateLabel)
   | remark(Remark)
 
-fn Form.text(self) -> Text {
+// A title that starts with a number such as #12 counts as any other does.
+table Title | text: Str {
+  words     | "Plans for TODAY"
+  number    | "#12 Plans for TODAY"
+}
+
+fn Form.text(self, title: Str) -> Text {
   match self {
-    :hash(depth) => "{"#".repeat(depth)} Plans for TODAY of DATE"
+    :hash(depth) => "{"#".repeat(depth)} {title} of DATE"
     :hash_date_first(depth) => "{"#".repeat(depth)} DATE: plans for TODAY"
     :labeled => "Date: DATE"
     :alone => "DATE"
     :date_and_title(underline) => with_underline("DATE Plans for TODAY", underline)
     :title_and_date(separator, underline) =>
-      with_underline("Plans for TODAY in Leeds{separator.text}DATE", underline)
-    :underlined(underline) => with_underline("Plans for TODAY of DATE", underline)
-    :title_over_date(depth, label) => "{"#".repeat(depth)} Plans for TODAY\n{label.text} DATE"
+      with_underline("{title} in Leeds{separator.text}DATE", underline)
+    :underlined(underline) => with_underline("{title} of DATE", underline)
+    :title_over_date(depth, label) => "{"#".repeat(depth)} {title}\n{label.text} DATE"
     :remark(remark) => remark.text
   }
 }
@@ -69,8 +83,22 @@ fn with_underline(line: Str, underline: Underline?) -> Text {
   if underline is some(marks) { "{line}\n{marks.text}" } else { line }
 }
 
-data Block { form: Form, is_after_blank: Bool, has_weekday: Bool }
+// Only the last of these makes a code block.
+table Wrapping | text: Str {
+  bare         | "FORM"
+  inline       | "FORM\nRun ```make```."
+  short        | "FORM\n``"
+  code         | "```sh\n\nFORM\n```"
+}
+
+data Block { form: Form, title: Title, wrapping: Wrapping, is_after_blank: Bool, has_weekday: Bool }
+
 type Blocks = List<Block> where it.size <= 12
+
+fn Block.text(self) -> Text {
+  text = @form.text(@title.text)
+  if text.contains("```") { text } else { @wrapping.text.replace("FORM", text) }
+}
 
 // What a heading means for the lines below it. Above the first, any line can be a heading.
 data Rank { depth: Int, allows_titles: Bool }
@@ -86,6 +114,7 @@ fn as_hash(depth: Int, current: Rank) -> Rank? {
 
 // The rank of a block that's a heading by README.md's first list.
 fn Block.first_list(self, current: Rank) -> Rank? {
+  if @wrapping == :code { return none }
   match @form {
     :hash(depth) => as_hash(depth, current)
     :hash_date_first(depth) => marked(depth)
@@ -97,6 +126,7 @@ fn Block.first_list(self, current: Rank) -> Rank? {
 }
 
 fn Block.second_list(self, current: Rank) -> Rank? {
+  if @wrapping == :code { return none }
   if @form is :title_over_date(depth, _) { return as_hash(depth, current) }
   if not @is_after_blank { return none }
   match @form {
@@ -119,6 +149,8 @@ fn bracket(day: Int) -> Text { " [= {weekday(day)} 2027-03-{day.zero_pad(2)}]" }
 test "every phrase is counted from the latest heading, in any mix of forms" (
   blocks: Blocks,
   has_returns: Bool,
+  has_byte_order_mark: Bool,
+  has_open_fence: Bool,
 ) {
   var expected = "", today = "today [= ! the note has no date]"
   var current = top, without_second_list = top
@@ -138,11 +170,11 @@ test "every phrase is counted from the latest heading, in any mix of forms" (
     }
 
     if block.is_after_blank { expected.add("\n") }
-    expected.add(
-      "{block.form.text()}\nWe start TODAY.\n".replace("DATE", date).replace("TODAY", today)
-    )
+    expected.add("{block.text()}\nWe start TODAY.\n".replace("DATE", date).replace("TODAY", today))
   }
 
+  if has_open_fence { expected.add("```\n# 31 March 2027\ntoday{bracket(31)}\n") }
+  if has_byte_order_mark { expected.insert(0, "\u{feff}") }
   if has_returns { expected = expected.replace("\n", "\r\n") }
   expect annotate(brackets.remove(expected), Conventions {}).utf8_lossy() == expected
 }
