@@ -15,10 +15,6 @@
 - **Which wordings pair a weekday with a date?** Rule 5 holds for those in PHRASES.md. In "Thursday at
   3pm, 15 January" and "Thursday - 15 January", the weekdays are phrases of their own. They
   aren't checked, and get dates counted from the note, with no `?`. Pairing them needs new forms.
-- **Should fewer lines begin a note?** `#123 fixed on 5 March 2027` does, and so do a dated `#`
-  comment in a code block, and a date that's wrapped onto its own line after "it is due". The phrases
-  below them are miscounted, with no `?`. They stay, since the owner asked that every line that began
-  a note still does. The alternative is to follow Markdown, which would lose `#Sync, 6 January 2027`.
 - **Should other half-read phrases get a `?`** Only the owner's rule for starting points warns. Those
   under "Half-read phrases" in PHRASES.md look certain. Each needs a new form or a wider warning.
 - **Does "the 30th" skip a month that's too short?** No. On 31 January it's "no such date", and on
@@ -37,6 +33,8 @@
 6. The list has every phrase once, in date order, and every doubtful one is marked.
 7. A date that's only a starting point, by the rule in PHRASES.md, is never shown as certain, in
    either output.
+8. Every line that began a note still does, with three exceptions: a `#` straight before a digit
+   isn't a heading's mark, no line in a code block begins a note, and "due" leads into a date below.
 
 ## Other rules that a user would notice
 - An added bracket is a space, `[=`, a label and `]`, on one line. If the notes have ` [=` of their
@@ -54,6 +52,8 @@
   its date is on the next line with text. The note then begins at the title.
 - Where a heading needs a blank line above it, a line of marks alone, such as `---`, will do. Nor is
   that a line with text. A `#` line keeps its own depth if it's underlined.
+- `##4` is no more a heading's mark than `#4` is. Indented backticks don't open or close a code
+  block, and a `#` title doesn't take its date from a line that's in one.
 - A heading's own date gets a bracket, and a place in the list, only if it's doubtful. If its weekday
   is wrong, or it's only a starting point, the note is counted from the date, and its phrases aren't
   marked for that.

@@ -41,9 +41,11 @@ even if phrases are doubtful, 2 for a wrong option or an unreadable file, and 3 
 A file can hold many notes. One begins at each of these lines, whose date has to have a year:
 
 - `# Weekly sync, 6 January 2027`: a Markdown heading with a date in it. One that's deeper than the
-  current note's heading only counts if it starts with its date.
+  current note's heading only counts if it starts with its date. A `#` straight before a digit, as
+  in `#123`, isn't a heading's mark.
 - `Date: 2027-01-06`
-- `6 January 2027`: a date alone on its line, unless the line above leads into it ("Deadline:").
+- `6 January 2027`: a date alone on its line, unless the line above leads into it, by ending in a
+  colon or in a word such as "by" or "due".
 - `2027-01-06 Weekly sync`: a date and a title, at the top or after a blank line. This doesn't count
   while the current note has a `#` or `Date:` heading.
 
@@ -59,6 +61,9 @@ If a line is none of those, these begin a note too:
   those lines are ordinary text.
 
 A heading of the second list never stops a line of the first from beginning a note.
+
+No line in a code block begins a note, though its phrases get brackets. A block runs from a line that
+starts with three backticks to the next such line, if there is one.
 
 **Under a heading that isn't recognized, the dates can be wrong, with no warning.** No rule can tell
 every heading from a remark. Such a line is taken for ordinary text, so the phrases below it are

@@ -1,4 +1,5 @@
 // Decides which lines begin a note. README.md gives the rules for users.
+import ./code_blocks { CodeBlocks }
 import ./grammar { Found }
 import ./phrases { Phrase }
 import ./tokens { Token }
@@ -24,14 +25,15 @@ pub data Below { text: [u8], offset: Int }
 
 // The styles of the latest headings. The basic forms are those of README.md's first list, and the
 // others never stop them: under "Project log, 4 January 2027", each dated ## line is still a note.
-pub type Outline { current: Style? = none, latest_basic: Style? = none }
+pub type Outline { current: Style? = none, latest_basic: Style? = none, code: CodeBlocks }
 
-pub fn Outline.new() -> Outline { Outline {} }
+pub fn Outline.new(text: [u8]) -> Outline { Outline { code: code_blocks.find(text) } }
 
 // Call this on each line in turn.
 pub fn Outline.read(edit self, line: [Token], above: Above, below: Below) -> Heading? {
   claim if result is some(heading) { line.size > 0 and heading.start == line[0].start }
 
+  if @code.has((try line.first()).start) { return none }
   dates = calendar_dates(line)
   regardless = basic(line, dates, above, @latest_basic)
   if regardless is some(heading) { @latest_basic = heading.style }
@@ -40,6 +42,7 @@ pub fn Outline.read(edit self, line: [Token], above: Above, below: Below) -> Hea
     else underlined(line, dates, above, below, @current)
     else title_and_date(line, dates, above, @current)
     else title_over_date(line, dates, below, @current))
+  if @code.has(heading.date_at) { return none }
   @current = heading.style
   heading
 }

@@ -56,7 +56,7 @@ pub fn scan(text: [u8], conventions: Conventions) -> List<Finding> uses nothing 
   }
 
   var scanner = Scanner { choices: Tense.all.map(tense => tense.choices(conventions)) }
-  var outline = Outline.new()
+  var outline = Outline.new(text)
   var offset = 0
   var above_size = 0
   var above = Above.gap
@@ -145,7 +145,7 @@ fn runs_on(passage: [Token], above_size: Int, line: [Token]) -> Bool {
 fn is_unfinished(last: Token) -> Bool {
   not last.is_capitalized
     and last.text is "a" | "the" | "of" | "from" | "after" | "before" | "next" | "last" | "this"
-      | "in" | "on" | "by" | "to" | "and" | "or" | "until" | "within"
+      | "in" | "on" | "by" | "to" | "and" | "or" | "until" | "within" | "due"
 }
 
 fn Scanner.end_passage(edit self) {

@@ -12,7 +12,9 @@ pub type Kind =
 
 pub data Token {
   kind: Kind,
-  text: Text,  // It's in lower case, with no 's. A hyphen inside a word is "-", and a dash is "—".
+  // It's in lower case, with no 's. A hyphen inside a word is "-", and a dash is "—". The # of
+  // "#123" is "№", so that nothing takes it for a heading's mark.
+  text: Text,
   start: Int,
   end: Int,
   is_capitalized: Bool = false,
@@ -47,7 +49,7 @@ pub fn split(line: [u8], offset: Int) -> List<Token> {
   claim are_in_order(result, offset, offset + line.size)
 
   last_close = line.find_last(']') else -1
-  var tokens = List<Token>(), at = 0
+  var tokens = List<Token>(), at = 0, hashes_end = 0
   while at < line.size {
     invariant 0 <= at <= line.size and are_in_order(tokens, offset, offset + at)
 
@@ -68,9 +70,11 @@ pub fn split(line: [u8], offset: Int) -> List<Token> {
         push_word(edit tokens, piece, offset + at)
       }
     } else if class == :mark and not is_emphasis(line, at) {
+      if at >= hashes_end { hashes_end = line.skip(at, "#") }
+      is_number_sign = at < hashes_end and line.get(hashes_end) is some('0'..='9')
       tokens.push(Token {
         kind: :mark,
-        text: mark_text(piece),
+        text: if is_number_sign { "№" } else { mark_text(piece) },
         start: offset + at,
         end: offset + end,
       })
