@@ -388,3 +388,30 @@ test "a line that starts with an issue's number, or ends in \"due\", runs on as 
   expect_annotated("# 2027-01-06\n#123 ships a week from\nnext Tuesday [= Tue 2027-01-19]")
   expect_annotated("# 2027-01-06\nIt is {each("due", "needed by")}\n15/3 [= Mon 2027-03-15]")
 }
+
+test "a weekday goes with the date after its time or a dash" {
+  expect_annotated("""
+    # 2027-01-06
+    We will meet Thursday at 3pm, 15 January [= Fri 2027-01-15 (! not a Thursday)].
+    We will meet Thursday - 15 Jan [= Fri 2027-01-15 (! not a Thursday)].
+    We will meet Friday at 3:30 pm on 15 January [= Fri 2027-01-15].
+    We will meet Thursday 15:00 14 January [= Thu 2027-01-14].
+    We will meet Monday at noon, March 16, 2027 [= Tue 2027-03-16 (! not a Monday)].
+    We will meet Thursday [= Thu 2027-01-07] at 3pm.
+
+    """)
+}
+
+test "a title can end in a number or a weekday" {
+  expect_annotated("""
+    Sync, 6 January 2027
+    Ann will send it tomorrow [= Thu 2027-01-07].
+
+    Sprint 3 - 13 January 2027
+    Bob will call tomorrow [= Thu 2027-01-14].
+
+    Sync Thursday - 21 January 2027
+    Cy will sign tomorrow [= Fri 2027-01-22].
+
+    """)
+}
