@@ -415,3 +415,11 @@ test "a title can end in a number or a weekday" {
 
     """)
 }
+
+test "a heading's weekday is checked across a time or a dash" {
+  heading =
+    each("\nSync Friday -", "# Friday at 3pm,", "Date: Friday -", "# Sync\n- Date: Friday -")
+  expect_annotated(
+    "2027-01-06\n{heading} 14 January 2027 [= Thu 2027-01-14 (! not a Friday)]\ntoday [= Thu 2027-01-14]"
+  )
+}

@@ -344,3 +344,15 @@ test "the EOD of \"Friday EOD\" isn't today" { expect_meaning("Friday EOD", "Fri
 test "a day of a week that has no date is left alone" {
   expect found("by Friday of the following week") == ""
 }
+
+test "a weekday's own date isn't lost to the week before it" {
+  gap = each(" - ", " at 3pm, ")
+  expect found("next week on Thursday{gap}22 January")
+    .ends_with("; Thursday{gap}22 January = Fri 2027-01-22 (! not a Thursday)")
+}
+
+test "what follows a weekday's time or dash needn't be its date" {
+  rest = each("2nd interview", "the 3rd floor", "3/4 done", "15 people", "4pm")
+  expect found("Friday{each(" - ", " at 3pm, ")}{rest}") == "Friday = Fri 2027-01-08"
+  expect found("every Friday at 3pm, 21 January on") == "21 January = Thu 2027-01-21"
+}

@@ -178,3 +178,23 @@ test "every phrase is counted from the latest heading, in any mix of forms" (
   if has_returns { expected = expected.replace("\n", "\r\n") }
   expect annotate(brackets.remove(expected), Conventions {}).utf8_lossy() == expected
 }
+
+// The date that "today" gets below a line, and below a later title, in each place for the line.
+fn notes_begun(line: Str) -> List<Text> {
+  var all = List<Text>()
+  for above in ["", "2027-01-06\n", "2027-01-06\n\n", "# 2027-01-06\n\n", "## Log, 2027-01-06\n"] {
+    for form in ["LINE", "# LINE", "## LINE", "LINE\n---", "- LINE"] {
+      text = "{above}{form.replace("LINE", line)}\ntoday\n\nSync, 2027-06-01\ntoday\n## A 2027-07-01\ntoday"
+      lines = annotate(text, Conventions {}).utf8_lossy().lines().map(each_line => "{each_line}")
+      all.append(lines.filter(each_line => each_line.starts_with("today")))
+    }
+  }
+
+  all
+}
+
+test "a title that ends in a weekday begins a note just where any other title does" {
+  title = each("", "Sync ", "Sync, ", "Week of ", "The day after ", "Monday through ", "For next ")
+  rest = "{each(" - ", " at 3pm, ", " noon on ")}14 January 2027"
+  expect notes_begun("{title}{each("Thursday", "Friday")}{rest}") == notes_begun("Leeds{rest}")
+}

@@ -2,6 +2,7 @@
 // calendar's pages one at a time, and calls nothing of the program's or of the time library's.
 import ./annotate { annotate }
 import ./conventions { Conventions }
+import ./listing
 
 data Page { year: Int, month: Int, day: Int, weekday: Int }  // Monday is 0.
 data Days { first: Page, last: Page }
@@ -407,6 +408,48 @@ test "each weekday beside a date is checked against its own day, whatever word c
 
     for lead in ["We meet", "He said that", "on the following"] {
       expect annotate("{lead} {words}", Conventions {}).utf8_lossy() == "{lead} {words} [= {label}]"
+    }
+  }
+}
+
+// Expects the words to be one phrase with this label, in both outputs.
+fn expect_in_both(lead: Str, words: Str, label: Str) {
+  text = "# 2027-01-06\n{lead} {words}"
+  expect annotate(text, Conventions {}).utf8_lossy() == "{text} [= {label}]"
+
+  mark = if label.contains("!") or label.contains(" or ") { "?" } else { " " }
+  expect listing.report(listing.entries("notes", text, Conventions {}))
+    == "{mark} {label}\n    notes:2: {lead} «{words}»\n"
+}
+
+// What may come between a weekday and its date.
+fn gaps() -> List<Text> {
+  var all: List<Text> = [" - ", " – ", " — "]
+  for clock in [
+    "3pm", "11 AM", "3:30 pm", "3.30pm", "15:00", "9:05", "1400 hrs", "noon", "12 noon",
+  ] {
+    for before in [" ", " at "] {
+      for after in [" ", ", ", " on ", ", on "] { all.push("{before}{clock}{after}") }
+    }
+  }
+
+  all
+}
+
+test "a weekday is checked against any form of date, across any time or dash" {
+  weekday = each(0..7)
+  name = weekday_names[weekday]
+  denial = "not a {name})"
+  for gap in gaps() {
+    for date in ["15 January", "Jan. 15, 2027", "the 15th", "15th", "2027-01-15", "15/1"] {
+      flag = if weekday == 4 { "" } else { " (! {denial}" }
+      expect_in_both("We will meet", "{name}{gap}{date}", "Fri 2027-01-15{flag}")
+    }
+
+    flag = if weekday == 4 { "" } else { " (! 2027-01-15 is {denial}" }
+    expect_in_both("We will meet", "2 days after {name[..3]}{gap}15 Jan", "Sun 2027-01-17{flag}")
+    for days in ["{gap}15-17 January", "{gap}January 15-17", " to Sunday{gap}15-17 January"] {
+      expect_in_both("We will meet", "{name}{days}", "Fri 2027-01-15 to Sun 2027-01-17{flag}")
     }
   }
 }
