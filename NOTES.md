@@ -12,9 +12,6 @@
   two clash. So `2027-03-15 Launch` or `## Launch on 15 March 2027` begins a note below one, unless
   a heading of README.md's first list stops it. And `2027-01-06 Sync` is a date and a title even if
   it's underlined, so "Minutes of 13 January 2027" above `---` is only a subheading below it.
-- **Which wordings pair a weekday with a date?** Rule 5 holds for those in PHRASES.md. In "Thursday at
-  3pm, 15 January" and "Thursday - 15 January", the weekdays are phrases of their own. They
-  aren't checked, and get dates counted from the note, with no `?`. Pairing them needs new forms.
 - **Should other half-read phrases get a `?`** Only the owner's rule for starting points warns. Those
   under "Half-read phrases" in PHRASES.md look certain. Each needs a new form or a wider warning.
 - **Does "the 30th" skip a month that's too short?** No. On 31 January it's "no such date", and on
@@ -54,6 +51,9 @@
   that a line with text. A `#` line keeps its own depth if it's underlined.
 - `##4` is no more a heading's mark than `#4` is. Indented backticks don't open or close a code
   block, and a `#` title doesn't take its date from a line that's in one.
+- A weekday before a dash or a time counts as part of a line's title, in deciding whether that's a
+  heading, and is still checked. So "Thursday at 3pm, 14 January 2027" isn't a date alone on its
+  line. After `Date:` it's a date, and that heading never stops another line from beginning a note.
 - A heading's own date gets a bracket, and a place in the list, only if it's doubtful. If its weekday
   is wrong, or it's only a starting point, the note is counted from the date, and its phrases aren't
   marked for that.

@@ -69,6 +69,8 @@ or "the 1st and the 15th of March", the earlier name shares the later one's week
 | Form | Example | Meaning |
 |-|-|-|
 | a weekday before a date | `Thursday the 15th` | Fri 2027-01-15 (! not a Thursday) |
+| the same, with a spaced dash between | `Thursday - 15 Jan` | Fri 2027-01-15 (! not a Thursday) |
+| the same, with a time between | `Thursday at 3pm, 15 January` | Fri 2027-01-15 (! not a Thursday) |
 | a weekday after a date | `2027-01-15 Thu` | Fri 2027-01-15 (! not a Thursday) |
 | a weekday in parentheses after any day | `tomorrow (Friday)` | Thu 2027-01-07 (! not a Friday) |
 | a weekday before days of one month | `Thursday 15-17 January` | Fri 2027-01-15 to Sun 2027-01-17 (! 2027-01-15 is not a Thursday) |
@@ -81,7 +83,10 @@ fit. With `--direction`, a weekday only chooses if you allow both `ahead` and `b
 
 Each day may have its own weekday, as in "Friday 15 to Sunday 17 January".
 
-**A weekday is only checked in these forms.** In "Thursday at 3pm, 15 January", "Thursday - 15
+A time is written as 3pm, 3:30 pm, 15:00, 1400 hrs or noon. It may have "at" before it, and a comma
+or "on" after it. "Friday - 2nd interview" and "Friday - 3/4 done" have no date but the Friday.
+
+**A weekday is only checked in these forms.** In "Thursday, 3pm, 15 January", "Thursday 3-4pm, 15
 January" and "Saturday or Sunday, 16 or 17 January", the weekdays are taken for phrases of their own,
 and are counted from the note.
 

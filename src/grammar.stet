@@ -12,13 +12,13 @@ part anchors, prefixes, suffixes, surroundings
 // A phrase that's made of the tokens from `start` up to `end`.
 pub data Found { phrase: Phrase, start: Int, end: Int }
 
-pub fn find(tokens: [Token]) -> List<Found> {
+pub fn find(tokens: [Token], is_strict: Bool = false) -> List<Found> {
   // No token is in two phrases.
   claim every later, found in result {
     every earlier in 0..later { result[earlier].end <= found.start }
   }
 
-  var all = List<Found>(), cursor = Cursor { tokens, at: 0 }
+  var all = List<Found>(), cursor = Cursor { tokens, at: 0, is_strict }
   while cursor.at < tokens.size {
     invariant every later, found in all {
       found.end <= cursor.at and every earlier in 0..later { all[earlier].end <= found.start }

@@ -13,8 +13,12 @@ type Style =
 // line below the heading's first.
 pub type Heading { pub start: Int, pub date: Phrase, pub date_at: Int, style: Style }
 
-fn heading_of(line: [Token], date: Found, style: Style) -> Heading {
-  Heading { start: line[0].start, date: date.phrase, date_at: line[date.start].start, style }
+// A date that was read strictly can be part of a longer one, such as "Thursday - 14 January 2027",
+// and the heading has all of that. Any dates before token `title_end` are the title's own.
+fn heading_of(line: [Token], date: Found, style: Style, title_end: Int = 0) -> Heading {
+  dates = calendar_dates(line, is_strict: false)
+  whole = dates.first_where(found => title_end < found.end and found.start < date.end) else date
+  Heading { start: line[0].start, date: whole.phrase, date_at: line[whole.start].start, style }
 }
 
 // What comes before a line: nothing or a blank line, a finished line, or one such as "Ship it by".
@@ -34,17 +38,45 @@ pub fn Outline.read(edit self, line: [Token], above: Above, below: Below) -> Hea
   claim if result is some(heading) { line.size > 0 and heading.start == line[0].start }
 
   if @code.has((try line.first()).start) { return none }
-  dates = calendar_dates(line)
+  dates = calendar_dates(line, is_strict: true)
   regardless = basic(line, dates, above, @latest_basic)
   if regardless is some(heading) { @latest_basic = heading.style }
-  heading = try (regardless
-    else basic(line, dates, above, @current)
-    else underlined(line, dates, above, below, @current)
-    else title_and_date(line, dates, above, @current)
-    else title_over_date(line, dates, below, @current))
-  if @code.has(heading.date_at) { return none }
+  heading = regardless
+    else @any_form(line, dates, above, below, is_strict: true)
+    else return @loosely_dated(line, dates, above, below)
   @current = heading.style
   heading
+}
+
+fn Outline.any_form(
+  self,
+  line: [Token],
+  dates: [Found],
+  above: Above,
+  below: Below,
+  is_strict: Bool,
+) -> Heading? {
+  heading = try (basic(line, dates, above, @current)
+    else underlined(line, dates, above, below, @current)
+    else title_and_date(line, dates, above, @current)
+    else title_over_date(line, dates, below, @current, is_strict))
+  if @code.has(heading.date_at) { none } else { heading }
+}
+
+// "Date: Thursday - 14 January 2027" is only a heading if its date is read whole. Such a line
+// leaves the outline as it is, so that it never stops another from beginning a note.
+fn Outline.loosely_dated(
+  self,
+  line: [Token],
+  strict_dates: [Found],
+  above: Above,
+  below: Below,
+) -> Heading? {
+  is_likely = if strict_dates.is_empty() { hash_count(line) > 0 } else { line[0].text == "date" }
+  if not is_likely { return none }
+  dates = calendar_dates(line, is_strict: false)
+  heading = try @any_form(line, dates, above, below, is_strict: false)
+  if has_year(heading.date) { heading } else { none }
 }
 
 fn basic(line: [Token], dates: [Found], above: Above, current: Style?) -> Heading? {
@@ -124,10 +156,10 @@ fn title_and_date(line: [Token], dates: [Found], above: Above, current: Style?) 
       and line[first.end..last.start] is [mark]
       and is_dash(mark)
       and is_date_after_title(line, first) {
-    return heading_of(line, first, :plain)
+    return heading_of(line, first, :plain, title_end: first.start)
   }
 
-  heading_of(line, last, :plain)
+  heading_of(line, last, :plain, title_end: last.start)
 }
 
 fn is_date_after_title(line: [Token], date: Found) -> Bool {
@@ -139,12 +171,18 @@ fn is_date_after_title(line: [Token], date: Found) -> Bool {
 }
 
 // "# Sync", above "- Date: 13 January 2027".
-fn title_over_date(title: [Token], dates: [Found], below: Below, current: Style?) -> Heading? {
+fn title_over_date(
+  title: [Token],
+  dates: [Found],
+  below: Below,
+  current: Style?,
+  is_strict: Bool,
+) -> Heading? {
   level = hash_count(title)
   if level == 0 or not dates.is_empty() { return none }
   line = try below.first_with_text()
   if line[0].text is not "—" | "*" | "meeting" { return none }
-  date = try calendar_dates(line).first()
+  date = try calendar_dates(line, is_strict).first()
   if date.start == 0 or not is_date_label(line[1..date.start]) { return none }
   style = try markdown_style(level, title, date, current)
   Heading { ..heading_of(line, date, style), start: title[0].start }
@@ -181,9 +219,9 @@ fn is_dash(token: Token) -> Bool {
   token.text == "—" or (token.text == "-" and token.end - token.start > 1)
 }
 
-fn calendar_dates(line: [Token]) -> List<Found> {
+fn calendar_dates(line: [Token], is_strict: Bool) -> List<Found> {
   if not line.any(token => token.text.bytes.any(byte => byte.is_digit())) { return [] }
-  grammar.find(line).filter(found => is_calendar_date(found.phrase))
+  grammar.find(line, is_strict).filter(found => is_calendar_date(found.phrase))
 }
 
 // A date with no year still begins a note. That note has no date, which is better than having the

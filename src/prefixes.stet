@@ -110,7 +110,7 @@ fn weekday_of(edit cursor: Cursor) -> List<Step>? {
   weekday = try cursor.eat_weekday()
   has_stop = cursor.eat_weekday_stop()
   cursor.skip(["morning", "afternoon", "evening", "night"])
-  is_apart = cursor.eat_any([",", "("]) or has_stop
+  is_apart = eat_gap(edit cursor) or cursor.eat_any([",", "("]) or has_stop
 
   // In "Saturday or Sunday, 16 or 17 January", the Sunday isn't the 16th.
   if is_second_name and cursor.kind() is :number(_) and cursor.sees(c => first_of_days(edit c)) {
@@ -129,6 +129,23 @@ fn weekday_of(edit cursor: Cursor) -> List<Step>? {
 
   cursor.skip(["of", "in"])
   [:weekday_in(weekday)]
+}
+
+// The dash of "Thursday - 15 January", or the "at 3pm," of "Thursday at 3pm, 15 January". It's only
+// read if a date follows.
+fn eat_gap(edit cursor: Cursor) -> Bool {
+  if cursor.is_strict { return false }
+  var rest = cursor.ahead(0)
+  if not rest.eat("—") {
+    rest.skip(["at"])
+    if not rest.eat_time() { return false }
+    rest.skip([","])
+    rest.skip(["on"])
+  }
+
+  if not starts_date(rest) or (rest.peek(-1) != "on" and describes_noun(rest)) { return false }
+  cursor.at = rest.at
+  true
 }
 
 fn starts_date(cursor: Cursor) -> Bool {

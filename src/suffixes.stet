@@ -13,7 +13,7 @@ fn weekdays_and_range(edit cursor: Cursor) -> Phrase? {
   which = cursor.eat_which()
   (first, last) = try cursor.eat_weekdays()
   is_enclosed = cursor.eat("(")
-  cursor.skip([","])
+  if not eat_gap(edit cursor) { cursor.skip([","]) }
   if not starts_date(cursor) { return none }
 
   // One weekday straight before a day is that day's own prefix.
@@ -113,7 +113,8 @@ fn narrowing(edit cursor: Cursor, chain: Chain) -> Step? {
   has_on = cursor.eat("on")
   if grain == :week {
     weekday = try cursor.eat_weekday()
-    has_own_date = starts_date(cursor.ahead(if cursor.peek() is "," | "(" { 1 } else { 0 }))
+    has_own_date = eat_gap(edit cursor)
+      or starts_date(cursor.ahead(if cursor.peek() is "," | "(" { 1 } else { 0 }))
     return if has_own_date { none } else { :weekday_in(weekday) }
   }
 

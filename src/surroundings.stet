@@ -104,3 +104,12 @@ fn ends_noun(cursor: Cursor) -> Bool {
     | "as" | "at" | "in" | "to" | "through" | "for" | "with" | "instead" | "is" | "was" | "will"
     | "works" | "i" | "we" | "they" | "the"
 }
+
+// Whether a day with no month's name or year could as well be the "2nd" of "2nd interview", or the
+// "3/4" of "3/4 done".
+fn describes_noun(cursor: Cursor) -> Bool {
+  if cursor.kind() is :figures(:numeric(_, _, none)) { return not ends_noun(cursor.ahead(1)) }
+  var rest = cursor.ahead(0)
+  rest.skip(["the"])
+  rest.eat_ordinal() is not none and not ends_noun(rest) and not cursor.sees(c => days_of(edit c))
+}

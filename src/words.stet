@@ -4,7 +4,10 @@ import ./calendar { Month, Weekday }
 import ./phrases { Count, Counted, Length, Ordinal, Period, Quarter, Unit, Which }
 import ./tokens { Kind, Token }
 
-pub data Cursor { tokens: [Token], at: Int }
+// A line is tried as a heading with a strict cursor, which leaves out the wordings that would
+// change where its date begins or ends. In "Sync Thursday - 14 January 2027", the dash ends the
+// title.
+pub data Cursor { tokens: [Token], at: Int, is_strict: Bool = false }
 
 // The text of the token that's `offset` places on, or "." beyond either end.
 pub fn Cursor.peek(self, offset: Int = 0) -> Str {
@@ -15,7 +18,7 @@ pub fn Cursor.kind(self) -> Kind { @tokens.get(@at)?.kind else :mark }
 
 pub fn Cursor.is_capitalized(self) -> Bool { @tokens.get(@at)?.is_capitalized else false }
 
-pub fn Cursor.ahead(self, offset: Int) -> Cursor { Cursor { tokens: @tokens, at: @at + offset } }
+pub fn Cursor.ahead(self, offset: Int) -> Cursor { Cursor { ..self, at: @at + offset } }
 
 // Reads these words, if they come next. A hyphen may join them, as in "end-of".
 pub fn Cursor.eat(edit self, words: Str) -> Bool {
@@ -212,6 +215,23 @@ pub fn Cursor.eat_ordinal(edit self) -> Ordinal? {
 
     Ordinal.of(try cursor.eat_numbered(ordinals))
   })
+}
+
+const clock_figures = ascii_set("0123456789:.")
+
+// "3pm", "3:30 p.m.", "15:00", "1400 hrs" or "noon".
+pub fn Cursor.eat_time(edit self) -> Bool {
+  if @eat_any(["noon", "12 noon", "midday", "midnight"]) { return true }
+  word = @peek()
+  if word.get(0) is not some('0'..='9') { return false }
+  attached = word[word.bytes.skip(0, clock_figures)..]
+  suffix = if attached.is_empty() { @peek(1) } else { attached }
+  has_suffix = suffix is "am" | "pm" | "a.m" | "p.m" | "hrs"
+  if not (has_suffix or (attached.is_empty() and word.has(':'))) { return false }
+
+  @at += if has_suffix and attached.is_empty() { 2 } else { 1 }
+  if suffix is "a.m" | "p.m" { @skip(["."]) }
+  true
 }
 
 fn Cursor.eat_unit(edit self) -> Unit? {
