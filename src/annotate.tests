@@ -423,3 +423,13 @@ test "a heading's weekday is checked across a time or a dash" {
     "2027-01-06\n{heading} 14 January 2027 [= Thu 2027-01-14 (! not a Friday)]\ntoday [= Thu 2027-01-14]"
   )
 }
+
+test "a day is in the week or the month before it, across a comma or a list" {
+  expect_annotated("""
+    # 2027-01-06
+    We will ship next week, on Friday [= Fri 2027-01-15].
+    We will pay next month, on the 15th [= Mon 2027-02-15].
+    We will call next week on Monday [= Mon 2027-01-11] or Friday [= Fri 2027-01-15].
+
+    """)
+}

@@ -57,3 +57,25 @@ test "annotated notes give the same list" {
 test "a note can't send codes to the terminal" {
   expect not listed("2027-01-06\n\u{1b}[2J today").contains("\u{1b}")
 }
+
+test "a phrase with a time or a comma in it is listed once" {
+  text = """
+    # Sync, 6 January 2027
+    #123 is due on 5 March 2027
+    Ann will present Thursday at 3pm, 15 January.
+    Bob will ship next week, on Tuesday.
+    Cy will call tomorrow.
+
+    """
+  expect report(entries("notes.md", text, Conventions {})) == """
+      Thu 2027-01-07
+        notes.md:5: Cy will call «tomorrow».
+      Tue 2027-01-12
+        notes.md:4: Bob will ship «next week, on Tuesday».
+    ? Fri 2027-01-15 (! not a Thursday)
+        notes.md:3: Ann will present «Thursday at 3pm, 15 January».
+      Fri 2027-03-05
+        notes.md:2: #123 is due on «5 March 2027»
+
+    """
+}
