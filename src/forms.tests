@@ -260,3 +260,49 @@ test "no name is counted from the note if it's of a period that repeats or has n
 
   expect parsed("tell them on Friday of the following changes").size == 1
 }
+
+// The phrases alone, to compare two wordings.
+fn meant(line: Str) -> List<Phrase> { parsed(line).map(found => found.1) }
+
+// Every form that gives this kind of days, alone or around a day.
+fn forms_of(kind: Kind) -> List<Text> {
+  around = Outer.all.filter(form => form.kind == kind and form.need is :anything | :kind(:day))
+  Inner.all.filter(form => form.kind == kind).map(form => "{form.words}")
+    + around.map(form => "{form.words} 15 March")
+}
+
+test "a day means the same after its week or its month as before it" {
+  for on in [" on", ", on"] {
+    for month in forms_of(:month) {
+      expect meant("by {month}{on} the 15th.") == meant("by the 15th of {month}.")
+    }
+
+    for week in forms_of(:week) {
+      for first in Weekday.all {
+        one = meant("by {first.title} of {week}.")
+        expect meant("by {week}{on} {first.title}.") == one
+        for second in Weekday.all {
+          two = one + meant("by {second.title} of {week}.")
+          expect meant("by {week}{on} {first.title} or {second.title}.") == two
+          expect meant("by {week}{on} {first.title}, {second.title} and Sunday.")
+            == two + meant("by Sunday of {week}.")
+        }
+      }
+    }
+  }
+}
+
+test "a day that says more of itself isn't put in the week or the month before it" {
+  for day in ["Friday next week", "Friday 22 January", "Friday after the 15th"] {
+    for lead in ["this week, on", "this week on Monday or"] {
+      expect meant("by {lead} {day}.") == meant("by {lead}") + meant("by {day}.")
+    }
+  }
+
+  for day in ["the 15th March", "the 15th of March", "the 15th next month"] {
+    expect meant("by this month, on {day}.") == meant("by this month") + meant("by {day}.")
+  }
+
+  expect meant("by Monday next week or Friday") == meant("by Monday next week. By Friday")
+  expect meant("by next week, Friday") == meant("by next week. By Friday")
+}
