@@ -45,6 +45,8 @@ its last day is used, so a month from 31 January is 28 February.
 | a weekday of a week | `Friday next week` | Fri 2027-01-15 |
 | a day, and EOD or COB | `Friday EOD` | Fri 2027-01-08 |
 | a day of a month | `the 3rd of next month` | Wed 2027-02-03 |
+| a week, "on" and a weekday, with or without a comma | `next week, on Friday` | Fri 2027-01-15 |
+| a month, "on" and a day, with or without a comma | `next month, on the 15th` | Mon 2027-02-15 |
 | a month or a quarter of a year | `March next year` | Wed 2028-03-01 to Fri 2028-03-31 |
 
 A THING is a day, a working day, a weekday such as Friday, a weekend, a week, a month, a quarter or
@@ -63,7 +65,8 @@ as "the end of March". "The Friday after the 15th" is counted from the note, as 
 
 "From Monday to Friday" is
 two phrases, since something may have moved from one to the other. In "Monday or Tuesday next week"
-or "the 1st and the 15th of March", the earlier name shares the later one's week, month or year.
+or "the 1st and the 15th of March", the earlier name shares the later one's week, month or year. In
+"next week on Monday or Friday", the later weekday shares the earlier one's week.
 
 ## Weekdays with dates
 | Form | Example | Meaning |
@@ -149,6 +152,6 @@ These aren't among the forms above, so only a part is read. **Its date has no wa
 |-|-|
 | "Q3, 2028", "year-end 2028", "March 15 to 17, 2028", "15-Mar-28" | The year is left out |
 | "15 - 17 March", "16 or 17 March", "2 - 3 weeks from now" | Just the later number |
-| "next week, on Friday", "next week on Monday or Friday" | The Friday is counted from the note |
+| "next week, Friday", "next month on the 15th or the 20th", "next month on Friday the 15th" | The last day is counted from the note |
 | "next March 15" | All of next March |
 | "a week Tuesday", "the Friday of launch week" | Just the weekday |

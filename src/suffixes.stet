@@ -103,14 +103,14 @@ fn skip_end_of_day(edit cursor: Cursor) {
   if phrase.at == words.at { cursor.at = words.at }
 }
 
-// "Next week on Friday", "next month on the 15th", "Tuesday week".
+// "Next week on Friday", "next month, on the 15th", "Tuesday week".
 fn narrowing(edit cursor: Cursor, chain: Chain) -> Step? {
   if chain.steps.is_empty() and chain.anchor is :weekday(_, _) and cursor.eat("week") {
     return if ends_noun(cursor) { :slide(Length { least: 1, most: 1, unit: :week }) } else { none }
   }
 
   grain = chain.grain()
-  has_on = cursor.eat("on")
+  has_on = cursor.eat("on") or (grain is :week | :month and eat_comma_before_day(edit cursor))
   if grain == :week {
     weekday = try cursor.eat_weekday()
     has_own_date = eat_gap(edit cursor)
@@ -121,6 +121,14 @@ fn narrowing(edit cursor: Cursor, chain: Chain) -> Step? {
   if grain != :month or not has_on { return none }
   :day_of_month(day) = (try day_alone(edit cursor, is_expected: true)).anchor else return none
   :days_in(day, day)
+}
+
+// The ", on" of "next week, on Friday". In "this week, on Friday next week", the comma ends a
+// phrase.
+fn eat_comma_before_day(edit cursor: Cursor) -> Bool {
+  if cursor.is_strict or cursor.peek() != "," or cursor.peek(1) != "on" { return false }
+  var rest = cursor.ahead(2)
+  eat_chain(edit rest) is some(day) and day.steps.is_empty() and cursor.eat(", on")
 }
 
 // "Tomorrow (Thursday)", "2027-01-07 Thu", or "7 January, Thursday" at the end of a sentence.
@@ -145,21 +153,44 @@ fn weekday_check(edit cursor: Cursor, chain: Chain) -> Step? {
   }
 }
 
-// In "Monday or Tuesday next week", both days are next week.
+// In "Monday or Tuesday next week" and in "next week on Monday or Tuesday", both days are next
+// week.
 fn share_along_lists(edit all: [Found], tokens: [Token]) {
   claim every at, found in all {
     found.start == (old all)[at].start and found.end == (old all)[at].end
   }
 
   for i in reverse 1..all.size {
-    between = tokens[all[i - 1].end..all[i].start].map(token => token.text)
-    is_list = between is ["and" | "or" | "to" | "until" | "," | "/" | "—"] | [",", "and" | "or"]
-    if is_list
-        and all[i - 1].phrase.until is none
+    if is_list(all[i - 1], all[i], tokens)
         and sharing(all[i - 1].phrase.chain, all[i].phrase.chain) is some(chain) {
       all[i - 1].phrase.chain = chain
     }
   }
+
+  for i in 1..all.size {
+    if is_list(all[i - 1], all[i], tokens)
+        and in_same_week(all[i - 1], all[i].phrase.chain, tokens) is some(chain) {
+      all[i].phrase.chain = chain
+    }
+  }
+}
+
+fn is_list(first: Found, second: Found, tokens: [Token]) -> Bool {
+  between = tokens[first.end..second.start].map(token => token.text)
+  first.phrase.until is none
+    and between is ["and" | "or" | "to" | "until" | "," | "/" | "—"] | [",", "and" | "or"]
+}
+
+// Puts a weekday that's alone in the week of the one before it. That's only done if the week was
+// written first, since in "Monday next week or Friday" the Friday may be this week's.
+fn in_same_week(first: Found, second: Chain, tokens: [Token]) -> Chain? {
+  :weekday(day, none) = second.anchor else return none
+  :weekday_in(earlier) = try first.phrase.chain.steps.last() else return none
+  var last_word = Cursor { tokens, at: first.end - 1 }
+  if not second.steps.is_empty() or last_word.eat_weekday() != earlier { return none }
+  var chain = copy first.phrase.chain
+  chain.steps[chain.steps.size - 1] = :weekday_in(day)
+  chain
 }
 
 // Puts a name that's alone in the week, month or year of the phrase after it. That's only done if
