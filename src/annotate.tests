@@ -433,3 +433,14 @@ test "a day is in the week or the month before it, across a comma or a list" {
 
     """)
 }
+
+test "a year counts after a comma, year-end, \"to\" or a hyphen" {
+  expect_annotated("""
+    # 2027-01-06
+    We will hire in Q3, 2028 [= Sat 2028-07-01 to Sat 2028-09-30].
+    We will move by year-end 2028 [= Sun 2028-12-31].
+    We will meet March 15 to 17, 2028 [= Wed 2028-03-15 to Fri 2028-03-17].
+    We will renew by 15-Mar-28 [= Wed 2028-03-15].
+
+    """)
+}
