@@ -444,3 +444,12 @@ test "a year counts after a comma, year-end, \"to\" or a hyphen" {
 
     """)
 }
+
+test "a heading's year can be written in those ways, and it stops no later heading" {
+  date = each("1-Mar-27", "March 1 to 3, 2027")
+  heading = each("## {date}", "Date: {date}", date, "Sync, {date}", "{date} Sync")
+  expect_annotated("{heading}\ntoday [= Mon 2027-03-01]")
+  expect_annotated(
+    "## Sync, 2027-01-06\n{date}\ntoday [= Mon 2027-03-01]\n## Sync, 2027-01-13\ntoday [= Wed 2027-01-13]"
+  )
+}

@@ -306,3 +306,51 @@ test "a day that says more of itself isn't put in the week or the month before i
   expect meant("by Monday next week or Friday") == meant("by Monday next week. By Friday")
   expect meant("by next week, Friday") == meant("by next week. By Friday")
 }
+
+type ShortYear = Int where 0 <= it <= 99
+type EarlyDay = Int where 1 <= it <= 29
+
+test "each way of writing a year gives that year, inside any form" (
+  short: ShortYear,
+  month: Month,
+  day: EarlyDay,
+) {
+  year = 2000 + short
+  name = month.name.upper_ascii()
+  wordings = [
+    ("Q{day % 4 + 1}, {year}", "Q{day % 4 + 1} {year}"),
+    ("the third quarter, {year}", "Q3 {year}"),
+    ("year-end {year}", "the end of {year}"),
+    ("EOY {year}", "the end of {year}"),
+    ("{name} {day} to {day + 2}, {year}", "{name} {day}-{day + 2}, {year}"),
+    ("{name} {day}th to {day + 2}th {year}", "{name} {day}-{day + 2}, {year}"),
+    ("{name} {day} to {day + 2}", "{name} {day}-{day + 2}"),
+    ("{day}-{name[..3]}-{short.zero_pad(2)}", "{day} {name} {year}"),
+    ("{day.zero_pad(2)}-{name}-{short.zero_pad(2)}", "{day} {name} {year}"),
+  ]
+
+  for (words, plain) in wordings {
+    expect parsed("by {words}.").map(found => found.0) == [copy words]
+    for outer in Outer.all.filter(form => form.need == :anything) {
+      expect meant("by {outer.words} {words}.") == meant("by {outer.words} {plain}.")
+    }
+  }
+}
+
+test "a number that's something else isn't taken for a year or a last day" {
+  (words, rest) = each(
+    ("Q3", ", 1500 units"),
+    ("Q3", ", 2000 people"),
+    ("Q3", ", next year"),
+    ("Q4", ", 2028-Q1"),
+    ("year-end", " 2000 users"),
+    ("March 15", " to 20 people"),
+    ("March 15", " to 20 customers"),
+    ("March 15", " to 17 April"),
+    ("March 5", " to 6 pm"),
+    ("15-Mar", " 28"),
+  )
+  expect parsed("by {words}{rest}.")[0] == parsed("by {words}.")[0]
+  expect meant("by 15-Mar-28-Mar") == meant("by 15 March through 28 March")
+  expect meant("by 2028-Mar-15") == []
+}

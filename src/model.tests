@@ -453,3 +453,23 @@ test "a weekday is checked against any form of date, across any time or dash" {
     }
   }
 }
+
+test "a weekday is checked against a date whose year is written in any way" {
+  weekday = each(0..7)
+  name = weekday_names[weekday]
+  flag = if weekday == 2 { "" } else { " (! not a {name})" }
+  for words in ["{name} 15-Mar-28", "{name} at 3pm, 15-Mar-28", "15-Mar-28 ({name})"] {
+    expect_in_both("We will meet", words, "Wed 2028-03-15{flag}")
+  }
+
+  expect_in_both(
+    "We will meet",
+    "{name}, March 15 to 17, 2028",
+    "Wed 2028-03-15 to Fri 2028-03-17{flag.replace("! ", "! 2028-03-15 is ")}",
+  )
+  expect_in_both(
+    "We will move by",
+    "year-end 2028 ({name})",
+    "Sun 2028-12-31{if weekday == 6 { "" } else { " (! not a {name})" }}",
+  )
+}
