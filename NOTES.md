@@ -53,7 +53,8 @@
   block, and a `#` title doesn't take its date from a line that's in one.
 - A weekday before a dash or a time counts as part of a line's title, in deciding whether that's a
   heading, and is still checked. So "Thursday at 3pm, 14 January 2027" isn't a date alone on its
-  line. After `Date:` it's a date, and that heading never stops another line from beginning a note.
+  line. After `Date:` it's a date. A line that's only a heading for that, or for a year such as
+  that of "6-Jan-27" or "March 15 to 17, 2028", never stops another line from beginning a note.
 - A heading's own date gets a bracket, and a place in the list, only if it's doubtful. If its weekday
   is wrong, or it's only a starting point, the note is counted from the date, and its phrases aren't
   marked for that.
@@ -65,6 +66,9 @@
 - The words that make a starting point may be joined by hyphens, or broken across lines of any
   length. A blank line, a bullet or a heading parts them, and so does a capital on a word such as
   "After" at the start of a line.
+- After "Q3," or "year-end", a number is only a year from 1900 to 2099, and not before a word such
+  as "people". "March 15 to 17" is a range unless a word that could be a noun follows, as in "to 17
+  customers".
 - A year with two digits is from 2000 to 2099. Dates outside the years 0 to 9999 are flagged.
 - Phrases with the same dates are listed in the order of the files and their text. The list quotes
   at most 16 words or marks on each side of a phrase.

@@ -16,10 +16,13 @@ Sun and Wed need their capitals. Numbers can be figures, or words up to ninety-n
 | the weekend | `the weekend` | Sat 2027-01-09 to Sun 2027-01-10 |
 | a day of the month | `the 15th` | Fri 2027-01-15 |
 | a date: 15 March, the 15th of March, Mar. 15, with or without a year | `March 15, 2028` | Wed 2028-03-15 |
+| a date with hyphens: 15-Mar-2028, 15-Mar-28 | `15-Mar-28` | Wed 2028-03-15 |
 | a date in figures: 2027-03-15, 15/3/2027, 15/3/27, 15.3.2027, 15/3 | `3/4` | Thu 2027-03-04 or Sat 2027-04-03 |
 | a month, with or without a year | `March` | Mon 2027-03-01 to Wed 2027-03-31 |
 | a quarter: Q3, the third quarter, Q3 2028, Q3 FY28, 2028-Q3 | `Q3` | Thu 2027-07-01 to Thu 2027-09-30 |
+| a quarter, a comma and a year | `Q3, 2028` | Sat 2028-07-01 to Sat 2028-09-30 |
 | EOW, EOM, EOQ, EOY, month-end, quarter-end, year-end, midweek | `EOM` | Sun 2027-01-31 |
+| year-end or EOY, and a year | `year-end 2028` | Sun 2028-12-31 |
 | in LENGTH, LENGTH from now, LENGTH ago | `in two weeks` | Wed 2027-01-20 |
 | within LENGTH, the next, last or past LENGTH | `within 3 days` | Wed 2027-01-06 to Sat 2027-01-09 |
 | this time next or last week, month or year | `this time next year` | Thu 2028-01-06 |
@@ -58,6 +61,7 @@ month, and so on.
 |-|-|-|
 | X through X, X-X, between X and X | `Friday through Monday` | Fri 2027-01-08 to Mon 2027-01-11 |
 | days of one month | `15-17 March` | Mon 2027-03-15 to Wed 2027-03-17 |
+| the same, with the month first, and a hyphen or "to" | `March 15 to 17, 2028` | Wed 2028-03-15 to Fri 2028-03-17 |
 | dates with one year, which is the last one's | `30 December-2 January 2029` | Sat 2028-12-30 to Tue 2029-01-02 |
 
 A name alone at the end of a range is counted from the range's start, and so is a part of one, such
@@ -150,7 +154,7 @@ These aren't among the forms above, so only a part is read. **Its date has no wa
 
 | Wording | What's read |
 |-|-|
-| "Q3, 2028", "year-end 2028", "March 15 to 17, 2028", "15-Mar-28" | The year is left out |
+| "fiscal year end 2028", "March 15 - 17, 2028", "15 Mar 28" | The year is left out |
 | "15 - 17 March", "16 or 17 March", "2 - 3 weeks from now" | Just the later number |
 | "next week, Friday", "next month on the 15th or the 20th", "next month on Friday the 15th" | The last day is counted from the note |
 | "next March 15" | All of next March |

@@ -154,7 +154,7 @@ fn rolling_period(edit cursor: Cursor) -> Chain? {
   from_today([:within(Length { least: 1, most: 1, unit }, way)])
 }
 
-// "EOD", "EOM", "year-end", "2027-Q3".
+// "EOD", "EOM", "year-end", "year-end 2028", "2027-Q3".
 fn shorthand(edit cursor: Cursor) -> Chain? {
   if eat_end_of_day(edit cursor) { return alone(:days_away(0)) }
   if cursor.attempt(c => year(edit c, :quarter_in(1))) is some(named) {
@@ -181,7 +181,8 @@ fn shorthand(edit cursor: Cursor) -> Chain? {
     return none
   }
 
-  Chain { anchor: :periods_away(period, 0), steps: [:part(:end)] }
+  named = if period == :year { cursor.attempt(c => year(edit c, :part(:end))) } else { none }
+  Chain { anchor: named?.anchor else :periods_away(period, 0), steps: [:part(:end)] }
 }
 
 // "At the end of the day" is only a figure of speech.
@@ -229,9 +230,16 @@ fn month_alone(edit cursor: Cursor, outer: Step?, is_expected: Bool) -> Chain? {
   if is_date { alone(:month(month, none)) } else { none }
 }
 
-// The days of "March 15", "March the 15th" or "March 15-17".
+// The days of "March 15", "March the 15th", "March 15-17" or "March 15 to 17".
 fn days_after_month(edit cursor: Cursor) -> Step? {
-  joiner = if follows_days_in_a_row(cursor.ahead(-1)) { "and" } else { "-" }
+  joiner = if is_day_to_day(cursor) {
+    "to"
+  } else if follows_days_in_a_row(cursor.ahead(-1)) {
+    "and"
+  } else {
+    "-"
+  }
+
   has_the = cursor.eat("the")
   if has_the and cursor.kind() is :number(_) { return none }
   days = try eat_days(edit cursor, joiner)
@@ -308,7 +316,9 @@ fn current_period(edit cursor: Cursor, outer: Step?) -> Chain? {
 // A year only counts as part of a longer phrase: "March 2028", "Q1 FY28", "the end of 2028".
 fn year(edit cursor: Cursor, outer: Step?) -> Chain? {
   step = try outer
-  is_short = cursor.eat("'") or (step is :quarter_in(_) and cursor.peek().starts_with("fy"))
+  is_short = cursor.eat("'")
+    or (step is :quarter_in(_) and cursor.peek().starts_with("fy"))
+    or (step is :month_in(_) and ends_hyphenated_date(cursor))
   digits = cursor.peek().trim_prefix(if step is :quarter_in(_) { "fy" } else { "" })
   written = try time.Year.of(try digits.parse_digits(10))
   cursor.at += 1

@@ -63,8 +63,8 @@ fn Outline.any_form(
   if @code.has(heading.date_at) { none } else { heading }
 }
 
-// "Date: Thursday - 14 January 2027" is only a heading if its date is read whole. Such a line
-// leaves the outline as it is, so that it never stops another from beginning a note.
+// "Sync, 6-Jan-27" and "Date: Thursday - 14 January 2027" are only headings if their dates are read
+// whole. Such a line leaves the outline as it is, so that it never stops another from being one.
 fn Outline.loosely_dated(
   self,
   line: [Token],
@@ -72,8 +72,16 @@ fn Outline.loosely_dated(
   above: Above,
   below: Below,
 ) -> Heading? {
-  is_likely = if strict_dates.is_empty() { hash_count(line) > 0 } else { line[0].text == "date" }
-  if not is_likely { return none }
+  may_have_label = if strict_dates.is_empty() {
+    hash_count(line) > 0
+  } else {
+    line[0].text == "date"
+  }
+
+  is_cut_short = strict_dates.any(
+    date => not has_year(date.phrase) and line.get(date.end)?.text is some("-" | "to")
+  )
+  if not (may_have_label or is_cut_short) { return none }
   dates = calendar_dates(line, is_strict: false)
   heading = try @any_form(line, dates, above, below, is_strict: false)
   if has_year(heading.date) { heading } else { none }

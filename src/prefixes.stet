@@ -189,9 +189,10 @@ fn month_of(edit cursor: Cursor, outer: Step?) -> List<Step>? {
   if days is some(step) { [step, :month_in(month)] } else { [:month_in(month)] }
 }
 
-// The quarter of "Q1 2028" or "the first quarter of next year".
+// The quarter of "Q1 2028", "Q1, 2028" or "the first quarter of next year".
 fn quarter_of(edit cursor: Cursor) -> List<Step>? {
   quarter = try cursor.eat_quarter()
   cursor.skip(["-", "of"])
+  if is_likely_year(cursor.ahead(1)) { cursor.skip([","]) }
   [:quarter_in(quarter)]
 }
