@@ -356,3 +356,7 @@ test "what follows a weekday's time or dash needn't be its date" {
   expect found("Friday{each(" - ", " at 3pm, ")}{rest}") == "Friday = Fri 2027-01-08"
   expect found("every Friday at 3pm, 21 January on") == "21 January = Thu 2027-01-21"
 }
+
+test "\"next March 15\" is a day" {
+  expect_meaning("next March 15", "Mon 2027-03-15 or Wed 2028-03-15")
+}
