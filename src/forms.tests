@@ -354,3 +354,22 @@ test "a number that's something else isn't taken for a year or a last day" {
   expect meant("by 15-Mar-28-Mar") == meant("by 15 March through 28 March")
   expect meant("by 2028-Mar-15") == []
 }
+
+test "days mean the same after this, next or last month by name as before it" (
+  month: Month,
+  day: EarlyDay,
+) {
+  for which in ["this", "next", "last"] {
+    named = "{which} {month.name.upper_ascii()}"
+    for days in ["{day}", "{day}th", "the {day}th", "{day}-{day + 1}"] {
+      before = "the {days.trim_prefix("the ")} of {named}"
+      expect meant("by {named} {days}.") == meant("by {before}.")
+      expect meant("by a week from {named} {days}.") == meant("by a week from {before}.")
+    }
+
+    // These numbers belong to what follows them.
+    for rest in ["{day} people", "{day} June 2028"] {
+      expect meant("by {named} {rest}") == meant("by {named}. {rest}")
+    }
+  }
+}

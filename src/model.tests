@@ -473,3 +473,18 @@ test "a weekday is checked against a date whose year is written in any way" {
     "Sun 2028-12-31{if weekday == 6 { "" } else { " (! not a {name})" }}",
   )
 }
+
+test "a weekday is checked against a day of this, next or last March" {
+  weekday = each(0..7)
+  name = weekday_names[weekday]
+  flag = if weekday == 0 { "" } else { " (! not a {name})" }
+  for words in ["{name}, this March 15", "{name} - this March 15", "this March 15 ({name})"] {
+    expect_in_both("We will file", words, "Mon 2027-03-15{flag}")
+  }
+
+  expect_in_both(
+    "We will file",
+    "{name}, this March 15-17",
+    "Mon 2027-03-15 to Wed 2027-03-17{flag.replace("! ", "! 2027-03-15 is ")}",
+  )
+}
