@@ -10,6 +10,7 @@ Sun and Wed need their capitals. Numbers can be figures, or words up to ninety-n
 | today, tonight, tomorrow, yesterday, this morning, last night, EOD, COB | `tomorrow` | Thu 2027-01-07 |
 | a weekday | `Friday` | Fri 2027-01-08 |
 | this, next or last, and a weekday, a month or "weekend" | `next Friday` | Fri 2027-01-08 or Fri 2027-01-15 |
+| the same, and a day of that month | `next March 15` | Mon 2027-03-15 or Wed 2028-03-15 |
 | this, next or last, and week, month, quarter, year or fiscal year | `next quarter` | Thu 2027-04-01 to Wed 2027-06-30 |
 | this coming, this past | `this coming Monday` | Mon 2027-01-11 |
 | after next, before last | `the week after next` | Mon 2027-01-18 to Sun 2027-01-24 |
@@ -157,5 +158,4 @@ These aren't among the forms above, so only a part is read. **Its date has no wa
 | "fiscal year end 2028", "March 15 - 17, 2028", "15 Mar 28" | The year is left out |
 | "15 - 17 March", "16 or 17 March", "2 - 3 weeks from now" | Just the later number |
 | "next week, Friday", "next month on the 15th or the 20th", "next month on Friday the 15th" | The last day is counted from the note |
-| "next March 15" | All of next March |
 | "a week Tuesday", "the Friday of launch week" | Just the weekday |

@@ -75,7 +75,7 @@ fn qualified_anchor(counted: Counted, which: Which) -> Anchor? {
   }
 }
 
-// "Next Friday", "this coming weekend", "last quarter", "next March".
+// "Next Friday", "this coming weekend", "last quarter", "next March", "next March 15".
 fn qualified(edit cursor: Cursor, outer: Step?) -> Chain? {
   if cursor.eat_any(["this coming", "the coming"]) {
     counted = try cursor.eat_counted()
@@ -90,7 +90,17 @@ fn qualified(edit cursor: Cursor, outer: Step?) -> Chain? {
   }
 
   // "The last week of the project" isn't last week.
-  if which == :last and cursor.peek() == "of" { none } else { alone(anchor) }
+  if which == :last and cursor.peek() == "of" { return none }
+
+  // In "next March 6 January", the 6 is January's.
+  if anchor is :month(_, _)
+      and outer is not some(:days_in(_, _))
+      and not cursor.sees(c => days_of(edit c))
+      and cursor.attempt(c => days_after_month(edit c)) is some(days) {
+    return Chain { anchor, steps: [days] }
+  }
+
+  alone(anchor)
 }
 
 // "In two weeks", "within a month", "three days ago", "the next ten days".

@@ -153,7 +153,14 @@ fn starts_date(cursor: Cursor) -> Bool {
     or (cursor.peek() == "the" and cursor.ahead(1).sees(c => c.eat_ordinal()))
     or cursor.sees(c => days_of(edit c))
     or cursor.sees(c => first_of_days(edit c))
-    or cursor.sees(c => if c.eat_month() is none { none } else { days_after_month(edit c) })
+    or starts_with_month(cursor)
+}
+
+// "March 15" or "next March 15".
+fn starts_with_month(cursor: Cursor) -> Bool {
+  var rest = cursor.ahead(0)
+  _ = rest.eat_which()
+  rest.eat_month() is not none and days_after_month(edit rest) is not none
 }
 
 // The days of "15 March", "the 15th of next month" or "15 to 17 March".

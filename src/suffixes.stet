@@ -17,7 +17,7 @@ fn weekdays_and_range(edit cursor: Cursor) -> Phrase? {
   if not starts_date(cursor) { return none }
 
   // One weekday straight before a day is that day's own prefix.
-  if last is none and not cursor.sees(c => c.eat_month()) { return none }
+  if last is none and not starts_with_month(cursor) { return none }
   range = try eat_chain_or_range(edit cursor)
   if is_enclosed { cursor.skip([")"]) }
   with_checked_ends(range, :check(first, which), last)
