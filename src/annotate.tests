@@ -453,3 +453,16 @@ test "a heading's year can be written in those ways, and it stops no later headi
     "## Sync, 2027-01-06\n{date}\ntoday [= Mon 2027-03-01]\n## Sync, 2027-01-13\ntoday [= Wed 2027-01-13]"
   )
 }
+
+test "both numbers are read after a word such as \"on\", or a colon" {
+  expect_annotated("""
+    # 2027-01-06
+    We will meet on 16 [= Tue 2027-03-16] or 17 March [= Wed 2027-03-17].
+    We will train on 16 [= Tue 2027-03-16] and 17 March [= Wed 2027-03-17].
+    We will be away from 15 - 17 March [= Mon 2027-03-15 to Wed 2027-03-17].
+    Offsite: 15 - 17 March [= Mon 2027-03-15 to Wed 2027-03-17]
+    We will ship in 2 - 3 weeks [= Wed 2027-01-20 to Wed 2027-01-27].
+    Sprint 3 - 17 March [= Wed 2027-03-17]
+
+    """)
+}
