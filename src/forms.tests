@@ -373,3 +373,41 @@ test "days mean the same after this, next or last month by name as before it" (
     }
   }
 }
+
+test "two numbers are both read after each word that leads into them, and after no other" (
+  month: Month,
+  day: EarlyDay,
+) {
+  for date in [
+    "{day + 2} {month.name.upper_ascii()}",
+    "{day + 2} {month.name[..3].upper_ascii()} 2028",
+  ] {
+    for lead in ["on", "By", "from", "for", "in", "within", "Offsite:", "**Due:**"] {
+      for joiner in ["or", "and"] {
+        expect meant("{lead} {day} {joiner} {date}")
+          == meant("by the {day}th {joiner} the {date.replace_first(" ", "th of ")}")
+      }
+
+      for dash in ["-", "–"] {
+        for rest in [date[..], "{day + 2} weeks", "{day + 2} working days after Friday"] {
+          expect meant("{lead} {day} {dash} {rest}") == meant("{lead} {day}-{rest}")
+        }
+      }
+    }
+
+    expect meant("Offsite: {day}th - {date}") == meant("Offsite: {day}-{date}")
+    for lead in ["Sprint", "", "room 4:", "on room", "in,"] {
+      for joiner in ["-", "or", "and"] {
+        expect meant("{lead} {day} {joiner} {date}") == meant(date)
+      }
+
+      expect meant("{lead} {day} - {day + 2} weeks ago") == meant("{day + 2} weeks ago")
+    }
+  }
+}
+
+test "the first of two numbers is never counted from the note" {
+  expect meant("on 17 {each("or", "-")} 16 March") == meant("16 March")
+  expect meant("on 16 or 17 March of each year") == []
+  expect meant("on 16 or 17 sites") == []
+}

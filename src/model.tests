@@ -488,3 +488,14 @@ test "a weekday is checked against a day of this, next or last March" {
     "Mon 2027-03-15 to Wed 2027-03-17{flag.replace("! ", "! 2027-03-15 is ")}",
   )
 }
+
+test "a weekday is checked against the days of a range with a spaced dash" {
+  weekday = each(0..7)
+  name = weekday_names[weekday]
+  flag = if weekday == 0 { "" } else { " (! 2027-03-15 is not a {name})" }
+  expect_in_both(
+    "We will be away on",
+    "15 - 17 March ({name} to Wednesday)",
+    "Mon 2027-03-15 to Wed 2027-03-17{flag}",
+  )
+}
