@@ -58,6 +58,7 @@
 - A heading's own date gets a bracket, and a place in the list, only if it's doubtful. If its weekday
   is wrong, or it's only a starting point, the note is counted from the date, and its phrases aren't
   marked for that.
+- "Offsite: 15 - 17 March 2027" is a title, a dash and a date. Its note is counted from the 15th.
 - If a heading has several dates, or a range, the note is counted from the first. But in a title, a
   comma or a dash, and a date, it's counted from the date or range that ends the line.
 - A phrase runs on to the next line if its line ends in a word such as "from" or "next", if the next
@@ -69,6 +70,7 @@
 - After "Q3," or "year-end", a number is only a year from 1900 to 2099, and not before a word such
   as "people". "March 15 to 17" is a range unless a word that could be a noun follows, as in "to 17
   customers".
+- The first day of "on 16 or 17 March" or "from 15 - 17 March" is only read if it's the earlier.
 - A year with two digits is from 2000 to 2099. Dates outside the years 0 to 9999 are flagged.
 - Phrases with the same dates are listed in the order of the files and their text. The list quotes
   at most 16 words or marks on each side of a phrase.

@@ -63,6 +63,8 @@ month, and so on.
 | X through X, X-X, between X and X | `Friday through Monday` | Fri 2027-01-08 to Mon 2027-01-11 |
 | days of one month | `15-17 March` | Mon 2027-03-15 to Wed 2027-03-17 |
 | the same, with the month first, and a hyphen or "to" | `March 15 to 17, 2028` | Wed 2028-03-15 to Fri 2028-03-17 |
+| days of one month, with a spaced dash | `15 - 17 March` | Mon 2027-03-15 to Wed 2027-03-17 |
+| a length with a spaced dash | `in 2 - 3 weeks` | Wed 2027-01-20 to Wed 2027-01-27 |
 | dates with one year, which is the last one's | `30 December-2 January 2029` | Sat 2028-12-30 to Tue 2029-01-02 |
 
 A name alone at the end of a range is counted from the range's start, and so is a part of one, such
@@ -72,6 +74,10 @@ as "the end of March". "The Friday after the 15th" is counted from the note, as 
 two phrases, since something may have moved from one to the other. In "Monday or Tuesday next week"
 or "the 1st and the 15th of March", the earlier name shares the later one's week, month or year. In
 "next week on Monday or Friday", the later weekday shares the earlier one's week.
+
+"On 16 or 17 March" and "on 16 and 17 March" are two phrases each, as "the 16th or the 17th of March"
+is. These, and two numbers with a spaced dash, need the first number to come straight after "on",
+"by", "from", "for", "in", "within", or a word and a colon. So "Sprint 3 - 17 March" is 17 March.
 
 ## Weekdays with dates
 | Form | Example | Meaning |
@@ -156,6 +162,6 @@ These aren't among the forms above, so only a part is read. **Its date has no wa
 | Wording | What's read |
 |-|-|
 | "fiscal year end 2028", "March 15 - 17, 2028", "15 Mar 28" | The year is left out |
-| "15 - 17 March", "16 or 17 March", "2 - 3 weeks from now" | Just the later number |
+| "away 15 - 17 March", "maybe 16 or 17 March", "on 15, 16 or 17 March", "about 2 - 3 weeks from now" | Just the last number |
 | "next week, Friday", "next month on the 15th or the 20th", "next month on Friday the 15th" | The last day is counted from the note |
 | "a week Tuesday", "the Friday of launch week" | Just the weekday |

@@ -16,7 +16,7 @@ fn eat_anchor(edit cursor: Cursor, outer: Step?) -> Chain? {
     else cursor.attempt(c => month_alone(edit c, outer, is_expected))
     else cursor.attempt(c => quarter_alone(edit c))
     else cursor.attempt(c => day_alone(edit c, is_expected))
-    else cursor.attempt(c => if outer is some(:check(_, _)) { first_of_days(edit c) } else { none })
+    else cursor.attempt(c => if may_share_month(c, outer) { first_of_days(edit c) } else { none })
     else cursor.attempt(c => current_period(edit c, outer))
     else cursor.attempt(c => year(edit c, outer))
 }
@@ -295,15 +295,22 @@ fn day_alone(edit cursor: Cursor, is_expected: Bool) -> Chain? {
   if is_date and day <= 31 { alone(:day_of_month(day)) } else { none }
 }
 
-// The 15 of "Friday 15-17 January" or "Friday 15 to Sunday 17 January". It's read as "the 15th"
-// would be, and so comes to share the later day's month.
+// Whether a number can be a day with no "th" and no month of its own.
+fn may_share_month(cursor: Cursor, outer: Step?) -> Bool {
+  outer is some(:check(_, _))
+    or (cursor.kind() != :word and cursor.peek(1) is "and" | "or" and cursor.can_start_pair())
+}
+
+// The 15 of "Friday 15-17 January", "Friday 15 to Sunday 17 January" or "on 15 or 17 January". It's
+// read as "the 15th" would be, and so comes to share the later day's month.
 fn first_of_days(edit cursor: Cursor) -> Chain? {
   day = try eat_day(edit cursor)
   var rest = cursor.ahead(0)
   if not rest.eat_any(["-", "—", "to", "through", "until", "and", "or"]) { return none }
   _ = rest.eat_weekday()
   [:days_in(later, _)] = try days_of(edit rest) else return none
-  if day < later and rest.eat_month() is not none { alone(:day_of_month(day)) } else { none }
+  has_month = rest.eat_month() is not none and not is_of_undated_period(rest)
+  if day < later and has_month { alone(:day_of_month(day)) } else { none }
 }
 
 // The last words of "over the weekend", "the end of the month" or "mid-week".

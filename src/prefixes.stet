@@ -163,13 +163,19 @@ fn starts_with_month(cursor: Cursor) -> Bool {
   rest.eat_month() is not none and days_after_month(edit rest) is not none
 }
 
-// The days of "15 March", "the 15th of next month" or "15 to 17 March".
+// The days of "15 March", "the 15th of next month", "15 to 17 March" or "from 15 - 17 March".
 fn days_of(edit cursor: Cursor) -> List<Step>? {
   joiner = if cursor.peek(-1) == "between" or follows_days_in_a_row(cursor) { "and" } else { "to" }
   has_the = cursor.eat("the")
   is_number = cursor.kind() is :number(_)
   is_in_figures = is_number or cursor.kind() is :ordinal(_)
-  days = try eat_days(edit cursor, joiner: if is_number { joiner } else { "-" })
+
+  // In "from 15th - 17th March", each day is a phrase of its own.
+  has_dash = cursor.peek(1) == "—"
+    and cursor.can_start_pair()
+    and (is_number or not follows_date_word(cursor))
+  days =
+    try eat_days(edit cursor, joiner: if has_dash { "—" } else if is_number { joiner } else { "-" })
   if not is_number and cursor.eat("of") { return [days] }
 
   // "The first March release" isn't on the 1st.

@@ -201,6 +201,14 @@ pub fn Cursor.is_inside_number(self) -> Bool {
   tens.has(@peek(if @peek(-1) == "-" { -2 } else { -1 })) and cardinals[..9].has(@peek())
 }
 
+// Whether a number here can pair with a later one across a dash, or across the "or" of "on 16 or 17
+// March". Elsewhere it may belong to the word before it, as in "Sprint 3 - 17 March".
+pub fn Cursor.can_start_pair(self) -> Bool {
+  not @is_strict
+    and (@peek(-1) is "on" | "by" | "from" | "for" | "in" | "within"
+      or (@peek(-1) == ":" and @ahead(-2).kind() == :word))
+}
+
 pub fn Cursor.eat_ordinal(edit self) -> Ordinal? {
   @attempt(cursor => {
     if cursor.kind() is :ordinal(number) {
@@ -255,8 +263,10 @@ pub fn Cursor.eat_length(edit self) -> Length? {
       return Length { least: 2, most: 5, unit: try cursor.eat_unit() }
     }
 
+    start = cursor.ahead(0)
     least = try cursor.eat_count()
-    var most = if cursor.eat_any(["-", "to", "or"]) { try cursor.eat_count() } else { least }
+    has_most = cursor.eat_any(["-", "to", "or"]) or (start.can_start_pair() and cursor.eat("—"))
+    var most = if has_most { try cursor.eat_count() } else { least }
     unit = try cursor.eat_unit()
     if most == 1 and cursor.eat("or two") { most = 2 }
     if least <= most { Length { least, most, unit } } else { none }
