@@ -466,3 +466,12 @@ test "both numbers are read after a word such as \"on\", or a colon" {
 
     """)
 }
+
+test "a weekday of a week that's only named is left alone" {
+  expect_annotated("""
+    # 2027-01-06
+    We will rest on the Friday of launch week.
+    We will rest on the Friday of next week [= Fri 2027-01-15].
+
+    """)
+}
