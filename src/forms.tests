@@ -411,3 +411,26 @@ test "the first of two numbers is never counted from the note" {
   expect meant("on 16 or 17 March of each year") == []
   expect meant("on 16 or 17 sites") == []
 }
+
+test "a weekday is never counted from the note if it's of a week with a name of one or two words" {
+  weekday = each(Weekday.all)
+  names = ["launch", "the", "Ann's", "go-live", "3rd", "#12", "café"]
+  for first in names {
+    for week in ["{first} week"] + names.map(second => "{first} {second} week") {
+      for lead in ["on", "on the", "2 days after", "by EOD", "next week, on"] {
+        found = meant("{lead} {weekday.title} of {week}.")
+        expect not found.any(phrase => phrase.chain.anchor is :weekday(_, _))
+      }
+    }
+  }
+}
+
+test "a weekday is still read before a known week, or other words" {
+  for week in forms_of(:week) + ["next week", "the next week", "this coming week"] {
+    expect meant("on the Friday of {week}")[0].chain.steps.last() == Step.weekday_in(:friday)
+  }
+
+  for rest in ["the new launch week", "launch weekend", "plans, week 2", "the past week's sales"] {
+    expect parsed("tell them on Friday of {rest}")[0].0 == "Friday"
+  }
+}
