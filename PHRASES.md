@@ -127,6 +127,8 @@ That isn't so if the word is part of the phrase.
 ## What's left alone
 - Anything that's counted from something with no date: "two days after the launch", "the following
   week", "the Friday after that".
+- A weekday before "of", one or two words and "week", unless those are a known phrase: "the Friday
+  of launch week".
 - Anything that repeats: "every Monday", "the first Friday of each month".
 - Look-alikes: "the 3rd floor", "3/4 of the team", "Jan will call", links and file names. A month
   alone, or 3/4 with no year, needs a word such as "by" or "on" before it.
@@ -164,4 +166,5 @@ These aren't among the forms above, so only a part is read. **Its date has no wa
 | "fiscal year end 2028", "March 15 - 17, 2028", "15 Mar 28" | The year is left out |
 | "away 15 - 17 March", "maybe 16 or 17 March", "on 15, 16 or 17 March", "about 2 - 3 weeks from now" | Just the last number |
 | "next week, Friday", "next month on the 15th or the 20th", "next month on Friday the 15th" | The last day is counted from the note |
-| "a week Tuesday", "the Friday of launch week" | Just the weekday |
+| "a week Tuesday", "Friday in launch week", "the Friday of the big launch week" | Just the weekday |
+| "Monday or Friday of launch week" | Just the Monday, counted from the note |

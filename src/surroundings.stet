@@ -78,6 +78,20 @@ fn is_of_undated_period(cursor: Cursor) -> Bool {
     and rest.eat_period() is not none
 }
 
+// The last words of "Friday of launch week" or "Friday of the go-live week".
+fn is_of_unknown_week(cursor: Cursor) -> Bool {
+  var rest = cursor.ahead(0)
+  if not rest.eat("of") { return false }
+  var known = rest.ahead(0)
+  _ = eat_anchor(edit known, none)
+  for _ in 0..2 {
+    if not rest.eat_word() { return false }
+    if rest.eat("week") { return known.at < rest.at }
+  }
+
+  false
+}
+
 // "In two weeks from launch" isn't counted from the note.
 fn has_own_start(cursor: Cursor) -> Bool { cursor.peek() is "of" | "from" | "after" | "before" }
 

@@ -45,6 +45,15 @@ pub fn Cursor.eat_any(edit self, choices: [Str]) -> Bool {
 // Passes over one of these, if it's there.
 pub fn Cursor.skip(edit self, choices: [Str]) { _ = @eat_any(choices) }
 
+// Reads any one word, with its hyphens or its number sign.
+pub fn Cursor.eat_word(edit self) -> Bool {
+  start = if @peek() == "№" { 1 } else { 0 }
+  if @ahead(start).kind() == :mark { return false }
+  @at += start + 1
+  while @peek() == "-" { @at += 2 }
+  true
+}
+
 // Runs a rule, and goes back if it finds nothing.
 pub fn Cursor.attempt<T>(edit self, rule: fn(edit Cursor) -> T?) -> T? {
   start = @at
