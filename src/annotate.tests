@@ -475,3 +475,15 @@ test "a weekday of a week that's only named is left alone" {
 
     """)
 }
+
+test "looking back, a day skips a month that's too short" {
+  expect_annotated("""
+    # 1 March 2027
+    We paid on the 30th [= Sat 2027-01-30 or Tue 2027-03-30].
+    # 1 May 2027
+    We paid on the 31st [= Wed 2027-03-31 or Mon 2027-05-31].
+    # 10 April 2027
+    We will pay by the 31st [= ! no such date].
+
+    """)
+}
