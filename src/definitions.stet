@@ -96,14 +96,18 @@ spec fn Context.is_month(self, index: Int, month: Month, which: Which) -> Bool {
   }
 }
 
-// "The 15th" is today or less than a month away.
+// "The 15th" is today or less than a month away, except that looking back skips a month that's too
+// short.
 spec fn Context.is_day_of_month(self, days: Span, number: Int) -> Bool {
   today = @written else return false
   away = month_index(days.first) - month_index(today)
   from = date_of(today).day
+  before = month_index(today) - 1
+  is_too_short = calendar.month_size(before.floor_div(12), before.floor_mod(12) + 1) < number
   days.first == days.last and date_of(days.first).day == number and match @choice.direction {
     :ahead | :recent => (away == 0 and number >= from) or (away == 1 and number < from)
-    :behind => (away == 0 and number <= from) or (away == -1 and number > from)
+    :behind if number <= from => away == 0
+    :behind => away == if is_too_short { -2 } else { -1 }
   }
 }
 

@@ -252,6 +252,17 @@ fn Context.yearly(self, offset: Int, length: Int) -> Span {
 fn Context.day_of_month(self, number: Int) -> Span {
   claim if succeeds { @is_day_of_month(result, number) }
 
+  // Looking back always finds a day, and never passes over a later one.
+  claim if @choice.direction == :behind and @written is some(written) {
+    if succeeds {
+      result.last <= written and every day: Day {
+        if result.last < day <= written { date_of(day).day != number }
+      }
+    } else {
+      not 1 <= number <= 31 or @is_at_calendar_edge()
+    }
+  }
+
   today = date_of(@today())
   months_away = match @choice.direction {
     :ahead | :recent => if number < today.day { 1 } else { 0 }

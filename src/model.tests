@@ -499,3 +499,31 @@ test "a weekday is checked against the days of a range with a spaced dash" {
     "Mon 2027-03-15 to Wed 2027-03-17{flag}",
   )
 }
+
+type LateDay = Int where 28 <= it <= 31
+
+test "a late day in the past tense is the last such day, or the coming one if its month has it" (
+  age: Age,
+  day: LateDay,
+) {
+  start = Note { age, inner: :tomorrow, outers: [] }.today()
+  for today in [
+    start,
+    start.seek(1, page => page.day == 1),
+    start.seek(1, page => page.day == 30),
+  ] {
+    behind = today.seek(-1, page => page.day == day)
+    ahead = today.seek(1, page => page.day == day)
+    month = if day < today.day { today.nth(1, 1, page => page.day == 1) } else { today }
+    is_ahead = ahead.month == month.month
+
+    words = "the {day}{if day == 31 { "st" } else { "th" }}"
+    paid = "# {today.iso()}\nWe paid on {words}"
+    also = if is_ahead and ahead != behind { " or {ahead.label()}" } else { "" }
+    expect annotate(paid, Conventions {}).utf8_lossy() == "{paid} [= {behind.label()}{also}]"
+
+    promise = "# {today.iso()}\nWe will pay on {words}"
+    label = if is_ahead { ahead.label() } else { "! no such date" }
+    expect annotate(promise, Conventions {}).utf8_lossy() == "{promise} [= {label}]"
+  }
+}
