@@ -14,9 +14,6 @@
   it's underlined, so "Minutes of 13 January 2027" above `---` is only a subheading below it.
 - **Should other half-read phrases get a `?`** Only the owner's rule for starting points warns. Those
   under "Half-read phrases" in PHRASES.md look certain. Each needs a new form or a wider warning.
-- **Does "the 30th" skip a month that's too short?** No. On 31 January it's "no such date", and on
-  1 March "We paid on the 30th" is just 30 March, with no `?`. Skipping would also offer 30 January,
-  but would stop flagging "the 31st" in April.
 - **Which numbers after a month are years?** Nearly any four digits, so that "4 July 1776" works. So
   "15 March 1400 hrs" is in 1400, with no `?`. The alternative is to take only 1900 to 2099.
 

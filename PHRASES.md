@@ -113,6 +113,9 @@ or quarter is always itself, so `4 January` is Mon 2027-01-04. Otherwise, unless
 - With no such sign it's the next one, and also a month or a quarter that ended in the three months
   before the note's month: `The invoice of 20 December` gives Sun 2026-12-20 or Mon 2027-12-20.
 
+Looking back, a day with no month skips a month that's too short, so on 1 March "We paid on the 30th"
+shows 30 January and 30 March. Looking ahead, it doesn't: on 10 April, "by the 31st" is no such date.
+
 The exceptions are "for", "from" and "of", since "We'll send the figures for December" may well be
 about the past. Straight after one of them, a phrase is read as if it had no sign, even after "will".
 That isn't so if the word is part of the phrase.

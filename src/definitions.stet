@@ -155,7 +155,7 @@ spec fn is_inside_calendar(days: Span) -> Bool {
 // The definitions leave no room, so days that fit one are the exact answer.
 pub proof fn an_anchor_has_one_meaning(context: Context, anchor: Anchor, one: Span, other: Span) {
   require context.is_anchor(one, anchor), context.is_anchor(other, anchor)
-  claim one == other
+  claim one == other by { cases anchor }
 
   calendar.dates_are_in_order(one.first, other.first)
   calendar.dates_are_in_order(one.last, other.last)

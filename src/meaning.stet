@@ -269,7 +269,10 @@ fn Context.day_of_month(self, number: Int) -> Span {
     :behind => if number > today.day { -1 } else { 0 }
   }
 
-  day_in(@periods_away(:month, @today(), months_away), number)
+  // The month before a short one always has 31 days.
+  month = @periods_away(:month, @today(), months_away)
+  is_skipped = months_away == -1 and number > month.size()
+  day_in(if is_skipped { @periods_away(:month, @today(), -2) } else { month }, number)
 }
 
 fn Context.written_date(self, year: Int?, month: Int, day: Int) -> Span {
