@@ -487,3 +487,13 @@ test "looking back, a day skips a month that's too short" {
 
     """)
 }
+
+test "a time after a date isn't its year" {
+  expect_annotated("""
+    # 6 January 2027
+    We will start on 15 March [= Mon 2027-03-15] 1400 hrs.
+    We will stop on 15 March [= Mon 2027-03-15] 2000 hrs.
+    It was signed on 4 July 1776 [= Thu 1776-07-04].
+
+    """)
+}
