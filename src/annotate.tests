@@ -497,3 +497,10 @@ test "a time after a date isn't its year" {
 
     """)
 }
+
+test "a heading whose year is a time still begins a note, which has no date" {
+  undated = "[= ! the note has no date]"
+  expect_annotated(
+    "# 2027-01-06\n{each("# Sync", "##", "Date:")} 15 March {undated} 1400 hrs\ntoday {undated}"
+  )
+}

@@ -434,3 +434,24 @@ test "a weekday is still read before a known week, or other words" {
     expect parsed("tell them on Friday of {rest}")[0].0 == "Friday"
   }
 }
+
+type FourDigits = Int where 0 <= it <= 9999
+
+test "four digits after a day and a month are its year, unless \"hrs\" follows" (
+  number: FourDigits,
+) {
+  unit = each("hrs", "HRS")
+  for written in [number, 2000] {
+    digits = written.zero_pad(4)
+    year = Anchor.year(written)
+    for date in ["15 March", "the 15th of March", "March 15", "Monday, Mar. 15", "15-17 March"] {
+      for gap in [" ", ", "] {
+        expect parsed("by {date}{gap}{digits} {unit}.") == parsed("by {date}.")
+        expect meant("by {date}{gap}{digits} sharp.").last()?.chain.anchor == year
+        expect meant("by {date}{gap}{digits} 1400 hrs.") == meant("by {date}{gap}{digits}.")
+      }
+    }
+
+    expect meant("by March {digits} hrs")[0].chain.anchor == year
+  }
+}
