@@ -14,8 +14,6 @@
   it's underlined, so "Minutes of 13 January 2027" above `---` is only a subheading below it.
 - **Should other half-read phrases get a `?`** Only the owner's rule for starting points warns. Those
   under "Half-read phrases" in PHRASES.md look certain. Each needs a new form or a wider warning.
-- **Which numbers after a month are years?** Nearly any four digits, so that "4 July 1776" works. So
-  "15 March 1400 hrs" is in 1400, with no `?`. The alternative is to take only 1900 to 2099.
 
 ## Rules that must always hold
 1. Removing the added brackets gives me back my notes, byte for byte, whatever they hold.
@@ -56,6 +54,7 @@
   is wrong, or it's only a starting point, the note is counted from the date, and its phrases aren't
   marked for that.
 - "Offsite: 15 - 17 March 2027" is a title, a dash and a date. Its note is counted from the 15th.
+- "## 15 March 1400 hrs" begins a note, as it would with a year, but that note has no date.
 - If a heading has several dates, or a range, the note is counted from the first. But in a title, a
   comma or a dash, and a date, it's counted from the date or range that ends the line.
 - A phrase runs on to the next line if its line ends in a word such as "from" or "next", if the next

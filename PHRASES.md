@@ -135,7 +135,8 @@ That isn't so if the word is part of the phrase.
 - Anything that repeats: "every Monday", "the first Friday of each month".
 - Look-alikes: "the 3rd floor", "3/4 of the team", "Jan will call", links and file names. A month
   alone, or 3/4 with no year, needs a word such as "by" or "on" before it.
-- Times of day, holidays by name, and years by themselves.
+- Times of day, holidays by name, and years by themselves. After a day and a month, four digits
+  before "hrs" are a time, and nearly any others are a year, as in "4 July 1776".
 
 ## Starting points
 If only the end of a longer expression is known, the bracket is for that part, and the list shows
@@ -169,5 +170,6 @@ These aren't among the forms above, so only a part is read. **Its date has no wa
 | "fiscal year end 2028", "March 15 - 17, 2028", "15 Mar 28" | The year is left out |
 | "away 15 - 17 March", "maybe 16 or 17 March", "on 15, 16 or 17 March", "about 2 - 3 weeks from now" | Just the last number |
 | "next week, Friday", "next month on the 15th or the 20th", "next month on Friday the 15th" | The last day is counted from the note |
+| "15 March 1400", "15 March 1400 - 1600 hrs" | The time is taken for a year |
 | "a week Tuesday", "Friday in launch week", "the Friday of the big launch week" | Just the weekday |
 | "Monday or Friday of launch week" | Just the Monday, counted from the note |

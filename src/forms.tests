@@ -452,6 +452,8 @@ test "four digits after a day and a month are its year, unless \"hrs\" follows" 
       }
     }
 
-    expect meant("by March {digits} hrs")[0].chain.anchor == year
+    // Straight after a month, a number below 100 is its day.
+    expect meant("by March {digits} hrs")[0].chain.anchor
+      == if written < 100 { Anchor.month(:march, none) } else { year }
   }
 }

@@ -199,6 +199,7 @@ fn month_of(edit cursor: Cursor, outer: Step?) -> List<Step>? {
   }
 
   cursor.skip([",", "-", "of"])
+  if (days is not none or outer is some(:days_in(_, _))) and is_time_in_hrs(cursor) { return none }
   if days is some(step) { [step, :month_in(month)] } else { [:month_in(month)] }
 }
 

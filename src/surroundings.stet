@@ -149,3 +149,8 @@ fn ends_hyphenated_date(cursor: Cursor) -> Bool {
     and cursor.ahead(-4).sees(c => eat_day(edit c))
     and not cursor.sees(c => days_of(edit c))
 }
+
+// The "1400 hrs" of "15 March 1400 hrs".
+fn is_time_in_hrs(cursor: Cursor) -> Bool {
+  not cursor.is_strict and cursor.peek().size == 4 and cursor.peek(1) == "hrs"
+}
