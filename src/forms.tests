@@ -417,7 +417,7 @@ test "a weekday is never counted from the note if it's of a week with a name of 
   names = ["launch", "the", "Ann's", "go-live", "3rd", "#12", "café"]
   for first in names {
     for week in ["{first} week"] + names.map(second => "{first} {second} week") {
-      for lead in ["on", "on the", "2 days after", "by EOD", "next week, on"] {
+      for lead in ["on", "on the", "this", "next", "2 days after", "by EOD", "next week, on"] {
         found = meant("{lead} {weekday.title} of {week}.")
         expect not found.any(phrase => phrase.chain.anchor is :weekday(_, _))
       }

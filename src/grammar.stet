@@ -59,7 +59,7 @@ fn eat_chain(edit cursor: Cursor) -> Chain? {
     steps.truncate(opening.depth)
     if eat_anchor(edit cursor, steps.last()) is some(inner) and fits(steps.last(), inner.grain()) {
       if inner.anchor.is_floating() and is_of_undated_period(cursor) { return none }
-      if inner.anchor is :weekday(_, none) and is_of_unknown_week(cursor) { return none }
+      if inner.anchor is :weekday(_, _) and is_of_unknown_week(cursor) { return none }
       return Chain { anchor: inner.anchor, steps: inner.steps + steps.reversed() }
     }
   }
