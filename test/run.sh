@@ -29,6 +29,16 @@ awk 'BEGIN {
 }' > sparse
 "$PROGRAM" list sparse | grep -qxF '? Thu 2027-01-07 (! starting point only)'
 
+# So does telling which lines are code, with many blocks and a last one that's never closed.
+awk 'BEGIN {
+  print "# 2027-01-06"
+  for (i = 0; i < 50000; i++) print "```\n# 2020-01-01\n```"
+  print "tomorrow\n```\n# 2027-01-13\ntomorrow"
+}' > fenced
+"$PROGRAM" annotate fenced > annotated
+test "$(grep -cxF -e 'tomorrow [= Thu 2027-01-07]' -e 'tomorrow [= Thu 2027-01-14]' annotated)" -eq 2
+"$PROGRAM" strip annotated | cmp - fenced
+
 # One phrase that's nested 100,000 deep.
 awk 'BEGIN { print "2027-01-06"; for (i = 0; i < 100000; i++) printf "the day after "; print "today" }' > deep
 "$PROGRAM" annotate deep | tail -c 25 | grep -qF 'today [= Mon 2300-10-22]'
