@@ -1,19 +1,7 @@
 # Notes
 
 ## Open questions about the spec
-- **What is a commitment?** Words alone can't tell a promise from a remark, so the list has every
-  date phrase, including those in the past. Leaving out a real promise would be worse.
-- **What are "the user's conventions"?** They're options of the command. Where English speakers
-  commonly disagree, the default allows both readings.
-- **Where does a phrase with two readings go in the list?** At its earlier one, so that nobody is
-  late because of the list.
-- **Does an underlined title, or one above `- Date:`, act wholly like a `#` heading?** The ticket
-  also says that every line that began a note still does, in the same way, and that wins where the
-  two clash. So `2027-03-15 Launch` or `## Launch on 15 March 2027` begins a note below one, unless
-  a heading of README.md's first list stops it. And `2027-01-06 Sync` is a date and a title even if
-  it's underlined, so "Minutes of 13 January 2027" above `---` is only a subheading below it.
-- **Should other half-read phrases get a `?`** Only the owner's rule for starting points warns. Those
-  under "Half-read phrases" in PHRASES.md look certain. Each needs a new form or a wider warning.
+None.
 
 ## Rules that must always hold
 1. Removing the added brackets gives me back my notes, byte for byte, whatever they hold.
@@ -29,6 +17,8 @@
    isn't a heading's mark, no line in a code block begins a note, and "due" leads into a date below.
 
 ## Other rules that a user would notice
+- The list has every date phrase, including those in the past, since words alone can't tell a
+  promise from a remark.
 - An added bracket is a space, `[=`, a label and `]`, on one line. If the notes have ` [=` of their
   own, `annotate` adds an empty bracket before the `=`, so that `strip` leaves theirs alone. So
   annotating twice needs stripping twice, and gives a warning. `strip` on notes that were never
@@ -44,6 +34,9 @@
   its date is on the next line with text. The note then begins at the title.
 - Where a heading needs a blank line above it, a line of marks alone, such as `---`, will do. Nor is
   that a line with text. A `#` line keeps its own depth if it's underlined.
+- An underlined title, or one above `- Date:`, doesn't stop `2027-03-15 Launch` or `## Launch on 15
+  March 2027` from beginning a note. `2027-01-06 Sync` is a date and a title even if it's
+  underlined, so "Minutes of 13 January 2027" above `---` is only a subheading below it.
 - `##4` is no more a heading's mark than `#4` is. Indented backticks don't open or close a code
   block, and a `#` title doesn't take its date from a line that's in one.
 - A weekday before a dash or a time counts as part of a line's title, in deciding whether that's a

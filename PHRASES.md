@@ -75,9 +75,10 @@ two phrases, since something may have moved from one to the other. In "Monday or
 or "the 1st and the 15th of March", the earlier name shares the later one's week, month or year. In
 "next week on Monday or Friday", the later weekday shares the earlier one's week.
 
-"On 16 or 17 March" and "on 16 and 17 March" are two phrases each, as "the 16th or the 17th of March"
-is. These, and two numbers with a spaced dash, need the first number to come straight after "on",
-"by", "from", "for", "in", "within", or a word and a colon. So "Sprint 3 - 17 March" is 17 March.
+"On 16 or 17 March" and "on 16 and 17 March" are two phrases each, as "the 16th or the 17th of
+March" is. These, and two numbers with a spaced dash, need the first number to come straight after
+"on", "by", "from", "for", "in", "within", or a word and a colon. So "Sprint 3 - 17 March" is 17
+March.
 
 ## Weekdays with dates
 | Form | Example | Meaning |
@@ -101,8 +102,8 @@ A time is written as 3pm, 3:30 pm, 15:00, 1400 hrs or noon. It may have "at" bef
 or "on" after it. "Friday - 2nd interview" and "Friday - 3/4 done" have no date but the Friday.
 
 **A weekday is only checked in these forms.** In "Thursday, 3pm, 15 January", "Thursday 3-4pm, 15
-January" and "Saturday or Sunday, 16 or 17 January", the weekdays are taken for phrases of their own,
-and are counted from the note.
+January" and "Saturday or Sunday, 16 or 17 January", the weekdays are taken for phrases of their
+own, and are counted from the note.
 
 ## Ahead or behind
 "Friday", "the 15th", "March", "15 March" and "Q3" don't say which one they mean. The current month
@@ -113,8 +114,9 @@ or quarter is always itself, so `4 January` is Mon 2027-01-04. Otherwise, unless
 - With no such sign it's the next one, and also a month or a quarter that ended in the three months
   before the note's month: `The invoice of 20 December` gives Sun 2026-12-20 or Mon 2027-12-20.
 
-Looking back, a day with no month skips a month that's too short, so on 1 March "We paid on the 30th"
-shows 30 January and 30 March. Looking ahead, it doesn't: on 10 April, "by the 31st" is no such date.
+Looking back, a day with no month skips a month that's too short, so on 1 March "We paid on the
+30th" shows 30 January and 30 March. Looking ahead, it doesn't: on 10 April, "by the 31st" is no
+such date.
 
 The exceptions are "for", "from" and "of", since "We'll send the figures for December" may well be
 about the past. Straight after one of them, a phrase is read as if it had no sign, even after "will".
@@ -167,7 +169,7 @@ These aren't among the forms above, so only a part is read. **Its date has no wa
 
 | Wording | What's read |
 |-|-|
-| "fiscal year end 2028", "March 15 - 17, 2028", "15 Mar 28" | The year is left out |
+| "fiscal year end 2028", "March 15 - 17, 2028", "15 Mar 28", "last March 15, 2025" | The year is left out |
 | "away 15 - 17 March", "maybe 16 or 17 March", "on 15, 16 or 17 March", "about 2 - 3 weeks from now" | Just the last number |
 | "next week, Friday", "next month on the 15th or the 20th", "next month on Friday the 15th" | The last day is counted from the note |
 | "15 March 1400", "15 March 1400 - 1600 hrs" | The time is taken for a year |

@@ -62,8 +62,8 @@ If a line is none of those, these begin a note too:
 
 A heading of the second list never stops a line of the first from beginning a note.
 
-No line in a code block begins a note, though its phrases get brackets. A block runs from a line that
-starts with three backticks to the next such line, if there is one.
+No line in a code block begins a note, though its phrases get brackets. A block runs from a line
+that starts with three backticks to the next such line, if there is one.
 
 **Under a heading that isn't recognized, the dates can be wrong, with no warning.** No rule can tell
 every heading from a remark. Such a line is taken for ordinary text, so the phrases below it are
@@ -88,23 +88,36 @@ Give these to `annotate` or `list`. Repeat an option to allow several readings, 
 | `--year-start` | a month | january | When Q1 and the fiscal year start. "Next year" is always the calendar's |
 | `--year-name` | start, end | both | Whether "Q1 2028" is in the fiscal year that starts or ends in 2028 |
 
+## Limits
+Each of these can give a wrong date with no `?`.
+
+- **Half-read wordings.** If a wording isn't among the forms in PHRASES.md, only a part of it may be
+  read. "A week Tuesday" gets just Tuesday's date, and "fiscal year end 2028" loses its year.
+  [PHRASES.md](PHRASES.md#half-read-phrases) lists those that are known.
+- **Unpaired weekdays.** A weekday is only checked in
+  [the listed forms](PHRASES.md#weekdays-with-dates). In "Thursday 3-4pm, 15 January" it's a phrase
+  of its own, and is counted from the note.
+- **CR-only line endings.** Lines end in LF or CR LF. A file with only CRs is read as one line, so
+  its headings after the first aren't recognized. `strip` still restores it exactly.
+
 ## How far to trust it
 In short, reading the English is tested, and most of what follows from it is proved.
 
 **Proved,** for every input on which the program finishes:
 - **Your notes.** Stripping annotated notes gives back the original bytes, whatever they are.
 - **Which note.** A phrase is counted from the latest heading above it, whichever lines are taken
-  for headings, and never from the day on which you run the command. Recognizing a heading and
-  picking out its date are only tested.
+  for headings, and never from the day on which you run the command. Recognizing a heading or a
+  code block, and picking out a heading's date, are only tested.
 - **The calendar.** Every day from the year 0 to 9999 has the right date and weekday.
 - **The dates.** A parsed phrase gets just the days that its definition gives, however deeply it's
-  nested, and so does a range. So a date that doesn't exist is never shown. A phrase isn't refused if
-  each of its parts has a date in the years 1 to 9998, as its note does, and it doesn't end before
-  it starts. The definitions, in src/*definitions.stet, were written by hand from PHRASES.md, and
-  settle details that it leaves open, such as how a third is rounded. They let a weekday move its
-  date to the other side of the note, as in "Monday the 4th", but unless it has "last" or "next",
-  never against `--direction`, and what's taken for a promise keeps its next date too. That it picks
-  the nearer date is only tested, and so is the reason that's given for a refusal.
+  nested, and so does a range. So a date that doesn't exist is never shown. A phrase isn't refused
+  if each of its parts has a date in the years 1 to 9998, as its note does, and it doesn't end
+  before it starts. Looking back, "the 30th" is the latest 30th up to the note's own day. The
+  definitions, in src/*definitions.stet, were written by hand from PHRASES.md, and settle details
+  that it leaves open, such as how a third is rounded. They let a weekday move its date to the other
+  side of the note, as in "Monday the 4th", but unless it has "last" or "next", never against
+  `--direction`, and what's taken for a promise keeps its next date too. That it picks the nearer
+  date is only tested, and so is the reason that's given for a refusal.
 - **Readings.** A phrase is read under every combination that your conventions allow, and no other.
   Each reading is kept once. Guessing the tense, which stands in for `--direction`, is only tested.
 - **Weekdays.** A weekday that was parsed with a date is flagged just when that date falls on
@@ -125,8 +138,8 @@ overlap. Passing every line to the parser, and keeping a heading's date if it's 
 tested.
 
 **Also only tested:** finding the phrases, where each begins and ends, and which form its words are;
-the month or year that a name takes from the end of its range or list; reading the options; and
-writing a date as YYYY-MM-DD. Each example that PHRASES.md's tables give a meaning for is tried,
+the week, month or year that a name takes from the rest of its range or list; reading the options;
+and writing a date as YYYY-MM-DD. Each example that PHRASES.md's tables give a meaning for is tried,
 and so are its forms inside each other. The main nested forms are compared with an independent
 day-by-day model, on generated notes, and headings with a model of the rules above, on generated
 mixes. English has more ways to give a date than PHRASES.md has, so the list can miss a promise.

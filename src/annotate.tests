@@ -16,7 +16,7 @@ test "every example in the tables of PHRASES.md has the meaning that's beside it
     count += 1
   }
 
-  expect count >= 43  // A change of layout mustn't hide the rows.
+  expect count >= 58  // A change of layout mustn't hide the rows.
 }
 
 test "each form of heading starts a note" {
