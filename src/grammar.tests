@@ -360,3 +360,8 @@ test "what follows a weekday's time or dash needn't be its date" {
 test "\"next March 15\" is a day" {
   expect_meaning("next March 15", "Mon 2027-03-15 or Wed 2028-03-15")
 }
+
+test "a day before \"or next week, on Friday\" isn't next week's" {
+  expect found("Thursday or next week, on Friday")
+    == "Thursday = Thu 2027-01-07; next week, on Friday = Fri 2027-01-15"
+}
