@@ -457,3 +457,19 @@ test "four digits after a day and a month are its year, unless \"hrs\" follows" 
       == if written < 100 { Anchor.month(:march, none) } else { year }
   }
 }
+
+test "a name isn't put in a week or a month that's written before its own day" {
+  for joiner in [" or", " and", ",", " to"] {
+    for on in [" on", ", on"] {
+      for (name, kind, day) in [
+        ("Monday", Kind.week, "Friday"),
+        ("the 8th", Kind.month, "the 15th"),
+      ] {
+        for period in forms_of(kind) {
+          expect meant("by {name}{joiner} {period}{on} {day}")[0]
+            == meant("by {name}{joiner} {period}")[0]
+        }
+      }
+    }
+  }
+}
