@@ -162,7 +162,8 @@ fn share_along_lists(edit all: [Found], tokens: [Token]) {
 
   for i in reverse 1..all.size {
     if is_list(all[i - 1], all[i], tokens)
-        and sharing(all[i - 1].phrase.chain, all[i].phrase.chain) is some(chain) {
+        and sharing(all[i - 1].phrase.chain, all[i].phrase.chain) is some(chain)
+        and not has_period_between(all[i - 1], all[i], tokens) {
       all[i - 1].phrase.chain = chain
     }
   }
@@ -179,6 +180,13 @@ fn is_list(first: Found, second: Found, tokens: [Token]) -> Bool {
   between = tokens[first.end..second.start].map(token => token.text)
   first.phrase.until is none
     and between is ["and" | "or" | "to" | "until" | "," | "/" | "—"] | [",", "and" | "or"]
+}
+
+// In "Thursday or next week, on Friday", the week is only the Friday's.
+fn has_period_between(first: Found, second: Found, tokens: [Token]) -> Bool {
+  var cursor = Cursor { tokens, at: second.start }
+  first.phrase.chain.anchor is :weekday(_, _) | :day_of_month(_)
+    and eat_chain(edit cursor)?.grain() is some(:week | :month)
 }
 
 // Puts a weekday that's alone in the week of the one before it. That's only done if the week was
