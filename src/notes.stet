@@ -178,6 +178,7 @@ fn Scanner.add_findings(edit self, passage: [Token]) {
   written = @heading?.date
   var read_to = 0
   for at, found in grammar.find(passage) {
+    // The loop only adds findings, each under the current heading.
     invariant @has_read(passage, old self) and @passage == old @passage
     invariant every later in had..@findings.size {
       any done in all_found[..at] { @findings[later].is_of(done, passage) }
