@@ -59,6 +59,7 @@ None.
 - After "Q3," or "year-end", a number is only a year from 1900 to 2099, and not before a word such
   as "people". "March 15 to 17" is a range unless a word that could be a noun follows, as in "to 17
   customers".
+- In "Thursday or next week, on Friday", the week is only the Friday's, with or without the comma.
 - The first day of "on 16 or 17 March" or "from 15 - 17 March" is only read if it's the earlier.
 - A year with two digits is from 2000 to 2099. Dates outside the years 0 to 9999 are flagged.
 - Phrases with the same dates are listed in the order of the files and their text. The list quotes
