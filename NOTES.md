@@ -1,7 +1,10 @@
 # Notes
 
 ## Open questions about the spec
-None.
+- Should a task that's only a full date, such as `- [ ] 15 March 2027`, begin a note? It always has,
+  and so has `- [ ] 2027-03-15 Launch` wherever a date and a title do, so by rule 8 they still do.
+  `list` leaves out a heading's date, so `due` shows such a task under `Check:` with "no date found".
+  It ends the tasks above it, and the phrases below it are counted from its date.
 
 ## Rules that must always hold
 1. Removing the added brackets gives me back my notes, byte for byte, whatever they hold.
@@ -12,9 +15,14 @@ None.
 5. A weekday that contradicts its date is flagged, and so is a date that doesn't exist.
 6. The list has every phrase once, in date order, and every doubtful one is marked.
 7. A date that's only a starting point, by the rule in PHRASES.md, is never shown as certain, in
-   either output.
+   any output.
 8. Every line that began a note still does, with three exceptions: a `#` straight before a digit
    isn't a heading's mark, no line in a code block begins a note, and "due" leads into a date below.
+9. In `due`, every entry is either shown once or counted once, so no open task is lost.
+10. Nothing is under `Overdue:` unless it's open and late on every reading that my conventions
+    allow, and no open task of mine is hidden if any reading is late or in the window.
+11. `--on` never changes what a phrase means: each has the label and mark that `list` gives it,
+    whether or not my notes are annotated.
 
 ## Other rules that a user would notice
 - The list has every date phrase, including those in the past, since words alone can't tell a
@@ -64,3 +72,10 @@ None.
 - A year with two digits is from 2000 to 2099. Dates outside the years 0 to 9999 are flagged.
 - Phrases with the same dates are listed in the order of the files and their text. The list quotes
   at most 16 words or marks on each side of a phrase.
+- A task is indented by spaces and tabs, and has exactly one space before its box. Anything may
+  follow the box. So `> - [ ]` and `1) [ ]` begin no task, and a line between indented backticks can.
+- A task with no phrase has all of its first line quoted, however long that is.
+- A phrase in a task goes under `Check:` if any one of its readings has a wrong weekday.
+- Any white space, such as a tab, will do before an owner's `@`. Punctuation and symbols are dropped
+  from the end of a name, in the notes and in `--who`, but not from inside it: `@ann's` and
+  `@ann/@bob` aren't Ann. An `@` with no name, as in "meet @ noon", is nobody.
