@@ -7,7 +7,7 @@ pub fn annotate(text: [u8], conventions: Conventions) -> List<u8> {
   claim brackets.without_brackets(result) == text
 
   // Each finding has its own label straight after its last byte, and there are no other brackets.
-  spec findings = notes.scan(text, conventions)
+  spec findings = notes.scan(text, conventions).findings
   claim any added: List<Bracket> {
     result == brackets.with_brackets(text, added)
       and added.size == findings.size
@@ -18,7 +18,7 @@ pub fn annotate(text: [u8], conventions: Conventions) -> List<u8> {
       }
   }
 
-  added = notes.scan(text, conventions).map(finding => {
+  added = notes.scan(text, conventions).findings.map(finding => {
     Bracket { at: finding.phrase.end, label: concat([" ", finding.resolution.label()]) }
   })
 

@@ -11,7 +11,7 @@ pub data Entry { resolution: Resolution, source: Text }
 pub fn entries(name: Str, annotated: [u8], conventions: Conventions) -> List<Entry> {
   // Each finding has one entry, with its own resolution, line number and sentence.
   spec plain = brackets.remove(annotated)
-  spec findings = notes.scan(plain, conventions)
+  spec findings = notes.scan(plain, conventions).findings
   claim result.size == findings.size
   claim every at, finding in findings {
     line = line_at(plain, finding.phrase.start)
@@ -21,7 +21,7 @@ pub fn entries(name: Str, annotated: [u8], conventions: Conventions) -> List<Ent
 
   text = brackets.remove(annotated)
   var all = List<Entry>(), line = 1, counted = 0
-  for at, finding in notes.scan(text, conventions) {
+  for at, finding in notes.scan(text, conventions).findings {
     invariant 0 <= counted <= text.size and line == line_at(text, counted) and all.size == at
     invariant every done in 0..at { all[done].resolution == findings[done].resolution }
     invariant every done in 0..at {

@@ -37,26 +37,32 @@ type Scanner {
   findings: List<Finding> = [],
 }
 
-// The findings are in the order of the text. A heading's own date is only among them if it's
-// doubtful. Since this uses no port, they can't depend on the day on which it runs.
-pub fn scan(text: [u8], conventions: Conventions) -> List<Finding> uses nothing {
+// Both lists are in the order of the text.
+pub data Scan {
+  findings: List<Finding>,  // A heading's own date is only among them if it's doubtful.
+  note_starts: List<Int>,   // the byte at which each heading's first word or mark starts
+}
+
+// Since this uses no port, the findings can't depend on the day on which it runs.
+pub fn scan(text: [u8], conventions: Conventions) -> Scan uses nothing {
   // Each phrase is counted from the latest heading above it, whichever lines are headings.
-  claim every finding in result {
+  claim every finding in result.findings {
     finding.basis.written == date_above(headings_read(), finding.phrase.start)
   }
 
   // It's read in every way that the user allows, and in no other.
-  claim every finding in result {
+  claim every finding in result.findings {
     finding.basis.tense.allows_just(finding.basis.choices, conventions)
   }
 
   // No words are in two findings.
-  claim every later, finding in result {
-    every earlier in 0..later { result[earlier].phrase.end <= finding.phrase.start }
+  claim every later, finding in result.findings {
+    every earlier in 0..later { result.findings[earlier].phrase.end <= finding.phrase.start }
   }
 
   var scanner = Scanner { choices: Tense.all.map(tense => tense.choices(conventions)) }
   var outline = Outline.new(text)
+  var note_starts = List<Int>()
   var offset = 0
   var above_size = 0
   var above = Above.gap
@@ -91,6 +97,7 @@ pub fn scan(text: [u8], conventions: Conventions) -> List<Finding> uses nothing 
     if not scanner.is_in_heading(start)
         and outline.read(line_tokens, above, below) is some(heading) {
       scanner.end_passage()
+      note_starts.push(heading.start)
       scanner.heading = heading
     }
 
@@ -111,7 +118,7 @@ pub fn scan(text: [u8], conventions: Conventions) -> List<Finding> uses nothing 
   }
 
   scanner.end_passage()
-  scanner.findings
+  Scan { findings: scanner.findings, note_starts }
 }
 
 // A heading goes on as far as the line that has its date.
