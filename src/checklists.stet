@@ -1,0 +1,71 @@
+// Finds a file's tasks, and the lines that each takes in. README.md gives the rules for users.
+import unicode
+import ./code_blocks
+
+const tab_width = 4
+const indentation = ascii_set(" \t")
+const digits = ascii_set("0123456789")
+
+pub data Task {
+  line: Int,       // the number of its first line, counting from 1
+  text: List<u8>,  // that line, from the box on
+  is_done: Bool,
+}
+
+pub data Checklist {
+  tasks: List<Task>,      // in the order of the text
+  innermost: List<Int?>,  // for each line, the index of the innermost task that it's in
+}
+
+// A task that may still take in more lines.
+data Enclosing { index: Int, indent: Int }
+
+// `note_starts` has a byte of each line that begins a note, in order.
+pub fn find(text: [u8], note_starts: [Int]) -> Checklist {
+  code = code_blocks.find(text)
+  var tasks = List<Task>(), innermost = List<Int?>(), enclosing = List<Enclosing>()
+  var offset = 0, notes_begun = 0
+  for whole_line in text.split('\n') {
+    start = offset
+    offset += whole_line.size + 1
+    if note_starts.get(notes_begun) is some(note_start) and note_start < offset {
+      notes_begun += 1
+      enclosing.clear()
+    }
+
+    line = whole_line.strip_prefix("\u{feff}") else whole_line
+    indent = indent_of(line)
+    if not is_blank(line) {
+      while enclosing.last() is some(last) and last.indent >= indent { _ = enclosing.pop() }
+    }
+
+    if from_box(line) is some(rest) and not code.has(start) {
+      is_in_done_task = enclosing.last() is some(outer) and tasks[outer.index].is_done
+      enclosing.push(Enclosing { index: tasks.size, indent })
+      is_done = is_in_done_task or not rest.starts_with("[ ]")
+      tasks.push(Task { line: innermost.size + 1, text: rest, is_done })
+    }
+
+    innermost.push(enclosing.last()?.index)
+  }
+
+  Checklist { tasks, innermost }
+}
+
+fn indent_of(line: [u8]) -> Int {
+  line[..line.skip(0, indentation)].sum(byte => if byte == '\t' { tab_width } else { 1 })
+}
+
+fn is_blank(line: [u8]) -> Bool { line.utf8() is some(text) and unicode.trim(text).is_empty() }
+
+// The line from its box on, if it has the form of a task's first line.
+fn from_box(line: [u8]) -> [u8]? {
+  item = line[line.skip(0, indentation)..]
+  rest = try match try item.first() {
+    '-' | '*' | '+' => item[1..].strip_prefix(" ")
+    '0'..='9' => item[item.skip(0, digits)..].strip_prefix(". ")
+    else => none
+  }
+
+  if rest is ['[', ' ' | 'x' | 'X', ']', ..] { rest } else { none }
+}
