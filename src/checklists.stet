@@ -1,4 +1,5 @@
-// Finds a file's tasks, and the lines that each takes in. README.md gives the rules for users.
+// Finds a file's tasks, their owners and their lines. README.md gives the rules for users.
+import system
 import unicode
 import ./code_blocks
 
@@ -6,10 +7,15 @@ const tab_width = 4
 const indentation = ascii_set(" \t")
 const digits = ascii_set("0123456789")
 
+// Each name is an `owner_key`. The set is shared with the tasks that inherit it.
+pub type Owners = Frozen<Set<Text>>
+
+pub data Status { is_done: Bool, owners: Owners }
+
 pub data Task {
   line: Int,       // the number of its first line, counting from 1
   text: List<u8>,  // that line, from the box on
-  is_done: Bool,
+  status: Status,
 }
 
 pub data Checklist {
@@ -40,10 +46,10 @@ pub fn find(text: [u8], note_starts: [Int]) -> Checklist {
     }
 
     if from_box(line) is some(rest) and not code.has(start) {
-      is_in_done_task = enclosing.last() is some(outer) and tasks[outer.index].is_done
+      var status = Status { is_done: not rest.starts_with("[ ]"), owners: owners_on(rest) }
+      if enclosing.last() is some(outer) { status = status.inside(tasks[outer.index].status) }
       enclosing.push(Enclosing { index: tasks.size, indent })
-      is_done = is_in_done_task or not rest.starts_with("[ ]")
-      tasks.push(Task { line: innermost.size + 1, text: rest, is_done })
+      tasks.push(Task { line: innermost.size + 1, text: rest, status })
     }
 
     innermost.push(enclosing.last()?.index)
@@ -68,4 +74,24 @@ fn from_box(line: [u8]) -> [u8]? {
   }
 
   if rest is ['[', ' ' | 'x' | 'X', ']', ..] { rest } else { none }
+}
+
+fn Status.inside(self, outer: Status) -> Status {
+  Status {
+    is_done: @is_done or outer.is_done,
+    owners: if @owners.is_empty() { outer.owners } else { @owners },
+  }
+}
+
+fn owners_on(line: [u8]) -> Owners {
+  // This escapes bytes that aren't UTF-8 as the command line does, so that --who can match them.
+  text = system.decode_file_name(line)
+  names = unicode.words(text).filter(word => word.starts_with("@")).map(owner_key)
+  Frozen.of(Set.of(names.filter(name => not name.is_empty())))
+}
+
+// The form in which a name is compared, whether it's from a task or from --who.
+pub fn owner_key(word: Str) -> Text {
+  (name, _) = unicode.split_suffix_where(word.trim_prefix("@"), unicode.is_punctuation_or_symbol)
+  unicode.name_key(name)
 }

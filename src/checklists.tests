@@ -9,7 +9,7 @@ test "a task has any indentation, a bullet or a number, a space and a box" {
   rest = "{box}{each("", " pay", "pay", "\r")}"
   expect find("{lead} {rest}", []).tasks is [task]
     and task.text == rest.bytes
-    and task.is_done == (box != "[ ]")
+    and task.status.is_done == (box != "[ ]")
 }
 
 test "look-alikes aren't tasks" {
@@ -30,6 +30,41 @@ test "a tab counts as four spaces, wherever it is" {
 
 test "no task begins in a code block" {
   expect first_lines(find("```\n- [ ] a\n```\n```\n- [ ] b", [])) == [0, 0, 0, 0, 5]
+}
+
+fn owners(text: [u8]) -> List<Text> {
+  find(text, []).tasks.map(task => task.status.owners.keys().join(" "))
+}
+
+test "owners are the words of the first line that start with @" {
+  expect owners("- [ ] @Ann, @bob: ask\t@mary-jo.li?! and\u{a0}@cy…\r\n  with @di")
+    == ["ann bob mary-jo.li cy"]
+  expect owners("- [ ]@ann mail help@ann (@bob) @ noon @!") == [""]
+}
+
+test "a task with no owner takes those of the task that it's in" {
+  text = """
+    - [ ] @ann @bob plan it
+      - [ ] meet @ noon
+        - [ ] book a room
+      - [ ] @cy print it
+        - [ ] buy paper
+      - [ ] send it
+    - [ ] file it
+    """
+  expect owners(text) == ["ann bob", "ann bob", "ann bob", "cy", "cy", "ann bob", ""]
+}
+
+test "names are compared without their case, in any alphabet" {
+  expect owner_key("@ÉLODIE") == owner_key("e\u{301}lodie")
+  expect owner_key("@Иван,") == owner_key("иван")
+  expect owner_key("@J.R.") == owner_key("j.r.")
+  expect owner_key("@élodie") != owner_key("elodie")
+}
+
+test "a name in Latin-1 keeps its last letter" {
+  name = concat(["ren", [0xe9]])
+  expect owners(concat(["- [ ] @", name])) == [system.decode_file_name(name)]
 }
 
 table Indent | text: Str | width: Int {
@@ -79,6 +114,6 @@ test "tasks nest as they do in a model that looks at each by itself" (
     around = tasks_around(lines, at)
     expect first_lines(checklist)[at] == (around.last() else -1) + 1
     index = checklist.innermost[at] else continue
-    expect checklist.tasks[index].is_done == around.any(first => lines[first].kind == :done)
+    expect checklist.tasks[index].status.is_done == around.any(first => lines[first].kind == :done)
   }
 }
