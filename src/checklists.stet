@@ -23,6 +23,9 @@ pub data Checklist {
   innermost: List<Int?>,  // for each line, the index of the innermost task that it's in
 }
 
+// The index of the innermost task that a line is in. Lines count from 1.
+pub fn Checklist.task_at(self, line: Int) -> Int? { @innermost[line - 1] }
+
 // A task that may still take in more lines.
 data Enclosing { index: Int, indent: Int }
 

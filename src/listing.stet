@@ -5,34 +5,43 @@ import ./conventions { Conventions }
 import ./notes { Finding }
 import ./readings { Resolution }
 
-pub data Entry { resolution: Resolution, source: Text }
+pub data Entry { resolution: Resolution, line: Int, source: Text }
 
 // The text may have been annotated already.
 pub fn entries(name: Str, annotated: [u8], conventions: Conventions) -> List<Entry> {
-  // Each finding has one entry, with its own resolution, line number and sentence.
   spec plain = brackets.remove(annotated)
-  spec findings = notes.scan(plain, conventions).findings
-  claim result.size == findings.size
-  claim every at, finding in findings {
-    line = line_at(plain, finding.phrase.start)
-    result[at].resolution == finding.resolution
-      and result[at].source == source(name, line, plain, finding)
-  }
+  claim result == entries_of(name, plain, notes.scan(plain, conventions).findings)
 
   text = brackets.remove(annotated)
+  entries_of(name, text, notes.scan(text, conventions).findings)
+}
+
+pub fn entries_of(name: Str, text: [u8], findings: [Finding]) -> List<Entry> {
+  // Each finding has one entry, with its own resolution, line number and sentence.
+  claim result.size == findings.size
+  claim every at, finding in findings {
+    result[at].resolution == finding.resolution
+      and result[at].line == line_at(text, finding.phrase.start)
+      and result[at].source == source(name, result[at].line, quote(text, finding))
+  }
+
   var all = List<Entry>(), line = 1, counted = 0
-  for at, finding in notes.scan(text, conventions).findings {
+  for at, finding in findings {
     invariant 0 <= counted <= text.size and line == line_at(text, counted) and all.size == at
     invariant every done in 0..at { all[done].resolution == findings[done].resolution }
     invariant every done in 0..at {
-      all[done].source
-        == source(name, line_at(text, findings[done].phrase.start), text, findings[done])
+      all[done].line == line_at(text, findings[done].phrase.start)
+        and all[done].source == source(name, all[done].line, quote(text, findings[done]))
     }
 
     line += text[counted..finding.phrase.start].count(byte => byte == '\n')
     counted = finding.phrase.start
     prove line == line_at(text, counted) and identical(finding, findings[at])
-    all.push(Entry { resolution: finding.resolution, source: source(name, line, text, finding) })
+    all.push(Entry {
+      resolution: finding.resolution,
+      line,
+      source: source(name, line, quote(text, finding)),
+    })
   }
 
   all
@@ -46,19 +55,21 @@ spec fn line_at(text: [u8], at: Int) -> Int {
   1 + text.first_items(max(at, 0)).count(byte => byte == '\n')
 }
 
-fn source(name: Str, line: Int, text: [u8], finding: Finding) -> Text {
+// Where some words are from, and then the words on one line.
+pub fn source(name: Str, line: Int, words: [u8]) -> Text {
   // Nothing in a note can start a line of the list, or send codes to the terminal.
   claim every byte in result.bytes { byte >= ' ' }
 
-  printf.replace_control_chars("{name}:{line}: {quote(text, finding)}")
+  squeezed = words.utf8_lossy().words().list().join(" ")
+  printf.replace_control_chars("{name}:{line}: {squeezed}")
 }
 
-// The sentence on one line, with the phrase picked out.
-fn quote(text: [u8], finding: Finding) -> Text {
+// The sentence, with the phrase picked out.
+fn quote(text: [u8], finding: Finding) -> List<u8> {
   before = text[finding.sentence.start..finding.phrase.start]
   phrase = text[finding.phrase.start..finding.phrase.end]
   after = text[finding.phrase.end..finding.sentence.end]
-  concat([before, "«", phrase, "»", after]).utf8_lossy().words().list().join(" ")
+  concat([before, "«", phrase, "»", after])
 }
 
 // A phrase goes by its earliest reading, and those with no date come last.
