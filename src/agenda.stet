@@ -1,5 +1,6 @@
 // The third output: what's overdue, what's due, and what has to be checked by hand.
 import ./brackets
+import ./calendar { Span }
 import ./checklists { Checklist, Status }
 import ./conventions { Conventions }
 import ./listing
@@ -8,6 +9,22 @@ import ./notes
 pub type Entry =
   | phrase(listing.Entry, Status?)   // It has the status of its task, if it's in one.
   | bare_task(source: Text, Status)  // a task with no phrase of its own
+
+pub data Query {
+  window: Span,
+  who: List<Text>,  // Each is an `owner_key`. With none, everything is wanted.
+}
+
+// The entries of the first four are shown, and the rest are only counted.
+table Group     | title: Str {
+  overdue       | "Overdue"
+  maybe_overdue | "Maybe overdue"
+  due           | "Due"
+  check         | "Check"
+  done          | "done"
+  not_yours     | "not yours"
+  other_days    | "on other days"
+}
 
 // The text may have been annotated already.
 pub fn entries(name: Str, annotated: [u8], conventions: Conventions) -> List<Entry> {
@@ -33,4 +50,31 @@ fn bare_task_entries(name: Str, listed: [listing.Entry], checklist: Checklist) -
   }
 
   bare
+}
+
+fn Entry.task(self) -> Status? {
+  match self {
+    :phrase(_, task) => task
+    :bare_task(_, task) => task
+  }
+}
+
+fn Query.wants(self, task: Status?) -> Bool {
+  @who.is_empty() or (task is some(status) and @who.any(name => status.owners.has(name)))
+}
+
+fn Entry.group(self, query: Query) -> Group {
+  task = @task()
+  if task is some(status) and status.is_done { return :done }
+  if not query.wants(task) { return :not_yours }
+  :phrase(phrase, _) = self else return :check
+  :dated(readings, role) = phrase.resolution else return :check
+  if task is not none {
+    has_wrong_weekday = readings.any(reading => not reading.clashes.is_empty())
+    if role == :starting_point or has_wrong_weekday { return :check }
+    if readings.all(reading => reading.days.last < query.window.first) { return :overdue }
+    if readings.any(reading => reading.days.last < query.window.first) { return :maybe_overdue }
+  }
+
+  if readings.any(reading => reading.days.overlaps(query.window)) { :due } else { :other_days }
 }

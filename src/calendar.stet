@@ -69,6 +69,8 @@ pub fn Span.size(self) -> Int { @last - @first + 1 }
 
 pub fn Span.has(self, day: Int) -> Bool { @first <= day <= @last }
 
+pub fn Span.overlaps(self, other: Span) -> Bool { @first <= other.last and other.first <= @last }
+
 // Weekdays
 
 // 1 January 1970 was a Thursday.
