@@ -15,7 +15,6 @@ pub data Query {
   who: List<Text>,  // Each is an `owner_key`. With none, everything is wanted.
 }
 
-// The entries of the first four are shown, and the rest are only counted.
 table Group     | title: Str {
   overdue       | "Overdue"
   maybe_overdue | "Maybe overdue"
@@ -25,6 +24,9 @@ table Group     | title: Str {
   not_yours     | "not yours"
   other_days    | "on other days"
 }
+
+const shown_groups: [Group; 4] = [:overdue, :maybe_overdue, :due, :check]
+const counted_groups: [Group; 3] = [:done, :not_yours, :other_days]
 
 // The text may have been annotated already.
 pub fn entries(name: Str, annotated: [u8], conventions: Conventions) -> List<Entry> {
@@ -77,4 +79,25 @@ fn Entry.group(self, query: Query) -> Group {
   }
 
   if readings.any(reading => reading.days.overlaps(query.window)) { :due } else { :other_days }
+}
+
+pub fn report(all: [Entry], query: Query) -> Text {
+  sections =
+    shown_groups.map(group => section(group, all.filter(entry => entry.group(query) == group)))
+  counts =
+    counted_groups.map(group => "{all.count(entry => entry.group(query) == group)} {group.title}")
+  "{sections.join("")}Not shown: {counts.join(", ")}.\n"
+}
+
+fn section(group: Group, members: [Entry]) -> Text {
+  if members.is_empty() { return "" }
+  var phrases = List<listing.Entry>(), bare_tasks = ""
+  for entry in members {
+    match entry {
+      :phrase(phrase, _) => phrases.push(phrase)
+      :bare_task(source, _) => bare_tasks.add("? ! no date found\n    {source}\n")
+    }
+  }
+
+  "{group.title}:\n{listing.report(phrases)}{bare_tasks}\n"
 }

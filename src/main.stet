@@ -1,8 +1,12 @@
 // The command line. This is the only module that reads or prints anything.
 import cli
 import io
+import time
+import ./agenda { Query }
 import ./annotate { annotate }
 import ./brackets
+import ./calendar { Span }
+import ./checklists
 import ./conventions { Conventions }
 import ./listing
 
@@ -12,9 +16,32 @@ type Command =
   | annotate(file: cli.FileOrDash?, Conventions)
   // list every phrase in date order, with ? before doubtful ones
   | list(files: List<cli.FileOrDash>, Conventions)
+  // show what's overdue, what's due and what has to be checked
+  | due(files: List<cli.FileOrDash>, DueOptions, Conventions)
   | strip(file: cli.FileOrDash?)  // print the notes without the added brackets
 
 Command is cli.Cli
+
+data DueOptions {
+  on: time.Date,      // the first day of the window, as YYYY-MM-DD
+  until: time.Date?,  // its last day; without this, seven days after --on
+  who: List<Text>,    // show only the tasks of this owner
+} where (until else on) >= on, "--until is before --on"
+
+DueOptions is cli.Cli {
+  on as "--on DATE", until as "--until DATE", who as "--who NAME"
+}
+
+// No phrase means a later day, so a window that would run past this one can stop there.
+const last_date = time.Date { year: 9999, month: 12, day: 31 }
+
+fn DueOptions.query(self) -> Query {
+  until = @until else @on.plus_days(7) else last_date
+  Query {
+    window: Span { first: @on.day_number(), last: until.day_number() },
+    who: @who.map(name => checklists.owner_key(name)),
+  }
+}
 
 fn read(file: cli.FileOrDash?) -> List<u8> {
   reader = io.reader_or_stdin(file?.path())
@@ -46,12 +73,25 @@ fn list(files: [cli.FileOrDash], conventions: Conventions) -> List<u8> {
   listing.report(entries).into_bytes()
 }
 
+fn due(files: [cli.FileOrDash], query: Query, conventions: Conventions) -> List<u8> {
+  var entries = List<agenda.Entry>()
+  if files.is_empty() { entries = agenda.entries("-", read(none), conventions) }
+  for file in files {
+    entries.append(agenda.entries(file.text(), read(file), conventions))
+  }
+
+  agenda.report(entries, query).into_bytes()
+}
+
 fn run(command: Command) -> List<u8> {
   claim if succeeds {
     match command {
       :annotate(_, conventions) => last read returned text and result == annotate(text, conventions)
       :list(_, conventions) => any list(_, used) returned report {
         used == conventions and result == report
+      }
+      :due(_, options, conventions) => any due(_, query, used) returned report {
+        query == options.query() and used == conventions and result == report
       }
       :strip(_) => last read returned text and result == brackets.without_brackets(text)
     }
@@ -69,6 +109,7 @@ fn run(command: Command) -> List<u8> {
       annotate(text, conventions)
     }
     :list(files, conventions) => list(files, conventions)
+    :due(files, options, conventions) => due(files, options.query(), conventions)
     :strip(file) => brackets.remove(read(file))
   }
 }

@@ -73,3 +73,249 @@ test "a missing file or a wrong command exits with 2" with scenarios {
     expect run_command("resolve").exit_code == 2
   })
 }
+
+test "due shows its groups in order, and counts the rest" with scenarios {
+  notes = """
+    # Sync, 6 January 2027
+    The demo was yesterday. The board meets on 18 January.
+    - [ ] @ann send the draft by Friday
+    - [ ] @bob call Acme next Friday
+    - [x] @cy book the room tomorrow
+    - [ ] @cy renew the domain next week
+    - [ ] @bob draft it two weeks before the launch
+    - [ ] @ann sign a week from next Tuesday
+    Cy will pay by Friday.
+
+    """
+  stdout = """
+    Overdue:
+      Fri 2027-01-08
+        notes.md:3: [ ] @ann send the draft by «Friday»
+
+    Maybe overdue:
+    ? Fri 2027-01-08 or Fri 2027-01-15
+        notes.md:4: [ ] @bob call Acme «next Friday»
+
+    Due:
+      Mon 2027-01-11 to Sun 2027-01-17
+        notes.md:6: [ ] @cy renew the domain «next week»
+      Mon 2027-01-18
+        notes.md:2: The board meets on «18 January».
+
+    Check:
+    ? ! no date found
+        notes.md:7: [ ] @bob draft it two weeks before the launch
+
+    Not shown: 1 done, 0 not yours, 3 on other days.
+
+    """
+  with_files([("notes.md", notes)], () => {
+    expect run_command("due --on 2027-01-11 notes.md") == CommandResult { stdout }
+  })
+}
+
+test "due's window includes both of its ends" with scenarios {
+  notes = """
+    # 2027-01-06
+    - [ ] reply within 3 days
+    - [ ] pay within 4 days
+    - [ ] file by 14 January
+    - [ ] sign by 15 January
+    - [ ] hire this quarter
+    Bob will call next Friday.
+
+    """
+  stdout = """
+    Overdue:
+      Wed 2027-01-06 to Sat 2027-01-09
+        -:2: [ ] reply «within 3 days»
+
+    Due:
+      Fri 2027-01-01 to Wed 2027-03-31
+        -:6: [ ] hire «this quarter»
+      Wed 2027-01-06 to Sun 2027-01-10
+        -:3: [ ] pay «within 4 days»
+      Thu 2027-01-14
+        -:4: [ ] file by «14 January»
+
+    Not shown: 0 done, 0 not yours, 2 on other days.
+
+    """
+  with_files([], () => {
+    expect run_command("due --on 2027-01-10 --until 2027-01-14", input: notes)
+      == CommandResult { stdout }
+  })
+}
+
+test "due follows nested tasks, and finds none in a code block" with scenarios {
+  notes = """
+    # 2027-01-06
+    + [X] ship the beta
+      - [ ] tell support by Friday
+    1. [ ] plan   the offsite
+       * [ ] book the venue
+
+    \t\t- pay the deposit by Friday
+       * [x] pick a town tomorrow
+    Ann will call by Friday.
+    ```
+    - [ ] a sample task, due tomorrow
+    ```
+
+    """
+  stdout = """
+    Overdue:
+      Fri 2027-01-08
+        -:7: pay the deposit by «Friday»
+
+    Check:
+    ? ! no date found
+        -:4: [ ] plan the offsite
+
+    Not shown: 3 done, 0 not yours, 2 on other days.
+
+    """
+  with_files([], () => {
+    expect run_command("due --on 2027-01-11", input: notes) == CommandResult { stdout }
+  })
+}
+
+test "due --who shows just those owners' tasks" with scenarios {
+  notes = """
+    # 2027-01-06
+    - [ ] @Ann, @bob: send the pack by Friday
+      - [ ] print it tomorrow
+      - [ ] @bob check it tomorrow
+    - [ ] @anna pay by Monday
+    - [ ] mail help@ann by Monday
+    - [ ] sign by Tuesday, says @cy.
+    - [x] @bob book it today
+    The board meets on Monday with @ann.
+
+    """
+  stdout = """
+    Overdue:
+      Thu 2027-01-07
+        -:3: [ ] print it «tomorrow»
+
+    Due:
+      Fri 2027-01-08
+        -:2: [ ] @Ann, @bob: send the pack by «Friday»
+      Tue 2027-01-12
+        -:7: [ ] sign by «Tuesday», says @cy.
+
+    Not shown: 1 done, 4 not yours, 0 on other days.
+
+    """
+  with_files([], () => {
+    expect run_command("due --on 2027-01-08 --who ann --who @CY", input: notes)
+      == CommandResult { stdout }
+  })
+}
+
+test "due asks me to check what it can't date" with scenarios {
+  notes = """
+    # 2027-01-06
+    - [ ] tidy the wiki
+    - [ ] pay by 30 February
+    - [ ] sign by Thursday the 15th
+    - [ ] file 48 hours before next Tuesday
+    We will meet on Thursday 15 January.
+    We will meet on Thursday 22 January.
+    We will close on 31 April.
+    - [x] pack by 30 February
+
+    """
+  stdout = """
+    Due:
+    ? Fri 2027-01-22 (! not a Thursday)
+        -:7: We will meet on «Thursday 22 January».
+
+    Check:
+    ? Tue 2027-01-12 (! starting point only)
+        -:5: [ ] file 48 hours before «next Tuesday»
+    ? Fri 2027-01-15 (! not a Thursday)
+        -:4: [ ] sign by «Thursday the 15th»
+    ? ! no such date
+        -:3: [ ] pay by «30 February»
+    ? ! no such date
+        -:8: We will close on «31 April».
+    ? ! no date found
+        -:2: [ ] tidy the wiki
+
+    Not shown: 1 done, 0 not yours, 1 on other days.
+
+    """
+  with_files([], () => {
+    expect run_command("due --on 2027-01-20", input: notes) == CommandResult { stdout }
+  })
+}
+
+test "due takes several files, annotated or not, and conventions" with scenarios {
+  b = """
+    # 2027-01-06
+    - [ ] call Acme next Friday [= Fri 2027-01-08 or Fri 2027-01-15]
+    - [ ] order chairs
+
+    """
+  a = """
+    # 2026-12-30
+    - [ ] order desks
+    - [ ] call Zenith next Friday
+
+    """
+  stdout = """
+    Overdue:
+      Fri 2027-01-08
+        a.md:3: [ ] call Zenith «next Friday»
+
+    Due:
+      Fri 2027-01-15
+        b.md:2: [ ] call Acme «next Friday»
+
+    Check:
+    ? ! no date found
+        b.md:3: [ ] order chairs
+    ? ! no date found
+        a.md:2: [ ] order desks
+
+    Not shown: 0 done, 0 not yours, 0 on other days.
+
+    """
+  with_files([("b.md", b), ("a.md", a)], () => {
+    expect run_command("due --on 2027-01-11 --next calendar b.md a.md") == CommandResult { stdout }
+  })
+}
+
+// What a command that has to be refused says, when it's given a task.
+fn refusal(command: Str) -> Text {
+  refused = run_command(command, input: "# 2027-01-06\n- [ ] pay by Friday\n")
+  expect refused.exit_code == 2 and refused.stdout == "" and refused.stderr.count("\n") == 1
+  refused.stderr
+}
+
+test "due refuses a missing, bad or backward window, and names the option" with scenarios {
+  with_files([], () => {
+    expect refusal("due").contains("--on")
+    expect refusal("due --until 2027-01-11").contains("--on")
+    expect refusal("due --on 2027-01-11 --until 2027-01-10").contains("--until")
+    for date in ["2027-02-30", "2027-1-11", "11/01/2027", "today", "2027-01-11T09:00", ""] {
+      expect refusal("due --on={date}").contains("--on")
+      expect refusal("due --on 2027-01-11 --until={date}").contains("--until")
+    }
+
+    expect refusal("due --on 2027-01-11 - x") == refusal("list - x")
+  })
+}
+
+test "due always ends with its counts, even at the ends of the calendar" with scenarios {
+  with_files([], () => {
+    for window in ["0000-01-01", "9999-12-31", "2027-01-11 --until 2027-01-11"] {
+      expect run_command("due --on {window}", input: "")
+        == CommandResult { stdout: "Not shown: 0 done, 0 not yours, 0 on other days.\n" }
+    }
+
+    expect run_command("due --on 9999-12-28", input: "Pay by 9999-12-31.").stdout
+      .starts_with("Due:")
+  })
+}
