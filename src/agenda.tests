@@ -91,3 +91,80 @@ test "being done counts before the owner does, and the owner before the date" {
   expect groups("- @ann {words}", query) == if words == "pay" { [] } else { [:not_yours] }
   expect groups("- [ ] @bob @Cy {words}", query) == groups("- [ ] {words}", january(20, 20))
 }
+
+table Lead | text: Str {
+  remark   | "- @ann"
+  mine     | "- [ ] @ann"
+  theirs   | "* [ ] @bob"
+  ticked   | "1. [x] @ann"
+}
+
+// The readings are days of January, for a note of the 6th.
+table Words    | text: Str                      | readings: List<(Int, Int)> | is_suspect: Bool {
+  bare         | "pay"                          | []                         | false
+  impossible   | "pay by 30 February"           | []                         | false
+  day          | "pay by Friday"                | [(8, 8)]                   | false
+  range        | "pay next week"                | [(11, 17)]                 | false
+  two_days     | "pay next Friday"              | [(8, 8), (15, 15)]         | false
+  two_ranges   | "pay next weekend"             | [(9, 10), (16, 17)]        | false
+  wrong_day    | "pay by Thursday the 15th"     | [(15, 15)]                 | true
+  counted_from | "pay 2 hours before 8 January" | [(8, 8)]                   | true
+}
+
+data Item { lead: Lead, words: Words }
+
+type Items = List<Item> where it.size <= 12
+type On = Int where 6 <= it <= 19
+type ExtraDays = Int where 0 <= it <= 8
+
+// The ticket's seven rules, day by day.
+fn Item.title(self, on: Int, until: Int, is_for_ann: Bool) -> Str {
+  readings =
+    @words.readings.map(((first, last)) => List.filled_by(last - first + 1, i => first + i))
+  late = readings.count(days => days.all(day => day < on))
+  is_task = @lead != :remark
+  if @lead == :ticked { return "done" }
+  if is_for_ann and @lead != :mine { return "not yours" }
+  if readings.is_empty() or (is_task and @words.is_suspect) { return "Check" }
+  if is_task and late == readings.size { return "Overdue" }
+  if is_task and late > 0 { return "Maybe overdue" }
+  if readings.any(days => days.any(day => on <= day <= until)) { "Due" } else { "on other days" }
+}
+
+test "the report is what list prints and then the bare tasks, dealt out by the rules" (
+  items: Items,
+  on: On,
+  extra_days: ExtraDays,
+  is_for_ann: Bool,
+) {
+  text = "# 2027-01-06\n" + items.map(item => "{item.lead.text} {item.words.text}\n").join("")
+  listed = listing.report(listing.entries("notes", text, Conventions {}))
+  var printed = List<(Item, Text)>()
+  for pair in listed.lines().chunks(2) {
+    line = pair[1].split(':').list()[1].to_int() else panic("a source has a line number")
+    printed.push((items[line - 2], "{pair[0]}\n{pair[1]}\n"))
+  }
+
+  for at, item in items {
+    if item.words != :bare or item.lead == :remark { continue }
+    box = item.lead.text[item.lead.text.find_or_end('[')..]
+    printed.push((item, "? ! no date found\n    notes:{at + 2}: {box} pay\n"))
+  }
+
+  var dealt = Map<Text, List<Text>>(), expected = ""
+  for (item, lines) in printed {
+    dealt.get_or_insert(item.title(on, on + extra_days, is_for_ann), []).push(lines)
+  }
+
+  for title in ["Overdue", "Maybe overdue", "Due", "Check"] {
+    if dealt.get(title) is some(members) { expected.add("{title}:\n{members.join("")}\n") }
+  }
+
+  counts =
+    ["done", "not yours", "on other days"].map(title => "{dealt.get(title)?.size else 0} {title}")
+  expected.add("Not shown: {counts.join(", ")}.\n")
+
+  query = january(on, on + extra_days, if is_for_ann { ["ann"] } else { [] })
+  expect report(entries("notes", text, Conventions {}), query) == expected
+  expect report(entries("notes", annotate(text, Conventions {}), Conventions {}), query) == expected
+}
