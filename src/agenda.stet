@@ -4,7 +4,10 @@ import ./calendar { Span }
 import ./checklists { Checklist, Status }
 import ./conventions { Conventions }
 import ./listing
+import ./meaning { Reading }
 import ./notes
+
+part agenda_rules
 
 pub type Entry =
   | phrase(listing.Entry, Status?)   // It has the status of its task, if it's in one.
@@ -66,6 +69,36 @@ fn Query.wants(self, task: Status?) -> Bool {
 }
 
 fn Entry.group(self, query: Query) -> Group {
+  claim (result == :done) == @is_done()
+  claim (result == :not_yours) == (not @is_done() and not @is_for(query.who))
+  claim (result == :check) == (not @is_done() and @is_for(query.who) and @needs_checking())
+
+  // Nothing is overdue unless it's open, and late on every reading.
+  claim if result == :overdue {
+    @is_open_task()
+      and @readings().size > 0
+      and every reading in @readings() { is_late(reading, query) }
+  }
+
+  // No open task of mine is hidden if any reading is late or in the window.
+  claim if @is_open_task() and @is_for(query.who) and not shown_groups.has(result) {
+    @readings().size > 0 and every reading in @readings() { reading.days.first > query.window.last }
+  }
+
+  // The rest go by their dates.
+  spec may_be_late = @is_open_task() and any reading in @readings() { is_late(reading, query) }
+  claim if result is not :done | :not_yours | :check {
+    (result is :overdue | :maybe_overdue) == may_be_late
+  }
+
+  claim if result == :maybe_overdue {
+    any reading in @readings() { not is_late(reading, query) }
+  }
+
+  claim if result is :due | :other_days {
+    (result == :due) == any reading in @readings() { is_in_window(reading, query) }
+  }
+
   task = @task()
   if task is some(status) and status.is_done { return :done }
   if not query.wants(task) { return :not_yours }

@@ -5,7 +5,7 @@ import time
 import ./agenda { Query }
 import ./annotate { annotate }
 import ./brackets
-import ./calendar { Span }
+import ./calendar { Day, Span }
 import ./checklists
 import ./conventions { Conventions }
 import ./listing
@@ -36,6 +36,12 @@ DueOptions is cli.Cli {
 const last_date = time.Date { year: 9999, month: 12, day: 31 }
 
 fn DueOptions.query(self) -> Query {
+  spec on = @on.day_number()
+  claim result.window.first == on
+  claim every day: Day {
+    result.window.has(day) == (on <= day <= (@until?.day_number() else (on + 7)))
+  }
+
   until = @until else @on.plus_days(7) else last_date
   Query {
     window: Span { first: @on.day_number(), last: until.day_number() },
@@ -74,6 +80,21 @@ fn list(files: [cli.FileOrDash], conventions: Conventions) -> List<u8> {
 }
 
 fn due(files: [cli.FileOrDash], query: Query, conventions: Conventions) -> List<u8> {
+  // Every file is read once, under the user's conventions, and all its entries are reported.
+  claim before agenda.entries(_, text, used) {
+    used == conventions and last read returned contents and contents == text
+  }
+
+  claim before read(file) { file == files.get(agenda.entries.calls.size) }
+  claim if succeeds { agenda.entries.calls.size == max(files.size, 1) }
+  claim before agenda.report(all, asked) {
+    asked == query and identical(all, agenda.entries.calls.flat_map(call => call.result else []))
+  }
+
+  claim if succeeds {
+    last agenda.report returned report and result == report.bytes
+  }
+
   var entries = List<agenda.Entry>()
   if files.is_empty() { entries = agenda.entries("-", read(none), conventions) }
   for file in files {
