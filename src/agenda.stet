@@ -1,7 +1,7 @@
 // The third output: what's overdue, what's due, and what has to be checked by hand.
 import ./brackets
 import ./calendar { Span }
-import ./checklists { Checklist, Status }
+import ./checklists { Checklist, Status, Task }
 import ./conventions { Conventions }
 import ./listing
 import ./meaning { Reading }
@@ -33,6 +33,12 @@ const counted_groups: [Group; 3] = [:done, :not_yours, :other_days]
 
 // The text may have been annotated already.
 pub fn entries(name: Str, annotated: [u8], conventions: Conventions) -> List<Entry> {
+  // The phrases are list's own entries. No query is passed in, so --on can't change them.
+  spec of_list = listing.entries(name, annotated, conventions)
+  spec plain = brackets.remove(annotated)
+  spec found = checklists.find(plain, notes.scan(plain, conventions).note_starts)
+  claim identical(result, phrase_entries(of_list, found) + bare_task_entries(name, of_list, found))
+
   text = brackets.remove(annotated)
   scan = notes.scan(text, conventions)
   listed = listing.entries_of(name, text, scan.findings)
@@ -41,20 +47,31 @@ pub fn entries(name: Str, annotated: [u8], conventions: Conventions) -> List<Ent
 }
 
 fn phrase_entries(listed: [listing.Entry], checklist: Checklist) -> List<Entry> {
+  claim result.size == listed.size
+  claim every at, phrase in listed { result[at].is_of(phrase, checklist) }
+
   listed.map(phrase => {
     Entry.phrase(phrase, checklist.task_at(phrase.line).map(index => checklist.tasks[index].status))
   })
 }
 
 fn bare_task_entries(name: Str, listed: [listing.Entry], checklist: Checklist) -> List<Entry> {
+  // Each task that no phrase stands for has one entry, in the order of the text.
+  spec indexes =
+    range_list(0, checklist.tasks.size).filter(index => is_bare(index, listed, checklist))
+  claim identical(result, indexes.map(index => bare_task_entry(name, checklist.tasks[index])))
+
   with_phrases = Set.of(listed.filter_map(phrase => checklist.task_at(phrase.line)))
   var bare = List<Entry>()
   for index, task in checklist.tasks {
-    if with_phrases.has(index) { continue }
-    bare.push(:bare_task(listing.source(name, task.line, task.text), task.status))
+    if not with_phrases.has(index) { bare.push(bare_task_entry(name, task)) }
   }
 
   bare
+}
+
+fn bare_task_entry(name: Str, task: Task) -> Entry {
+  :bare_task(listing.source(name, task.line, task.text), task.status)
 }
 
 fn Entry.task(self) -> Status? {
@@ -115,6 +132,16 @@ fn Entry.group(self, query: Query) -> Group {
 }
 
 pub fn report(all: [Entry], query: Query) -> Text {
+  // Each entry is shown or counted with its own group, and with no other.
+  claim result
+    == section(:overdue, in_group(all, :overdue, query))
+      + section(:maybe_overdue, in_group(all, :maybe_overdue, query))
+      + section(:due, in_group(all, :due, query))
+      + section(:check, in_group(all, :check, query))
+      + "Not shown: {in_group(all, :done, query).size} done, "
+      + "{in_group(all, :not_yours, query).size} not yours, "
+      + "{in_group(all, :other_days, query).size} on other days.\n"
+
   sections =
     shown_groups.map(group => section(group, all.filter(entry => entry.group(query) == group)))
   counts =
@@ -123,6 +150,16 @@ pub fn report(all: [Entry], query: Query) -> Text {
 }
 
 fn section(group: Group, members: [Entry]) -> Text {
+  claim result.is_empty() == members.is_empty()
+  claim if not members.is_empty() {
+    result
+      == group.title
+        + ":\n"
+        + listing.report(phrases_among(members))
+        + members.flat_map(bare_task_lines)
+        + "\n"
+  }
+
   if members.is_empty() { return "" }
   var phrases = List<listing.Entry>(), bare_tasks = ""
   for entry in members {

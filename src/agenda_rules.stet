@@ -1,4 +1,4 @@
-// The terms in which agenda.stet claims where each entry goes. None of this is built.
+// The terms in which agenda.stet claims that no entry is lost, and where each goes.
 part of agenda
 
 spec fn Entry.is_done(self) -> Bool {
@@ -31,4 +31,31 @@ spec fn is_late(reading: Reading, query: Query) -> Bool { reading.days.last < qu
 
 spec fn is_in_window(reading: Reading, query: Query) -> Bool {
   max(reading.days.first, query.window.first) <= min(reading.days.last, query.window.last)
+}
+
+// Whether this is the entry of a phrase, with the status of the task that its line is in.
+spec fn Entry.is_of(self, listed: listing.Entry, checklist: Checklist) -> Bool {
+  :phrase(phrase, status) = self else return false
+  phrase == listed and match checklist.innermost.get(listed.line - 1) {
+    some(some(index)) => identical(status, checklist.tasks.get(index)?.status)
+    else => status is none
+  }
+}
+
+spec fn is_bare(index: Int, listed: [listing.Entry], checklist: Checklist) -> Bool {
+  not any phrase in listed {
+    checklist.innermost.get(phrase.line - 1) is some(some(own)) and own == index
+  }
+}
+
+spec fn in_group(all: [Entry], group: Group, query: Query) -> [Entry] {
+  all.filter(entry => entry.group(query) == group)
+}
+
+spec fn phrases_among(all: [Entry]) -> [listing.Entry] {
+  all.filter_map(entry => if entry is :phrase(phrase, _) { phrase } else { none })
+}
+
+spec fn bare_task_lines(entry: Entry) -> [u8] {
+  if entry is :bare_task(source, _) { "? ! no date found\n    " + source + "\n" } else { "" }
 }
