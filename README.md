@@ -35,7 +35,65 @@ Friday", get no warning. [PHRASES.md](PHRASES.md#starting-points) has the exact 
     datephrases annotate notes.md | datephrases strip | cmp - notes.md
 
 Each command reads standard input if it has no file, and none changes a file. The exit code is 0
-even if phrases are doubtful, 2 for a wrong option or an unreadable file, and 3 if output was lost.
+even if phrases are doubtful or overdue, 2 for a wrong option or an unreadable file, and 3 if output
+was lost.
+
+## What's due
+    datephrases due --on DATE [--until DATE] [--who NAME] [FILES...]
+
+This shows what to chase. Dates are YYYY-MM-DD. The window runs from `--on` to `--until`, both
+included, and `--until` defaults to seven days after `--on`. Given this notes.md:
+
+    # Sync, 6 January 2027
+    - [ ] @ann send the draft by Friday
+    - [x] @cy book the room tomorrow
+    - [ ] @bob draft it two weeks before the launch
+    The board meets on 18 January. Cy will pay by Friday.
+
+`datephrases due --on 2027-01-11 notes.md` prints:
+
+    Overdue:
+      Fri 2027-01-08
+        notes.md:2: [ ] @ann send the draft by «Friday»
+
+    Due:
+      Mon 2027-01-18
+        notes.md:5: The board meets on «18 January».
+
+    Check:
+    ? ! no date found
+        notes.md:4: [ ] @bob draft it two weeks before the launch
+
+    Not shown: 1 done, 0 not yours, 1 on other days.
+
+**A promise outside any task is never overdue,** since you can't tick it off. So Cy's payment is only
+counted as "on other days".
+
+**Tasks.** A task's first line has any indentation, then `-`, `*`, `+` or a number and a full stop, a
+space, and `[ ]` (open) or `[x]` or `[X]` (done). None begins in a code block. A task takes in the
+following lines that are blank or indented further, stopping at any that [begins a note](#headings).
+A tab counts as four spaces. Tasks nest, and one inside a done task is done. A phrase belongs to the
+innermost task in which it starts.
+
+Put a word such as "by" before a task's date if that has a year. A line that starts with such a
+date, even `- [ ] 15 March 2027`, can begin a note, and its date is then the note's and not the task's.
+
+**Owners.** A task's owners are the words on its first line that start with `@` after a space, less
+any punctuation at their ends. A task with none takes those of the task it's in. `--who` can be
+repeated, ignores case, and may have the `@`.
+
+**Entries.** Each phrase that `list` prints is an entry, and so is each task with no phrase of its
+own. Each goes by the first rule that fits:
+
+1. Its task is done: counted as "done".
+2. `--who` is given, and it has no task with such an owner: counted as "not yours".
+3. It has no date, or it's in a task and is a starting point or has a wrong weekday: under `Check:`.
+4. It's in a task, and every reading ends before `--on`: under `Overdue:`.
+5. It's in a task, and some reading does: under `Maybe overdue:`.
+6. Some reading has a day in the window: under `Due:`. Days between two readings don't count.
+7. Otherwise: counted as "on other days".
+
+Each group is in `list`'s order, and tasks with no phrase come last. Empty groups are left out.
 
 ## Headings
 A file can hold many notes. One begins at each of these lines, whose date has to have a year:
@@ -74,7 +132,7 @@ above, they get "the note has no date". A remark that looks like a heading, such
 missed one, put `# ` before it.
 
 ## Conventions
-Give these to `annotate` or `list`. Repeat an option to allow several readings, as in
+Give these to `annotate`, `list` or `due`. Repeat an option to allow several readings, as in
 `--year-start january --year-start april`.
 
 | Option | Values | Default | What it decides |
@@ -131,6 +189,12 @@ In short, reading the English is tested, and most of what follows from it is pro
   order of its earliest reading. It has `?` just when it has no date, several readings or a
   contradiction, or is a starting point. The quotation, the file's name and the order of ties are
   only tested.
+- **What's due.** Each of `list`'s entries, and each task that was found and has no phrase, is shown
+  once or counted once, by the seven rules above. A phrase has the two lines that `list` gives it,
+  whatever `--on` is. Nothing is under `Overdue:` unless its task was read as open and every reading
+  is late, and no entry of such a task of yours is hidden if any reading is late or in the window.
+  Finding the tasks, the lines that each takes in, whether it's done and whose it is are only
+  tested. So are matching a name's spelling, and getting the same report from annotated notes.
 
 A finding is a phrase that the parser found, with its readings. Each phrase that's found in a run of
 lines becomes a finding with the same extent, unless it's a heading's own date, and no two findings
@@ -141,8 +205,9 @@ tested.
 the week, month or year that a name takes from the rest of its range or list; reading the options;
 and writing a date as YYYY-MM-DD. Each example that PHRASES.md's tables give a meaning for is tried,
 and so are its forms inside each other. The main nested forms are compared with an independent
-day-by-day model, on generated notes, and headings with a model of the rules above, on generated
-mixes. English has more ways to give a date than PHRASES.md has, so the list can miss a promise.
+day-by-day model, on generated notes, and headings, tasks and `due` with models of the rules above,
+on generated mixes. English has more ways to give a date than PHRASES.md has, so the list can miss a
+promise. If a task has one date that's read and another that isn't, `due` goes by the one that's read.
 
 **Checked at run time:** no label can close its own bracket, and the brackets are in the order of
 the text.
