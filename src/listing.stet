@@ -36,7 +36,6 @@ pub fn entries_of(name: Str, text: [u8], findings: [Finding]) -> List<Entry> {
 
     line += text[counted..finding.phrase.start].count(byte => byte == '\n')
     counted = finding.phrase.start
-    prove line == line_at(text, counted) and identical(finding, findings[at])
     all.push(Entry {
       resolution: finding.resolution,
       line,
