@@ -75,8 +75,8 @@ following lines that are blank or indented further, stopping at any that [begins
 A tab counts as four spaces. Tasks nest, and one inside a done task is done. A phrase belongs to the
 innermost task in which it starts.
 
-Put a word such as "by" before a task's date if that has a year. A line that starts with such a
-date, even `- [ ] 15 March 2027`, can begin a note, and its date is then the note's and not the task's.
+A task that starts with a calendar date, such as `- [ ] 15 March 2027`, can be taken for a heading.
+The date is then the note's, and not the task's. To prevent that, put a word such as "by" before it.
 
 **Owners.** A task's owners are the words on its first line that start with `@` after a space, less
 any punctuation at their ends. A task with none takes those of the task it's in. `--who` can be
