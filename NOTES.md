@@ -1,10 +1,11 @@
 # Notes
 
 ## Open questions about the spec
-- Should a task that's only a full date, such as `- [ ] 15 March 2027`, begin a note? It always has,
-  and so has `- [ ] 2027-03-15 Launch` wherever a date and a title do, so by rule 8 they still do.
-  `list` leaves out a heading's date, so `due` shows such a task under `Check:` with "no date found".
-  It ends the tasks above it, and the phrases below it are counted from its date.
+- Should `--brief` drop the bracket of a full date that's doubtful? The ticket makes no exception,
+  but rules 4, 5 and 7 outrank it. So "3/4/2027" keeps its two readings, and "Thursday 15 January
+  2027", "30 February 2027" and "48 hours before 15 March 2027" keep their warnings.
+- Should a dated task still let a line below it begin a note? Under a `#` heading, `2027-01-13 Sync`
+  isn't a heading, but it was one below `- [ ] 15 March 2027`. By rule 8 it still is.
 
 ## Rules that must always hold
 1. Removing the added brackets gives me back my notes, byte for byte, whatever they hold.
@@ -16,13 +17,16 @@
 6. The list has every phrase once, in date order, and every doubtful one is marked.
 7. A date that's only a starting point, by the rule in PHRASES.md, is never shown as certain, in
    any output.
-8. Every line that began a note still does, with three exceptions: a `#` straight before a digit
-   isn't a heading's mark, no line in a code block begins a note, and "due" leads into a date below.
+8. Every line that began a note still does, with four exceptions: a `#` straight before a digit
+   isn't a heading's mark, no line in a code block begins a note, "due" leads into a date below, and
+   no task's first line begins a note.
 9. In `due`, every entry is either shown once or counted once, so no open task is lost.
 10. Nothing is under `Overdue:` unless it's open and late on every reading that my conventions
     allow, and no open task of mine is hidden if any reading is late or in the window.
 11. `--on` never changes what a phrase means: each has the label and mark that `list` gives it,
     whether or not my notes are annotated.
+12. Each bracket that `--brief` prints has the same label, in the same place, as without it, and the
+    rest of the text is the same.
 
 ## Other rules that a user would notice
 - The list has every date phrase, including those in the past, since words alone can't tell a
@@ -31,6 +35,9 @@
   own, `annotate` adds an empty bracket before the `=`, so that `strip` leaves theirs alone. So
   annotating twice needs stripping twice, and gives a warning. `strip` on notes that were never
   annotated removes anything of that shape.
+- For `--brief`, a full date is still one with a time or "next" beside its weekday, or with "EOD"
+  after it, and so is "March 2027, on the 15th". "EOD 15 March 2027" and "the 15th day of March 2027"
+  are built around another phrase, and keep their brackets.
 - A convention under which a phrase has no date is passed over if another gives one: 13/4 is in April.
 - "Last Friday the 18th" is looked for behind the note, and "next" ahead, whatever `--direction` says.
 - A short weekday's full stop doesn't end a sentence if a date follows, so in "Ship Fri. March 15 is
@@ -74,6 +81,8 @@
   at most 16 words or marks on each side of a phrase.
 - A task is indented by spaces and tabs, and has exactly one space before its box. Anything may
   follow the box. So `> - [ ]` and `1) [ ]` begin no task, and a line between indented backticks can.
+- A task's first line doesn't begin a note even if it's underlined, and never stops another line
+  from beginning one: below `- [ ] 15 March 2027`, a dated `##` line ends the `##` note above it.
 - A task with no phrase has all of its first line quoted, however long that is.
 - A phrase in a task goes under `Check:` if any one of its readings has a wrong weekday.
 - Any white space, such as a tab, will do before an owner's `@`. Punctuation and symbols are dropped
