@@ -27,9 +27,22 @@ pub type Above = gap | text | lead_in
 // The lines that come after a line, which begin `offset` bytes into their file.
 pub data Below { text: [u8], offset: Int }
 
-// The styles of the latest headings. The basic forms are those of README.md's first list, and the
-// others never stop them: under "Project log, 4 January 2027", each dated ## line is still a note.
-pub type Outline { current: Style? = none, latest_basic: Style? = none, code: CodeBlocks }
+// The basic forms are those of README.md's first list, and the others never stop them: under
+// "Project log, 4 January 2027", each dated ## line is still a note. A loosely dated line stops
+// none.
+type Kind = basic | other | loosely_dated
+
+data Match { heading: Heading, kind: Kind }
+
+// The styles of the latest headings, which decide whether a line below them is one.
+data Styles { current: Style? = none, latest_basic: Style? = none }
+
+fn Styles.add(edit self, found: Match) {
+  if found.kind != :loosely_dated { @current = found.heading.style }
+  if found.kind == :basic { @latest_basic = found.heading.style }
+}
+
+pub type Outline { styles: Styles = Styles {}, code: CodeBlocks }
 
 pub fn Outline.new(text: [u8]) -> Outline { Outline { code: code_blocks.find(text) } }
 
@@ -39,13 +52,31 @@ pub fn Outline.read(edit self, line: [Token], above: Above, below: Below) -> Hea
 
   if @code.has((try line.first()).start) { return none }
   dates = calendar_dates(line, is_strict: true)
-  regardless = basic(line, dates, above, @latest_basic)
-  if regardless is some(heading) { @latest_basic = heading.style }
-  heading = regardless
-    else @any_form(line, dates, above, below, is_strict: true)
-    else return @loosely_dated(line, dates, above, below)
-  @current = heading.style
-  heading
+  found = try @match_under(@styles, line, dates, above, below)
+  @styles.add(found)
+  found.heading
+}
+
+fn Outline.match_under(
+  self,
+  styles: Styles,
+  line: [Token],
+  dates: [Found],
+  above: Above,
+  below: Below,
+) -> Match? {
+  claim if result is some(found) { line.size > 0 and found.heading.start == line[0].start }
+
+  if basic(line, dates, above, styles.latest_basic) is some(heading) {
+    return Match { heading, kind: :basic }
+  }
+
+  if @any_form(line, dates, above, below, styles.current, is_strict: true) is some(heading) {
+    return Match { heading, kind: :other }
+  }
+
+  heading = try @loosely_dated(line, dates, above, below, styles.current)
+  Match { heading, kind: :loosely_dated }
 }
 
 fn Outline.any_form(
@@ -54,23 +85,25 @@ fn Outline.any_form(
   dates: [Found],
   above: Above,
   below: Below,
+  current: Style?,
   is_strict: Bool,
 ) -> Heading? {
-  heading = try (basic(line, dates, above, @current)
-    else underlined(line, dates, above, below, @current)
-    else title_and_date(line, dates, above, @current)
-    else title_over_date(line, dates, below, @current, is_strict))
+  heading = try (basic(line, dates, above, current)
+    else underlined(line, dates, above, below, current)
+    else title_and_date(line, dates, above, current)
+    else title_over_date(line, dates, below, current, is_strict))
   if @code.has(heading.date_at) { none } else { heading }
 }
 
 // "Sync, 6-Jan-27" and "Date: Thursday - 14 January 2027" are only headings if their dates are read
-// whole. Such a line leaves the outline as it is, so that it never stops another from being one.
+// whole.
 fn Outline.loosely_dated(
   self,
   line: [Token],
   strict_dates: [Found],
   above: Above,
   below: Below,
+  current: Style?,
 ) -> Heading? {
   may_have_label = if strict_dates.is_empty() {
     hash_count(line) > 0
@@ -83,7 +116,7 @@ fn Outline.loosely_dated(
   )
   if not (may_have_label or is_cut_short) { return none }
   dates = calendar_dates(line, is_strict: false)
-  heading = try @any_form(line, dates, above, below, is_strict: false)
+  heading = try @any_form(line, dates, above, below, current, is_strict: false)
   if has_year(heading.date) { heading } else { none }
 }
 
