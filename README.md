@@ -75,8 +75,7 @@ following lines that are blank or indented further, stopping at any that [begins
 A tab counts as four spaces. Tasks nest, and one inside a done task is done. A phrase belongs to the
 innermost task in which it starts.
 
-A task that starts with a calendar date, such as `- [ ] 15 March 2027`, can be taken for a heading.
-The date is then the note's, and not the task's. To prevent that, put a word such as "by" before it.
+A task's first line never begins a note. In `- [ ] 15 March 2027`, the date is the task's own phrase.
 
 **Owners.** A task's owners are the words on its first line that start with `@` after a space, less
 any punctuation at their ends. A task with none takes those of the task it's in. `--who` can be
@@ -122,6 +121,9 @@ A heading of the second list never stops a line of the first from beginning a no
 
 No line in a code block begins a note, though its phrases get brackets. A block runs from a line
 that starts with three backticks to the next such line, if there is one.
+
+Nor does a [task's](#whats-due) first line begin a note. But if it has a heading's form, as
+`- [ ] 15 March 2027` does, a line that would begin a note below such a heading begins one there too.
 
 **Under a heading that isn't recognized, the dates can be wrong, with no warning.** No rule can tell
 every heading from a remark. Such a line is taken for ordinary text, so the phrases below it are

@@ -34,9 +34,9 @@ test "annotated notes have the same entries" {
   expect described(annotate(sample, Conventions {})) == described(sample)
 }
 
-test "a task whose date is taken for a heading isn't lost" {
-  expect described("# 2027-01-06\n- [ ] 15 March 2027")
-    == ["notes:2: [ ] 15 March 2027 has no phrase"]
+test "a task that's only a date has that phrase, and doesn't end the task that it's in" {
+  expect described("# 2027-01-06\n- [ ] @ann pay\n  - [ ] 15 March 2027\n  Ask today.")
+    == ["notes:3: [ ] «15 March 2027» for ann", "notes:4: Ask «today». for ann"]
 }
 
 test "a task can't send codes to the terminal" {

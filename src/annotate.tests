@@ -141,6 +141,48 @@ test "a file's own dated title doesn't swallow the notes below it" {
   expect_annotated("{title}\n\n{heading}\ntoday [= Mon 2027-03-01]")
 }
 
+test "a task's first line never begins a note" {
+  lead = "{each("", "\u{feff}", " \t")}{each("-", "*", "+", "12.")} {each("[ ]", "[x]", "[X]")}"
+  date = "{each("15 March 2027", "2027-03-15", "15-Mar-27")} [= Mon 2027-03-15]"
+  rest = each("", " Launch", "\n===", "\r")
+  expect_annotated("2027-01-06\n\n{lead} {date}{rest}\ntoday [= Wed 2027-01-06]")
+}
+
+test "a task's date is its own, and the next note begins as usual" {
+  expect_annotated("""
+    6 January 2027
+
+    - [ ] 2027-03-15 [= Mon 2027-03-15] Launch
+    - [ ] call Acme tomorrow [= Thu 2027-01-07]
+
+    2027-01-13 Sync
+    - [ ] call Zenith tomorrow [= Thu 2027-01-14]
+
+    """)
+}
+
+test "a line that only looks like a task, or is a task's second, still begins a note" {
+  lead = each("[ ]", "> - [ ]", "-  [ ]", "- []", "- [ ] pay\n ")
+  expect_annotated("# 2027-01-06\n{lead} 15 March 2027\ntoday [= Mon 2027-03-15]")
+}
+
+test "a line that began a note below a dated task still does" {
+  task = "- [ ] 15 March 2027 [= Mon 2027-03-15]"
+  rest = each("\n\n2027-01-13 Sync", "\n\nSync, 13 January 2027", ":\n13 January 2027")
+  expect_annotated("# 2027-01-06\n{task}{rest}\ntoday [= Wed 2027-01-13]")
+}
+
+test "a dated task doesn't make a subheading of the next note's heading" {
+  expect_annotated("""
+    ## Sync, 6 January 2027
+    - [ ] 15 March 2027 [= Mon 2027-03-15]
+
+    ## Sync, 13 January 2027
+    - [ ] call Acme tomorrow [= Thu 2027-01-14]
+
+    """)
+}
+
 test "a note with no usable date never borrows another's" {
   undated = "today [= ! the note has no date], or 1 March 2027 [= Mon 2027-03-01]"
   expect_annotated("{undated}\n# 2027-01-06")

@@ -42,7 +42,7 @@ pub fn find(text: [u8], note_starts: [Int]) -> Checklist {
       enclosing.clear()
     }
 
-    line = whole_line.strip_prefix("\u{feff}") else whole_line
+    line = without_byte_order_mark(whole_line)
     indent = indent_of(line)
     if not is_blank(line) {
       while enclosing.last() is some(last) and last.indent >= indent { _ = enclosing.pop() }
@@ -60,6 +60,11 @@ pub fn find(text: [u8], note_starts: [Int]) -> Checklist {
 
   Checklist { tasks, innermost }
 }
+
+// Whether a line is a task's first, if it's outside the code blocks.
+pub fn has_task_form(line: [u8]) -> Bool { from_box(without_byte_order_mark(line)) is not none }
+
+fn without_byte_order_mark(line: [u8]) -> [u8] { line.strip_prefix("\u{feff}") else line }
 
 fn indent_of(line: [u8]) -> Int {
   line[..line.skip(0, indentation)].sum(byte => if byte == '\t' { tab_width } else { 1 })

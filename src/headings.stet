@@ -42,17 +42,39 @@ fn Styles.add(edit self, found: Match) {
   if found.kind == :basic { @latest_basic = found.heading.style }
 }
 
-pub type Outline { styles: Styles = Styles {}, code: CodeBlocks }
+// A task's first line never begins a note, though it may have a heading's form. A line that would
+// begin one below such a heading still does, so each line is tried under both sets of styles.
+pub type Outline {
+  styles: Styles = Styles {},
+  with_tasks: Styles = Styles {},  // as if tasks could be headings
+  is_below_task: Bool = false,     // whether the line above is a task with a heading's form
+  code: CodeBlocks,
+}
 
 pub fn Outline.new(text: [u8]) -> Outline { Outline { code: code_blocks.find(text) } }
 
 // Call this on each line in turn.
-pub fn Outline.read(edit self, line: [Token], above: Above, below: Below) -> Heading? {
+pub fn Outline.read(
+  edit self,
+  line: [Token],
+  is_task: Bool,
+  above: Above,
+  below: Below,
+) -> Heading? {
   claim if result is some(heading) { line.size > 0 and heading.start == line[0].start }
 
+  // A heading never leads into the line below it, even if it ends in a colon.
+  above_with_tasks = if replace(edit @is_below_task, false) { Above.text } else { above }
   if @code.has((try line.first()).start) { return none }
   dates = calendar_dates(line, is_strict: true)
-  found = try @match_under(@styles, line, dates, above, below)
+  if_tasks_count = @match_under(@with_tasks, line, dates, above_with_tasks, below)
+  if if_tasks_count is some(counted) {
+    @with_tasks.add(counted)
+    @is_below_task = is_task
+  }
+
+  if is_task or (if_tasks_count is none and @styles == @with_tasks) { return none }
+  found = try (if_tasks_count else @match_under(@styles, line, dates, above, below))
   @styles.add(found)
   found.heading
 }

@@ -180,6 +180,39 @@ test "due follows nested tasks, and finds none in a code block" with scenarios {
   })
 }
 
+test "a dated task doesn't hide the overdue ones below it" with scenarios {
+  notes = """
+    # Sync, 6 January 2027
+    - [ ] @cy renew the domain
+      * [ ] 15 March 2027
+      * [ ] ask for a quote tomorrow
+    - [ ] @ann pay by Friday
+
+    """
+  stdout = """
+    Overdue:
+      Thu 2027-01-07
+        -:4: [ ] ask for a quote «tomorrow»
+      Fri 2027-01-08
+        -:5: [ ] @ann pay by «Friday»
+
+    Due:
+      Mon 2027-03-15
+        -:3: [ ] «15 March 2027»
+
+    Check:
+    ? ! no date found
+        -:2: [ ] @cy renew the domain
+
+    Not shown: 0 done, 0 not yours, 0 on other days.
+
+    """
+  with_files([], () => {
+    expect run_command("due --on 2027-01-11 --until 2027-03-31", input: notes)
+      == CommandResult { stdout }
+  })
+}
+
 test "due --who shows just those owners' tasks" with scenarios {
   notes = """
     # 2027-01-06

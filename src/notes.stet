@@ -1,4 +1,5 @@
 // Goes through a file of notes, and resolves each phrase from the date of the note that it's in.
+import ./checklists
 import ./conventions { Choice, Conventions }
 import ./grammar { Found }
 import ./headings { Above, Below, Heading, Outline }
@@ -95,7 +96,8 @@ pub fn scan(text: [u8], conventions: Conventions) -> Scan uses nothing {
     offset = start + line.size + 1
     below = Below { text: text[min(offset, text.size)..], offset }
     if not scanner.is_in_heading(start)
-        and outline.read(line_tokens, above, below) is some(heading) {
+        and outline.read(line_tokens, checklists.has_task_form(line), above, below)
+          is some(heading) {
       scanner.end_passage()
       note_starts.push(heading.start)
       scanner.heading = heading
