@@ -47,6 +47,14 @@ table Remark | text: Str {
   on_fence   | "``` DATE\n``` DATE"
 }
 
+// Each is the first line of a task, and would be a heading if it weren't.
+table Task   | text: Str                             | like: Form {
+  alone      | "- [ ] DATE"                          | :alone
+  with_title | "  * [ ] DATE Plans for TODAY"        | :date_and_title(none)
+  over_line  | "1. [x] Plans for TODAY of DATE\n===" | :underlined(:equals)
+  over_rule  | "+ [ ] Plans for TODAY of DATE\n---"  | :underlined(:hyphens)
+}
+
 type Form =
   | hash(Depth)
   | hash_date_first(Depth)
@@ -57,6 +65,7 @@ type Form =
   | underlined(Underline)
   | title_over_date(Depth, DateLabel)
   | remark(Remark)
+  | task(Task)
 
 // A title that starts with a number such as #12 counts as any other does.
 table Title | text: Str {
@@ -76,6 +85,7 @@ fn Form.text(self, title: Str) -> Text {
     :underlined(underline) => with_underline("{title} of DATE", underline)
     :title_over_date(depth, label) => "{"#".repeat(depth)} {title}\n{label.text} DATE"
     :remark(remark) => remark.text
+    :task(task) => task.text
   }
 }
 
@@ -139,6 +149,23 @@ fn Block.second_list(self, current: Rank) -> Rank? {
   }
 }
 
+// The ranks of the latest heading, and of the latest with none of the second list above it.
+data Ranks { current: Rank = top, without_second_list: Rank = top }
+
+data Begun { rank: Rank, is_regardless: Bool }
+
+fn Ranks.begun_by(self, block: Block) -> Begun? {
+  // A heading of the first list counts wherever it would with none of the second list above it.
+  regardless = block.first_list(@without_second_list)
+  rank = try (regardless else block.first_list(@current) else block.second_list(@current))
+  Begun { rank, is_regardless: regardless is not none }
+}
+
+fn Ranks.begin(edit self, note: Begun) {
+  @current = note.rank
+  if note.is_regardless { @without_second_list = note.rank }
+}
+
 // 1 March 2027 is a Monday.
 fn weekday(day: Int) -> Str {
   ["Mon", "Tue", "Wed", "Thu", "Fri", "Sat", "Sun"][(day - 1) % 7]
@@ -153,17 +180,18 @@ test "every phrase is counted from the latest heading, in any mix of forms" (
   has_open_fence: Bool,
 ) {
   var expected = "", today = "today [= ! the note has no date]"
-  var current = top, without_second_list = top
+  var ranks = Ranks {}, when_tasks_counted = Ranks {}
   for at, block in blocks {
     day = at + 1
     var date = "{if block.has_weekday { "{weekday(day)} " } else { "" }}{day} March 2027"
     placed = Block { ..block, is_after_blank: block.is_after_blank or at == 0 }
 
-    // A heading of the first list counts wherever it would with none of the second list above it.
-    regardless = placed.first_list(without_second_list)
-    without_second_list = regardless else without_second_list
-    if (regardless else placed.first_list(current) else placed.second_list(current)) is some(rank) {
-      current = rank
+    // No task begins a note, and every other line that did when they could still does.
+    form = if block.form is :task(task) { task.like } else { block.form }
+    as_before = when_tasks_counted.begun_by(Block { ..placed, form })
+    if as_before is some(note) { when_tasks_counted.begin(note) }
+    if block.form is not :task(_) and (as_before else ranks.begun_by(placed)) is some(note) {
+      ranks.begin(note)
       today = "today{bracket(day)}"
     } else {
       date.add(bracket(day))
