@@ -7,10 +7,10 @@ import ./phrases {
 import ./tokens { Token }
 import ./words { Cursor }
 
-part anchors, prefixes, suffixes, surroundings
+part anchors, full_dates, prefixes, suffixes, surroundings
 
 // A phrase that's made of the tokens from `start` up to `end`.
-pub data Found { phrase: Phrase, start: Int, end: Int }
+pub data Found { phrase: Phrase, start: Int, end: Int, is_full_date: Bool }
 
 pub fn find(tokens: [Token], is_strict: Bool = false) -> List<Found> {
   // No token is in two phrases.
@@ -26,7 +26,9 @@ pub fn find(tokens: [Token], is_strict: Bool = false) -> List<Found> {
 
     start = cursor.at
     if can_start_phrase(cursor) and eat_phrase(edit cursor) is some(phrase) {
-      all.push(Found { phrase, start, end: cursor.at })
+      // This has to be asked before the 16 of "16 or 17 March 2027" is given its month and year.
+      is_full_date = is_written_in_full(phrase, tokens[start..cursor.at])
+      all.push(Found { phrase, start, end: cursor.at, is_full_date })
     }
 
     cursor.at = max(cursor.at, start + 1)
