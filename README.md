@@ -38,6 +38,20 @@ Each command reads standard input if it has no file, and none changes a file. Th
 even if phrases are doubtful or overdue, 2 for a wrong option or an unreadable file, and 3 if output
 was lost.
 
+## Fewer brackets
+`datephrases annotate --brief` leaves out the bracket after a date that's written in full. That's a
+phrase that is just one calendar date, whose own words give its day, its month and a four-digit year,
+with or without a weekday: "20 January 2027", "2027-02-01", "15/3/2027", "Friday 15 January 2027".
+
+    We sign on 20 January 2027, and pay by 15 March [= Mon 2027-03-15].
+
+Other phrases keep their brackets, such as "15/3/27", "15 March next year", a month, a range, "a week
+from 15 March 2027", and the 16 of "on 16 or 17 March 2027".
+
+**A doubtful date keeps its bracket too,** since that says more than the words do. It may have two
+readings, as "3/4/2027" has without `--date-order`, have a wrong weekday, not exist, or be only a
+starting point.
+
 ## What's due
     datephrases due --on DATE [--until DATE] [--who NAME] [FILES...]
 
@@ -130,8 +144,8 @@ every heading from a remark. Such a line is taken for ordinary text, so the phra
 counted from the last heading that was recognized, and they get no `?` for that. If there's none
 above, they get "the note has no date". A remark that looks like a heading, such as
 "Launch, 15 March 2027" after a blank line, can begin a note in the same way. To check, look at what
-`annotate` prints: a recognized heading's date has no bracket, unless it's doubtful. To mend a
-missed one, put `# ` before it.
+`annotate` prints without `--brief`: a recognized heading's date has no bracket, unless it's doubtful.
+To mend a missed one, put `# ` before it.
 
 ## Conventions
 Give these to `annotate`, `list` or `due`. Repeat an option to allow several readings, as in

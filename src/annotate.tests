@@ -546,3 +546,75 @@ test "a heading whose year is a time still begins a note, which has no date" {
     "# 2027-01-06\n{each("# Sync", "##", "Date:")} 15 March {undated} 1400 hrs\ntoday {undated}"
   )
 }
+
+fn expect_brief(expected: Str) {
+  expect annotate(brackets.remove(expected), Conventions {}, is_brief: true).utf8_lossy()
+    == expected
+}
+
+test "brief notes have no bracket after a full date, in words or in figures" {
+  expect_brief("""
+    The lease ends on 31 December 2029.
+
+    # 2027-01-06
+    - ship on 2027-02-01
+    - test by 15/3/2027
+    - bill on 16.3.2027
+    - file by 17-Mar-2027
+    - open on the 3rd of May 2027
+    - meet on Friday 15 January 2027
+    - call on 2027-01-18 (Monday)
+
+    """)
+}
+
+test "brief notes keep the brackets of other phrases" {
+  expect_brief("""
+    # 2027-01-06
+    - pay by 15 March [= Mon 2027-03-15]
+    - test by 15/3/27 [= Mon 2027-03-15]
+    - renew by 15 March next year [= Wed 2028-03-15]
+    - hire in March 2027 [= Mon 2027-03-01 to Wed 2027-03-31]
+    - away 15-17 March 2027 [= Mon 2027-03-15 to Wed 2027-03-17]
+    - bill a week from 15 March 2027 [= Mon 2027-03-22]
+    - report by the Friday after 2027-03-15 [= Fri 2027-03-19]
+    - meet on 16 [= Tue 2027-03-16] or 17 March 2027
+
+    """)
+}
+
+test "brief notes keep the bracket of a full date that's doubtful" {
+  expect_brief("""
+    # Tuesday 6 January 2027 [= Wed 2027-01-06 (! not a Tuesday)]
+    - pay by 3/4/2027 [= Thu 2027-03-04 or Sat 2027-04-03], or by 4/4/2027
+    - sign on Thursday 15 January 2027 [= Fri 2027-01-15 (! not a Thursday)]
+    - close on 30 February 2027 [= ! no such date]
+    - file 48 hours before 15 March 2027 [= Mon 2027-03-15 (! starting point only)]
+    """)
+}
+
+test "brief notes still protect a bracket of the writer's own" {
+  expect_brief("We sign on 20 January 2027 [ [=]= Wednesday].")
+}
+
+const full_dates: [Str; 3] = ["15 March 2027", "2027-03-15", "15/3/2027"]
+
+type Jumble = List<(WordNumber, Bool)> where it.size <= 40
+
+test "brief notes are the annotated ones, less some brackets that repeat a date" (words: Jumble) {
+  var text = "# 2027-01-06\n"
+  for (word, has_date) in words {
+    text.add(" {vocabulary[word]}{if has_date { " {full_dates[word % 3]}" } else { "" }}")
+  }
+
+  whole = annotate(text, Conventions {}).utf8_lossy().split_text(" [=")
+  var rest = annotate(text, Conventions {}, is_brief: true).utf8_lossy().trim_prefix(whole[0])
+  for piece in whole[1..] {
+    (label, some(after)) = piece.cut(']') else panic("a bracket is closed")
+    is_kept = rest.starts_with(" [={piece}")
+    expect is_kept or (label.size == " Mon 2027-03-15".size and rest.starts_with(after))
+    rest = rest.trim_prefix(if is_kept { " [={piece}" } else { after })
+  }
+
+  expect rest == ""
+}

@@ -12,8 +12,8 @@ import ./listing
 
 // Finds date phrases in dated notes, and works out the dates that they mean.
 type Command =
-  // print the notes with a bracket after each phrase
-  | annotate(file: cli.FileOrDash?, Conventions)
+  // print the notes with a bracket after each phrase; --brief skips dates written in full
+  | annotate(file: cli.FileOrDash?, AnnotateOptions, Conventions)
   // list every phrase in date order, with ? before doubtful ones
   | list(files: List<cli.FileOrDash>, Conventions)
   // show what's overdue, what's due and what has to be checked
@@ -21,6 +21,14 @@ type Command =
   | strip(file: cli.FileOrDash?)  // print the notes without the added brackets
 
 Command is cli.Cli
+
+data AnnotateOptions {
+  // leave out the bracket after a date that's written in full, such as 20 January 2027, unless it's
+  // doubtful
+  brief: Bool,
+}
+
+AnnotateOptions is cli.Cli
 
 data DueOptions {
   on: time.Date,      // the first day of the window, as YYYY-MM-DD
@@ -107,7 +115,8 @@ fn due(files: [cli.FileOrDash], query: Query, conventions: Conventions) -> List<
 fn run(command: Command) -> List<u8> {
   claim if succeeds {
     match command {
-      :annotate(_, conventions) => last read returned text and result == annotate(text, conventions)
+      :annotate(_, options, conventions) =>
+        last read returned text and result == annotate(text, conventions, options.brief)
       :list(_, conventions) => any list(_, used) returned report {
         used == conventions and result == report
       }
@@ -119,7 +128,7 @@ fn run(command: Command) -> List<u8> {
   }
 
   match command {
-    :annotate(file, conventions) => {
+    :annotate(file, options, conventions) => {
       text = read(file)
       if brackets.remove(text).size < text.size {
         io.print_error(
@@ -127,7 +136,7 @@ fn run(command: Command) -> List<u8> {
         )
       }
 
-      annotate(text, conventions)
+      annotate(text, conventions, options.brief)
     }
     :list(files, conventions) => list(files, conventions)
     :due(files, options, conventions) => due(files, options.query(), conventions)

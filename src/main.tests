@@ -58,6 +58,41 @@ test "annotating notes again gives a warning" with scenarios {
   })
 }
 
+test "annotate --brief leaves out the bracket after a full date" with scenarios {
+  stdout = """
+    # Sync, 6 January 2027
+    We sign on 20 January 2027, and pay by March 15, 2028.
+    Bob will call next Friday [= Fri 2027-01-08 or Fri 2027-01-15], and Ann will write tomorrow [= Thu 2027-01-07].
+
+    """
+  with_files([("notes.md", brackets.remove(stdout).utf8_lossy())], () => {
+    expect run_command("annotate --brief notes.md") == CommandResult { stdout }
+  })
+}
+
+test "--brief works with the conventions" with scenarios {
+  input = "# 2027-01-06\nBob will call next Friday about the launch on 1 June 2027.\n"
+  with_files([], () => {
+    expect run_command("annotate --next calendar --brief", input: input)
+      == CommandResult { stdout: input.replace("Friday", "Friday [= Fri 2027-01-15]") }
+    expect run_command("annotate --brief --date-order dmy", input: "by 3/4/2027")
+      == CommandResult { stdout: "by 3/4/2027" }
+    expect label("--brief --date-order mdy", "15/3/2027") == "! no such date"
+  })
+}
+
+test "only annotate has --brief, which takes no value and is in the help" with scenarios {
+  with_files([], () => {
+    for command in ["list --brief", "due --on 2027-01-11 --brief", "strip --brief"] {
+      expect refusal(command).contains("--brief")
+    }
+
+    expect refusal("annotate --brief=yes").contains("--brief")
+    expect run_command("--help").stdout.contains("--brief")
+    expect run_command("annotate --help").stdout.contains("--brief")
+  })
+}
+
 test "strip reads a file or standard input" with scenarios {
   with_files([("notes", "today [= Wed 2027-01-06].\r\n")], () => {
     expect run_command("strip notes") == CommandResult { stdout: "today.\r\n" }

@@ -24,6 +24,7 @@ spec fn are_apart(findings: [Finding], end: Int) -> Bool {
 // Whether a finding is of this phrase, from its first token's first byte to its last one's last.
 spec fn Finding.is_of(self, found: Found, passage: [Token]) -> Bool {
   @basis.phrase == found.phrase
+    and @is_full_date == found.is_full_date
     and passage.get(found.start)?.start == @phrase.start
     and passage.get(found.end - 1)?.end == @phrase.end
 }

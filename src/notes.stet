@@ -20,6 +20,7 @@ pub type Finding {
   pub readonly phrase: Extent,
   pub readonly sentence: Extent,
   pub readonly resolution: Resolution,
+  pub readonly is_full_date: Bool,  // such as "20 January 2027"
   basis: ProofOnly<Basis>,
 }
   claim @basis.choices.size > 0
@@ -215,6 +216,7 @@ fn Scanner.add_findings(edit self, passage: [Token]) {
       phrase: bytes_of(passage, extent),
       sentence: bytes_of(passage, sentence),
       resolution,
+      is_full_date: found.is_full_date,
       basis: proof_only(Basis { phrase: found.phrase, role, written: used, tense, choices }),
     })
   }
