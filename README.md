@@ -180,8 +180,9 @@ In short, reading the English is tested, and most of what follows from it is pro
 **Proved,** for every input on which the program finishes:
 - **Your notes.** Stripping annotated notes gives back the original bytes, whatever they are.
 - **Which note.** A phrase is counted from the latest heading above it, whichever lines are taken
-  for headings, and never from the day on which you run the command. Recognizing a heading or a
-  code block, and picking out a heading's date, are only tested.
+  for headings, and never from the day on which you run the command. No line that's read as a
+  task's first is taken for one. Recognizing a heading, a task or a code block, and picking out a
+  heading's date, are only tested.
 - **The calendar.** Every day from the year 0 to 9999 has the right date and weekday.
 - **The dates.** A parsed phrase gets just the days that its definition gives, however deeply it's
   nested, and so does a range. So a date that doesn't exist is never shown. A phrase isn't refused
@@ -200,7 +201,9 @@ In short, reading the English is tested, and most of what follows from it is pro
 - **Labels.** A label shows every reading and every contradiction, and a starting point that has a
   date ends with its warning. Finding starting points is only tested.
 - **Brackets.** Each finding's own label comes straight after its last byte. Nothing else is added,
-  but for the empty bracket that protects a ` [=` of your own.
+  but for the empty bracket that protects a ` [=` of your own. With `--brief`, just the findings
+  that were taken for full dates and have no `?` in the list lose their brackets, and the others
+  have the same labels in the same places. Telling that a date is written in full is only tested.
 - **The list.** Each finding of each file is printed once, with its own label and line number, in
   order of its earliest reading. It has `?` just when it has no date, several readings or a
   contradiction, or is a starting point. The quotation, the file's name and the order of ties are

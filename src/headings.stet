@@ -62,6 +62,7 @@ pub fn Outline.read(
   below: Below,
 ) -> Heading? {
   claim if result is some(heading) { line.size > 0 and heading.start == line[0].start }
+  claim if is_task { result is none }
 
   // A heading never leads into the line below it, even if it ends in a colon.
   above_with_tasks = if replace(edit @is_below_task, false) { Above.text } else { above }

@@ -62,6 +62,13 @@ pub fn scan(text: [u8], conventions: Conventions) -> Scan uses nothing {
     every earlier in 0..later { result.findings[earlier].phrase.end <= finding.phrase.start }
   }
 
+  // Each line is read as a task's first just if it has that form, and then it begins no note.
+  claim before Outline.read(_, words, is_task, _, _) {
+    last tokens.split(line, _) returned own
+      and words == own
+      and is_task == checklists.has_task_form(line)
+  }
+
   var scanner = Scanner { choices: Tense.all.map(tense => tense.choices(conventions)) }
   var outline = Outline.new(text)
   var note_starts = List<Int>()
