@@ -20,6 +20,15 @@ awk 'BEGIN {
 test "$(wc -l < dates)" -eq 80000
 LC_ALL=C sort -c dates
 
+# As many notes whose tasks are full dates. --brief leaves just the bracket of each "tomorrow".
+awk 'BEGIN {
+  for (i = 0; i < 40000; i++) {
+    print "## Sync, 6 January 2027\n- [ ] 15 March 2027\n- [ ] 2027-03-16 Launch\n- [ ] call tomorrow\n"
+  }
+}' > dated
+"$PROGRAM" annotate --brief dated > brief
+sed 's/tomorrow/& [= Thu 2027-01-07]/' dated | cmp - brief
+
 # Looking below a title for its date stays quick, with many bare titles or many blank lines.
 awk 'BEGIN {
   for (i = 0; i < 200000; i++) print "#"
