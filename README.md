@@ -175,58 +175,59 @@ Each of these can give a wrong date with no `?`.
   its headings after the first aren't recognized. `strip` still restores it exactly.
 
 ## How far to trust it
-In short, reading the English is tested, and most of what follows from it is proved.
+In short, reading the English is tested, and most of what follows from it is proved. The proofs take
+the headings, tasks, phrases and tenses as the program read them. **If it misreads one, a date can be
+wrong with no `?`, and `due` can hide a late task.** [REVIEWS.md](REVIEWS.md) has known cases.
 
 **Proved,** for every input on which the program finishes:
 - **Your notes.** Stripping annotated notes gives back the original bytes, whatever they are.
-- **Which note.** A phrase is counted from the latest heading above it, whichever lines are taken
-  for headings, and never from the day on which you run the command. No line that's read as a
-  task's first is taken for one. Recognizing a heading, a task or a code block, and picking out a
-  heading's date, are only tested.
+- **Which note.** A phrase is counted from the latest recognized heading above it, and never from
+  the day on which you run the command. A recognized task's first line is never a heading.
 - **The calendar.** Every day from the year 0 to 9999 has the right date and weekday.
-- **The dates.** A parsed phrase gets just the days that its definition gives, however deeply it's
-  nested, and so does a range. So a date that doesn't exist is never shown. A phrase isn't refused
-  if each of its parts has a date in the years 1 to 9998, as its note does, and it doesn't end
-  before it starts. Looking back, "the 30th" is the latest 30th up to the note's own day. The
-  definitions, in src/*definitions.stet, were written by hand from PHRASES.md, and settle details
-  that it leaves open, such as how a third is rounded. They let a weekday move its date to the other
-  side of the note, as in "Monday the 4th", but unless it has "last" or "next", never against
-  `--direction`, and what's taken for a promise keeps its next date too. That it picks the nearer
-  date is only tested, and so is the reason that's given for a refusal.
+- **The dates.** A phrase or a range gets just the days that its definition gives, however deeply
+  it's nested, so a date that doesn't exist is never shown. It isn't refused if its note and each of
+  its parts have dates in the years 1 to 9998, and it doesn't end before it starts. The definitions,
+  in src/*definitions.stet, were written by hand from PHRASES.md. They settle details that it leaves
+  open, such as how a third is rounded.
 - **Readings.** A phrase is read under every combination that your conventions allow, and no other.
-  Each reading is kept once. Guessing the tense, which stands in for `--direction`, is only tested.
-- **Weekdays.** A weekday that was parsed with a date is flagged just when that date falls on
-  another, at any depth and at either end of a range. Pairing a weekday with its date is only
-  tested, and [some wordings aren't paired](PHRASES.md#weekdays-with-dates).
-- **Labels.** A label shows every reading and every contradiction, and a starting point that has a
-  date ends with its warning. Finding starting points is only tested.
-- **Brackets.** Each finding's own label comes straight after its last byte. Nothing else is added,
-  but for the empty bracket that protects a ` [=` of your own. With `--brief`, just the findings
-  that were taken for full dates and have no `?` in the list lose their brackets, and the others
-  have the same labels in the same places. Telling that a date is written in full is only tested.
-- **The list.** Each finding of each file is printed once, with its own label and line number, in
-  order of its earliest reading. It has `?` just when it has no date, several readings or a
-  contradiction, or is a starting point. The quotation, the file's name and the order of ties are
-  only tested.
-- **What's due.** Each of `list`'s entries, and each task that was found and has no phrase, is shown
-  once or counted once, by the seven rules above. A phrase has the two lines that `list` gives it,
-  whatever `--on` is. Nothing is under `Overdue:` unless its task was read as open and every reading
-  is late, and no entry of such a task of yours is hidden if any reading is late or in the window.
-  Finding the tasks, the lines that each takes in, whether it's done and whose it is are only
-  tested. So are matching a name's spelling, and getting the same report from annotated notes.
+  Each date that they give is kept once. Without `--direction`, a guess at the tense decides whether
+  a past date is among them.
+- **Ahead or behind.** Looking back, "the 30th" is the latest 30th up to the note's own day. A
+  weekday can choose between a past and a future date, as in "Monday the 4th". Unless it has "last"
+  or "next", it never overrules `--direction`, or hides the next date of what's read as a promise.
+  That it chooses the nearer date is only tested.
+- **Weekdays.** A weekday that was paired with a date is flagged just when that date falls on
+  another, at any depth and at either end of a range.
+  [Some wordings aren't paired](PHRASES.md#weekdays-with-dates).
+- **Brackets.** Each phrase that's found gets its own bracket, straight after it, unless it's a
+  heading's own date. The bracket shows every reading, every wrong weekday, and the warning for a
+  starting point that has a date. Nothing else is added, but for the empty bracket that protects a
+  ` [=` of your own.
+- **`--brief`.** It drops just the brackets of phrases that were read as full dates and aren't
+  doubtful. The other brackets are the same, and in the same places.
+- **The list.** Each file's phrases are printed once, with their own dates and line numbers, in
+  order of their earliest readings. One has `?` just when it has no date, several readings or a wrong
+  weekday, or is a starting point.
+- **What's due.** Each of `list`'s entries, and each task that has no phrase, is shown once or counted
+  once, by the seven rules above. A phrase has the two lines that `list` gives it, whatever `--on`
+  is. Nothing is under `Overdue:` unless its task is open and every reading is late. No entry of an
+  open task of yours is hidden if any reading is late or in the window.
 
-A finding is a phrase that the parser found, with its readings. Each phrase that's found in a run of
-lines becomes a finding with the same extent, unless it's a heading's own date, and no two findings
-overlap. Passing every line to the parser, and keeping a heading's date if it's doubtful, are only
-tested.
+**Only tested:**
+- **Lines.** Recognizing a heading, a code block or a task, and picking out a heading's date. Which
+  lines a task takes in, whether it's done, whose it is, and matching a name's spelling.
+- **Phrases.** That every line is searched for them, where each begins and ends, and which form it
+  has. Its tense, its weekday, whether it's a starting point or a full date, and the week, month or
+  year that it takes from the rest of a range or a list.
+- **Input and output.** Reading the options, writing a date as YYYY-MM-DD, and the reason given for
+  having no date. Showing a heading's own date if it's doubtful. The list's quotations, file names and
+  order of ties. The titles of `due`'s groups, and getting the same report from annotated notes.
 
-**Also only tested:** finding the phrases, where each begins and ends, and which form its words are;
-the week, month or year that a name takes from the rest of its range or list; reading the options;
-and writing a date as YYYY-MM-DD. Each example that PHRASES.md's tables give a meaning for is tried,
-and so are its forms inside each other. The main nested forms are compared with an independent
-day-by-day model, on generated notes, and headings, tasks and `due` with models of the rules above,
-on generated mixes. English has more ways to give a date than PHRASES.md has, so the list can miss a
-promise. If a task has one date that's read and another that isn't, `due` goes by the one that's read.
+Each example that PHRASES.md's tables give a meaning for is tried, and so are its forms inside each
+other. The main nested forms are compared with an independent day-by-day model, on generated notes,
+and headings, tasks and `due` with models of the rules above, on generated mixes. English has more
+ways to give a date than PHRASES.md has, so the list can miss a promise. If a task has one date
+that's read and another that isn't, `due` goes by the one that's read.
 
-**Checked at run time:** no label can close its own bracket, and the brackets are in the order of
-the text.
+**Checked at run time:** nothing inside a bracket can close it early, and the brackets are in the
+order of the text.
