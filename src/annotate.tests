@@ -618,3 +618,22 @@ test "brief notes are the annotated ones, less some brackets that repeat a date"
 
   expect rest == ""
 }
+
+test "a date in a list or a quotation doesn't begin a note" {
+  expect_annotated("""
+    # Sync, 6 January 2027
+    - 📅 16 March 2027 [= Tue 2027-03-16]
+    - [-] 17 March 2027 [= Wed 2027-03-17]
+    > - [ ] 18 March 2027 [= Thu 2027-03-18]
+      * (19 March 2027 [= Fri 2027-03-19])
+    Bob will call tomorrow [= Thu 2027-01-07].
+
+    **13 January 2027**
+    Cy will call tomorrow [= Thu 2027-01-14].
+
+    # Retro
+    - Date: 20 January 2027
+    Ann will call tomorrow [= Thu 2027-01-21].
+
+    """)
+}

@@ -387,3 +387,33 @@ test "due always ends with its counts, even at the ends of the calendar" with sc
       .starts_with("Due:")
   })
 }
+
+test "a date in a list, or on a task's second line, doesn't hide an overdue task" with scenarios {
+  notes = """
+    # Sync, 6 January 2027
+    - [[2027-04-01]]
+    - [ ] @bob sign the lease
+      15 March 2027
+    - [ ] 20 March 2027
+
+    2027-05-03 Launch party
+    - [ ] @ann pay by Friday
+
+    """
+  stdout = """
+    Overdue:
+      Fri 2027-01-08
+        -:8: [ ] @ann pay by «Friday»
+
+    Due:
+      Mon 2027-03-15
+        -:4: «15 March 2027»
+
+    Not shown: 0 done, 0 not yours, 3 on other days.
+
+    """
+  with_files([], () => {
+    expect run_command("due --on 2027-01-11 --until 2027-03-15", input: notes)
+      == CommandResult { stdout }
+  })
+}
