@@ -47,12 +47,35 @@ table Remark | text: Str {
   on_fence   | "``` DATE\n``` DATE"
 }
 
-// Each is the first line of a task, and would be a heading if it weren't.
-table Task   | text: Str                             | like: Form {
-  alone      | "- [ ] DATE"                          | :alone
-  with_title | "  * [ ] DATE Plans for TODAY"        | :date_and_title(none)
-  over_line  | "1. [x] Plans for TODAY of DATE\n===" | :underlined(:equals)
-  over_rule  | "+ [ ] Plans for TODAY of DATE\n---"  | :underlined(:hyphens)
+// Each would be a heading if it weren't in a list, a quotation or a task.
+table Lookalike | text: Str {
+  alone         | "DATE"
+  with_title    | "DATE Plans for TODAY"
+  after_title   | "Plans for TODAY, DATE"
+  hash          | "# DATE"
+  labeled       | "Date: DATE"
+  over_line     | "Plans for TODAY of DATE\n==="
+  over_rule     | "Plans for TODAY of DATE\n---"
+  over_date     | "# Plans for TODAY\n- Date: DATE"
+}
+
+table Item      | text: Str {
+  open_task     | "- [ ] LINE"
+  nested_task   | "  * [ ] LINE"
+  numbered_task | "1. [x] LINE"
+  dropped_task  | "+ [-] LINE"
+  link          | "- [[LINE]]"
+  emoji         | "\t- 📅 LINE"
+  parentheses   | " * (LINE)"
+  quoted_task   | "> - [ ] LINE"
+  quoted_twice  | "> > LINE"
+}
+
+// A task, down to the indentation of a line that it takes in.
+table Task    | text: Str                    | indent: Str {
+  open        | "- [ ] pay\n"                | " "
+  after_blank | "12. [x] pay\n\n"            | "\t"
+  outer       | "* [ ] pay\n  + [ ] ask\n\n" | "  "
 }
 
 type Form =
@@ -65,7 +88,8 @@ type Form =
   | underlined(Underline)
   | title_over_date(Depth, DateLabel)
   | remark(Remark)
-  | task(Task)
+  | item(Item, Lookalike)
+  | in_task(Task, Lookalike)
 
 // A title that starts with a number such as #12 counts as any other does.
 table Title | text: Str {
@@ -85,7 +109,9 @@ fn Form.text(self, title: Str) -> Text {
     :underlined(underline) => with_underline("{title} of DATE", underline)
     :title_over_date(depth, label) => "{"#".repeat(depth)} {title}\n{label.text} DATE"
     :remark(remark) => remark.text
-    :task(task) => task.text
+    :item(item, lookalike) => item.text.replace("LINE", lookalike.text)
+    :in_task(task, lookalike) =>
+      "{task.text}{task.indent}{lookalike.text.replace("\n", "\n{task.indent}")}"
   }
 }
 
@@ -180,17 +206,12 @@ test "every phrase is counted from the latest heading, in any mix of forms" (
   has_open_fence: Bool,
 ) {
   var expected = "", today = "today [= ! the note has no date]"
-  var ranks = Ranks {}, when_tasks_counted = Ranks {}
+  var ranks = Ranks {}
   for at, block in blocks {
     day = at + 1
     var date = "{if block.has_weekday { "{weekday(day)} " } else { "" }}{day} March 2027"
     placed = Block { ..block, is_after_blank: block.is_after_blank or at == 0 }
-
-    // No task begins a note, and every other line that did when they could still does.
-    form = if block.form is :task(task) { task.like } else { block.form }
-    as_before = when_tasks_counted.begun_by(Block { ..placed, form })
-    if as_before is some(note) { when_tasks_counted.begin(note) }
-    if block.form is not :task(_) and (as_before else ranks.begun_by(placed)) is some(note) {
+    if ranks.begun_by(placed) is some(note) {
       ranks.begin(note)
       today = "today{bracket(day)}"
     } else {
