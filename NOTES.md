@@ -1,11 +1,7 @@
 # Notes
 
 ## Open questions about the spec
-- Should `--brief` drop the bracket of a full date that's doubtful? The ticket makes no exception,
-  but rules 4, 5 and 7 outrank it. So "3/4/2027" keeps its two readings, and "Thursday 15 January
-  2027", "30 February 2027" and "48 hours before 15 March 2027" keep their warnings.
-- Should a dated task still let a line below it begin a note? Under a `#` heading, `2027-01-13 Sync`
-  isn't a heading, but it was one below `- [ ] 15 March 2027`. By rule 8 it still is.
+None.
 
 ## Rules that must always hold
 1. Removing the added brackets gives me back my notes, byte for byte, whatever they hold.
@@ -17,9 +13,10 @@
 6. The list has every phrase once, in date order, and every doubtful one is marked.
 7. A date that's only a starting point, by the rule in PHRASES.md, is never shown as certain, in
    any output.
-8. Every line that began a note still does, with four exceptions: a `#` straight before a digit
-   isn't a heading's mark, no line in a code block begins a note, "due" leads into a date below, and
-   no task's first line begins a note.
+8. No list item, and no line inside a task, begins a note. Every other line that began a note still
+   does, with four exceptions: a `#` straight before a digit isn't a heading's mark, no line in a code
+   block begins a note, "due" leads into a date below, and a date in a list or a task no longer lets a
+   later line begin one.
 9. In `due`, every entry is either shown once or counted once, so no open task is lost.
 10. Nothing is under `Overdue:` unless it's open and late on every reading that my conventions
     allow, and no open task of mine is hidden if any reading is late or in the window.
@@ -81,8 +78,9 @@
   at most 16 words or marks on each side of a phrase.
 - A task is indented by spaces and tabs, and has exactly one space before its box. Anything may
   follow the box. So `> - [ ]` and `1) [ ]` begin no task, and a line between indented backticks can.
-- A task's first line doesn't begin a note even if it's underlined, and never stops another line
-  from beginning one: below `- [ ] 15 March 2027`, a dated `##` line ends the `##` note above it.
+- A list item doesn't begin a note even if it's underlined. For that rule, it's indented by spaces and
+  tabs, and its mark needs a space after it. So `>> 15 March 2027` can begin a note, and so can an
+  underlined numbered line that's no task, or a line that's indented under a bullet with no box.
 - A task with no phrase has all of its first line quoted, however long that is.
 - A phrase in a task goes under `Check:` if any one of its readings has a wrong weekday.
 - Any white space, such as a tab, will do before an owner's `@`. Punctuation and symbols are dropped

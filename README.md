@@ -85,11 +85,11 @@ counted as "on other days".
 
 **Tasks.** A task's first line has any indentation, then `-`, `*`, `+` or a number and a full stop, a
 space, and `[ ]` (open) or `[x]` or `[X]` (done). None begins in a code block. A task takes in the
-following lines that are blank or indented further, stopping at any that [begins a note](#headings).
-A tab counts as four spaces. Tasks nest, and one inside a done task is done. A phrase belongs to the
-innermost task in which it starts.
+following lines that are blank or indented further. A tab counts as four spaces. Tasks nest, and one
+inside a done task is done. A phrase belongs to the innermost task in which it starts.
 
-A task's first line never begins a note. In `- [ ] 15 March 2027`, the date is the task's own phrase.
+No line of a task [begins a note](#headings). In `- [ ] 15 March 2027`, the date is the task's own
+phrase, and so it is on the task's second line.
 
 **Owners.** A task's owners are the words on its first line that start with `@` after a space, less
 any punctuation at their ends. A task with none takes those of the task it's in. `--who` can be
@@ -136,8 +136,9 @@ A heading of the second list never stops a line of the first from beginning a no
 No line in a code block begins a note, though its phrases get brackets. A block runs from a line
 that starts with three backticks to the next such line, if there is one.
 
-Nor does a [task's](#whats-due) first line begin a note. But if it has a heading's form, as
-`- [ ] 15 March 2027` does, a line that would begin a note below such a heading begins one there too.
+Nor does any line of a [task](#whats-due), or a list item, which is a line that starts, after any
+indentation, with `-`, `*`, `+` or `>` and a space. So `- [[2027-03-15]]` is ordinary text. A `- Date:`
+line can still give the title above it a date.
 
 **Under a heading that isn't recognized, the dates can be wrong, with no warning.** No rule can tell
 every heading from a remark. Such a line is taken for ordinary text, so the phrases below it are

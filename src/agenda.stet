@@ -36,14 +36,13 @@ pub fn entries(name: Str, annotated: [u8], conventions: Conventions) -> List<Ent
   // The phrases are list's own entries. No query is passed in, so --on can't change them.
   spec of_list = listing.entries(name, annotated, conventions)
   spec plain = brackets.remove(annotated)
-  spec found = checklists.find(plain, notes.scan(plain, conventions).note_starts)
+  spec found = checklists.find(plain)
   claim identical(result, phrase_entries(of_list, found) + bare_task_entries(name, of_list, found))
 
   text = brackets.remove(annotated)
   scan = notes.scan(text, conventions)
   listed = listing.entries_of(name, text, scan.findings)
-  checklist = checklists.find(text, scan.note_starts)
-  phrase_entries(listed, checklist) + bare_task_entries(name, listed, checklist)
+  phrase_entries(listed, scan.checklist) + bare_task_entries(name, listed, scan.checklist)
 }
 
 fn phrase_entries(listed: [listing.Entry], checklist: Checklist) -> List<Entry> {

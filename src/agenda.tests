@@ -18,6 +18,8 @@ const sample = """
       Confirm it tomorrow.
       # 2027-01-13
       Ask on Monday.
+  # 2027-01-20
+      Sign on Monday.
   """
 
 test "a phrase is in the innermost task in which it starts, and a new note ends them all" {
@@ -25,7 +27,9 @@ test "a phrase is in the innermost task in which it starts, and a new note ends 
     "notes:3: [ ] @bob book it «today» for bob",
     "notes:4: [ ] @cy pay by «next Friday». for cy",
     "notes:6: Confirm it «tomorrow». for bob",
-    "notes:8: Ask on «Monday».",
+    "notes:7: # «2027-01-13» for bob",
+    "notes:8: Ask on «Monday». for bob",
+    "notes:10: Sign on «Monday».",
     "notes:2: [ ] @ann plan it has no phrase",
   ]
 }

@@ -161,15 +161,22 @@ test "a task's date is its own, and the next note begins as usual" {
     """)
 }
 
-test "a line that only looks like a task, or is a task's second, still begins a note" {
-  lead = each("[ ]", "> - [ ]", "-  [ ]", "- []", "- [ ] pay\n ")
+test "no list item begins a note, and nor does a task's second line" {
+  lead = each("> - [ ]", "-  [ ]", "- []", "\u{feff}\t+ *", "- [ ] pay\n ")
+  date = "15 March 2027 [= Mon 2027-03-15]"
+  expect_annotated("# 2027-01-06\n{lead} {date}\ntoday [= Wed 2027-01-06]")
+}
+
+test "a line that only looks like a list item, or is outside every task, still begins a note" {
+  lead = each("[ ]", "--", ">>", "-[ ]", "- pay\n ", " - [ ] pay\n", "```\n- [ ] pay\n```\n ")
   expect_annotated("# 2027-01-06\n{lead} 15 March 2027\ntoday [= Mon 2027-03-15]")
 }
 
-test "a line that began a note below a dated task still does" {
+test "a dated task doesn't let a later line begin a note" {
   task = "- [ ] 15 March 2027 [= Mon 2027-03-15]"
-  rest = each("\n\n2027-01-13 Sync", "\n\nSync, 13 January 2027", ":\n13 January 2027")
-  expect_annotated("# 2027-01-06\n{task}{rest}\ntoday [= Wed 2027-01-13]")
+  date = "13 January 2027 [= Wed 2027-01-13]"
+  rest = each("\n\n{date} Sync", "\n\nSync, {date}", ":\n{date}")
+  expect_annotated("# 2027-01-06\n{task}{rest}\ntoday [= Wed 2027-01-06]")
 }
 
 test "a dated task doesn't make a subheading of the next note's heading" {

@@ -29,19 +29,13 @@ pub fn Checklist.task_at(self, line: Int) -> Int? { @innermost[line - 1] }
 // A task that may still take in more lines.
 data Enclosing { index: Int, indent: Int }
 
-// `note_starts` has a byte of each line that begins a note, in order.
-pub fn find(text: [u8], note_starts: [Int]) -> Checklist {
+pub fn find(text: [u8]) -> Checklist {
   code = code_blocks.find(text)
   var tasks = List<Task>(), innermost = List<Int?>(), enclosing = List<Enclosing>()
-  var offset = 0, notes_begun = 0
+  var offset = 0
   for whole_line in text.split('\n') {
     start = offset
     offset += whole_line.size + 1
-    if note_starts.get(notes_begun) is some(note_start) and note_start < offset {
-      notes_begun += 1
-      enclosing.clear()
-    }
-
     line = without_byte_order_mark(whole_line)
     indent = indent_of(line)
     if not is_blank(line) {
@@ -61,8 +55,12 @@ pub fn find(text: [u8], note_starts: [Int]) -> Checklist {
   Checklist { tasks, innermost }
 }
 
-// Whether a line is a task's first, if it's outside the code blocks.
-pub fn has_task_form(line: [u8]) -> Bool { from_box(without_byte_order_mark(line)) is not none }
+// Whether a line starts as a task, a bullet or a quotation does.
+pub fn has_item_form(whole_line: [u8]) -> Bool {
+  line = without_byte_order_mark(whole_line)
+  line[line.skip(0, indentation)..] is ['-' | '*' | '+' | '>', ' ', ..]
+    or from_box(line) is not none
+}
 
 fn without_byte_order_mark(line: [u8]) -> [u8] { line.strip_prefix("\u{feff}") else line }
 

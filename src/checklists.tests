@@ -7,33 +7,33 @@ test "a task has any indentation, a bullet or a number, a space and a box" {
   lead = "{each("", "\u{feff}")}{each("", "   ", "\t ")}{each("-", "*", "+", "1.", "120.")}"
   box = each("[ ]", "[x]", "[X]")
   rest = "{box}{each("", " pay", "pay", "\r")}"
-  expect find("{lead} {rest}", []).tasks is [task]
+  expect find("{lead} {rest}").tasks is [task]
     and task.text == rest.bytes
     and task.status.is_done == (box != "[ ]")
 }
 
 test "look-alikes aren't tasks" {
   lead = each("", "-", "-  ", "-- ", "1 ", "1.", "1) ", ". ", "a. ", "1.2. ", "> - ", "see - ")
-  expect find("{lead}[ ] pay", []).tasks.is_empty()
-  expect find("- []\n- [y]\n- [  ]\n- [ \n- pay [ ]\n-\n1", []).tasks.is_empty()
+  expect find("{lead}[ ] pay").tasks.is_empty()
+  expect find("- []\n- [y]\n- [  ]\n- [ \n- pay [ ]\n-\n1").tasks.is_empty()
 }
 
 test "a task takes in the lines that are blank or indented further" {
-  expect first_lines(find("- [ ] a\n\n b\r\n\r\n\u{a0}\n c\nd\n e", [])) == [1, 1, 1, 1, 1, 1, 0, 0]
-  expect first_lines(find("- [ ] a\n    - [ ] b\n     c\n  d\n      e", [])) == [1, 2, 2, 1, 1]
+  expect first_lines(find("- [ ] a\n\n b\r\n\r\n\u{a0}\n c\nd\n e")) == [1, 1, 1, 1, 1, 1, 0, 0]
+  expect first_lines(find("- [ ] a\n    - [ ] b\n     c\n  d\n      e")) == [1, 2, 2, 1, 1]
 }
 
 test "a tab counts as four spaces, wherever it is" {
-  expect first_lines(find("   - [ ] a\n\tb", [])) == [1, 1]
-  expect first_lines(find("    - [ ] a\n \tb\n\tc", [])) == [1, 1, 0]
+  expect first_lines(find("   - [ ] a\n\tb")) == [1, 1]
+  expect first_lines(find("    - [ ] a\n \tb\n\tc")) == [1, 1, 0]
 }
 
 test "no task begins in a code block" {
-  expect first_lines(find("```\n- [ ] a\n```\n```\n- [ ] b", [])) == [0, 0, 0, 0, 5]
+  expect first_lines(find("```\n- [ ] a\n```\n```\n- [ ] b")) == [0, 0, 0, 0, 5]
 }
 
 fn owners(text: [u8]) -> List<Text> {
-  find(text, []).tasks.map(task => task.status.owners.keys().join(" "))
+  find(text).tasks.map(task => task.status.owners.keys().join(" "))
 }
 
 test "owners are the words of the first line that start with @" {
@@ -91,8 +91,7 @@ type Lines = List<Line> where 1 <= it.size <= 16
 fn tasks_around(lines: [Line], at: Int) -> List<Int> {
   List.filled_by(at + 1, first => first).filter(first => {
     lines[first].kind is :open | :done and lines[first + 1..at + 1].all(line => {
-      line.kind == :blank
-        or (line.kind != :heading and line.indent.width > lines[first].indent.width)
+      line.kind == :blank or line.indent.width > lines[first].indent.width
     })
   })
 }
@@ -101,14 +100,13 @@ test "tasks nest as they do in a model that looks at each by itself" (
   lines: Lines,
   has_returns: Bool,
 ) {
-  var text = "", note_starts = List<Int>()
+  var text = ""
   for line in lines {
-    if line.kind == :heading { note_starts.push(text.size + line.indent.text.size) }
     text.add("{line.indent.text}{line.kind.text}")
     text.add(if has_returns { "\r\n" } else { "\n" })
   }
 
-  checklist = find(text, note_starts)
+  checklist = find(text)
   expect checklist.tasks.size == lines.count(line => line.kind is :open | :done)
   for at in 0..lines.size {
     around = tasks_around(lines, at)

@@ -42,63 +42,42 @@ fn Styles.add(edit self, found: Match) {
   if found.kind == :basic { @latest_basic = found.heading.style }
 }
 
-// A task's first line never begins a note, though it may have a heading's form. A line that would
-// begin one below such a heading still does, so each line is tried under both sets of styles.
-pub type Outline {
-  styles: Styles = Styles {},
-  with_tasks: Styles = Styles {},  // as if tasks could be headings
-  is_below_task: Bool = false,     // whether the line above is a task with a heading's form
-  code: CodeBlocks,
-}
+pub type Outline { styles: Styles = Styles {}, code: CodeBlocks }
 
 pub fn Outline.new(text: [u8]) -> Outline { Outline { code: code_blocks.find(text) } }
 
-// Call this on each line in turn.
+// Call this on each line in turn. A line is listed if it's an item, or is inside a task.
 pub fn Outline.read(
   edit self,
   line: [Token],
-  is_task: Bool,
+  is_listed: Bool,
   above: Above,
   below: Below,
 ) -> Heading? {
   claim if result is some(heading) { line.size > 0 and heading.start == line[0].start }
-  claim if is_task { result is none }
 
-  // A heading never leads into the line below it, even if it ends in a colon.
-  above_with_tasks = if replace(edit @is_below_task, false) { Above.text } else { above }
-  if @code.has((try line.first()).start) { return none }
-  dates = calendar_dates(line, is_strict: true)
-  if_tasks_count = @match_under(@with_tasks, line, dates, above_with_tasks, below)
-  if if_tasks_count is some(counted) {
-    @with_tasks.add(counted)
-    @is_below_task = is_task
-  }
+  // A listed line is ordinary text, which has no say in whether a later line begins a note.
+  claim if is_listed { result is none and @styles == old @styles }
 
-  if is_task or (if_tasks_count is none and @styles == @with_tasks) { return none }
-  found = try (if_tasks_count else @match_under(@styles, line, dates, above, below))
+  if is_listed or @code.has((try line.first()).start) { return none }
+  found = try @match_line(line, above, below)
   @styles.add(found)
   found.heading
 }
 
-fn Outline.match_under(
-  self,
-  styles: Styles,
-  line: [Token],
-  dates: [Found],
-  above: Above,
-  below: Below,
-) -> Match? {
+fn Outline.match_line(self, line: [Token], above: Above, below: Below) -> Match? {
   claim if result is some(found) { line.size > 0 and found.heading.start == line[0].start }
 
-  if basic(line, dates, above, styles.latest_basic) is some(heading) {
+  dates = calendar_dates(line, is_strict: true)
+  if basic(line, dates, above, @styles.latest_basic) is some(heading) {
     return Match { heading, kind: :basic }
   }
 
-  if @any_form(line, dates, above, below, styles.current, is_strict: true) is some(heading) {
+  if @any_form(line, dates, above, below, @styles.current, is_strict: true) is some(heading) {
     return Match { heading, kind: :other }
   }
 
-  heading = try @loosely_dated(line, dates, above, below, styles.current)
+  heading = try @loosely_dated(line, dates, above, below, @styles.current)
   Match { heading, kind: :loosely_dated }
 }
 

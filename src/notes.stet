@@ -1,5 +1,5 @@
 // Goes through a file of notes, and resolves each phrase from the date of the note that it's in.
-import ./checklists
+import ./checklists { Checklist }
 import ./conventions { Choice, Conventions }
 import ./grammar { Found }
 import ./headings { Above, Below, Heading, Outline }
@@ -39,10 +39,10 @@ type Scanner {
   findings: List<Finding> = [],
 }
 
-// Both lists are in the order of the text.
 pub data Scan {
-  findings: List<Finding>,  // A heading's own date is only among them if it's doubtful.
-  note_starts: List<Int>,   // the byte at which each heading's first word or mark starts
+  // They're in the order of the text. A heading's own date is only among them if it's doubtful.
+  findings: List<Finding>,
+  checklist: Checklist,
 }
 
 // Since this uses no port, the findings can't depend on the day on which it runs.
@@ -62,17 +62,21 @@ pub fn scan(text: [u8], conventions: Conventions) -> Scan uses nothing {
     every earlier in 0..later { result.findings[earlier].phrase.end <= finding.phrase.start }
   }
 
-  // Each line is read as a task's first just if it has that form, and then it begins no note.
-  claim before Outline.read(_, words, is_task, _, _) {
+  // A line is read as listed just if it has an item's form or is in a task, and then it begins no
+  // note.
+  spec tasks = checklists.find(text)
+  claim identical(result.checklist, tasks)
+  claim before Outline.read(_, words, is_listed, _, _) {
     last tokens.split(line, _) returned own
       and words == own
-      and is_task == checklists.has_task_form(line)
+      and is_listed
+        == (checklists.has_item_form(line) or tasks.task_at(tokens.split.calls.size) is not none)
   }
 
+  checklist = checklists.find(text)
   var scanner = Scanner { choices: Tense.all.map(tense => tense.choices(conventions)) }
   var outline = Outline.new(text)
-  var note_starts = List<Int>()
-  var offset = 0
+  var offset = 0, line_number = 0
   var above_size = 0
   var above = Above.gap
   for line in text.split('\n') {
@@ -103,11 +107,11 @@ pub fn scan(text: [u8], conventions: Conventions) -> Scan uses nothing {
     line_tokens = tokens.split(line, start)
     offset = start + line.size + 1
     below = Below { text: text[min(offset, text.size)..], offset }
+    line_number += 1
+    is_listed = checklists.has_item_form(line) or checklist.task_at(line_number) is not none
     if not scanner.is_in_heading(start)
-        and outline.read(line_tokens, checklists.has_task_form(line), above, below)
-          is some(heading) {
+        and outline.read(line_tokens, is_listed, above, below) is some(heading) {
       scanner.end_passage()
-      note_starts.push(heading.start)
       scanner.heading = heading
     }
 
@@ -128,7 +132,7 @@ pub fn scan(text: [u8], conventions: Conventions) -> Scan uses nothing {
   }
 
   scanner.end_passage()
-  Scan { findings: scanner.findings, note_starts }
+  Scan { findings: scanner.findings, checklist }
 }
 
 // A heading goes on as far as the line that has its date.

@@ -1,4 +1,4 @@
-test "a scan says where each note starts" {
+test "a scan counts each phrase from the note that it's in" {
   text = """
     No date yet.
     # 2027-01-06
@@ -6,10 +6,12 @@ test "a scan says where each note starts" {
     ```
     # 2027-01-07
     ```
+    today
       8 January 2027
-    # Sync
+    today
+    # Sync, today
     - Date: 2027-01-09
     """
-  expect scan(text, Conventions {}).note_starts.map(start => "{text[start..].cut('\n').0}")
-    == ["# 2027-01-06", "8 January 2027", "# Sync"]
+  expect scan(text, Conventions {}).findings.map(finding => finding.resolution.label())
+    == ["Mon 2027-03-15", "Thu 2027-01-07", "Wed 2027-01-06", "Fri 2027-01-08", "Sat 2027-01-09"]
 }
