@@ -644,3 +644,34 @@ test "a date in a list or a quotation doesn't begin a note" {
 
     """)
 }
+
+test "a week's heading is counted from its date as written" {
+  expect_annotated("""
+    # Sync, 6 January 2027
+    ## Week of 1 March 2027 [= Mon 2027-03-01 to Sun 2027-03-07]
+    Ann will call tomorrow [= Thu 2027-01-07].
+    # Week of 13 January 2027
+    Bob will call tomorrow [= Thu 2027-01-14].
+    # Week commencing 18 January 2027
+    Cy will call tomorrow [= Tue 2027-01-19].
+    # Week beginning 25 January 2027
+    Ann will call tomorrow [= Tue 2027-01-26].
+    # Standup EOD 27 January 2027
+    Bob will call tomorrow [= Thu 2027-01-28].
+
+    """)
+}
+
+test "a week's heading doesn't stop the notes below it" {
+  expect_annotated("""
+    # Week of 4 January 2027
+    Ann will call tomorrow [= Tue 2027-01-05].
+    ## Sync, 6 January 2027
+    Bob will call tomorrow [= Thu 2027-01-07].
+    # Week of 11 January 2027
+    Cy will call tomorrow [= Tue 2027-01-12].
+    ## Sync, 13 January 2027
+    Ann will call tomorrow [= Thu 2027-01-14].
+
+    """)
+}
