@@ -78,6 +78,13 @@ table Task    | text: Str                    | indent: Str {
   outer       | "* [ ] pay\n  + [ ] ask\n\n" | "  "
 }
 
+table Week   | text: Str {
+  of         | "Week of"
+  commencing | "Plans for TODAY, week commencing"
+  beginning  | "The week beginning"
+  eod        | "Standup EOD"
+}
+
 type Form =
   | hash(Depth)
   | hash_date_first(Depth)
@@ -87,6 +94,8 @@ type Form =
   | title_and_date(Separator, Underline?)
   | underlined(Underline)
   | title_over_date(Depth, DateLabel)
+  | week(Depth, Week)
+  | underlined_week(Underline, Week)
   | remark(Remark)
   | item(Item, Lookalike)
   | in_task(Task, Lookalike)
@@ -108,6 +117,8 @@ fn Form.text(self, title: Str) -> Text {
       with_underline("{title} in Leeds{separator.text}DATE", underline)
     :underlined(underline) => with_underline("{title} of DATE", underline)
     :title_over_date(depth, label) => "{"#".repeat(depth)} {title}\n{label.text} DATE"
+    :week(depth, week) => "{"#".repeat(depth)} {week.text} DATE"
+    :underlined_week(underline, week) => with_underline("{week.text} DATE", underline)
     :remark(remark) => remark.text
     :item(item, lookalike) => item.text.replace("LINE", lookalike.text)
     :in_task(task, lookalike) =>
@@ -192,6 +203,17 @@ fn Ranks.begin(edit self, note: Begun) {
   if note.is_regardless { @without_second_list = note.rank }
 }
 
+// A week's heading begins a note where one with any other title would, but it gets no rank.
+fn Ranks.is_begun_by_week(self, block: Block) -> Bool {
+  form: Form = match block.form {
+    :week(depth, _) => :hash(depth)
+    :underlined_week(underline, _) => :underlined(underline)
+    else => return false
+  }
+
+  @begun_by(Block { ..block, form }) is not none
+}
+
 // 1 March 2027 is a Monday.
 fn weekday(day: Int) -> Str {
   ["Mon", "Tue", "Wed", "Thu", "Fri", "Sat", "Sun"][(day - 1) % 7]
@@ -214,6 +236,11 @@ test "every phrase is counted from the latest heading, in any mix of forms" (
     if ranks.begun_by(placed) is some(note) {
       ranks.begin(note)
       today = "today{bracket(day)}"
+    } else if ranks.is_begun_by_week(placed) {
+      today = "today{bracket(day)}"
+    } else if block.form is :week(_, week) | :underlined_week(_, week) and week != :eod {
+      monday = day - (day - 1) % 7
+      date.add("{bracket(monday).trim_suffix("]")} to Sun 2027-03-{(monday + 6).zero_pad(2)}]")
     } else {
       date.add(bracket(day))
     }
@@ -253,4 +280,29 @@ test "a title that ends in a number begins a note where it did, counted from the
   expect notes_begun("{title} 15 - 17 March 2027") == notes_begun("Leeds - 15 March 2027")
   expect notes_begun("{title} 15 or 17 March 2027") == notes_begun("Leeds 15 March 2027")
   expect notes_begun("Sprint 15 - 17 March 2027") == notes_begun("Leeds - 17 March 2027")
+}
+
+test "a week's heading gets the same brackets as with \"Week ending\", however its date is written" {
+  heading = each("# WORDS", "## Plans for the WORDS: today", "**WORDS**\n===").replace(
+    "WORDS",
+    each(
+      "LEAD 13 January 2027",
+      "LEAD Tuesday, January 13, 2027",
+      "LEAD Thursday - 14 January 2027",
+      "LEAD the 13th of January",
+      "LEAD 3/4/2027",
+      "LEAD 13-Jan-27",
+      "LEAD 30 February 2027",
+      "LEAD 2027-01-11 through 2027-01-15",
+      "LEAD 11 January - 15 January 2027",
+      "LEAD 11 January 2027, and the week of 18 January 2027",
+      "EOD report, LEAD 13 January 2027",
+    ),
+  )
+  lead = each("Week of", "week-commencing", "WEEK BEGINNING", "EOD", "EOD on")
+  text = "## 2027-01-06\n\n{heading}\ntoday"
+  conventions = Conventions { week_start: [:monday, :sunday] }
+  expected = annotate(text.replace("LEAD", "Week ending"), conventions).utf8_lossy()
+  expect annotate(text.replace("LEAD", lead), conventions).utf8_lossy()
+    == expected.replace("Week ending", lead)
 }
