@@ -55,6 +55,10 @@ None.
   heading, and is still checked. So "Thursday at 3pm, 14 January 2027" isn't a date alone on its
   line. After `Date:` it's a date. A line that's only a heading for that, or for a year such as
   that of "6-Jan-27" or "March 15 to 17, 2028", never stops another line from beginning a note.
+- A "Week of" heading whose date has no year begins a note with no date, and a doubtful one's bracket
+  is for the date, not the week. One above `- Date:` takes that line's date. One that would begin a
+  note without that date, as `# Week of 11 January - 15 January 2027` would, is counted from the 11th,
+  but stops the lines that any heading does. "COB" and "End of day" don't work as "EOD" does there.
 - A heading's own date gets a bracket, and a place in the list, only if it's doubtful. If its weekday
   is wrong, or it's only a starting point, the note is counted from the date, and its phrases aren't
   marked for that.

@@ -133,6 +133,10 @@ If a line is none of those, these begin a note too:
 
 A heading of the second list never stops a line of the first from beginning a note.
 
+In a `#` or an underlined heading, "Week of", "Week commencing", "Week beginning" or "EOD" before the
+date is just part of the title, as "Week ending" is. So `# Week of 13 January 2027` is counted from the
+13th. Such a heading never stops a later line from beginning a note.
+
 No line in a code block begins a note, though its phrases get brackets. A block runs from a line
 that starts with three backticks to the next such line, if there is one.
 

@@ -675,3 +675,20 @@ test "a week's heading doesn't stop the notes below it" {
 
     """)
 }
+
+test "a date below a week's heading still dates the note, and the next note still begins" {
+  rest = each(" [= Mon 2027-01-11 to Sun 2027-01-17]\n- Date:", ":\n")
+  expect_annotated("""
+    ## Sync, 6 January 2027
+    ## Week of 11 January 2027{rest} 13 January 2027
+    today [= Wed 2027-01-13]
+    ## Sync, 20 January 2027
+    today [= Wed 2027-01-20]
+    """)
+}
+
+test "a week is still a phrase in a line that \"Week ending\" wouldn't make a heading" {
+  lead = each("Week of", "Date: week of", "Sync, week of", "- # Week of", "## Week of")
+  week = "11 January 2027 [= Mon 2027-01-11 to Sun 2027-01-17]"
+  expect_annotated("# 2027-01-06\n\n{lead} {week}\ntoday [= Wed 2027-01-06]")
+}

@@ -3,6 +3,9 @@ import ./code_blocks { CodeBlocks }
 import ./grammar { Found }
 import ./phrases { Phrase }
 import ./tokens { Token }
+import ./words { Cursor }
+
+part week_headings
 
 type Style =
   | markdown(level: Int)  // ## Standup, 6 January 2027
@@ -24,6 +27,18 @@ fn heading_of(line: [Token], date: Found, style: Style, title_end: Int = 0) -> H
 // What comes before a line: nothing or a blank line, a finished line, or one such as "Ship it by".
 pub type Above = gap | text | lead_in
 
+pub fn above_next_line(line: [Token]) -> Above {
+  if is_only_marks(line) { return :gap }
+  last = line[line.size - 1]
+  if last.text == ":" or is_unfinished(last) { :lead_in } else { :text }
+}
+
+pub fn is_unfinished(last: Token) -> Bool {
+  not last.is_capitalized
+    and last.text is "a" | "the" | "of" | "from" | "after" | "before" | "next" | "last" | "this"
+      | "in" | "on" | "by" | "to" | "and" | "or" | "until" | "within" | "due"
+}
+
 // The lines that come after a line, which begin `offset` bytes into their file.
 pub data Below { text: [u8], offset: Int }
 
@@ -42,7 +57,11 @@ fn Styles.add(edit self, found: Match) {
   if found.kind == :basic { @latest_basic = found.heading.style }
 }
 
-pub type Outline { styles: Styles = Styles {}, code: CodeBlocks }
+pub type Outline {
+  styles: Styles = Styles {},
+  week_leads_in: Bool = false,  // whether the line above is one such as "# Week of 2027-01-11:"
+  code: CodeBlocks,
+}
 
 pub fn Outline.new(text: [u8]) -> Outline { Outline { code: code_blocks.find(text) } }
 
@@ -59,10 +78,20 @@ pub fn Outline.read(
   // A listed line is ordinary text, which has no say in whether a later line begins a note.
   claim if is_listed { result is none and @styles == old @styles }
 
+  is_led_into = replace(edit @week_leads_in, false)
   if is_listed or @code.has((try line.first()).start) { return none }
-  found = try @match_line(line, above, below)
-  @styles.add(found)
-  found.heading
+
+  // A week's heading must never stop a later line, so the styles stay as they'd be without it. Nor
+  // may a date that it leads into, which only begins a note because it's below a heading.
+  week = @week_heading(line, above, below)
+  found = @match_line(line, above, below) else {
+    @week_leads_in = week is not none and above_next_line(line) == :lead_in
+    return week
+  }
+
+  if not (is_led_into and found.heading.style == :plain) { @styles.add(found) }
+  is_dated_below = found.heading.date_at >= below.offset
+  if is_dated_below { found.heading } else { week else found.heading }
 }
 
 fn Outline.match_line(self, line: [Token], above: Above, below: Below) -> Match? {

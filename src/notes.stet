@@ -115,8 +115,8 @@ pub fn scan(text: [u8], conventions: Conventions) -> Scan uses nothing {
       scanner.heading = heading
     }
 
-    if scanner.is_in_heading(start) {
-      scanner.add_findings(line_tokens)
+    if scanner.is_in_heading(start) and scanner.heading is some(heading) {
+      scanner.add_findings(headings.with_date_apart(line_tokens, heading.date_at))
       scanner.unread.clear()
       above = :text
       continue
@@ -127,7 +127,7 @@ pub fn scan(text: [u8], conventions: Conventions) -> Scan uses nothing {
     if not runs_on(scanner.passage, above_size, words) { scanner.end_passage() }
     if starting_points.breaks_off(words) { scanner.unread.clear() }
     scanner.passage.extend(words)
-    above = above_next_line(words)
+    above = headings.above_next_line(words)
     above_size = line.size
   }
 
@@ -140,17 +140,11 @@ fn Scanner.is_in_heading(self, line_start: Int) -> Bool {
   @heading is some(heading) and line_start <= heading.date_at
 }
 
-fn above_next_line(line: [Token]) -> Above {
-  if line.all(token => token.kind == :mark) { return :gap }
-  last = line[line.size - 1]
-  if last.text == ":" or is_unfinished(last) { :lead_in } else { :text }
-}
-
 // Whether a line carries on from the passage above it, or is an item of its own.
 fn runs_on(passage: [Token], above_size: Int, line: [Token]) -> Bool {
   (some(last), some(first)) = (passage.last(), line.first()) else return false
   if passage[0].text == "#" or first.kind == :mark { return false }
-  if is_unfinished(last) { return true }
+  if headings.is_unfinished(last) { return true }
   if headings.is_numbered_item(line) { return false }
   if first.text is "from" | "after" | "before" | "of" | "ago" and not first.is_capitalized {
     return true
@@ -161,12 +155,6 @@ fn runs_on(passage: [Token], above_size: Int, line: [Token]) -> Bool {
     or cursor.sees(c => c.eat_weekday())
     or cursor.sees(c => c.eat_quarter())
   above_size >= wrapped_line_bytes and (is_name or not first.is_capitalized)
-}
-
-fn is_unfinished(last: Token) -> Bool {
-  not last.is_capitalized
-    and last.text is "a" | "the" | "of" | "from" | "after" | "before" | "next" | "last" | "this"
-      | "in" | "on" | "by" | "to" | "and" | "or" | "until" | "within" | "due"
 }
 
 fn Scanner.end_passage(edit self) {
