@@ -692,3 +692,20 @@ test "a week is still a phrase in a line that \"Week ending\" wouldn't make a he
   week = "11 January 2027 [= Mon 2027-01-11 to Sun 2027-01-17]"
   expect_annotated("# 2027-01-06\n\n{lead} {week}\ntoday [= Wed 2027-01-06]")
 }
+
+test "a past event keeps its tense across \"to\", \"for\" or \"by\"" {
+  expect_annotated("""
+    # Sync, 6 January 2027
+    We sent the invoice to Bob on Monday [= Mon 2027-01-04 or Mon 2027-01-11].
+    I spoke to them on Monday [= Mon 2027-01-04 or Mon 2027-01-11].
+    We paid for the venue on 15 September [= Tue 2026-09-15 or Wed 2027-09-15].
+    Approved by the board on 15 December [= Tue 2026-12-15 or Wed 2027-12-15].
+    We bought the licence on Monday [= Mon 2027-01-04 or Mon 2027-01-11].
+    We lost the client on Monday [= Mon 2027-01-04 or Mon 2027-01-11].
+    Ann promised to call on Monday [= Mon 2027-01-11].
+    We moved the launch to Monday [= Mon 2027-01-11].
+    We asked for the report by Monday [= Mon 2027-01-11].
+    Send the invoice to Bob on Monday [= Mon 2027-01-11].
+
+    """)
+}
