@@ -1,0 +1,72 @@
+// Draws the words between a verb and a phrase, and expects the date that's behind just when the
+// tense is past. The tables are written from the rule in PHRASES.md.
+import ./annotate { annotate }
+
+// What "15 November" and "15 September" get on 6 January tells the three tenses apart.
+fn tense_of(words: Str) -> Tense {
+  looks_back = ["November", "September"].map(month => {
+    annotate("# 2027-01-06\n{words} 15 {month}.", Conventions {}).contains(" 2026-")
+  })
+
+  if looks_back[1] { :past } else if looks_back[0] { :unclear } else { :future }
+}
+
+table Verb  | text: Str   | is_past: Bool {
+  regular   | "We mailed" | true
+  irregular | "We sent"   | true
+  passive   | "Approved"  | true
+  agreed    | "We agreed" | false
+  command   | "Send"      | false
+}
+
+table Link | text: Str | otherwise: Tense {
+  to       | "to"      | :unclear
+  for      | "for"     | :unclear
+  by       | "by"      | :future
+}
+
+table Next   | text: Str   | keeps_past: Bool {
+  person     | "Bob"       | true
+  accented   | "Émile"     | true
+  linked     | "[[Acme]]"  | true
+  the        | "the board" | true
+  an         | "an agent"  | true
+  our        | "our bank"  | true
+  them       | "them"      | true
+  verb       | "call Bob"  | false
+  lower_case | "legal"     | false
+  number     | "3 Acmes"   | false
+}
+
+type Middle = List<(Link, Next)> where it.size <= 3
+
+test "a past verb's tense lasts through each link that has a name or the like after it" (
+  verb: Verb,
+  middle: Middle,
+  last_link: Link?,
+) {
+  var words = "{verb.text} it", expected: Tense = if verb.is_past { :past } else { :unclear }
+  for (link, next) in middle {
+    words.add(" {link.text} {next.text}")
+    if not (expected == :past and next.keeps_past) { expected = link.otherwise }
+  }
+
+  // The phrase's own first word never counts.
+  words.add(" {last_link?.text else "on"} {each("the", "Monday")}")
+  expect tense_of(words) == (last_link?.otherwise else expected)
+}
+
+test "common irregular verbs are in the past tense, before the phrase or after it" {
+  verbs = "ate became bought brought built caught chose dealt drew drove fed fell felt flew forgot "
+    + "fought froze grew heard hid kept knew led lent lost meant rang rose sat shook slept sold "
+    + "sought spent stole stood struck taught thought threw understood withdrew woke won wore"
+  for verb in verbs.words() {
+    expect tense_of("We {verb} it on") == :past
+    expect annotate("# 2027-01-06\nOn Monday we {verb} it", Conventions {}).contains("2027-01-04")
+  }
+}
+
+test "a name, or a verb that could be in the present, isn't" {
+  word = each("Drew", "Rose", "Fed", "Lent", "LED", "put", "set", "read", "agreed")
+  expect tense_of("Notes: {word} minutes on") == :unclear
+}
