@@ -37,6 +37,9 @@ None.
   are built around another phrase, and keep their brackets.
 - A convention under which a phrase has no date is passed over if another gives one: 13/4 is in April.
 - "Last Friday the 18th" is looked for behind the note, and "next" ahead, whatever `--direction` says.
+- For the tense, the next word after "to", "for" or "by" may have marks before it, as in "to [[Bob]]".
+  Only the phrase that it starts is excepted, so in "We asked for it by Monday or Tuesday", the Tuesday
+  may be past. "Drew", "fed", "led", "lent", "rose" and "sat" are only past verbs with no capital.
 - A short weekday's full stop doesn't end a sentence if a date follows, so in "Ship Fri. March 15 is
   the launch", the Friday is checked against 15 March.
 - Phrases inside a ` [=` bracket of the writer's own get no bracket, and aren't listed.

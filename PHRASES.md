@@ -114,6 +114,17 @@ or quarter is always itself, so `4 January` is Mon 2027-01-04. Otherwise, unless
 - With no such sign it's the next one, and also a month or a quarter that ended in the three months
   before the note's month: `The invoice of 20 December` gives Sun 2026-12-20 or Mon 2027-12-20.
 
+A past verb ends in "-ed" but not "-eed", or is a common irregular one such as "sent", "bought" or
+"lost". A later "to", "for" or "by" ends the past tense, unless the next word is capitalized or is one
+of these, and doesn't start the phrase: the, a, an, this, that, these, those, my, your, his, her, its,
+our, their, me, you, him, it, us, them. After "was", "had" and the like, those three never end it.
+
+| Example | Meaning |
+|-|-|
+| `We sent it to Bob on Monday` | Mon 2027-01-04 or Mon 2027-01-11 |
+| `Ann promised to call on Monday` | Mon 2027-01-11 |
+| `We moved it to Monday` | Mon 2027-01-11 |
+
 Looking back, a day with no month skips a month that's too short, so on 1 March "We paid on the
 30th" shows 30 January and 30 March. Looking ahead, it doesn't: on 10 April, "by the 31st" is no
 such date.

@@ -176,6 +176,12 @@ Each of these can give a wrong date with no `?`.
 - **Unpaired weekdays.** A weekday is only checked in
   [the listed forms](PHRASES.md#weekdays-with-dates). In "Thursday 3-4pm, 15 January" it's a phrase
   of its own, and is counted from the note.
+- **Past events.** After a past verb, "to", "for" or "by" only leaves the tense past if the next word
+  is capitalized, or is [one such as](PHRASES.md#ahead-or-behind) "the", "our" or "them", and doesn't
+  start the phrase. So "We sent it to legal on Monday" and "We sent it to @bob on Monday" get just the
+  coming Monday. So do "We agreed it on Monday" and "We put it off on Monday", whose verbs aren't
+  known to be past. The other way round, "Send the revised plan to Bob on Monday" also gets the Monday
+  that's over, with a `?`.
 - **CR-only line endings.** Lines end in LF or CR LF. A file with only CRs is read as one line, so
   its headings after the first aren't recognized. `strip` still restores it exactly.
 

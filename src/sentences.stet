@@ -1,4 +1,5 @@
 // The sentence around a phrase, and what its tense says about a name such as "Monday".
+import unicode
 import ./conventions { Choice, Conventions, Direction }
 import ./tokens { Token }
 
@@ -77,7 +78,7 @@ pub fn tense(tokens: [Token], sentence: Extent, phrase: Extent) -> Tense {
   before = tokens[sentence.start..phrase.start]
   after = tokens[phrase.end..sentence.end]
   guess = before.filter_map(verb_tense).last()
-    else before.filter_map(hinted_tense).last()
+    else last_hint(before)
     else after
       .filter_map(token => verb_tense(token) else if is_past_form(token) { :past } else { none })
       .first()
@@ -96,6 +97,29 @@ fn verb_tense(token: Token) -> Tense? {
   }
 }
 
+// The tense that's hinted at by the words before a phrase. The "to" of "sent it to Bob on Monday"
+// leaves it past, but not that of "promised to call on Monday" or "moved it to Monday".
+fn last_hint(before: [Token]) -> Tense? {
+  var hint: Tense? = none
+  for at, token in before {
+    stays_past = hint == :past
+      and token.text is "to" | "for" | "by"
+      and before[at + 1..].first_where(next => next.kind != :mark) is some(word)
+      and starts_noun(word)
+    if not stays_past { hint = hinted_tense(token) else hint }
+  }
+
+  hint
+}
+
+fn starts_noun(word: Token) -> Bool {
+  // `is_capitalized` only knows A to Z, and the text keeps any other capital.
+  word.is_capitalized
+    or (word.text.decode_char(0) is some((first, _)) and unicode.is_upper(first))
+    or word.text is "the" | "a" | "an" | "this" | "that" | "these" | "those" | "my" | "your" | "his"
+      | "her" | "its" | "our" | "their" | "me" | "you" | "him" | "it" | "us" | "them"
+}
+
 fn hinted_tense(token: Token) -> Tense? {
   if token.text is "by" | "until" { return :future }
   if token.text is "to" | "for" | "due" | "deadline" { return :unclear }
@@ -105,8 +129,14 @@ fn hinted_tense(token: Token) -> Tense? {
 fn is_past_form(token: Token) -> Bool {
   is_regular =
     token.text.size > 3 and token.text.ends_with("ed") and not token.text.ends_with("eed")
+  could_be_name = token.text is "drew" | "fed" | "led" | "lent" | "rose" | "sat"
   is_regular
+    or (could_be_name and not token.is_capitalized)
     or token.text is "met" | "sent" | "went" | "came" | "saw" | "said" | "told" | "spoke" | "wrote"
       | "got" | "took" | "gave" | "made" | "left" | "held" | "paid" | "began" | "broke" | "ran"
-      | "found" | "done" | "been"
+      | "found" | "done" | "been" | "ate" | "became" | "bought" | "brought" | "built" | "caught"
+      | "chose" | "dealt" | "drove" | "fell" | "felt" | "flew" | "forgot" | "fought" | "froze"
+      | "grew" | "heard" | "hid" | "kept" | "knew" | "lost" | "meant" | "rang" | "shook" | "slept"
+      | "sold" | "sought" | "spent" | "stole" | "stood" | "struck" | "taught" | "thought" | "threw"
+      | "understood" | "withdrew" | "woke" | "won" | "wore"
 }
