@@ -709,3 +709,18 @@ test "a past event keeps its tense across \"to\", \"for\" or \"by\"" {
 
     """)
 }
+
+test "a rate isn't counted as a length" {
+  expect_annotated("""
+    # Sync, 6 January 2027
+    The fee will be $500 a month from 1 March [= Mon 2027-03-01 (! starting point only)].
+    We will pay £40 a day from Monday [= Mon 2027-01-11 (! starting point only)].
+    Ann will work from home one day a week from Monday [= Mon 2027-01-11 (! starting point only)].
+    We will run two sessions a week from 1 March [= Mon 2027-03-01 (! starting point only)].
+    Bob will train an hour a day from Monday [= Mon 2027-01-11 (! starting point only)].
+    We will meet at 3 pm a week from Monday [= Mon 2027-01-18].
+    We will ship phase 2 a week from Monday [= Mon 2027-01-18].
+    We will pay $500 two weeks from Monday [= Mon 2027-01-25].
+
+    """)
+}
