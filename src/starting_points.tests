@@ -1,6 +1,8 @@
 // Draws the words before a phrase, and expects a warning in both outputs just when they make it a
 // starting point. The tables are written from PHRASES.md.
+import ./agenda { Query }
 import ./annotate { annotate }
+import ./calendar
 import ./conventions { Conventions }
 import ./listing
 
@@ -111,4 +113,71 @@ test "any period can be counted from any \"next\" or \"last\"" {
   start = "{each("after next", "before last")} {each("Friday", "week", "March")}"
   annotated = annotate("# 2027-01-06\nhalf a {period} {start}", Conventions {}).utf8_lossy()
   expect annotated.contains("{start} [= ") and annotated.ends_with(" (! starting point only)]")
+}
+
+// Expects the bracket and the mark of a starting point, whatever else the line has.
+fn expect_only_start(before: Str, start: Str, label: Str, after: Str) {
+  text = "# 2027-01-06\n- [ ] We will {before} {start}{after}"
+  expect annotate(text, Conventions {}, is_brief: true).utf8_lossy()
+    == "# 2027-01-06\n- [ ] We will {before} {start} [= {label} (! starting point only)]{after}"
+
+  late = Query { window: calendar.only(calendar.day_from(2099, 1, 1)), who: [] }
+  expect agenda.report(agenda.entries("notes", text, Conventions {}), late)
+    .starts_with("Check:\n? {label} (! starting point only)\n")
+}
+
+const amounts: [Str; 21] = [
+  "$500", "US$1,200.50", "$5k", "$5 million", "$500-600", "**£40**", "£1.5m", "£40-50", "€ 9,99",
+  "500€", "an hour", "half an hour", "one day", "two sessions", "Twenty-five calls", "forty calls",
+  "a hundred calls", "2-3 check-ins", "1,000 units", "7.5 hrs", "20 hrs",
+]
+
+const periods: [Str; 6] = ["day", "week", "fortnight", "month", "quarter", "year"]
+
+type PeriodNumber = Int where 0 <= it < 6
+
+test "what follows an amount's rate is only a starting point" (period: PeriodNumber, start: Start) {
+  if start == :undated { return }
+  for amount in amounts {
+    expect_only_start("give {amount} a {periods[period]} from", start.text, start.label, ".")
+  }
+}
+
+// The label of the last phrase in a promise.
+fn last_label(words: Str) -> Text {
+  annotate("# 2027-01-06\nWe will {words}", Conventions {}).utf8_lossy().cut_last('=').1 else ""
+}
+
+test "a length is still counted after a time of day, or anything else that's no amount" {
+  words = each(
+    "at 3 pm",
+    "at three PM",
+    "at 10-11 am",
+    "at 3.30 p.m",
+    "at 3 o’clock",
+    "at 12 noon",
+    "at 9 sharp",
+    "at 9 GMT",
+    "at 1400 hrs",
+    "at ten thirty",
+    "at ten forty-five",
+    "at 10:30 latest",
+    "in room 4 3pm",
+    "phase 2",
+    "500",
+    "a call",
+    "the 2nd draft",
+    "two more calls",
+    "#12 first",
+    "$HOME",
+    "$500,",
+    "in £",
+  )
+  length = "a {each(periods)} from 15 March"
+  expect last_label("go {words} {length}") == last_label("go {length}")
+}
+
+test "after an amount, only those periods before \"from\" are rates" {
+  length = each("two weeks from", "a few days from", "a week after", "a week on", "in a week from")
+  expect last_label("pay {each(amounts)} {length} Monday") == last_label("pay {length} Monday")
 }
