@@ -11,8 +11,8 @@ None.
 4. I see every reading that my conventions allow, and none that they rule out.
 5. A weekday that contradicts its date is flagged, and so is a date that doesn't exist.
 6. The list has every phrase once, in date order, and every doubtful one is marked.
-7. A date that's only a starting point, by the rule in PHRASES.md, is never shown as certain, in
-   any output.
+7. A date that's only a starting point, by the rules in PHRASES.md, is never shown as certain, in
+   any output, or as overdue.
 8. No list item, and no line inside a task, begins a note. Every other line that began a note still
    does, with four exceptions: a `#` straight before a digit isn't a heading's mark, no line in a code
    block begins a note, "due" leads into a date below, and a date in a list or a task no longer lets a
@@ -75,6 +75,10 @@ None.
 - The words that make a starting point may be joined by hyphens, or broken across lines of any
   length. A blank line, a bullet or a heading parts them, and so does a capital on a word such as
   "After" at the start of a line.
+- In an amount, the currency's sign may be on either side, the number may have decimals or end in a
+  word such as "hundred", and the one word may have hyphens. Times of day include "3 o'clock", "ten
+  thirty", "9 sharp", "9 GMT" and "1400 hrs", but "20 hrs" is an amount. "Now" gets no bracket after
+  a rate, and `# Rent of $500 a month from 1 March 2027` is no heading.
 - After "Q3," or "year-end", a number is only a year from 1900 to 2099, and not before a word such
   as "people". "March 15 to 17" is a range unless a word that could be a noun follows, as in "to 17
   customers".

@@ -172,7 +172,17 @@ after "every" or "each".
 The length isn't worked out, so the date is that of the starting point, and the list has it there
 with a `?`. A phrase with no date just gives the reason.
 
-**The rule knows no other words.** "Two iterations after Friday", "48h before Friday" and "3 days at
+Before "from", the words "a day", "a week", "a fortnight", "a month", "a quarter" or "a year" are a
+rate, and so aren't counted, if they come straight after an amount. That's a sum with $, £ or €, "an
+hour", or a number and one word that aren't a time of day.
+
+| Example | Meaning |
+|-|-|
+| `$500 a month from 1 March` | Mon 2027-03-01 (! starting point only) |
+| `two sessions a week from Monday` | Mon 2027-01-11 (! starting point only) |
+| `3 pm a week from Monday` | Mon 2027-01-18 |
+
+**These rules know no other words.** "Two iterations after Friday", "48h before Friday" and "3 days at
 most after Friday" all get Friday's date with no warning, as a plain "after Friday" does.
 
 ## Half-read phrases

@@ -28,7 +28,8 @@ any number of files, annotated or not.
 A length that can't be worked out, as in "48 hours before next Tuesday", leaves just the date that
 it's counted from. That gets `(! starting point only)` and a `?`, if the phrase comes straight after
 a word of time and a word such as "before" or "from". Other wordings, such as "two iterations after
-Friday", get no warning. [PHRASES.md](PHRASES.md#starting-points) has the exact rule.
+Friday", get no warning. The date after a rate, as in "$500 a month from 1 March", is a starting point
+too. [PHRASES.md](PHRASES.md#starting-points) has the exact rules.
 
 `datephrases strip` removes the added brackets, so this prints nothing:
 
@@ -182,6 +183,10 @@ Each of these can give a wrong date with no `?`.
   coming Monday. So do "We agreed it on Monday" and "We put it off on Monday", whose verbs aren't
   known to be past. The other way round, "Send the revised plan to Bob on Monday" also gets the Monday
   that's over, with a `?`.
+- **Rates.** "A month from" and the like is only a rate straight after a sum with $, £ or €, "an hour",
+  or a number and one word. So "500 a month from 1 March", "5% a month from 1 March" and "two long
+  calls a month from 1 March" all get 1 April. The other way round, "Phase 2 ends a week from Monday"
+  is taken for a rate, and gets Monday as a starting point, with a `?`.
 - **CR-only line endings.** Lines end in LF or CR LF. A file with only CRs is read as one line, so
   its headings after the first aren't recognized. `strip` still restores it exactly.
 

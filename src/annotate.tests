@@ -724,3 +724,8 @@ test "a rate isn't counted as a length" {
 
     """)
 }
+
+test "a rate's date doesn't make a heading of its line" {
+  date = "1 March 2027 [= Mon 2027-03-01 (! starting point only)]"
+  expect_annotated("# 2027-01-06\n# Rent of $500 a month from {date}\ntoday [= Wed 2027-01-06]")
+}

@@ -7,10 +7,17 @@ import ./phrases {
 import ./tokens { Token }
 import ./words { Cursor }
 
-part anchors, full_dates, prefixes, suffixes, surroundings
+part anchors, full_dates, prefixes, rates, suffixes, surroundings
 
 // A phrase that's made of the tokens from `start` up to `end`.
-pub data Found { phrase: Phrase, start: Int, end: Int, is_full_date: Bool }
+pub data Found {
+  phrase: Phrase,
+  start: Int,
+  end: Int,
+  is_full_date: Bool,
+  // Whether the words before it could have been counted from it, and weren't, as with a rate.
+  is_starting_point: Bool,
+}
 
 pub fn find(tokens: [Token], is_strict: Bool = false) -> List<Found> {
   // No token is in two phrases.
@@ -19,16 +26,22 @@ pub fn find(tokens: [Token], is_strict: Bool = false) -> List<Found> {
   }
 
   var all = List<Found>(), cursor = Cursor { tokens, at: 0, is_strict }
+  var rate_end: Int? = none
   while cursor.at < tokens.size {
     invariant every later, found in all {
       found.end <= cursor.at and every earlier in 0..later { all[earlier].end <= found.start }
     }
 
     start = cursor.at
-    if can_start_phrase(cursor) and eat_phrase(edit cursor) is some(phrase) {
+    if not can_start_phrase(cursor) {
+      cursor.at += 1
+    } else if eat_rate(edit cursor) {
+      rate_end = cursor.at
+    } else if eat_phrase(edit cursor) is some(phrase) {
       // This has to be asked before the 16 of "16 or 17 March 2027" is given its month and year.
       is_full_date = is_written_in_full(phrase, tokens[start..cursor.at])
-      all.push(Found { phrase, start, end: cursor.at, is_full_date })
+      is_starting_point = start == rate_end
+      all.push(Found { phrase, start, end: cursor.at, is_full_date, is_starting_point })
     }
 
     cursor.at = max(cursor.at, start + 1)

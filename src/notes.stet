@@ -194,7 +194,12 @@ fn Scanner.add_findings(edit self, passage: [Token]) {
     }
 
     @add_unread(passage[read_to..found.start])
-    role = starting_points.role(@unread)
+    role: Role = if found.is_starting_point {
+      :starting_point
+    } else {
+      starting_points.role(@unread)
+    }
+
     @unread.clear()
     read_to = found.end
 

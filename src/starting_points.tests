@@ -170,6 +170,7 @@ test "a length is still counted after a time of day, or anything else that's no 
     "two more calls",
     "#12 first",
     "$HOME",
+    "to the 16.3.2027 demo",
     "$500,",
     "in £",
   )

@@ -18,6 +18,7 @@ pub data Token {
   start: Int,
   end: Int,
   is_capitalized: Bool = false,
+  is_dollars: Bool = false,  // The 500 of "$500" has no text, so that it's never part of a date.
 }
 
 type Class = space | letter | mark
@@ -65,7 +66,8 @@ pub fn split(line: [u8], offset: Int) -> List<Token> {
     piece = line[at..end]
     if class == :letter {
       if is_tagged(line[..at]) {
-        tokens.push(opaque(piece, offset + at))
+        is_dollars = line[at - 1] == '$' and line[at].is_digit()
+        tokens.push(Token { ..opaque(piece, offset + at), is_dollars })
       } else {
         push_word(edit tokens, piece, offset + at)
       }

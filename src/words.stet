@@ -192,11 +192,24 @@ pub fn Cursor.eat_number(edit self) -> Count? {
   number
 }
 
-fn Cursor.eat_count(edit self) -> Count? {
+pub fn Cursor.eat_count(edit self) -> Count? {
   if @eat_any(["a couple of", "a couple"]) { return 2 }
   if @eat("a") { return 1 }
   if @eat_numbered(tens) is some(ten) { return (ten + 1) * 10 + (@eat_units(cardinals) else 0) }
   @eat_number() else Count.of(try @eat_numbered(cardinals))
+}
+
+// Whether this word starts with a digit, as in "15", "1.5m" or "$500".
+pub fn Cursor.is_in_figures(self) -> Bool {
+  @peek().get(0) is some('0'..='9') or (@tokens.get(@at)?.is_dollars else false)
+}
+
+// Whether this word is a number or the last of one, even if it's none that a length can have.
+pub fn Cursor.is_number(self) -> Bool {
+  word = @peek()
+  if @kind() is :figures(_) { return false }
+  if @is_in_figures() { return word.bytes.all(byte => byte is '0'..='9' | ',' | '.') }
+  cardinals.has(word) or tens.has(word) or word is "dozen" | "hundred" | "thousand" | "million"
 }
 
 // Whether this is the "a" of "half a", the "two" of "a hundred and two" or the "five" of
