@@ -729,3 +729,16 @@ test "a rate's date doesn't make a heading of its line" {
   date = "1 March 2027 [= Mon 2027-03-01 (! starting point only)]"
   expect_annotated("# 2027-01-06\n# Rent of $500 a month from {date}\ntoday [= Wed 2027-01-06]")
 }
+
+test "nothing is counted from an event in a period" {
+  expect_annotated("""
+    # Sync, 6 January 2027
+    We will send the pack two days before next month's [= Mon 2027-02-01 to Sun 2027-02-28 (! starting point only)] launch.
+    We will debrief the day after next week's [= Mon 2027-01-11 to Sun 2027-01-17 (! starting point only)] review.
+    We will rest on the Friday after next month's [= Mon 2027-02-01 to Sun 2027-02-28 (! starting point only)] launch.
+    We will print it the day before Friday's [= Thu 2027-01-07] demo.
+    We will hire two days before next month [= Sat 2027-01-30].
+    We will plan next month's [= Mon 2027-02-01 to Sun 2027-02-28] launch.
+
+    """)
+}

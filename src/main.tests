@@ -417,3 +417,32 @@ test "a date in a list, or on a task's second line, doesn't hide an overdue task
       == CommandResult { stdout }
   })
 }
+
+test "a task that's dated by an event or a rate has to be checked" with scenarios {
+  notes = """
+    # Sync, 20 January 2027
+    - [ ] Send the pack two days before next month's launch
+    - [ ] Pay $500 a month from 1 March
+
+    # Week of 4 January 2027
+    - [ ] Pay Acme by Friday
+
+    """
+  stdout = """
+    Overdue:
+      Fri 2027-01-08
+        -:6: [ ] Pay Acme by «Friday»
+
+    Check:
+    ? Mon 2027-02-01 to Sun 2027-02-28 (! starting point only)
+        -:2: [ ] Send the pack two days before «next month's» launch
+    ? Mon 2027-03-01 (! starting point only)
+        -:3: [ ] Pay $500 a month from «1 March»
+
+    Not shown: 0 done, 0 not yours, 0 on other days.
+
+    """
+  with_files([], () => {
+    expect run_command("due --on 2027-02-01", input: notes) == CommandResult { stdout }
+  })
+}
