@@ -1,6 +1,8 @@
 // What a parsed phrase means is proved, so this tries the part that isn't: that each wording in
 // PHRASES.md is parsed as the right phrase, by itself and inside the others.
+import ./annotate { annotate }
 import ./calendar { Month, Weekday }
+import ./conventions { Conventions }
 import ./grammar
 import ./phrases { Anchor, Chain, Count, Length, Phrase, Step, Unit }
 import ./tokens
@@ -163,17 +165,19 @@ table Outer      | words: Str                     | need: Need    | kind: Kind |
   q2             | "Q2 of"                        | :kind(:year)  | :other     | :quarter_in(2)
 }
 
+fn Outer.can_go_around(self, kind: Kind) -> Bool {
+  match @need {
+    :anything => true
+    :several_days => kind != :day
+    :kind(needed) => kind == needed
+  }
+}
+
 // Puts each form around the phrase so far, passing over those that don't fit it.
 fn expect_nested(inner: Inner, outers: [Outer]) {
   var words = "{inner.words}", kind = inner.kind, steps = copy inner.steps
   for outer in outers {
-    fits = match outer.need {
-      :anything => true
-      :several_days => kind != :day
-      :kind(needed) => kind == needed
-    }
-
-    if not fits { continue }
+    if not outer.can_go_around(kind) { continue }
     words = "{outer.words} {words}"
     kind = outer.kind
     steps.push(outer.step)
@@ -190,6 +194,37 @@ test "every form, alone and inside every other" {
 }
 
 test "forms nest to any depth" (inner: Inner, outers: List<Outer>) { expect_nested(inner, outers) }
+
+// Puts the forms around a possessive. Its own phrase is all that's inside the first one to count.
+fn expect_possessive(inner: Inner, outers: [Outer], ending: Str) {
+  var words = "{inner.words}", kind = inner.kind, own: (Text, Kind)? = none
+  for outer in outers {
+    if not outer.can_go_around(kind) { continue }
+    counts = outer.step is :shift(_, _) | :slide(_) | :within(_, _) | :beyond(_, _, _)
+    if counts and own is none { own = (words, kind) }
+    words = "{outer.words} {words}"
+    kind = outer.kind
+  }
+
+  event = if own is some((own_words, own_kind)) and own_kind != :day { own_words } else { none }
+  meant = event else words
+  line = "by {words}{ending} launch."
+  expect parsed(line) == [("{meant}{ending}", parsed("by {meant}.")[0].1)]
+  expect annotate("# 2027-01-06\n{line}", Conventions {}).utf8_lossy().cut_last('=').1
+      is some(label)
+    and (label.contains("starting point only") == (event is not none) or label.starts_with(" !"))
+}
+
+test "nothing is counted from a possessive that's longer than a day, in any form" {
+  for inner in Inner.all {
+    expect_possessive(inner, [], "'s")
+    for outer in Outer.all { expect_possessive(inner, [outer], "'s") }
+  }
+}
+
+test "nor is it at any depth" (inner: Inner, outers: List<Outer>, is_curly: Bool) {
+  expect_possessive(inner, outers, if is_curly { "’S" } else { "'s" })
+}
 
 test "a phrase is read the same after an amount, and with emphasis" {
   for inner in Inner.all {

@@ -182,3 +182,26 @@ test "after an amount, only those periods before \"from\" are rates" {
   length = each("two weeks from", "a few days from", "a week after", "a week on", "in a week from")
   expect last_label("pay {each(amounts)} {length} Monday") == last_label("pay {length} Monday")
 }
+
+table Event | text: Str            | rest: Str     | label: Str {
+  month     | "next month's"       | " launch"     | "Mon 2027-02-01 to Sun 2027-02-28"
+  named     | "March 2028’s"       | " launch"     | "Wed 2028-03-01 to Fri 2028-03-31"
+  days      | "15-17 March's"      | " offsite"    | "Mon 2027-03-15 to Wed 2027-03-17"
+  plural    | "the next two weeks" | "' trial"     | "Wed 2027-01-06 to Wed 2027-01-20"
+  stressed  | "**next week"        | "**'s review" | "Mon 2027-01-11 to Sun 2027-01-17"
+  narrowed  | "next week's Friday" | " demo"       | "Fri 2027-01-15"
+}
+
+test "an event's period is only a starting point, whatever is counted from it" {
+  event = each(Event.all)
+  counted = each(
+    "48 hours before",
+    "two days before",
+    "a week from",
+    "3 working days ahead of",
+    "the Friday following",
+    "within 3 days of",
+    "the end of the week after",
+  )
+  expect_only_start("send it {counted}", event.text, event.label, event.rest)
+}
