@@ -1,7 +1,9 @@
 # Notes
 
 ## Open questions about the spec
-None.
+- Is "two days before the start of next month's conference" counted from an event? The possessive's
+  phrase is taken to be "the start of next month's", which is one day, so it's still 30 January with
+  no `?`, though the conference may start later.
 
 ## Rules that must always hold
 1. Removing the added brackets gives me back my notes, byte for byte, whatever they hold.

@@ -182,6 +182,16 @@ hour", or a number and one word that aren't a time of day.
 | `two sessions a week from Monday` | Mon 2027-01-11 (! starting point only) |
 | `3 pm a week from Monday` | Mon 2027-01-18 |
 
+Nothing is counted before or after a possessive whose phrase is longer than a day, since the event
+could be on any day of it. The possessive alone is read, as a starting point. That goes for the forms
+with "before", "after", "from" and "within", and for any others around them.
+
+| Example | Meaning |
+|-|-|
+| `two days before next month's` | Mon 2027-02-01 to Sun 2027-02-28 (! starting point only) |
+| `the Friday after next week's` | Mon 2027-01-11 to Sun 2027-01-17 (! starting point only) |
+| `the day before Friday's` | Thu 2027-01-07 |
+
 **These rules know no other words.** "Two iterations after Friday", "48h before Friday" and "3 days at
 most after Friday" all get Friday's date with no warning, as a plain "after Friday" does.
 

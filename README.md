@@ -29,7 +29,8 @@ A length that can't be worked out, as in "48 hours before next Tuesday", leaves 
 it's counted from. That gets `(! starting point only)` and a `?`, if the phrase comes straight after
 a word of time and a word such as "before" or "from". Other wordings, such as "two iterations after
 Friday", get no warning. The date after a rate, as in "$500 a month from 1 March", is a starting point
-too. [PHRASES.md](PHRASES.md#starting-points) has the exact rules.
+too, and so is the month of "two days before next month's launch".
+[PHRASES.md](PHRASES.md#starting-points) has the exact rules.
 
 `datephrases strip` removes the added brackets, so this prints nothing:
 

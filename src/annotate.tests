@@ -742,3 +742,15 @@ test "nothing is counted from an event in a period" {
 
     """)
 }
+
+test "a range doesn't end on a day that's counted from an event" {
+  week = "next week's [= Mon 2027-01-11 to Sun 2027-01-17 (! starting point only)]"
+  expect_annotated(
+    "# 2027-01-06\nWe will rest Friday [= Fri 2027-01-08] through the day before {week} review."
+  )
+}
+
+test "an event's days don't make a heading of their line" {
+  days = "15-17 March 2027's [= Mon 2027-03-15 to Wed 2027-03-17 (! starting point only)]"
+  expect_annotated("# 2027-01-06\n# The day before {days} offsite\ntoday [= Wed 2027-01-06]")
+}

@@ -15,7 +15,8 @@ pub data Found {
   start: Int,
   end: Int,
   is_full_date: Bool,
-  // Whether the words before it could have been counted from it, and weren't, as with a rate.
+  // Whether the words before it could have been counted from it, and weren't, as with a rate or an
+  // event.
   is_starting_point: Bool,
 }
 
@@ -42,6 +43,8 @@ pub fn find(tokens: [Token], is_strict: Bool = false) -> List<Found> {
       is_full_date = is_written_in_full(phrase, tokens[start..cursor.at])
       is_starting_point = start == rate_end
       all.push(Found { phrase, start, end: cursor.at, is_full_date, is_starting_point })
+    } else if follows_possessive(cursor) and eat_event(edit cursor, start) is some(found) {
+      all.push(found)
     }
 
     cursor.at = max(cursor.at, start + 1)
@@ -54,10 +57,27 @@ pub fn find(tokens: [Token], is_strict: Bool = false) -> List<Found> {
 // A place where an anchor could begin, and the number of steps that are written before it.
 type Opening { at: Int, depth: Int }
 
+// In "two days before next month's launch", the launch could be on any day of the month, so nothing
+// can be counted from it. An event's chain is just that of its possessive, from token `start`.
+type Wording = whole(Chain) | event(Chain, start: Int)
+
+fn eat_chain(edit cursor: Cursor) -> Chain? {
+  if eat_wording(edit cursor) is some(:whole(chain)) { chain } else { none }
+}
+
+// Reads again the words from token `from`, which were no phrase, in case they end in an event.
+fn eat_event(edit cursor: Cursor, from: Int) -> Found? {
+  var again = Cursor { ..cursor, at: from }
+  :event(chain, start) = try eat_wording(edit again) else return none
+  phrase = Phrase { chain: with_suffix(edit again, chain) }
+  cursor.at = again.at
+  Found { phrase, start, end: cursor.at, is_full_date: false, is_starting_point: true }
+}
+
 // Reads all the prefixes that fit together, and then the anchor after as many of them as possible.
 // If there's none, the cursor is left after the prefixes, so that the Friday in "the Friday after
 // the launch" isn't taken for this Friday.
-fn eat_chain(edit cursor: Cursor) -> Chain? {
+fn eat_wording(edit cursor: Cursor) -> Wording? {
   var steps = List<Step>(), openings: List<Opening> = [Opening { at: cursor.at, depth: 0 }]
   while cursor.attempt(c => {
     prefix = try eat_prefix(edit c, steps.last())
@@ -75,7 +95,14 @@ fn eat_chain(edit cursor: Cursor) -> Chain? {
     if eat_anchor(edit cursor, steps.last()) is some(inner) and fits(steps.last(), inner.grain()) {
       if inner.anchor.is_floating() and is_of_undated_period(cursor) { return none }
       if inner.anchor is :weekday(_, _) and is_of_unknown_week(cursor) { return none }
-      return Chain { anchor: inner.anchor, steps: inner.steps + steps.reversed() }
+      if follows_possessive(cursor)
+          and steps.find_last_where(step => step.counts_from()) is some(counted)
+          and openings.first_where(later => later.depth > counted) is some(own) {
+        possessive = inside(steps[own.depth..], inner)
+        if possessive.grain() != :day { return :event(possessive, own.at) }
+      }
+
+      return :whole(inside(steps, inner))
     }
   }
 
@@ -84,3 +111,8 @@ fn eat_chain(edit cursor: Cursor) -> Chain? {
 }
 
 fn fits(outer: Step?, inner: Grain) -> Bool { outer?.accepts(inner) else true }
+
+// The steps are as they're written, outermost first.
+fn inside(steps: [Step], inner: Chain) -> Chain {
+  Chain { anchor: inner.anchor, steps: inner.steps + steps.reversed() }
+}

@@ -120,12 +120,16 @@ pub fn Step.accepts(self, inner: Grain) -> Bool {
   }
 }
 
+// Whether it counts days away from X, and doesn't just pick some out of X or around it.
+pub fn Step.counts_from(self) -> Bool {
+  self is :shift(_, _) | :slide(_) | :within(_, _) | :beyond(_, _, _)
+}
+
 pub fn Chain.grain(self) -> Grain { @steps.last()?.grain() else @anchor.grain() }
 
 // Whether it's a name such as "Friday" or "the end of March", with nothing counted from it.
 pub fn Chain.is_name_alone(self) -> Bool {
-  @anchor.is_floating()
-    and not @steps.any(step => step is :shift(_, _) | :slide(_) | :within(_, _) | :beyond(_, _, _))
+  @anchor.is_floating() and not @steps.any(step => step.counts_from())
 }
 
 // Whether the anchor is a name alone, which could be ahead of the note or behind it.

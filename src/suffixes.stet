@@ -87,7 +87,11 @@ fn dated_by_end(start: Chain, end: Chain) -> Chain? {
 }
 
 fn eat_chain_and_suffix(edit cursor: Cursor) -> Chain? {
-  var chain = try eat_chain(edit cursor)
+  chain = try eat_chain(edit cursor)
+  with_suffix(edit cursor, chain)
+}
+
+fn with_suffix(edit cursor: Cursor, take chain: Chain) -> Chain {
   if cursor.attempt(c => narrowing(edit c, chain)) is some(step) { chain.steps.push(step) }
   if cursor.attempt(c => weekday_check(edit c, chain)) is some(step) { chain.steps.push(step) }
   if chain.grain() == :day { skip_end_of_day(edit cursor) }

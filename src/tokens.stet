@@ -18,7 +18,8 @@ pub data Token {
   start: Int,
   end: Int,
   is_capitalized: Bool = false,
-  is_dollars: Bool = false,  // The 500 of "$500" has no text, so that it's never part of a date.
+  is_possessive: Bool = false,  // It had an 's.
+  is_dollars: Bool = false,     // The 500 of "$500" has no text, so that it's never part of a date.
 }
 
 type Class = space | letter | mark
@@ -175,7 +176,9 @@ fn simple(word: [u8], start: Int) -> Token {
   text = word.utf8_lossy().lower_ascii().replace("’", "'")
   stem = text.trim_suffix("'s")
   is_capitalized = word.first() is some('A'..='Z')
-  Token { kind: kind_of(stem), text: stem, start, end: start + word.size, is_capitalized }
+  is_possessive = stem.size < text.size
+  end = start + word.size
+  Token { kind: kind_of(stem), text: stem, start, end, is_capitalized, is_possessive }
 }
 
 fn kind_of(text: Str) -> Kind {
