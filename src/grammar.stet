@@ -58,8 +58,8 @@ pub fn find(tokens: [Token], is_strict: Bool = false) -> List<Found> {
 type Opening { at: Int, depth: Int }
 
 // In "two days before next month's launch", the launch could be on any day of the month, so nothing
-// can be counted from it. An event's chain is just that of its possessive, from token `start`.
-type Wording = whole(Chain) | event(Chain, start: Int)
+// can be counted from it. An event's chain is just its possessive's, after `skipped` tokens.
+type Wording = whole(Chain) | event(Chain, skipped: Size)
 
 fn eat_chain(edit cursor: Cursor) -> Chain? {
   if eat_wording(edit cursor) is some(:whole(chain)) { chain } else { none }
@@ -67,11 +67,19 @@ fn eat_chain(edit cursor: Cursor) -> Chain? {
 
 // Reads again the words from token `from`, which were no phrase, in case they end in an event.
 fn eat_event(edit cursor: Cursor, from: Int) -> Found? {
+  claim if result is some(found) { from <= found.start and found.end == cursor.at }
+
   var again = Cursor { ..cursor, at: from }
-  :event(chain, start) = try eat_wording(edit again) else return none
+  :event(chain, skipped) = try eat_wording(edit again) else return none
   phrase = Phrase { chain: with_suffix(edit again, chain) }
   cursor.at = again.at
-  Found { phrase, start, end: cursor.at, is_full_date: false, is_starting_point: true }
+  Found {
+    phrase,
+    start: from + skipped,
+    end: cursor.at,
+    is_full_date: false,
+    is_starting_point: true,
+  }
 }
 
 // Reads all the prefixes that fit together, and then the anchor after as many of them as possible.
@@ -99,7 +107,7 @@ fn eat_wording(edit cursor: Cursor) -> Wording? {
           and steps.find_last_where(step => step.counts_from()) is some(counted)
           and openings.first_where(later => later.depth > counted) is some(own) {
         possessive = inside(steps[own.depth..], inner)
-        if possessive.grain() != :day { return :event(possessive, own.at) }
+        if possessive.grain() != :day { return :event(possessive, own.at - openings[0].at) }
       }
 
       return :whole(inside(steps, inner))

@@ -67,10 +67,9 @@ pub fn scan(text: [u8], conventions: Conventions) -> Scan uses nothing {
   spec tasks = checklists.find(text)
   claim identical(result.checklist, tasks)
   claim before Outline.read(_, words, is_listed, _, _) {
-    last tokens.split(line, _) returned own
+    last tokens.split(line, at) returned own
       and words == own
-      and is_listed
-        == (checklists.has_item_form(line) or tasks.task_at(tokens.split.calls.size) is not none)
+      and is_listed == (checklists.has_item_form(line) or is_in_task(at, text, tasks))
   }
 
   checklist = checklists.find(text)
@@ -100,6 +99,13 @@ pub fn scan(text: [u8], conventions: Conventions) -> Scan uses nothing {
     }
 
     invariant (scanner.heading?.start else offset) <= offset
+
+    // The lines are numbered as the checklist numbers them.
+    invariant _rest.remaining().size == 0
+      or (offset <= text.size
+        and line_number == line_ends(text[..offset])
+        and _rest.remaining() == text[offset..].split('\n').remaining())
+
     invariant come_in_turn(scanner.findings, scanner.passage, offset)
     invariant scanner.passage.is_empty() or not scanner.is_in_heading(offset)
 
