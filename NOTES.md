@@ -79,8 +79,10 @@
   "After" at the start of a line.
 - In an amount, the currency's sign may be on either side, the number may have decimals or end in a
   word such as "hundred", and the one word may have hyphens. Times of day include "3 o'clock", "ten
-  thirty", "9 sharp", "9 GMT" and "1400 hrs", but "20 hrs" is an amount. "Now" gets no bracket after
-  a rate, and `# Rent of $500 a month from 1 March 2027` is no heading.
+  thirty", "9 sharp", "9 GMT" and "1400 hrs", but "20 hrs" is an amount. A sum's figures count as a number,
+  as in "$5 million" or "the $500 deposit".
+- After an amount's rate, "the next quarter" is a starting point in spite of its "the", and "now" gets
+  no bracket. `# Rent of $500 a month from 1 March 2027` is no heading.
 - After "Q3," or "year-end", a number is only a year from 1900 to 2099, and not before a word such
   as "people". "March 15 to 17" is a range unless a word that could be a noun follows, as in "to 17
   customers".

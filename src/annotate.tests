@@ -725,6 +725,11 @@ test "a rate isn't counted as a length" {
     """)
 }
 
+test "a date after a rate and \"the\" is a starting point, if a length could be counted from it" {
+  days = "Thu 2027-04-01 to Wed 2027-06-30 (! starting point only)"
+  expect_annotated("# 2027-01-06\nWe will pay $500 a month from the next quarter [= {days}].")
+}
+
 test "a rate's date doesn't make a heading of its line" {
   date = "1 March 2027 [= Mon 2027-03-01 (! starting point only)]"
   expect_annotated("# 2027-01-06\n# Rent of $500 a month from {date}\ntoday [= Wed 2027-01-06]")

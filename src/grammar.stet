@@ -41,7 +41,7 @@ pub fn find(tokens: [Token], is_strict: Bool = false) -> List<Found> {
     } else if eat_phrase(edit cursor) is some(phrase) {
       // This has to be asked before the 16 of "16 or 17 March 2027" is given its month and year.
       is_full_date = is_written_in_full(phrase, tokens[start..cursor.at])
-      is_starting_point = start == rate_end
+      is_starting_point = follows_rate(tokens, start, rate_end)
       all.push(Found { phrase, start, end: cursor.at, is_full_date, is_starting_point })
     } else if follows_possessive(cursor) and eat_event(edit cursor, start) is some(found) {
       all.push(found)

@@ -11,6 +11,14 @@ fn eat_rate(edit cursor: Cursor) -> Bool {
   is_rate
 }
 
+// Whether the phrase at token `start` is where the latest rate runs from. The "the" of "from the
+// next quarter" is in neither of them.
+fn follows_rate(tokens: [Token], start: Int, rate_end: Int?) -> Bool {
+  phrase = Cursor { tokens, at: start }
+  has_the = phrase.peek(-1) == "the" and phrase.sees(c => c.eat_which())
+  rate_end == if has_the { start - 1 } else { start }
+}
+
 fn ends_amount(last: Cursor) -> Bool {
   (last.peek(-1) == "an" and last.peek() == "hour") or ends_sum(last) or ends_count(last)
 }
