@@ -17,6 +17,17 @@ test "$(tail -n 1 due)" = 'Not shown: 40000 done, 40000 not yours, 0 on other da
 mv annotated tasks
 "$PROGRAM" due --on 2100-01-01 --who ann tasks | cmp - due
 
+# 10,000 weeks, each with a late task below a dated bullet, and a task with two starting points.
+awk 'BEGIN {
+  for (i = 0; i < 10000; i++) {
+    print "# Week of 4 January 2027\n- [[2027-03-15]]\n- [ ] call by Friday"
+    print "- [ ] pay $500 a month from Friday, and two days before next week\047s launch"
+  }
+}' > weeks
+"$PROGRAM" due --on 2027-02-01 weeks > due
+test "$(grep -cxF '  Fri 2027-01-08' due)" -eq 10000
+test "$(sed -n '/^Check:/,$p' due | grep -cF '(! starting point only)')" -eq 20000
+
 # 50,000 tasks that each inherit 50,000 owners.
 awk 'BEGIN {
   printf "- [ ]"
