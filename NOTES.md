@@ -3,7 +3,13 @@
 ## Open questions about the spec
 - Is "two days before the start of next month's conference" counted from an event? The possessive's
   phrase is taken to be "the start of next month's", which is one day, so it's still 30 January with
-  no `?`, though the conference may start later.
+  no `?`, though the conference may start later. By the same rule, "the day before the week of Friday's
+  demo" is only a starting point.
+- Is "a week from next month's launch", or "within 3 days of" it, counted after the launch? They're
+  taken to be, so each gets just the month, as a starting point.
+- Should `# Week of 11-15 January 2027` stop a dated `##` line below it from beginning a note? It does,
+  as does any "Week of" heading with a second date that makes it a heading by itself. These were always
+  headings, and letting new lines begin notes below them could stop others, against rule 8.
 
 ## Rules that must always hold
 1. Removing the added brackets gives me back my notes, byte for byte, whatever they hold.
@@ -61,9 +67,8 @@
   line. After `Date:` it's a date. A line that's only a heading for that, or for a year such as
   that of "6-Jan-27" or "March 15 to 17, 2028", never stops another line from beginning a note.
 - A "Week of" heading whose date has no year begins a note with no date, and a doubtful one's bracket
-  is for the date, not the week. One above `- Date:` takes that line's date. One that would begin a
-  note without that date, as `# Week of 11 January - 15 January 2027` would, is counted from the 11th,
-  but stops the lines that any heading does. "COB" and "End of day" don't work as "EOD" does there.
+  is for the date, not the week. One with two dates is counted from the first, and one above `- Date:`
+  takes that line's date. "COB" and "End of day" don't work as "EOD" does there.
 - A heading's own date gets a bracket, and a place in the list, only if it's doubtful. If its weekday
   is wrong, or it's only a starting point, the note is counted from the date, and its phrases aren't
   marked for that.
@@ -79,8 +84,8 @@
   "After" at the start of a line.
 - In an amount, the currency's sign may be on either side, the number may have decimals or end in a
   word such as "hundred", and the one word may have hyphens. Times of day include "3 o'clock", "ten
-  thirty", "9 sharp", "9 GMT" and "1400 hrs", but "20 hrs" is an amount. A sum's figures count as a number,
-  as in "$5 million" or "the $500 deposit".
+  thirty", "9 sharp", "9 GMT" and "1400 hrs", but "20 hrs" is an amount. A sum's figures count as a
+  number, as in "$5 million" or "the $500 deposit".
 - After an amount's rate, "the next quarter" is a starting point in spite of its "the", and "now" gets
   no bracket. `# Rent of $500 a month from 1 March 2027` is no heading.
 - After "Q3," or "year-end", a number is only a year from 1900 to 2099, and not before a word such

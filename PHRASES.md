@@ -206,3 +206,24 @@ These aren't among the forms above, so only a part is read. **Its date has no wa
 | "15 March 1400", "15 March 1400 - 1600 hrs" | The time is taken for a year |
 | "a week Tuesday", "Friday in launch week", "the Friday of the big launch week" | Just the weekday |
 | "Monday or Friday of launch week" | Just the Monday, counted from the note |
+| "1 year 2 months from today" | Just the months |
+| "March 15 and 16, 2028" | Just March 15, with no year |
+| "next Thursday or Friday", "by Friday, EOD" | The Friday, or the EOD, is counted from the note |
+
+## Misread phrases
+These are read wrongly. **Their dates have no warning.**
+
+| Wording | What's read |
+|-|-|
+| "by March 15 users must…" | All of March |
+| "in March, 1200 customers", "in Q3 5000 units", "by 15 March 2500 units" | The quantity is taken for a year |
+| "phase 2 March 15", "move Phase 2 to 20 January" | The 2 is taken for a day |
+| "by Friday, 2nd reminder sent", "for the 2nd invoice" | The 2nd of a month |
+| "in a year-end report", "in a week-long workshop" | A year, or a week, from the note |
+| "send the report to June" | The month |
+| "on Thursday, and Friday next week is the review" | The Thursday is next week's too. A year is shared in the same way |
+| "Sunday or Monday of the week of 15 March", with `--week-start sunday` | The Sunday is counted from the note |
+| "Q4-Q1 2029", "15 March through 17/3/2028", "the 28th through the 3rd of March" | The start is counted from the note |
+| "by 3 January", "from 28 December 2027 to 3 January" | The 3rd of the note's own month, though that's over |
+| "will last March through May" | Last March |
+| "move the other to Thursday 15 January", "confirmed that Friday is…" | The weekday is passed over |

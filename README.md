@@ -137,7 +137,8 @@ A heading of the second list never stops a line of the first from beginning a no
 
 In a `#` or an underlined heading, "Week of", "Week commencing", "Week beginning" or "EOD" before the
 date is just part of the title, as "Week ending" is. So `# Week of 13 January 2027` is counted from the
-13th. Such a heading never stops a later line from beginning a note.
+13th. Such a heading never stops a later line from beginning a note, unless it has a range or a second
+date.
 
 No line in a code block begins a note, though its phrases get brackets. A block runs from a line
 that starts with three backticks to the next such line, if there is one.
@@ -188,18 +189,35 @@ Each of these can give a wrong date with no `?`.
   or a number and one word. So "500 a month from 1 March", "5% a month from 1 March" and "two long
   calls a month from 1 March" all get 1 April. The other way round, "Phase 2 ends a week from Monday"
   is taken for a rate, and gets Monday as a starting point, with a `?`.
-- **CR-only line endings.** Lines end in LF or CR LF. A file with only CRs is read as one line, so
-  its headings after the first aren't recognized. `strip` still restores it exactly.
+- **Events.** "Two days before the start of next month's conference" is counted from 1 February, since
+  "the start of next month" is one day.
+- **Misread words.** A number, a name or a verb beside a date can be taken for part of it, as in "Phase
+  2 March 15", "in March 5000 units" and "will last March through May". A day can take its week or its
+  year from the wrong place. [PHRASES.md](PHRASES.md#misread-phrases) lists those that are known.
+- **False headings.** These can begin a note: a sentence that starts with a tag, as `#ops will move on
+  15 March 2027` does, a wrapped date below "planned for", a `Date:` line under `## Next meeting`, and a
+  `#` comment inside `~~~` or indented backticks, unless it's in a task.
+- **Missed headings.** A dated `##` line is only a subheading below a `Date:` line. A line that starts
+  with inline code in three backticks opens a code block, which hides the headings in it.
+- **Dates in figures.** A heading such as `# Sync, 13/4/2027` settles the order of "5/6" in its note.
+- **What's overdue.** Every phrase in a task is taken for a deadline, even "what we agreed last week" or
+  a date that's struck out. "Before March" is only late once March is over.
+- **Owners.** `(@ann)` and `**@ann**` aren't Ann. `--who ann,bob` is one name, and an empty `--who`
+  matches nobody.
+- **Other kinds of file.** Nothing is found in a UTF-16 file. Lines end in LF or CR LF, so a file with
+  only CRs is read as one line, and its headings after the first aren't recognized. `strip` still
+  restores it exactly.
 
 ## How far to trust it
 In short, reading the English is tested, and most of what follows from it is proved. The proofs take
 the headings, tasks, phrases and tenses as the program read them. **If it misreads one, a date can be
-wrong with no `?`, and `due` can hide a late task.** [REVIEWS.md](REVIEWS.md) has known cases.
+wrong with no `?`, and `due` can hide a late task.** [Limits](#limits) has the known cases.
 
 **Proved,** for every input on which the program finishes:
 - **Your notes.** Stripping annotated notes gives back the original bytes, whatever they are.
 - **Which note.** A phrase is counted from the latest recognized heading above it, and never from
-  the day on which you run the command. A recognized task's first line is never a heading.
+  the day on which you run the command. No line that's recognized as a list item, or as part of a
+  task, begins a note.
 - **The calendar.** Every day from the year 0 to 9999 has the right date and weekday.
 - **The dates.** A phrase or a range gets just the days that its definition gives, however deeply
   it's nested, so a date that doesn't exist is never shown. It isn't refused if its note and each of
@@ -231,8 +249,9 @@ wrong with no `?`, and `due` can hide a late task.** [REVIEWS.md](REVIEWS.md) ha
   open task of yours is hidden if any reading is late or in the window.
 
 **Only tested:**
-- **Lines.** Recognizing a heading, a code block or a task, and picking out a heading's date. Which
-  lines a task takes in, whether it's done, whose it is, and matching a name's spelling.
+- **Lines.** Recognizing a heading, a code block, a list item or a task, and picking out a heading's
+  date. That a week's heading stops no later one. Which lines a task takes in, whether it's done, whose
+  it is, and matching a name's spelling.
 - **Phrases.** That every line is searched for them, where each begins and ends, and which form it
   has. Its tense, its weekday, whether it's a starting point or a full date, and the week, month or
   year that it takes from the rest of a range or a list.

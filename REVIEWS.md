@@ -1,5 +1,7 @@
 # Reviews
 
+Each review is of the program as it was then. The Limits in README.md say what's still so today.
+
 ## 7 January 2027, at 73e40ef
 
 I tried about 400 wordings, lines that look like headings, tasks and owners, `--brief`, and wrong
