@@ -118,6 +118,7 @@ A past verb ends in "-ed" but not "-eed", or is a common irregular one such as "
 "lost". A later "to", "for" or "by" ends the past tense, unless the next word is capitalized or is one
 of these, and doesn't start the phrase: the, a, an, this, that, these, those, my, your, his, her, its,
 our, their, me, you, him, it, us, them. After "was", "had" and the like, those three never end it.
+Only the 16 words and marks on each side of a phrase are looked at for its tense.
 
 | Example | Meaning |
 |-|-|

@@ -183,12 +183,12 @@ Each of these can give a wrong date with no `?`.
   is capitalized, or is [one such as](PHRASES.md#ahead-or-behind) "the", "our" or "them", and doesn't
   start the phrase. So "We sent it to legal on Monday" and "We sent it to @bob on Monday" get just the
   coming Monday. So do "We agreed it on Monday" and "We put it off on Monday", whose verbs aren't
-  known to be past. The other way round, "Send the revised plan to Bob on Monday" also gets the Monday
-  that's over, with a `?`.
-- **Rates.** "A month from" and the like is only a rate straight after a sum with $, £ or €, "an hour",
-  or a number and one word. So "500 a month from 1 March", "5% a month from 1 March" and "two long
-  calls a month from 1 March" all get 1 April. The other way round, "Phase 2 ends a week from Monday"
-  is taken for a rate, and gets Monday as a starting point, with a `?`.
+  known to be past. A verb that's more than 16 words and marks away isn't seen. The other way round,
+  "Send the revised plan to Bob on Monday" also gets the Monday that's over, with a `?`.
+- **Rates.** "A month from" and the like is only a rate straight after a sum with $, £ or €, "an
+  hour", or a number and one word. So "500 a month from 1 March", "5% a month from 1 March" and "two
+  long calls a month from 1 March" all get 1 April. The other way round, "Phase 2 ends a week from
+  Monday" is taken for a rate, and gets Monday as a starting point, with a `?`.
 - **Events.** "Two days before the start of next month's conference" is counted from 1 February, since
   "the start of next month" is one day.
 - **Misread words.** A number, a name or a verb beside a date can be taken for part of it, as in "Phase

@@ -25,17 +25,18 @@ table Link | text: Str | otherwise: Tense {
   by       | "by"      | :future
 }
 
-table Next   | text: Str   | keeps_past: Bool {
-  person     | "Bob"       | true
-  accented   | "Émile"     | true
-  linked     | "[[Acme]]"  | true
-  the        | "the board" | true
-  an         | "an agent"  | true
-  our        | "our bank"  | true
-  them       | "them"      | true
-  verb       | "call Bob"  | false
-  lower_case | "legal"     | false
-  number     | "3 Acmes"   | false
+// `size` counts words and marks.
+table Next   | text: Str   | size: Int | keeps_past: Bool {
+  person     | "Bob"       | 1         | true
+  accented   | "Émile"     | 1         | true
+  linked     | "[[Acme]]"  | 5         | true
+  the        | "the board" | 2         | true
+  an         | "an agent"  | 2         | true
+  our        | "our bank"  | 2         | true
+  them       | "them"      | 1         | true
+  verb       | "call Bob"  | 2         | false
+  lower_case | "legal"     | 1         | false
+  number     | "3 Acmes"   | 2         | false
 }
 
 type Middle = List<(Link, Next)> where it.size <= 3
@@ -45,7 +46,9 @@ test "a past verb's tense lasts through each link that has a name or the like af
   middle: Middle,
   last_link: Link?,
 ) {
-  var words = "{verb.text} it", expected: Tense = if verb.is_past { :past } else { :unclear }
+  distance = 3 + middle.sum(((_, next)) => 1 + next.size)  // The 3 are the verb, "it" and "on".
+  var words = "{verb.text} it"
+  var expected: Tense = if verb.is_past and distance <= 16 { :past } else { :unclear }
   for (link, next) in middle {
     words.add(" {link.text} {next.text}")
     if not (expected == :past and next.keeps_past) { expected = link.otherwise }
@@ -54,6 +57,12 @@ test "a past verb's tense lasts through each link that has a name or the like af
   // The phrase's own first word never counts.
   words.add(" {last_link?.text else "on"} {each("the", "Monday")}")
   expect tense_of(words) == (last_link?.otherwise else expected)
+}
+
+test "a verb counts if it's among the 16 words and marks before the phrase" {
+  expect tense_of("We mailed it for [[Acme]] for [[Acme]] now on") == :past
+  expect tense_of("We mailed it for [[Acme]] for [[Acme]] just now on") == :unclear
+  expect tense_of("We mailed it for [[Acme]] for [[Acme]] by the board on") == :future
 }
 
 test "common irregular verbs are in the past tense, before the phrase or after it" {
