@@ -1,37 +1,26 @@
 # Notes
 
-## Open questions about the spec
-- Is "two days before the start of next month's conference" counted from an event? The possessive's
-  phrase is taken to be "the start of next month's", which is one day, so it's still 30 January with
-  no `?`, though the conference may start later. By the same rule, "the day before the week of Friday's
-  demo" is only a starting point.
-- Is "a week from next month's launch", or "within 3 days of" it, counted after the launch? They're
-  taken to be, so each gets just the month, as a starting point.
-- Should `# Week of 11-15 January 2027` stop a dated `##` line below it from beginning a note? It does,
-  as does any "Week of" heading with a second date that makes it a heading by itself. These were always
-  headings, and letting new lines begin notes below them could stop others, against rule 8.
-
 ## Rules that must always hold
 1. Removing the added brackets gives me back my notes, byte for byte, whatever they hold.
 2. A phrase under a recognized heading is counted from that heading's date, never from another
-   note's or from the day on which I run the command.
+   note's, from the day on which I run the command, or from `--on`.
 3. The date in a bracket is what the documented phrase means, however the phrases are nested.
 4. I see every reading that my conventions allow, and none that they rule out.
-5. A weekday that contradicts its date is flagged, and so is a date that doesn't exist.
-6. The list has every phrase once, in date order, and every doubtful one is marked.
-7. A date that's only a starting point, by the rules in PHRASES.md, is never shown as certain, in
-   any output, or as overdue.
-8. No list item, and no line inside a task, begins a note. Every other line that began a note still
-   does, with four exceptions: a `#` straight before a digit isn't a heading's mark, no line in a code
-   block begins a note, "due" leads into a date below, and a date in a list or a task no longer lets a
-   later line begin one.
-9. In `due`, every entry is either shown once or counted once, so no open task is lost.
-10. Nothing is under `Overdue:` unless it's open and late on every reading that my conventions
-    allow, and no open task of mine is hidden if any reading is late or in the window.
-11. `--on` never changes what a phrase means: each has the label and mark that `list` gives it,
-    whether or not my notes are annotated.
-12. Each bracket that `--brief` prints has the same label, in the same place, as without it, and the
-    rest of the text is the same.
+5. No output shows a doubtful phrase as certain. That's one with several readings, a weekday that
+   contradicts its date, a date that doesn't exist, or a date that's only a starting point by the
+   rules in PHRASES.md.
+6. Nothing is lost. The list has every phrase once, in date order. In `due`, every entry is either
+   shown once or counted once, and no open task of mine is hidden if any reading is late or in the
+   window.
+7. Nothing is under `Overdue:` unless it's open and late on every reading that my conventions allow,
+   and a starting point never is.
+8. A line begins a note just if it has one of the documented forms of heading, and no heading above
+   stops it. No list item, line inside a task or line in a code block begins one, or lets a later
+   line do so by having a date. A `#` straight before a digit isn't a heading's mark, and a date
+   alone below a word such as "due" is part of that sentence.
+9. The outputs agree. In `due`, each phrase has the label and mark that `list` gives it, whatever
+   `--on` is, and whether or not my notes are annotated. Each bracket that `--brief` prints has the
+   same label, in the same place, as without it, and the rest of the text is the same.
 
 ## Other rules that a user would notice
 - The list has every date phrase, including those in the past, since words alone can't tell a
@@ -86,6 +75,9 @@
   word such as "hundred", and the one word may have hyphens. Times of day include "3 o'clock", "ten
   thirty", "9 sharp", "9 GMT" and "1400 hrs", but "20 hrs" is an amount. A sum's figures count as a
   number, as in "$5 million" or "the $500 deposit".
+- "A week from next month's launch" and "within 3 days of" it are counted after the launch, so each
+  gets just the month, as a starting point. All of a possessive's phrase decides whether it's longer
+  than a day, so "the day before the week of Friday's demo" is only a starting point too.
 - After an amount's rate, "the next quarter" is a starting point in spite of its "the", and "now" gets
   no bracket. `# Rent of $500 a month from 1 March 2027` is no heading.
 - After "Q3," or "year-end", a number is only a year from 1900 to 2099, and not before a word such
