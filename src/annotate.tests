@@ -759,3 +759,72 @@ test "an event's days don't make a heading of their line" {
   days = "15-17 March 2027's [= Mon 2027-03-15 to Wed 2027-03-17 (! starting point only)]"
   expect_annotated("# 2027-01-06\n# The day before {days} offsite\ntoday [= Wed 2027-01-06]")
 }
+
+test "nested phrases, ranges, lists and quotations are read in a file with CR LF" {
+  notes = """
+    # 2027-01-06
+    We will close by the end of next quarter [= Wed 2027-06-30].
+    We will pay on the Friday after the 15th [= Fri 2027-01-22].
+    We will file 3 working days before the last Friday of next month [= Tue 2027-02-23].
+    We will shut 30 December-2 January 2029 [= Sat 2028-12-30 to Tue 2029-01-02].
+    We will meet Monday [= Mon 2027-01-18] or Tuesday of the week of 20 January [= Tue 2027-01-19].
+    > We will sign a week from
+    > next Tuesday [= Tue 2027-01-19].
+    """
+  expect_annotated(notes.replace("\n", "\r\n"))
+}
+
+test "of the week's headings, only one with a range or a second date stops a later line" {
+  expect_annotated("""
+    Project log, 4 January 2027
+    Ann will call tomorrow [= Tue 2027-01-05].
+
+    ## Sync, 6-Jan-27
+    Bob will call tomorrow [= Thu 2027-01-07].
+
+    ## Week of 11 January 2027:
+    13 January 2027
+    Cy will call tomorrow [= Thu 2027-01-14].
+
+    ## Sync, 20 January 2027
+    Ann will call tomorrow [= Thu 2027-01-21].
+
+    # Week of 25-29 January 2027
+    ## Sync, 27 January 2027 [= Wed 2027-01-27]
+    Bob will call tomorrow [= Tue 2027-01-26].
+
+    """)
+}
+
+test "code, a bullet and a table's row don't begin a note, though \">>\" does" {
+  expect_annotated("""
+    \u{feff}```
+    # 1 January 2020 [= Wed 2020-01-01]
+    ```
+    Ann will call tomorrow [= ! the note has no date].
+
+    # 2027-01-06
+    • 15 March 2027 [= Mon 2027-03-15]
+    | 16 March 2027 [= Tue 2027-03-16]
+    Bob will call tomorrow [= Thu 2027-01-07].
+
+    >> 13 January 2027
+    Cy will call tomorrow [= Thu 2027-01-14].
+
+    # Week of 18 January [= ! the note has no date]
+    Ann will call tomorrow [= ! the note has no date].
+
+    """)
+}
+
+test "a frequency, a rate and an event each leave a starting point, but a time or a day doesn't" {
+  expect_annotated("""
+    # 2027-01-06
+    We will meet twice a week from Monday [= Mon 2027-01-11 (! starting point only)].
+    We will pay $500 a month from the next quarter [= Thu 2027-04-01 to Wed 2027-06-30 (! starting point only)].
+    We will meet at 9 GMT a week from Monday [= Mon 2027-01-18].
+    We will rest a week from next month's [= Mon 2027-02-01 to Sun 2027-02-28 (! starting point only)] launch.
+    We will fly two days before the start of next month's [= Sat 2027-01-30] conference.
+
+    """)
+}

@@ -446,3 +446,59 @@ test "a task that's dated by an event or a rate has to be checked" with scenario
     expect run_command("due --on 2027-02-01", input: notes) == CommandResult { stdout }
   })
 }
+
+test "a bracket of the writer's own is protected, with a warning, and comes back" with scenarios {
+  input = "# 2027-01-06\nSet x [= 3] by tomorrow.\n"
+  annotated = "# 2027-01-06\nSet x [ [=]= 3] by tomorrow [= Thu 2027-01-07].\n"
+  with_files([("notes.md", annotated)], () => {
+    run = run_command("annotate", input: input)
+    expect run.exit_code == 0 and run.stdout == annotated and run.stderr.contains("strip")
+    expect run_command("strip notes.md") == CommandResult { stdout: input }
+  })
+}
+
+test "several conventions can be given at once" with scenarios {
+  stdout = """
+    # 2027-01-06
+    We will ship next week [= Sun 2027-01-10 to Sat 2027-01-16].
+    We will close by the end of Q1 2028 [= Wed 2027-06-30].
+    We will meet on Wednesday [= Wed 2027-01-13].
+    We will pay by 3/4 [= Thu 2027-03-04], or by 13/4 [= ! no such date].
+
+    """
+  options = "--week-start sunday --year-start april --year-name end --same-day week-away"
+  input = brackets.remove(stdout).utf8_lossy()
+  with_files([], () => {
+    expect run_command("annotate {options} --date-order mdy", input: input)
+      == CommandResult { stdout }
+  })
+}
+
+test "list reads annotated files afresh, and keeps ties in the order of the files" with scenarios {
+  b = """
+    # 2027-01-13
+    - Bob will pay on Friday [= Fri 2027-01-15].
+    - Cy will pay on 30 February 2027.
+
+    """
+  a = """
+    # 2027-01-06
+    Ann is away. She will call in two days.
+    She left on Monday.
+
+    """
+  stdout = """
+      Mon 2027-01-04
+        a.md:3: She left on «Monday».
+      Fri 2027-01-08
+        b.md:2: Bob will pay on «Friday».
+      Fri 2027-01-08
+        a.md:2: She will call «in two days».
+    ? ! no such date
+        b.md:3: Cy will pay on «30 February 2027».
+
+    """
+  with_files([("b.md", b), ("a.md", a)], () => {
+    expect run_command("list --direction behind b.md a.md") == CommandResult { stdout }
+  })
+}
