@@ -3,6 +3,7 @@ import ./brackets
 import ./calendar { Span }
 import ./checklists { Checklist, Status, Task }
 import ./conventions { Conventions }
+import ./lines
 import ./listing
 import ./meaning { Reading }
 import ./notes
@@ -36,7 +37,7 @@ pub fn entries(name: Str, annotated: [u8], conventions: Conventions) -> List<Ent
   // The phrases are list's own entries. No query is passed in, so --on can't change them.
   spec of_list = listing.entries(name, annotated, conventions)
   spec plain = brackets.remove(annotated)
-  spec found = checklists.find(plain)
+  spec found = checklists.find(lines.split(plain))
   claim identical(result, phrase_entries(of_list, found) + bare_task_entries(name, of_list, found))
 
   text = brackets.remove(annotated)

@@ -1,7 +1,7 @@
 // Finds a file's tasks, their owners and their lines. README.md gives the rules for users.
 import system
 import unicode
-import ./code_blocks
+import ./lines { Line, without_byte_order_mark }
 
 const tab_width = 4
 const indentation = ascii_set(" \t")
@@ -29,24 +29,20 @@ pub fn Checklist.task_at(self, line: Int) -> Int? { @innermost[line - 1] }
 // A task that may still take in more lines.
 data Enclosing { index: Int, indent: Int }
 
-pub fn find(text: [u8]) -> Checklist {
-  code = code_blocks.find(text)
+pub fn find(all: [Line]) -> Checklist {
   var tasks = List<Task>(), innermost = List<Int?>(), enclosing = List<Enclosing>()
-  var offset = 0
-  for whole_line in text.split('\n') {
-    start = offset
-    offset += whole_line.size + 1
-    line = without_byte_order_mark(whole_line)
-    indent = indent_of(line)
-    if not is_blank(line) {
+  for line in all {
+    bytes = without_byte_order_mark(line.bytes)
+    indent = indent_of(bytes)
+    if not is_blank(bytes) {
       while enclosing.last() is some(last) and last.indent >= indent { _ = enclosing.pop() }
     }
 
-    if from_box(line) is some(rest) and not code.has(start) {
+    if from_box(bytes) is some(rest) and not line.is_code {
       var status = Status { is_done: not rest.starts_with("[ ]"), owners: owners_on(rest) }
       if enclosing.last() is some(outer) { status = status.inside(tasks[outer.index].status) }
       enclosing.push(Enclosing { index: tasks.size, indent })
-      tasks.push(Task { line: innermost.size + 1, text: rest, status })
+      tasks.push(Task { line: line.number, text: rest, status })
     }
 
     innermost.push(enclosing.last()?.index)
@@ -55,14 +51,17 @@ pub fn find(text: [u8]) -> Checklist {
   Checklist { tasks, innermost }
 }
 
+// Whether a line is a list item, or any line of a task.
+pub fn Checklist.is_in_list(self, line: Line) -> Bool {
+  has_item_form(line.bytes) or @task_at(line.number) is not none
+}
+
 // Whether a line starts as a task, a bullet or a quotation does.
 pub fn has_item_form(whole_line: [u8]) -> Bool {
   line = without_byte_order_mark(whole_line)
   line[line.skip(0, indentation)..] is ['-' | '*' | '+' | '>', ' ', ..]
     or from_box(line) is not none
 }
-
-fn without_byte_order_mark(line: [u8]) -> [u8] { line.strip_prefix("\u{feff}") else line }
 
 fn indent_of(line: [u8]) -> Int {
   line[..line.skip(0, indentation)].sum(byte => if byte == '\t' { tab_width } else { 1 })

@@ -1,3 +1,5 @@
+fn checklist_of(text: [u8]) -> Checklist { find(lines.split(text)) }
+
 // For each line, the number of the line on which its innermost task begins, or 0.
 fn first_lines(checklist: Checklist) -> List<Int> {
   checklist.innermost.map(index => if index is some(at) { checklist.tasks[at].line } else { 0 })
@@ -7,33 +9,34 @@ test "a task has any indentation, a bullet or a number, a space and a box" {
   lead = "{each("", "\u{feff}")}{each("", "   ", "\t ")}{each("-", "*", "+", "1.", "120.")}"
   box = each("[ ]", "[x]", "[X]")
   rest = "{box}{each("", " pay", "pay", "\r")}"
-  expect find("{lead} {rest}").tasks is [task]
+  expect checklist_of("{lead} {rest}").tasks is [task]
     and task.text == rest.bytes
     and task.status.is_done == (box != "[ ]")
 }
 
 test "look-alikes aren't tasks" {
   lead = each("", "-", "-  ", "-- ", "1 ", "1.", "1) ", ". ", "a. ", "1.2. ", "> - ", "see - ")
-  expect find("{lead}[ ] pay").tasks.is_empty()
-  expect find("- []\n- [y]\n- [  ]\n- [ \n- pay [ ]\n-\n1").tasks.is_empty()
+  expect checklist_of("{lead}[ ] pay").tasks.is_empty()
+  expect checklist_of("- []\n- [y]\n- [  ]\n- [ \n- pay [ ]\n-\n1").tasks.is_empty()
 }
 
 test "a task takes in the lines that are blank or indented further" {
-  expect first_lines(find("- [ ] a\n\n b\r\n\r\n\u{a0}\n c\nd\n e")) == [1, 1, 1, 1, 1, 1, 0, 0]
-  expect first_lines(find("- [ ] a\n    - [ ] b\n     c\n  d\n      e")) == [1, 2, 2, 1, 1]
+  expect first_lines(checklist_of("- [ ] a\n\n b\r\n\r\n\u{a0}\n c\nd\n e"))
+    == [1, 1, 1, 1, 1, 1, 0, 0]
+  expect first_lines(checklist_of("- [ ] a\n    - [ ] b\n     c\n  d\n      e")) == [1, 2, 2, 1, 1]
 }
 
 test "a tab counts as four spaces, wherever it is" {
-  expect first_lines(find("   - [ ] a\n\tb")) == [1, 1]
-  expect first_lines(find("    - [ ] a\n \tb\n\tc")) == [1, 1, 0]
+  expect first_lines(checklist_of("   - [ ] a\n\tb")) == [1, 1]
+  expect first_lines(checklist_of("    - [ ] a\n \tb\n\tc")) == [1, 1, 0]
 }
 
 test "no task begins in a code block" {
-  expect first_lines(find("```\n- [ ] a\n```\n```\n- [ ] b")) == [0, 0, 0, 0, 5]
+  expect first_lines(checklist_of("```\n- [ ] a\n```\n```\n- [ ] b")) == [0, 0, 0, 0, 5]
 }
 
 fn owners(text: [u8]) -> List<Text> {
-  find(text).tasks.map(task => task.status.owners.keys().join(" "))
+  checklist_of(text).tasks.map(task => task.status.owners.keys().join(" "))
 }
 
 test "owners are the words of the first line that start with @" {
@@ -83,35 +86,35 @@ table Kind | text: Str {
   heading  | "# 2027-01-06"
 }
 
-data Line { indent: Indent, kind: Kind }
+data DrawnLine { indent: Indent, kind: Kind }
 
-type Lines = List<Line> where 1 <= it.size <= 16
+type DrawnLines = List<DrawnLine> where 1 <= it.size <= 16
 
 // The first lines of all the tasks that a line is in, from the outermost.
-fn tasks_around(lines: [Line], at: Int) -> List<Int> {
+fn tasks_around(drawn: [DrawnLine], at: Int) -> List<Int> {
   List.filled_by(at + 1, first => first).filter(first => {
-    lines[first].kind is :open | :done and lines[first + 1..at + 1].all(line => {
-      line.kind == :blank or line.indent.width > lines[first].indent.width
+    drawn[first].kind is :open | :done and drawn[first + 1..at + 1].all(line => {
+      line.kind == :blank or line.indent.width > drawn[first].indent.width
     })
   })
 }
 
 test "tasks nest as they do in a model that looks at each by itself" (
-  lines: Lines,
+  drawn: DrawnLines,
   has_returns: Bool,
 ) {
   var text = ""
-  for line in lines {
+  for line in drawn {
     text.add("{line.indent.text}{line.kind.text}")
     text.add(if has_returns { "\r\n" } else { "\n" })
   }
 
-  checklist = find(text)
-  expect checklist.tasks.size == lines.count(line => line.kind is :open | :done)
-  for at in 0..lines.size {
-    around = tasks_around(lines, at)
+  checklist = checklist_of(text)
+  expect checklist.tasks.size == drawn.count(line => line.kind is :open | :done)
+  for at in 0..drawn.size {
+    around = tasks_around(drawn, at)
     expect first_lines(checklist)[at] == (around.last() else -1) + 1
     index = checklist.innermost[at] else continue
-    expect checklist.tasks[index].status.is_done == around.any(first => lines[first].kind == :done)
+    expect checklist.tasks[index].status.is_done == around.any(first => drawn[first].kind == :done)
   }
 }

@@ -1,6 +1,6 @@
 // Decides which lines begin a note. README.md gives the rules for users.
-import ./code_blocks { CodeBlocks }
 import ./grammar { Found }
+import ./lines { Line }
 import ./phrases { Phrase }
 import ./tokens { Token }
 import ./words { Cursor }
@@ -39,9 +39,6 @@ pub fn is_unfinished(last: Token) -> Bool {
       | "in" | "on" | "by" | "to" | "and" | "or" | "until" | "within" | "due"
 }
 
-// The lines that come after a line, which begin `offset` bytes into their file.
-pub data Below { text: [u8], offset: Int }
-
 // The basic forms are those of README.md's first list, and the others never stop them: under
 // "Project log, 4 January 2027", each dated ## line is still a note. A loosely dated line stops
 // none.
@@ -60,26 +57,26 @@ fn Styles.add(edit self, found: Match) {
 pub type Outline {
   styles: Styles = Styles {},
   week_leads_in: Bool = false,  // whether the line above is one such as "# Week of 2027-01-11:"
-  code: CodeBlocks,
 }
 
-pub fn Outline.new(text: [u8]) -> Outline { Outline { code: code_blocks.find(text) } }
+pub fn Outline.new() -> Outline { Outline {} }
 
-// Call this on each line in turn. A line is listed if it's an item, or is inside a task.
+// Call this on each line in turn, with the lines that come after it.
 pub fn Outline.read(
   edit self,
   line: [Token],
-  is_listed: Bool,
+  is_in_list: Bool,
+  is_code: Bool,
   above: Above,
-  below: Below,
+  below: [Line],
 ) -> Heading? {
   claim if result is some(heading) { line.size > 0 and heading.start == line[0].start }
 
-  // A listed line is ordinary text, which has no say in whether a later line begins a note.
-  claim if is_listed { result is none and @styles == old @styles }
+  // A line in a list is ordinary text, which has no say in whether a later line begins a note.
+  claim if is_in_list { result is none and @styles == old @styles }
 
   is_led_into = replace(edit @week_leads_in, false)
-  if is_listed or @code.has((try line.first()).start) { return none }
+  if is_in_list or is_code or line.is_empty() { return none }
 
   // A week's heading must never stop a later line, so the styles stay as they'd be without it. Nor
   // may a date that it leads into, which only begins a note because it's below a heading.
@@ -90,11 +87,11 @@ pub fn Outline.read(
   }
 
   if not (is_led_into and found.heading.style == :plain) { @styles.add(found) }
-  is_dated_below = found.heading.date_at >= below.offset
+  is_dated_below = found.heading.date_at > line[line.size - 1].start
   if is_dated_below { found.heading } else { week else found.heading }
 }
 
-fn Outline.match_line(self, line: [Token], above: Above, below: Below) -> Match? {
+fn Outline.match_line(self, line: [Token], above: Above, below: [Line]) -> Match? {
   claim if result is some(found) { line.size > 0 and found.heading.start == line[0].start }
 
   dates = calendar_dates(line, is_strict: true)
@@ -102,38 +99,35 @@ fn Outline.match_line(self, line: [Token], above: Above, below: Below) -> Match?
     return Match { heading, kind: :basic }
   }
 
-  if @any_form(line, dates, above, below, @styles.current, is_strict: true) is some(heading) {
+  if any_form(line, dates, above, below, @styles.current, is_strict: true) is some(heading) {
     return Match { heading, kind: :other }
   }
 
-  heading = try @loosely_dated(line, dates, above, below, @styles.current)
+  heading = try loosely_dated(line, dates, above, below, @styles.current)
   Match { heading, kind: :loosely_dated }
 }
 
-fn Outline.any_form(
-  self,
+fn any_form(
   line: [Token],
   dates: [Found],
   above: Above,
-  below: Below,
+  below: [Line],
   current: Style?,
   is_strict: Bool,
 ) -> Heading? {
-  heading = try (basic(line, dates, above, current)
+  basic(line, dates, above, current)
     else underlined(line, dates, above, below, current)
     else title_and_date(line, dates, above, current)
-    else title_over_date(line, dates, below, current, is_strict))
-  if @code.has(heading.date_at) { none } else { heading }
+    else title_over_date(line, dates, below, current, is_strict)
 }
 
 // "Sync, 6-Jan-27" and "Date: Thursday - 14 January 2027" are only headings if their dates are read
 // whole.
-fn Outline.loosely_dated(
-  self,
+fn loosely_dated(
   line: [Token],
   strict_dates: [Found],
   above: Above,
-  below: Below,
+  below: [Line],
   current: Style?,
 ) -> Heading? {
   may_have_label = if strict_dates.is_empty() {
@@ -147,7 +141,7 @@ fn Outline.loosely_dated(
   )
   if not (may_have_label or is_cut_short) { return none }
   dates = calendar_dates(line, is_strict: false)
-  heading = try @any_form(line, dates, above, below, current, is_strict: false)
+  heading = try any_form(line, dates, above, below, current, is_strict: false)
   if has_year(heading.date) { heading } else { none }
 }
 
@@ -200,11 +194,11 @@ fn underlined(
   line: [Token],
   dates: [Found],
   above: Above,
-  below: Below,
+  below: [Line],
   current: Style?,
 ) -> Heading? {
   date = try dates.first()
-  marks = below.text.cut('\n').0.trim()
+  marks = (try below.first()).bytes.trim()
   if above != :gap or hash_count(line) > 0 or marks.size < 3 { return none }
   if not marks.all(byte => byte == marks[0]) { return none }
   level = match marks[0] {
@@ -246,13 +240,13 @@ fn is_date_after_title(line: [Token], date: Found) -> Bool {
 fn title_over_date(
   title: [Token],
   dates: [Found],
-  below: Below,
+  below: [Line],
   current: Style?,
   is_strict: Bool,
 ) -> Heading? {
   level = hash_count(title)
   if level == 0 or not dates.is_empty() { return none }
-  line = try below.first_with_text()
+  line = try first_with_text(below)
   if line[0].text is not "—" | "*" | "meeting" { return none }
   date = try calendar_dates(line, is_strict).first()
   if date.start == 0 or not is_date_label(line[1..date.start]) { return none }
@@ -260,13 +254,13 @@ fn title_over_date(
   Heading { ..heading_of(line, date, style), start: title[0].start }
 }
 
-// Another # line ends the search even if it has no words, so that no line is searched twice.
-fn Below.first_with_text(self) -> List<Token>? {
-  var offset = @offset
-  for bytes in @text.split('\n') {
-    line = tokens.split(bytes, offset)
-    if not is_only_marks(line) or hash_count(line) > 0 { return line }
-    offset += bytes.size + 1
+// Another # line ends the search even if it has no words, so that no line is searched twice. It
+// gives none for a line of code.
+fn first_with_text(below: [Line]) -> List<Token>? {
+  for line in below {
+    words = tokens.split(line.bytes, line.start)
+    if is_only_marks(words) and hash_count(words) == 0 { continue }
+    return if line.is_code { none } else { words }
   }
 
   none

@@ -2,7 +2,8 @@
 import ./checklists { Checklist }
 import ./conventions { Choice, Conventions }
 import ./grammar { Found }
-import ./headings { Above, Below, Heading, Outline }
+import ./headings { Above, Heading, Outline }
+import ./lines
 import ./phrases { Phrase }
 import ./readings { Resolution, Role }
 import ./sentences { Extent, Tense }
@@ -62,23 +63,24 @@ pub fn scan(text: [u8], conventions: Conventions) -> Scan uses nothing {
     every earlier in 0..later { result.findings[earlier].phrase.end <= finding.phrase.start }
   }
 
-  // A line is read as listed just if it has an item's form or is in a task, and then it begins no
-  // note.
-  spec tasks = checklists.find(text)
+  // A line is read as part of a list just if it has an item's form or is in a task, and then it
+  // begins no note.
+  spec tasks = checklists.find(lines.split(text))
   claim identical(result.checklist, tasks)
-  claim before Outline.read(_, words, is_listed, _, _) {
+  claim before Outline.read(_, words, is_in_list, _, _, _) {
     last tokens.split(line, at) returned own
       and words == own
-      and is_listed == (checklists.has_item_form(line) or is_in_task(at, text, tasks))
+      and is_in_list == (checklists.has_item_form(line) or is_in_task(at, text, tasks))
   }
 
-  checklist = checklists.find(text)
+  all = lines.split(text)
+  checklist = checklists.find(all)
   var scanner = Scanner { choices: Tense.all.map(tense => tense.choices(conventions)) }
-  var outline = Outline.new(text)
-  var offset = 0, line_number = 0
+  var outline = Outline.new()
+  spec var offset = 0
   var above_size = 0
   var above = Above.gap
-  for line in text.split('\n') {
+  for at, line in all {
     invariant every tense in Tense.all {
       scanner.choices.size == 3 and tense.allows_just(scanner.choices[Int(tense)], conventions)
     }
@@ -100,28 +102,20 @@ pub fn scan(text: [u8], conventions: Conventions) -> Scan uses nothing {
 
     invariant (scanner.heading?.start else offset) <= offset
 
-    // The lines are numbered as the checklist numbers them.
-    invariant _rest.remaining().size == 0
-      or (offset <= text.size
-        and line_number == line_ends(text[..offset])
-        and _rest.remaining() == text[offset..].split('\n').remaining())
-
     invariant come_in_turn(scanner.findings, scanner.passage, offset)
     invariant scanner.passage.is_empty() or not scanner.is_in_heading(offset)
 
-    start = offset
-    line_tokens = tokens.split(line, start)
-    offset = start + line.size + 1
-    below = Below { text: text[min(offset, text.size)..], offset }
-    line_number += 1
-    is_listed = checklists.has_item_form(line) or checklist.task_at(line_number) is not none
-    if not scanner.is_in_heading(start)
-        and outline.read(line_tokens, is_listed, above, below) is some(heading) {
+    spec offset = line.start + line.bytes.size + 1
+    line_tokens = tokens.split(line.bytes, line.start)
+    is_in_list = checklist.is_in_list(line)
+    if not scanner.is_in_heading(line.start)
+        and outline.read(line_tokens, is_in_list, line.is_code, above, all[at + 1..])
+          is some(heading) {
       scanner.end_passage()
       scanner.heading = heading
     }
 
-    if scanner.is_in_heading(start) and scanner.heading is some(heading) {
+    if scanner.is_in_heading(line.start) and scanner.heading is some(heading) {
       scanner.add_findings(headings.with_date_apart(line_tokens, heading.date_at))
       scanner.unread.clear()
       above = :text
@@ -134,7 +128,7 @@ pub fn scan(text: [u8], conventions: Conventions) -> Scan uses nothing {
     if starting_points.breaks_off(words) { scanner.unread.clear() }
     scanner.passage.extend(words)
     above = headings.above_next_line(words)
-    above_size = line.size
+    above_size = line.bytes.size
   }
 
   scanner.end_passage()

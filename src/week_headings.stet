@@ -3,7 +3,7 @@
 part of headings
 
 // The heading that a line would be if such words weren't joined to its first date.
-fn Outline.week_heading(self, line: [Token], above: Above, below: Below) -> Heading? {
+fn Outline.week_heading(self, line: [Token], above: Above, below: [Line]) -> Heading? {
   claim if result is some(heading) { line.size > 0 and heading.start == line[0].start }
 
   if not line.any(token => token.text is "week" | "eod") { return none }
