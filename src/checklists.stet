@@ -1,10 +1,10 @@
 // Finds a file's tasks, their owners and their lines. README.md gives the rules for users.
 import system
 import unicode
+import ./bullets { indentation }
 import ./lines { Line, without_byte_order_mark }
 
 const tab_width = 4
-const indentation = ascii_set(" \t")
 const digits = ascii_set("0123456789")
 
 // Each name is an `owner_key`. The set is shared with the tasks that inherit it.
@@ -59,8 +59,7 @@ pub fn Checklist.is_in_list(self, line: Line) -> Bool {
 // Whether a line starts as a task, a bullet or a quotation does.
 pub fn has_item_form(whole_line: [u8]) -> Bool {
   line = without_byte_order_mark(whole_line)
-  line[line.skip(0, indentation)..] is ['-' | '*' | '+' | '>', ' ', ..]
-    or from_box(line) is not none
+  bullets.starts_item(line) or from_box(line) is not none
 }
 
 fn indent_of(line: [u8]) -> Int {

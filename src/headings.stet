@@ -1,9 +1,11 @@
 // Decides which lines begin a note. README.md gives the rules for users.
+import ./bullets
 import ./grammar { Found }
 import ./lines { Line }
 import ./phrases { Phrase }
 import ./tokens { Token }
 import ./words { Cursor }
+import ./wrapping
 
 part week_headings
 
@@ -30,13 +32,7 @@ pub type Above = gap | text | lead_in
 pub fn above_next_line(line: [Token]) -> Above {
   if is_only_marks(line) { return :gap }
   last = line[line.size - 1]
-  if last.text == ":" or is_unfinished(last) { :lead_in } else { :text }
-}
-
-pub fn is_unfinished(last: Token) -> Bool {
-  not last.is_capitalized
-    and last.text is "a" | "the" | "of" | "from" | "after" | "before" | "next" | "last" | "this"
-      | "in" | "on" | "by" | "to" | "and" | "or" | "until" | "within" | "due"
+  if last.text == ":" or wrapping.is_unfinished(last) { :lead_in } else { :text }
 }
 
 // The basic forms are those of README.md's first list, and the others never stop them: under
@@ -157,7 +153,7 @@ fn basic_style(line: [Token], date: Found, above: Above, current: Style?) -> Sty
   if is_date_label(before) { return :labeled }
 
   is_first = is_only_marks(before)
-  is_item = before is [mark] and is_bullet(mark)
+  is_item = before is [mark] and bullets.could_be_bullet(mark)
   if not is_first or is_item or above == :lead_in or line[line.size - 1].text == "." { return none }
 
   after = line[date.end..]
@@ -214,7 +210,10 @@ fn underlined(
 fn title_and_date(line: [Token], dates: [Found], above: Above, current: Style?) -> Heading? {
   last = try dates.last()
   if last.end < line.size or not is_date_after_title(line, last) { return none }
-  if hash_count(line) > 0 or is_bullet(line[0]) or is_numbered_item(line) { return none }
+  if hash_count(line) > 0 or bullets.could_be_bullet(line[0]) or bullets.is_numbered_item(line) {
+    return none
+  }
+
   if not allows_plain_title(above, current) { return none }
 
   // In "Offsite, 30 March - 2 April 2027", the dash makes a range, which counts as its first day.
@@ -247,7 +246,7 @@ fn title_over_date(
   level = hash_count(title)
   if level == 0 or not dates.is_empty() { return none }
   line = try first_with_text(below)
-  if line[0].text is not "—" | "*" | "meeting" { return none }
+  if not bullets.is_dash_or_star(line[0]) and line[0].text != "meeting" { return none }
   date = try calendar_dates(line, is_strict).first()
   if date.start == 0 or not is_date_label(line[1..date.start]) { return none }
   style = try markdown_style(level, title, date, current)
@@ -272,12 +271,6 @@ fn is_only_marks(words: [Token]) -> Bool { words.all(token => token.kind == :mar
 
 fn is_date_label(words: [Token]) -> Bool {
   words.map(token => token.text) is ["date", ":"] | ["date", ":", "\""]
-}
-
-fn is_bullet(token: Token) -> Bool { token.text is "—" | "*" | "+" | "•" | "|" | ">" }
-
-pub fn is_numbered_item(line: [Token]) -> Bool {
-  line is [number, mark, _, ..] and number.kind is :number(_) and mark.text is "." | ")"
 }
 
 // An en dash with no spaces has the same text as a hyphen, but more bytes.

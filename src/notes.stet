@@ -1,4 +1,5 @@
 // Goes through a file of notes, and resolves each phrase from the date of the note that it's in.
+import ./bullets
 import ./checklists { Checklist }
 import ./conventions { Choice, Conventions }
 import ./grammar { Found }
@@ -9,12 +10,9 @@ import ./readings { Resolution, Role }
 import ./sentences { Extent, Tense }
 import ./starting_points
 import ./tokens { Token }
-import ./words { Cursor }
+import ./wrapping
 
 part note_rules
-
-// A line that's this long may have been wrapped in the middle of a phrase.
-const wrapped_line_bytes = 50
 
 // The extents count bytes of the text.
 pub type Finding {
@@ -122,9 +120,8 @@ pub fn scan(text: [u8], conventions: Conventions) -> Scan uses nothing {
       continue
     }
 
-    // A quotation's marks are at the start of each of its lines, even in the middle of a phrase.
-    words = line_tokens[line_tokens.find_where(token => token.text != ">") else line_tokens.size..]
-    if not runs_on(scanner.passage, above_size, words) { scanner.end_passage() }
+    words = bullets.without_quotation_marks(line_tokens)
+    if not wrapping.runs_on(scanner.passage, above_size, words) { scanner.end_passage() }
     if starting_points.breaks_off(words) { scanner.unread.clear() }
     scanner.passage.extend(words)
     above = headings.above_next_line(words)
@@ -138,23 +135,6 @@ pub fn scan(text: [u8], conventions: Conventions) -> Scan uses nothing {
 // A heading goes on as far as the line that has its date.
 fn Scanner.is_in_heading(self, line_start: Int) -> Bool {
   @heading is some(heading) and line_start <= heading.date_at
-}
-
-// Whether a line carries on from the passage above it, or is an item of its own.
-fn runs_on(passage: [Token], above_size: Int, line: [Token]) -> Bool {
-  (some(last), some(first)) = (passage.last(), line.first()) else return false
-  if passage[0].text == "#" or first.kind == :mark { return false }
-  if headings.is_unfinished(last) { return true }
-  if headings.is_numbered_item(line) { return false }
-  if first.text is "from" | "after" | "before" | "of" | "ago" and not first.is_capitalized {
-    return true
-  }
-
-  cursor = Cursor { tokens: line, at: 0 }
-  is_name = cursor.sees(c => c.eat_month())
-    or cursor.sees(c => c.eat_weekday())
-    or cursor.sees(c => c.eat_quarter())
-  above_size >= wrapped_line_bytes and (is_name or not first.is_capitalized)
 }
 
 fn Scanner.end_passage(edit self) {

@@ -1,5 +1,6 @@
 // The sentence around a phrase, and what its tense says about a name such as "Monday".
 import unicode
+import ./bullets
 import ./conventions { Choice, Conventions, Direction }
 import ./tokens { Token }
 
@@ -16,7 +17,7 @@ pub fn around(tokens: [Token], phrase: Extent) -> Extent {
     end += 1
   }
 
-  if start < phrase.start and tokens[start].text is "—" | "*" { start += 1 }  // a bullet
+  if start < phrase.start and bullets.is_dash_or_star(tokens[start]) { start += 1 }
   Extent { start, end }
 }
 
