@@ -202,21 +202,6 @@ fn eat_end_of_day(edit cursor: Cursor) -> Bool {
       and cursor.eat_any(["the end of the day", "end of the day"]))
 }
 
-// "Two weeks", or "two weeks and three days".
-fn eat_lengths(edit cursor: Cursor) -> List<Length>? {
-  first = try cursor.eat_length()
-  second = cursor.attempt(c => if c.eat("and") { c.eat_length() } else { none })
-  if second is some(extra) and Int(extra.unit) < Int(first.unit) { return [first, extra] }
-  if second is not none or cursor.eat("and a half") { none } else { [first] }
-}
-
-// The lengths after "within". In "within 3 days and a week later", the week isn't one of them.
-fn eat_limit(edit cursor: Cursor) -> List<Length>? {
-  if cursor.attempt(c => eat_lengths(edit c)) is some(lengths) { return lengths }
-  first = try cursor.eat_length()
-  if cursor.eat("and a half") { none } else { [first] }
-}
-
 fn weekday_alone(edit cursor: Cursor, is_expected: Bool) -> Chain? {
   if is_some_other_day(cursor) { return none }
   if cursor.peek() is "sun" | "sat" | "wed" | "mon" and not is_expected { return none }
@@ -298,7 +283,7 @@ fn day_alone(edit cursor: Cursor, is_expected: Bool) -> Chain? {
 // Whether a number can be a day with no "th" and no month of its own.
 fn may_share_month(cursor: Cursor, outer: Step?) -> Bool {
   outer is some(:check(_, _))
-    or (cursor.kind() != :word and cursor.peek(1) is "and" | "or" and cursor.can_start_pair())
+    or (cursor.kind() != :word and cursor.peek(1) is "and" | "or" and can_start_pair(cursor))
 }
 
 // The 15 of "Friday 15-17 January", "Friday 15 to Sunday 17 January" or "on 15 or 17 January". It's

@@ -7,7 +7,7 @@ import ./phrases {
 import ./tokens { Token }
 import ./words { Cursor }
 
-part anchors, full_dates, prefixes, rates, suffixes, surroundings
+part anchors, full_dates, lengths, loose_wordings, prefixes, rates, suffixes, surroundings
 
 // A phrase that's made of the tokens from `start` up to `end`.
 pub data Found {
@@ -20,6 +20,7 @@ pub data Found {
   is_starting_point: Bool,
 }
 
+// With `is_strict`, it leaves out the wordings in loose_wordings.stet.
 pub fn find(tokens: [Token], is_strict: Bool = false) -> List<Found> {
   // No token is in two phrases.
   claim every later, found in result {

@@ -119,7 +119,7 @@ fn weekday_of(edit cursor: Cursor) -> List<Step>? {
 
   if starts_date(cursor) { return [:check(weekday, which)] }
   if is_apart or which is not none { return none }
-  if cursor.sees(c => if c.eat("in") and c.eat_length()?.unit == :week {
+  if cursor.sees(c => if c.eat("in") and eat_length(edit c)?.unit == :week {
     some(true)
   } else {
     none
@@ -129,23 +129,6 @@ fn weekday_of(edit cursor: Cursor) -> List<Step>? {
 
   cursor.skip(["of", "in"])
   [:weekday_in(weekday)]
-}
-
-// The dash of "Thursday - 15 January", or the "at 3pm," of "Thursday at 3pm, 15 January". It's only
-// read if a date follows.
-fn eat_gap(edit cursor: Cursor) -> Bool {
-  if cursor.is_strict { return false }
-  var rest = cursor.ahead(0)
-  if not rest.eat("—") {
-    rest.skip(["at"])
-    if not rest.eat_time() { return false }
-    rest.skip([","])
-    rest.skip(["on"])
-  }
-
-  if not starts_date(rest) or (rest.peek(-1) != "on" and describes_noun(rest)) { return false }
-  cursor.at = rest.at
-  true
 }
 
 fn starts_date(cursor: Cursor) -> Bool {
@@ -172,7 +155,7 @@ fn days_of(edit cursor: Cursor) -> List<Step>? {
 
   // In "from 15th - 17th March", each day is a phrase of its own.
   has_dash = cursor.peek(1) == "—"
-    and cursor.can_start_pair()
+    and can_start_pair(cursor)
     and (is_number or not follows_date_word(cursor))
   days =
     try eat_days(edit cursor, joiner: if has_dash { "—" } else if is_number { joiner } else { "-" })

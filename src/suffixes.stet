@@ -127,14 +127,6 @@ fn narrowing(edit cursor: Cursor, chain: Chain) -> Step? {
   :days_in(day, day)
 }
 
-// The ", on" of "next week, on Friday". In "this week, on Friday next week", the comma ends a
-// phrase.
-fn eat_comma_before_day(edit cursor: Cursor) -> Bool {
-  if cursor.is_strict or cursor.peek() != "," or cursor.peek(1) != "on" { return false }
-  var rest = cursor.ahead(2)
-  eat_chain(edit rest) is some(day) and day.steps.is_empty() and cursor.eat(", on")
-}
-
 // "Tomorrow (Thursday)", "2027-01-07 Thu", or "7 January, Thursday" at the end of a sentence.
 fn weekday_check(edit cursor: Cursor, chain: Chain) -> Step? {
   if chain.grain() != :day { return none }

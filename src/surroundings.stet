@@ -137,27 +137,3 @@ fn describes_noun(cursor: Cursor) -> Bool {
 
 // The "2028" of "Q3, 2028", but not the number of "Q3, 1500 units" or "Q3, 2000 people".
 fn is_likely_year(cursor: Cursor) -> Bool { cursor.sees(c => year(edit c, :part(:end))) }
-
-// The days of "March 15 to 17", but not of "March 15 to 17 April" or "March 15 to 20 customers".
-fn is_day_to_day(cursor: Cursor) -> Bool {
-  var rest = cursor.ahead(0)
-  not cursor.is_strict
-    and eat_day(edit rest) is not none
-    and rest.eat("to")
-    and eat_day(edit rest) is not none
-    and (ends_noun(rest) or is_likely_year(rest))
-}
-
-// The 28 of "15-Mar-28", but not of "15-Mar-28-Mar".
-fn ends_hyphenated_date(cursor: Cursor) -> Bool {
-  not cursor.is_strict
-    and cursor.peek(-1) == "-"
-    and cursor.peek(-3) == "-"
-    and cursor.ahead(-4).sees(c => eat_day(edit c))
-    and not cursor.sees(c => days_of(edit c))
-}
-
-// The "1400 hrs" of "15 March 1400 hrs".
-fn is_time_in_hrs(cursor: Cursor) -> Bool {
-  not cursor.is_strict and cursor.peek().size == 4 and cursor.peek(1) == "hrs"
-}

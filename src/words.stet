@@ -1,12 +1,10 @@
 // The vocabulary: a Cursor's `eat_` methods each read one small thing, such as a weekday or a
-// length of time. One that finds nothing leaves the cursor where it was.
+// number. One that finds nothing leaves the cursor where it was.
 import ./calendar { Month, Weekday }
-import ./phrases { Count, Counted, Length, Ordinal, Period, Quarter, Unit, Which }
+import ./phrases { Count, Counted, Ordinal, Period, Quarter, Which }
 import ./tokens { Kind, Token }
 
-// A line is tried as a heading with a strict cursor, which leaves out the wordings that would
-// change where its date begins or ends. In "Sync Thursday - 14 January 2027", the dash ends the
-// title.
+// A strict cursor leaves out the wordings in loose_wordings.stet.
 pub data Cursor { tokens: [Token], at: Int, is_strict: Bool = false }
 
 // The text of the token that's `offset` places on, or "." beyond either end.
@@ -223,14 +221,6 @@ pub fn Cursor.is_inside_number(self) -> Bool {
   tens.has(@peek(if @peek(-1) == "-" { -2 } else { -1 })) and cardinals[..9].has(@peek())
 }
 
-// Whether a number here can pair with a later one across a dash, or across the "or" of "on 16 or 17
-// March". Elsewhere it may belong to the word before it, as in "Sprint 3 - 17 March".
-pub fn Cursor.can_start_pair(self) -> Bool {
-  not @is_strict
-    and (@peek(-1) is "on" | "by" | "from" | "for" | "in" | "within"
-      or (@peek(-1) == ":" and @ahead(-2).kind() == :word))
-}
-
 pub fn Cursor.eat_ordinal(edit self) -> Ordinal? {
   @attempt(cursor => {
     if cursor.kind() is :ordinal(number) {
@@ -262,35 +252,4 @@ pub fn Cursor.eat_time(edit self) -> Bool {
   @at += if has_suffix and attached.is_empty() { 2 } else { 1 }
   if suffix is "a.m" | "p.m" { @skip(["."]) }
   true
-}
-
-fn Cursor.eat_unit(edit self) -> Unit? {
-  kind = @peek()
-  words = if kind is "working" | "business" | "calendar" { 2 } else { 1 }
-  name = @peek(words - 1).trim_suffix("s")
-  unit = match (kind, name) {
-    ("working" | "business", "day") | (_, "workday" | "weekday") => Unit.working_day
-    ("working" | "business", _) => return none
-    else => try Unit.from_name(name)
-  }
-
-  @at += words
-  unit
-}
-
-// "A week", "ten working days", "2-3 months" or "a day or two".
-pub fn Cursor.eat_length(edit self) -> Length? {
-  @attempt(cursor => {
-    if cursor.eat("a few") {
-      return Length { least: 2, most: 5, unit: try cursor.eat_unit() }
-    }
-
-    start = cursor.ahead(0)
-    least = try cursor.eat_count()
-    has_most = cursor.eat_any(["-", "to", "or"]) or (start.can_start_pair() and cursor.eat("—"))
-    var most = if has_most { try cursor.eat_count() } else { least }
-    unit = try cursor.eat_unit()
-    if most == 1 and cursor.eat("or two") { most = 2 }
-    if least <= most { Length { least, most, unit } } else { none }
-  })
 }
