@@ -3,7 +3,7 @@ import ./bullets
 import ./checklists { Checklist }
 import ./conventions { Choice, Conventions }
 import ./grammar { Found }
-import ./headings { Above, Heading, Outline }
+import ./headings { Heading, Outline }
 import ./lines
 import ./phrases { Phrase }
 import ./readings { Resolution, Role }
@@ -65,7 +65,7 @@ pub fn scan(text: [u8], conventions: Conventions) -> Scan uses nothing {
   // begins no note.
   spec tasks = checklists.find(lines.split(text))
   claim identical(result.checklist, tasks)
-  claim before Outline.read(_, words, is_in_list, _, _, _) {
+  claim before Outline.read(_, _, words, is_in_list, _) {
     last tokens.split(line, at) returned own
       and words == own
       and is_in_list == (checklists.has_item_form(line) or is_in_task(at, text, tasks))
@@ -77,7 +77,6 @@ pub fn scan(text: [u8], conventions: Conventions) -> Scan uses nothing {
   var outline = Outline.new()
   spec var offset = 0
   var above_size = 0
-  var above = Above.gap
   for at, line in all {
     invariant every tense in Tense.all {
       scanner.choices.size == 3 and tense.allows_just(scanner.choices[Int(tense)], conventions)
@@ -107,8 +106,7 @@ pub fn scan(text: [u8], conventions: Conventions) -> Scan uses nothing {
     line_tokens = tokens.split(line.bytes, line.start)
     is_in_list = checklist.is_in_list(line)
     if not scanner.is_in_heading(line.start)
-        and outline.read(line_tokens, is_in_list, line.is_code, above, all[at + 1..])
-          is some(heading) {
+        and outline.read(line, line_tokens, is_in_list, all[at + 1..]) is some(heading) {
       scanner.end_passage()
       scanner.heading = heading
     }
@@ -116,7 +114,6 @@ pub fn scan(text: [u8], conventions: Conventions) -> Scan uses nothing {
     if scanner.is_in_heading(line.start) and scanner.heading is some(heading) {
       scanner.add_findings(headings.with_date_apart(line_tokens, heading.date_at))
       scanner.unread.clear()
-      above = :text
       continue
     }
 
@@ -124,7 +121,6 @@ pub fn scan(text: [u8], conventions: Conventions) -> Scan uses nothing {
     if not wrapping.runs_on(scanner.passage, above_size, words) { scanner.end_passage() }
     if starting_points.breaks_off(words) { scanner.unread.clear() }
     scanner.passage.extend(words)
-    above = headings.above_next_line(words)
     above_size = line.bytes.size
   }
 

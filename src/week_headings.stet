@@ -2,15 +2,27 @@
 // Elsewhere they make one phrase with the date, so a heading is read with the last of them blanked.
 part of headings
 
-// The heading that a line would be if such words weren't joined to its first date.
-fn Outline.week_heading(self, line: [Token], above: Above, below: [Line]) -> Heading? {
-  claim if result is some(heading) { line.size > 0 and heading.start == line[0].start }
+// Such words only change which date a heading has, or make one of a line that was none. A line
+// that's a heading as it's written, as "# Week of 11-15 January 2027" is, keeps its own grounds.
+fn Stoppers.recognize_with_weeks(self, line: Candidate) -> Recognized? {
+  claim if result is some(found) {
+    line.words.size > 0 and found.heading.start == line.words[0].start
+  }
 
+  as_written = @recognize(line)
+  words = with_first_date_apart(line.words) else return as_written
+  week = @recognize(Candidate.new(words, line.above, line.below)) else return as_written
+  found = as_written else return Recognized { ..week, grounds: :week }
+  is_dated_below = found.heading.date_at > line.words[line.words.size - 1].start
+  if is_dated_below { found } else { Recognized { ..found, heading: week.heading } }
+}
+
+// Returns none unless such words are joined to the line's first date.
+fn with_first_date_apart(line: [Token]) -> List<Token>? {
   if not line.any(token => token.text is "week" | "eod") { return none }
   all_apart = blanked(line, at => joins_date(line, at))
   date_at = line[(try calendar_dates(all_apart, is_strict: false).first()).start].start
-  if joiner_before(line, date_at) is none { return none }
-  (try @match_line(with_date_apart(line, date_at), above, below)).heading
+  if joiner_before(line, date_at) is none { none } else { with_date_apart(line, date_at) }
 }
 
 // A heading's line, in which no such words are joined to the date that starts at byte `date_at`.
