@@ -56,9 +56,7 @@ spec fn Scanner.has_taken(self, found: Found, passage: [Token], had: Int) -> Boo
     or any at, finding in @findings { at >= had and finding.is_of(found, passage) }
 }
 
-spec fn line_ends(text: [u8]) -> Int { text.count(byte => byte == '\n') }
-
 // Whether the line that starts at byte `at` is one of a task's.
 spec fn is_in_task(at: Int, text: [u8], checklist: Checklist) -> Bool {
-  0 <= at <= text.size and checklist.innermost.get(line_ends(text[..at])) is some(some(_))
+  0 <= at <= text.size and checklist.innermost.get(lines.line_ends(text[..at])) is some(some(_))
 }

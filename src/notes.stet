@@ -32,6 +32,7 @@ type Scanner {
   choices: List<List<Choice>>,  // for each Tense
   heading: Heading? = none,     // that of the current note
   passage: List<Token> = [],    // the latest lines, while a phrase may still run on from them
+  last_line_size: Int = 0,      // in bytes
   // The latest words that are in no phrase. They outlast their passage, since a line can break
   // anywhere in "48 hours prior to Friday".
   unread: List<Token> = [],
@@ -75,9 +76,9 @@ pub fn scan(text: [u8], conventions: Conventions) -> Scan uses nothing {
   checklist = checklists.find(all)
   var scanner = Scanner { choices: Tense.all.map(tense => tense.choices(conventions)) }
   var outline = Outline.new()
-  spec var offset = 0
-  var above_size = 0
+  spec var offset = 0  // where the next line starts
   for at, line in all {
+    invariant if at < all.size { offset == all[at].start }
     invariant every tense in Tense.all {
       scanner.choices.size == 3 and tense.allows_just(scanner.choices[Int(tense)], conventions)
     }
@@ -103,29 +104,36 @@ pub fn scan(text: [u8], conventions: Conventions) -> Scan uses nothing {
     invariant scanner.passage.is_empty() or not scanner.is_in_heading(offset)
 
     spec offset = line.start + line.bytes.size + 1
-    line_tokens = tokens.split(line.bytes, line.start)
-    is_in_list = checklist.is_in_list(line)
+    words = tokens.split(line.bytes, line.start)
     if not scanner.is_in_heading(line.start)
-        and outline.read(line, line_tokens, is_in_list, all[at + 1..]) is some(heading) {
+        and outline.read(line, words, checklist.is_in_list(line), all[at + 1..]) is some(heading) {
       scanner.end_passage()
       scanner.heading = heading
     }
 
     if scanner.is_in_heading(line.start) and scanner.heading is some(heading) {
-      scanner.add_findings(headings.with_date_apart(line_tokens, heading.date_at))
-      scanner.unread.clear()
-      continue
+      scanner.add_heading_line(headings.with_date_apart(words, heading.date_at))
+    } else {
+      scanner.add_line(bullets.without_quotation_marks(words), line.bytes.size)
     }
-
-    words = bullets.without_quotation_marks(line_tokens)
-    if not wrapping.runs_on(scanner.passage, above_size, words) { scanner.end_passage() }
-    if starting_points.breaks_off(words) { scanner.unread.clear() }
-    scanner.passage.extend(words)
-    above_size = line.bytes.size
   }
 
   scanner.end_passage()
   Scan { findings: scanner.findings, checklist }
+}
+
+// No phrase or length runs on from a heading.
+fn Scanner.add_heading_line(edit self, words: [Token]) {
+  @add_findings(words)
+  @unread.clear()
+}
+
+// Joins a line of `size` bytes to the passage, or begins a new passage with it.
+fn Scanner.add_line(edit self, words: [Token], size: Int) {
+  if not wrapping.runs_on(@passage, @last_line_size, words) { @end_passage() }
+  if starting_points.breaks_off(words) { @unread.clear() }
+  @passage.extend(words)
+  @last_line_size = size
 }
 
 // A heading goes on as far as the line that has its date.
