@@ -10,15 +10,10 @@ import ./words { Cursor }
 part anchors, full_dates, lengths, loose_wordings, prefixes, rates, suffixes, surroundings
 
 // A phrase that's made of the tokens from `start` up to `end`.
-pub data Found {
-  phrase: Phrase,
-  start: Int,
-  end: Int,
-  is_full_date: Bool,
-  // Whether the words before it could have been counted from it, and weren't, as with a rate or an
-  // event.
-  is_starting_point: Bool,
-}
+pub data Found { phrase: Phrase, start: Int, end: Int, is_full_date: Bool, uncounted: Uncounted? }
+
+// Why a phrase was read without the words before it, though they could have been counted from it.
+pub type Uncounted = rate | event
 
 // With `is_strict`, it leaves out the wordings in loose_wordings.stet.
 pub fn find(tokens: [Token], is_strict: Bool = false) -> List<Found> {
@@ -42,8 +37,8 @@ pub fn find(tokens: [Token], is_strict: Bool = false) -> List<Found> {
     } else if eat_phrase(edit cursor) is some(phrase) {
       // This has to be asked before the 16 of "16 or 17 March 2027" is given its month and year.
       is_full_date = is_written_in_full(phrase, tokens[start..cursor.at])
-      is_starting_point = follows_rate(tokens, start, rate_end)
-      all.push(Found { phrase, start, end: cursor.at, is_full_date, is_starting_point })
+      uncounted: Uncounted? = if follows_rate(tokens, start, rate_end) { :rate } else { none }
+      all.push(Found { phrase, start, end: cursor.at, is_full_date, uncounted })
     } else if follows_possessive(cursor) and eat_event(edit cursor, start) is some(found) {
       all.push(found)
     }
@@ -74,13 +69,7 @@ fn eat_event(edit cursor: Cursor, from: Int) -> Found? {
   :event(chain, skipped) = try eat_wording(edit again) else return none
   phrase = Phrase { chain: with_suffix(edit again, chain) }
   cursor.at = again.at
-  Found {
-    phrase,
-    start: from + skipped,
-    end: cursor.at,
-    is_full_date: false,
-    is_starting_point: true,
-  }
+  Found { phrase, start: from + skipped, end: cursor.at, is_full_date: false, uncounted: :event }
 }
 
 // Reads all the prefixes that fit together, and then the anchor after as many of them as possible.

@@ -161,7 +161,7 @@ fn calendar_dates(line: [Token], is_strict: Bool) -> List<Found> {
 
   // "# Rent of $500 a month from 1 March 2027" wasn't written on that day.
   grammar.find(line, is_strict)
-    .filter(found => not found.is_starting_point and is_calendar_date(found.phrase))
+    .filter(found => found.uncounted is none and is_calendar_date(found.phrase))
 }
 
 // A date with no year still begins a note. That note has no date, which is better than having the

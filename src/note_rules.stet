@@ -25,7 +25,7 @@ spec fn are_apart(findings: [Finding], end: Int) -> Bool {
 spec fn Finding.is_of(self, found: Found, passage: [Token]) -> Bool {
   @basis.phrase == found.phrase
     and @is_full_date == found.is_full_date
-    and (not found.is_starting_point or @basis.role == :starting_point)
+    and (found.uncounted is none or @basis.role == :starting_point)
     and passage.get(found.start)?.start == @phrase.start
     and passage.get(found.end - 1)?.end == @phrase.end
 }

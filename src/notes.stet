@@ -8,7 +8,7 @@ import ./lines
 import ./phrases { Phrase }
 import ./readings { Resolution, Role }
 import ./sentences { Extent, Tense }
-import ./starting_points
+import ./starting_points { Unread }
 import ./tokens { Token }
 import ./wrapping
 
@@ -33,9 +33,8 @@ type Scanner {
   heading: Heading? = none,     // that of the current note
   passage: List<Token> = [],    // the latest lines, while a phrase may still run on from them
   last_line_size: Int = 0,      // in bytes
-  // The latest words that are in no phrase. They outlast their passage, since a line can break
-  // anywhere in "48 hours prior to Friday".
-  unread: List<Token> = [],
+  // These outlast their passage, since a line can break anywhere in "48 hours prior to Friday".
+  unread: Unread = Unread.new(),
   findings: List<Finding> = [],
 }
 
@@ -177,13 +176,8 @@ fn Scanner.add_findings(edit self, passage: [Token]) {
       any done in all_found[..at] { @findings[later].is_of(done, passage) }
     }
 
-    @add_unread(passage[read_to..found.start])
-    role: Role = if found.is_starting_point {
-      :starting_point
-    } else {
-      starting_points.role(@unread)
-    }
-
+    @unread.add(passage[read_to..found.start])
+    role = starting_points.role(@unread, found)
     @unread.clear()
     read_to = found.end
 
@@ -209,12 +203,7 @@ fn Scanner.add_findings(edit self, passage: [Token]) {
     })
   }
 
-  @add_unread(passage[read_to..])
-}
-
-fn Scanner.add_unread(edit self, words: [Token]) {
-  @unread.extend(words.last_items(starting_points.reach))
-  @unread.remove_range(0, max(@unread.size - starting_points.reach, 0))
+  @unread.add(passage[read_to..])
 }
 
 fn bytes_of(passage: [Token], extent: Extent) -> Extent {

@@ -1,22 +1,49 @@
-// Notices that a phrase is only where a length of time is counted from, as in "48 hours before
-// Friday". PHRASES.md gives the rule for users.
+// Decides that a phrase is only where something is counted from. PHRASES.md gives the rules for
+// users. There are three kinds of starting point:
+// - after a length that wasn't read, as in "48 hours before Friday"
+// - after a rate, as in "$500 a month from 1 March"
+// - an event's period, as in "two days before next month's launch"
+//
+// The last two have words that the grammar would otherwise count, so it has to notice them itself,
+// in rates.stet and events.stet.
 import ./calendar { Weekday }
+import ./grammar { Found }
 import ./readings { Role }
 import ./tokens { Token }
 import ./words { Cursor }
 
-// The most tokens that the rule looks at, as in "every week-and-a-half prior-to".
-pub const reach = 12
+// The most tokens that a length and its link can have, as in "every week-and-a-half prior-to".
+const reach = 12
 
 const links: [Str; 6] = ["from", "after", "before", "following", "prior to", "ahead of"]
 
-// `before` is the words that come before a phrase, and after any other phrase.
-pub fn role(before: [Token]) -> Role {
-  for at in max(before.size - reach, 0)..before.size {
-    if is_length_to_end(Cursor { tokens: before, at }) { return :starting_point }
+// The latest words that are in no phrase.
+pub type Unread { words: List<Token> = [] }
+
+pub fn Unread.new() -> Unread { Unread {} }
+
+pub fn Unread.add(edit self, words: [Token]) {
+  @words.extend(words.last_items(reach))
+  @words.remove_range(0, max(@words.size - reach, 0))
+}
+
+pub fn Unread.clear(edit self) { @words.clear() }
+
+// The role of a phrase that comes straight after the unread words.
+pub fn role(unread: Unread, found: Found) -> Role {
+  if found.uncounted is some(:rate | :event) or unread.ends_in_length() {
+    :starting_point
+  } else {
+    :whole
+  }
+}
+
+fn Unread.ends_in_length(self) -> Bool {
+  for at in 0..@words.size {
+    if is_length_to_end(Cursor { tokens: @words, at }) { return true }
   }
 
-  :whole
+  false
 }
 
 // Whether all that's left is a word of time and a link, such as "week or so after".
