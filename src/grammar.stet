@@ -7,7 +7,7 @@ import ./phrases {
 import ./tokens { Token }
 import ./words { Cursor }
 
-part anchors, full_dates, lengths, loose_wordings, prefixes, rates, suffixes, surroundings
+part anchors, events, full_dates, lengths, loose_wordings, prefixes, rates, suffixes, surroundings
 
 // A phrase that's made of the tokens from `start` up to `end`.
 pub data Found { phrase: Phrase, start: Int, end: Int, is_full_date: Bool, uncounted: Uncounted? }
@@ -39,7 +39,7 @@ pub fn find(tokens: [Token], is_strict: Bool = false) -> List<Found> {
       is_full_date = is_written_in_full(phrase, tokens[start..cursor.at])
       uncounted: Uncounted? = if follows_rate(tokens, start, rate_end) { :rate } else { none }
       all.push(Found { phrase, start, end: cursor.at, is_full_date, uncounted })
-    } else if follows_possessive(cursor) and eat_event(edit cursor, start) is some(found) {
+    } else if eat_event(edit cursor, start) is some(found) {
       all.push(found)
     }
 
@@ -53,29 +53,24 @@ pub fn find(tokens: [Token], is_strict: Bool = false) -> List<Found> {
 // A place where an anchor could begin, and the number of steps that are written before it.
 type Opening { at: Int, depth: Int }
 
-// In "two days before next month's launch", the launch could be on any day of the month, so nothing
-// can be counted from it. An event's chain is just its possessive's, after `skipped` tokens.
-type Wording = whole(Chain) | event(Chain, skipped: Size)
+// A chain as it's written: its prefixes' steps, outermost first, and then its anchor's own words.
+data Nest { steps: List<Step>, openings: List<Opening>, inner: Chain }
 
-fn eat_chain(edit cursor: Cursor) -> Chain? {
-  if eat_wording(edit cursor) is some(:whole(chain)) { chain } else { none }
+// The chain that's left without the first `depth` steps.
+fn Nest.chain(self, depth: Int = 0) -> Chain {
+  Chain { anchor: @inner.anchor, steps: @inner.steps + @steps[depth..].reversed() }
 }
 
-// Reads again the words from token `from`, which were no phrase, in case they end in an event.
-fn eat_event(edit cursor: Cursor, from: Int) -> Found? {
-  claim if result is some(found) { from <= found.start and found.end == cursor.at }
-
-  var again = Cursor { ..cursor, at: from }
-  :event(chain, skipped) = try eat_wording(edit again) else return none
-  phrase = Phrase { chain: with_suffix(edit again, chain) }
-  cursor.at = again.at
-  Found { phrase, start: from + skipped, end: cursor.at, is_full_date: false, uncounted: :event }
+// What's counted from an event is no chain, since the event has no date.
+fn eat_chain(edit cursor: Cursor) -> Chain? {
+  nest = try eat_nest(edit cursor)
+  if event_in(nest, cursor) is none { nest.chain() } else { none }
 }
 
 // Reads all the prefixes that fit together, and then the anchor after as many of them as possible.
 // If there's none, the cursor is left after the prefixes, so that the Friday in "the Friday after
 // the launch" isn't taken for this Friday.
-fn eat_wording(edit cursor: Cursor) -> Wording? {
+fn eat_nest(edit cursor: Cursor) -> Nest? {
   var steps = List<Step>(), openings: List<Opening> = [Opening { at: cursor.at, depth: 0 }]
   while cursor.attempt(c => {
     prefix = try eat_prefix(edit c, steps.last())
@@ -93,14 +88,7 @@ fn eat_wording(edit cursor: Cursor) -> Wording? {
     if eat_anchor(edit cursor, steps.last()) is some(inner) and fits(steps.last(), inner.grain()) {
       if inner.anchor.is_floating() and is_of_undated_period(cursor) { return none }
       if inner.anchor is :weekday(_, _) and is_of_unknown_week(cursor) { return none }
-      if follows_possessive(cursor)
-          and steps.find_last_where(step => step.counts_from()) is some(counted)
-          and openings.first_where(later => later.depth > counted) is some(own) {
-        possessive = inside(steps[own.depth..], inner)
-        if possessive.grain() != :day { return :event(possessive, own.at - openings[0].at) }
-      }
-
-      return :whole(inside(steps, inner))
+      return Nest { steps, openings, inner }
     }
   }
 
@@ -109,8 +97,3 @@ fn eat_wording(edit cursor: Cursor) -> Wording? {
 }
 
 fn fits(outer: Step?, inner: Grain) -> Bool { outer?.accepts(inner) else true }
-
-// The steps are as they're written, outermost first.
-fn inside(steps: [Step], inner: Chain) -> Chain {
-  Chain { anchor: inner.anchor, steps: inner.steps + steps.reversed() }
-}

@@ -92,13 +92,6 @@ fn is_of_unknown_week(cursor: Cursor) -> Bool {
   false
 }
 
-// Whether the word before ends as in "month's", "weeks'" or "**month**'s".
-fn follows_possessive(cursor: Cursor) -> Bool {
-  last = cursor.tokens.get(cursor.at - 1) else return false
-  is_plural = last.text.ends_with("s") and cursor.tokens.get(cursor.at)?.start == last.end
-  last.is_possessive or (cursor.peek() == "'" and (is_plural or cursor.peek(1) == "s"))
-}
-
 // "In two weeks from launch" isn't counted from the note.
 fn has_own_start(cursor: Cursor) -> Bool { cursor.peek() is "of" | "from" | "after" | "before" }
 
