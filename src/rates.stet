@@ -1,5 +1,16 @@
-// Tells the rate in "$500 a month from 1 March" from a length. PHRASES.md gives the rule for users.
+// Tells a rate from a length, so that it isn't counted. PHRASES.md gives the rule for users. There
+// are two kinds:
+// - A frequency, as in "twice a week", is never a length, whatever follows it. It's only passed
+//   over, so in "twice a week from Monday" it's the unread "week from" that makes a starting point.
+// - An amount's rate, as in "$500 a month from 1 March", could as well be a length, so it's only
+//   taken for a rate before "from". The phrase after it is a starting point.
 part of grammar
+
+// Whether this is the "a week" of "five days a week", or the "in a week" of "twice in a week".
+fn is_frequency(cursor: Cursor) -> Bool {
+  cursor.peek(-1) is "once" | "twice" | "times" | "hours" | "days"
+    and (cursor.peek() == "a" or (cursor.peek() == "in" and cursor.peek(1) == "a"))
+}
 
 // Reads the "a month from", if it comes straight after an amount.
 fn eat_rate(edit cursor: Cursor) -> Bool {
@@ -36,19 +47,5 @@ fn is_currency(mark: Str) -> Bool { mark is "$" | "£" | "€" }
 fn ends_count(last: Cursor) -> Bool {
   var number = last.ahead(-1)
   while number.peek() == "-" { number.at -= 2 }
-  last.kind() == :word and number.is_number() and not ends_time_of_day(last)
-}
-
-// The last word of "3 pm", "ten thirty", "1400 hrs" or "room 4 3pm", but not that of "20 hrs".
-fn ends_time_of_day(last: Cursor) -> Bool {
-  if last.peek() == "hrs" {
-    return last.ahead(-1).kind() is :number(_) and last.peek(-1).size == 4
-  }
-
-  var time_of_day = last.ahead(0)
-  time_of_day.eat_time()
-    or last.sees(c => c.eat_count())
-    or last.peek() is "am" | "pm" | "a.m" | "p.m" | "o'clock" | "oclock" | "sharp" | "utc" | "gmt"
-      | "bst" | "cet" | "cest" | "ist" | "et" | "est" | "edt" | "ct" | "cst" | "cdt" | "mt" | "mst"
-      | "mdt" | "pt" | "pst" | "pdt"
+  last.kind() == :word and number.is_number() and not last.ends_time()
 }

@@ -1,7 +1,7 @@
 // What the words around a phrase say about whether it's a date at all.
 part of grammar
 
-// A phrase can't start in the middle of a word or a number, or as a rate or a repeated day.
+// A phrase can't start in the middle of a word or a number, or as a frequency or a repeated day.
 fn can_start_phrase(cursor: Cursor) -> Bool {
   before = cursor.peek(-1)
   if before is "every" | "each" | "any" | "per" {
@@ -10,10 +10,7 @@ fn can_start_phrase(cursor: Cursor) -> Bool {
       | "within"
   }
 
-  if cursor.is_inside_number() { return false }
-  is_rate = before is "once" | "twice" | "times" | "hours" | "days"
-    and (cursor.peek() == "a" or (cursor.peek() == "in" and cursor.peek(1) == "a"))
-  not is_rate
+  not cursor.is_inside_number() and not is_frequency(cursor)
 }
 
 // Whether the word before is one that a date often follows.

@@ -237,7 +237,11 @@ pub fn Cursor.eat_ordinal(edit self) -> Ordinal? {
   })
 }
 
+// Times of day
+
 const clock_figures = ascii_set("0123456789:.")
+
+fn is_time_suffix(word: Str) -> Bool { word is "am" | "pm" | "a.m" | "p.m" | "hrs" }
 
 // "3pm", "3:30 p.m.", "15:00", "1400 hrs" or "noon".
 pub fn Cursor.eat_time(edit self) -> Bool {
@@ -246,10 +250,27 @@ pub fn Cursor.eat_time(edit self) -> Bool {
   if word.get(0) is not some('0'..='9') { return false }
   attached = word[word.bytes.skip(0, clock_figures)..]
   suffix = if attached.is_empty() { @peek(1) } else { attached }
-  has_suffix = suffix is "am" | "pm" | "a.m" | "p.m" | "hrs"
+  has_suffix = is_time_suffix(suffix)
   if not (has_suffix or (attached.is_empty() and word.has(':'))) { return false }
 
   @at += if has_suffix and attached.is_empty() { 2 } else { 1 }
   if suffix is "a.m" | "p.m" { @skip(["."]) }
   true
+}
+
+// Whether this word, which follows a number, ends a time of day and not an amount: "3 pm", "ten
+// thirty", "9 GMT" or "room 4 3pm". It knows more endings than `eat_time`, which has only those
+// that may come between a weekday and its date. Here "20 hrs" is an amount, though "1400 hrs"
+// isn't.
+pub fn Cursor.ends_time(self) -> Bool {
+  if @peek() == "hrs" {
+    return @ahead(-1).kind() is :number(_) and @peek(-1).size == 4
+  }
+
+  var whole_time = @ahead(0)
+  whole_time.eat_time()
+    or @sees(c => c.eat_count())
+    or is_time_suffix(@peek())
+    or @peek() is "o'clock" | "oclock" | "sharp" | "utc" | "gmt" | "bst" | "cet" | "cest" | "ist"
+      | "et" | "est" | "edt" | "ct" | "cst" | "cdt" | "mt" | "mst" | "mdt" | "pt" | "pst" | "pdt"
 }
