@@ -167,10 +167,10 @@ fn rolling_period(edit cursor: Cursor) -> Chain? {
 // "EOD", "EOM", "year-end", "year-end 2028", "2027-Q3".
 fn shorthand(edit cursor: Cursor) -> Chain? {
   if eat_end_of_day(edit cursor) { return alone(:days_away(0)) }
-  if cursor.attempt(c => year(edit c, :quarter_in(1))) is some(named) {
+  if cursor.attempt(c => eat_year(edit c, :by_quarter)) is some(named) {
     cursor.skip(["-"])
     if not cursor.peek().starts_with("q") { return none }
-    return Chain { anchor: named.anchor, steps: [:quarter_in(try cursor.eat_quarter())] }
+    return Chain { anchor: named, steps: [:quarter_in(try cursor.eat_quarter())] }
   }
 
   if cursor.eat("midweek") {
@@ -191,8 +191,8 @@ fn shorthand(edit cursor: Cursor) -> Chain? {
     return none
   }
 
-  named = if period == :year { cursor.attempt(c => year(edit c, :part(:end))) } else { none }
-  Chain { anchor: named?.anchor else :periods_away(period, 0), steps: [:part(:end)] }
+  named = if period == :year { cursor.attempt(c => eat_year(edit c, :in_doubt)) } else { none }
+  Chain { anchor: named else :periods_away(period, 0), steps: [:part(:end)] }
 }
 
 // "At the end of the day" is only a figure of speech.
@@ -313,25 +313,4 @@ fn current_period(edit cursor: Cursor, outer: Step?) -> Chain? {
   }
 
   if has_own_start(cursor) { none } else { alone(anchor) }
-}
-
-// A year only counts as part of a longer phrase: "March 2028", "Q1 FY28", "the end of 2028".
-fn year(edit cursor: Cursor, outer: Step?) -> Chain? {
-  step = try outer
-  is_short = cursor.eat("'")
-    or (step is :quarter_in(_) and cursor.peek().starts_with("fy"))
-    or (step is :month_in(_) and ends_hyphenated_date(cursor))
-  digits = cursor.peek().trim_prefix(if step is :quarter_in(_) { "fy" } else { "" })
-  written = try time.Year.of(try digits.parse_digits(10))
-  cursor.at += 1
-  if is_short and digits.size == 2 { return alone(:year(2000 + written)) }
-
-  is_likely = match step {
-    :month_in(_) | :quarter_in(_) => not measures_something(cursor) or 1900 <= written < 2100
-    :part(_) | :nth_in(_, _) | :last_in(_, _) =>
-      1900 <= written < 2100 and not measures_something(cursor)
-    else => false
-  }
-
-  if digits.size == 4 and is_likely { alone(:year(written)) } else { none }
 }

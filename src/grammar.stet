@@ -7,7 +7,16 @@ import ./phrases {
 import ./tokens { Token }
 import ./words { Cursor }
 
-part anchors, events, full_dates, lengths, loose_wordings, prefixes, rates, suffixes, surroundings
+part anchors
+part events
+part full_dates
+part lengths
+part loose_wordings
+part prefixes
+part rates
+part suffixes
+part surroundings
+part years
 
 // A phrase that's made of the tokens from `start` up to `end`.
 pub data Found { phrase: Phrase, start: Int, end: Int, is_full_date: Bool, uncounted: Uncounted? }

@@ -124,6 +124,3 @@ fn describes_noun(cursor: Cursor) -> Bool {
   rest.skip(["the"])
   rest.eat_ordinal() is not none and not ends_noun(rest) and not cursor.sees(c => days_of(edit c))
 }
-
-// The "2028" of "Q3, 2028", but not the number of "Q3, 1500 units" or "Q3, 2000 people".
-fn is_likely_year(cursor: Cursor) -> Bool { cursor.sees(c => year(edit c, :part(:end))) }
