@@ -11,8 +11,10 @@ part anchors
 part events
 part full_dates
 part lengths
+part lists
 part loose_wordings
 part prefixes
+part ranges
 part rates
 part suffixes
 part surroundings
@@ -57,6 +59,13 @@ pub fn find(tokens: [Token], is_strict: Bool = false) -> List<Found> {
 
   share_along_lists(edit all, tokens)
   all
+}
+
+// A chain or a range, with any weekdays that go before or after the range.
+fn eat_phrase(edit cursor: Cursor) -> Phrase? {
+  if cursor.attempt(c => weekdays_and_range(edit c)) is some(range) { return range }
+  phrase = try eat_chain_or_range(edit cursor)
+  cursor.attempt(c => weekdays_after_range(edit c, phrase)) else phrase
 }
 
 // A place where an anchor could begin, and the number of steps that are written before it.
