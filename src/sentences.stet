@@ -133,11 +133,11 @@ fn is_past_form(token: Token) -> Bool {
   could_be_name = token.text is "drew" | "fed" | "led" | "lent" | "rose" | "sat"
   is_regular
     or (could_be_name and not token.is_capitalized)
-    or token.text is "met" | "sent" | "went" | "came" | "saw" | "said" | "told" | "spoke" | "wrote"
-      | "got" | "took" | "gave" | "made" | "left" | "held" | "paid" | "began" | "broke" | "ran"
-      | "found" | "done" | "been" | "ate" | "became" | "bought" | "brought" | "built" | "caught"
-      | "chose" | "dealt" | "drove" | "fell" | "felt" | "flew" | "forgot" | "fought" | "froze"
-      | "grew" | "heard" | "hid" | "kept" | "knew" | "lost" | "meant" | "rang" | "shook" | "slept"
-      | "sold" | "sought" | "spent" | "stole" | "stood" | "struck" | "taught" | "thought" | "threw"
-      | "understood" | "withdrew" | "woke" | "won" | "wore"
+    or token.text is "ate" | "became" | "been" | "began" | "bought" | "broke" | "brought" | "built"
+      | "came" | "caught" | "chose" | "dealt" | "done" | "drove" | "fell" | "felt" | "flew"
+      | "forgot" | "fought" | "found" | "froze" | "gave" | "got" | "grew" | "heard" | "held" | "hid"
+      | "kept" | "knew" | "left" | "lost" | "made" | "meant" | "met" | "paid" | "ran" | "rang"
+      | "said" | "saw" | "sent" | "shook" | "slept" | "sold" | "sought" | "spent" | "spoke"
+      | "stole" | "stood" | "struck" | "taught" | "thought" | "threw" | "told" | "took"
+      | "understood" | "went" | "withdrew" | "woke" | "won" | "wore" | "wrote"
 }

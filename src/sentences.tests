@@ -66,9 +66,13 @@ test "a verb counts if it's among the 16 words and marks before the phrase" {
 }
 
 test "common irregular verbs are in the past tense, before the phrase or after it" {
-  verbs = "ate became bought brought built caught chose dealt drew drove fed fell felt flew forgot "
-    + "fought froze grew heard hid kept knew led lent lost meant rang rose sat shook slept sold "
-    + "sought spent stole stood struck taught thought threw understood withdrew woke won wore"
+  verbs = """
+    ate became been began bought broke brought built came caught chose dealt done drew drove fed
+    fell felt flew forgot fought found froze gave got grew heard held hid kept knew led left
+    lent lost made meant met paid ran rang rose said sat saw sent shook slept sold sought spent
+    spoke stole stood struck taught thought threw told took understood went withdrew woke won
+    wore wrote
+    """
   for verb in verbs.words() {
     expect tense_of("We {verb} it on") == :past
     expect annotate("# 2027-01-06\nOn Monday we {verb} it", Conventions {}).contains("2027-01-04")
