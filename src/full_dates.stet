@@ -6,16 +6,9 @@ const date_separators = ascii_set("/-.")
 // Whether a phrase is just one calendar date, and its words give a day, a month and a four-digit
 // year. It may have a weekday.
 fn is_written_in_full(phrase: Phrase, words: [Token]) -> Bool {
-  phrase.until is none and is_one_date(phrase.chain) and has_four_digit_year(words)
-}
-
-fn is_one_date(chain: Chain) -> Bool {
-  steps = chain.steps.filter(step => step is not :check(_, _))
-  match chain.anchor {
-    :iso(_, _, _) | :numeric(_, _, some(_)) => steps.is_empty()
-    :year(_) => steps is [:month_in(_), :days_in(first, last)] and first == last
-    else => false
-  }
+  is_one_day = phrase.until is none and phrase.chain.grain() == :day
+  has_year = not phrase.chain.anchor.is_floating()
+  is_one_day and has_year and phrase.chain.is_calendar_date() and has_four_digit_year(words)
 }
 
 // A date's year is in its last figures. Any time comes before those, as in "Friday 1400 hrs, 15

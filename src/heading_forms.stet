@@ -156,24 +156,14 @@ fn is_dash(token: Token) -> Bool {
   token.text == "—" or (token.text == "-" and token.end - token.start > 1)
 }
 
+// A date with no year still begins a note. That note has no date, which is better than having the
+// date of the one before it. A range of dates counts as its first.
 fn calendar_dates(line: [Token], is_strict: Bool) -> List<Found> {
   if not line.any(token => token.text.bytes.any(byte => byte.is_digit())) { return [] }
 
   // "# Rent of $500 a month from 1 March 2027" wasn't written on that day.
   grammar.find(line, is_strict)
-    .filter(found => found.uncounted is none and is_calendar_date(found.phrase))
-}
-
-// A date with no year still begins a note. That note has no date, which is better than having the
-// date of the one before it. A range of dates counts as its first.
-fn is_calendar_date(phrase: Phrase) -> Bool {
-  steps = phrase.chain.steps.filter(step => step is not :check(_, _))
-  match phrase.chain.anchor {
-    :iso(_, _, _) | :numeric(_, _, _) | :range_start(_, _, _, _) => steps.is_empty()
-    :year(_) => steps is [:month_in(_), :days_in(_, _)]
-    :month(_, none) => steps is [:days_in(_, _)]
-    else => false
-  }
+    .filter(found => found.uncounted is none and found.phrase.chain.is_calendar_date())
 }
 
 fn has_year(date: Phrase) -> Bool { not date.chain.anchor.is_floating() }

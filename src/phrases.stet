@@ -132,6 +132,18 @@ pub fn Chain.is_name_alone(self) -> Bool {
   @anchor.is_floating() and not @steps.any(step => step.counts_from())
 }
 
+// Whether it names a day and its month, or several days of one month, and counts nothing from them.
+// It may have a year, and a weekday.
+pub fn Chain.is_calendar_date(self) -> Bool {
+  steps = @steps.filter(step => step is not :check(_, _))
+  match @anchor {
+    :iso(_, _, _) | :numeric(_, _, _) | :range_start(_, _, _, _) => steps.is_empty()
+    :year(_) => steps is [:month_in(_), :days_in(_, _)]
+    :month(_, none) => steps is [:days_in(_, _)]
+    else => false
+  }
+}
+
 // Whether the anchor is a name alone, which could be ahead of the note or behind it.
 pub fn Anchor.is_floating(self) -> Bool {
   self is :weekend(none)
