@@ -110,6 +110,7 @@ pub fn scan(text: [u8], conventions: Conventions) -> Scan uses nothing {
       scanner.heading = heading
     }
 
+    prove come_in_turn(scanner.findings, scanner.passage, line.start)
     if scanner.is_in_heading(line.start) and scanner.heading is some(heading) {
       scanner.add_heading_line(headings.with_date_apart(words, heading.date_at))
     } else {
@@ -118,6 +119,7 @@ pub fn scan(text: [u8], conventions: Conventions) -> Scan uses nothing {
   }
 
   scanner.end_passage()
+  prove are_apart(scanner.findings, offset)
   Scan { findings: scanner.findings, checklist }
 }
 
@@ -129,6 +131,14 @@ fn Scanner.add_heading_line(edit self, words: [Token]) {
 
 // Joins a line of `size` bytes to the passage, or begins a new passage with it.
 fn Scanner.add_line(edit self, words: [Token], size: Int) {
+  claim every start: Int, end: Int {
+    if start <= end
+        and come_in_turn(old @findings, old @passage, start)
+        and tokens.are_in_order(words, start, end) {
+      come_in_turn(@findings, @passage, end)
+    }
+  }
+
   if not wrapping.runs_on(@passage, @last_line_size, words) { @end_passage() }
   if starting_points.breaks_off(words) { @unread.clear() }
   @passage.extend(words)
