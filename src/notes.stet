@@ -157,6 +157,7 @@ fn Scanner.end_passage(edit self) {
 
   claim @has_read(old @passage, old self) and @passage.is_empty()
 
+  if @passage.is_empty() { return }
   passage = replace(edit @passage, [])
   @add_findings(passage)
   if passage.first()?.text is some("#") { @unread.clear() }
