@@ -22,7 +22,7 @@ const sample = """
       Sign on Monday.
   """
 
-test "a phrase is in the innermost task in which it starts, and a new note ends them all" {
+test "a phrase is in the innermost task in which it starts, and a line that isn't indented ends them all" {
   expect described(sample) == [
     "notes:3: [ ] @bob book it «today» for bob",
     "notes:4: [ ] @cy pay by «next Friday». for cy",
@@ -121,7 +121,7 @@ type Items = List<Item> where it.size <= 12
 type On = Int where 6 <= it <= 19
 type ExtraDays = Int where 0 <= it <= 8
 
-// The ticket's seven rules, day by day.
+// The seven rules that README.md gives for an entry, day by day.
 fn Item.title(self, on: Int, until: Int, is_for_ann: Bool) -> Str {
   readings =
     @words.readings.map(((first, last)) => List.filled_by(last - first + 1, i => first + i))

@@ -1,9 +1,5 @@
+import ./helpers { expect_annotated }
 import ./listing
-
-// Each case is written as its annotated text, and the input is that text without its brackets.
-fn expect_annotated(expected: Str) {
-  expect annotate(brackets.remove(expected), Conventions {}).utf8_lossy() == expected
-}
 
 const documented: [u8] = embed "../PHRASES.md"
 
@@ -338,7 +334,7 @@ test "a heading's date can be a starting point" {
   )
 }
 
-const vocabulary: [Str; 56] = [
+const vocabulary: [Str] = [
   "the", "a", "of", "in", "on", "by", "from", "after", "before", "ago", "within", "between", "and",
   "or", "to", "through", "next", "last", "this", "end", "mid", "early", "first", "second", "day",
   "days", "week", "month", "quarter", "year", "weekend", "working", "today", "Friday", "March",
@@ -346,15 +342,16 @@ const vocabulary: [Str; 56] = [
   "-", ",", "(", ")", ".", "\n", "\n# ", "[=", "]", "’",
 ]
 
-type WordNumber = Int where 0 <= it < 56
+type WordNumber = Int where 0 <= it < vocabulary.size
 
 test "any jumble of date words comes back, and is listed" (
   words: List<(WordNumber, Bool)>,
   is_early: Bool,
 ) {
+  first_mark = vocabulary.find("-") else panic("the marks come last, from the hyphen on")
   var text = if is_early { "# 0000-01-01\n" } else { "# 9999-12-31\n" }
   for (word, is_joined) in words {
-    text.add("{if is_joined and word > 45 { "" } else { " " }}{vocabulary[word]}")
+    text.add("{if is_joined and word >= first_mark { "" } else { " " }}{vocabulary[word]}")
   }
 
   expect brackets.remove(annotate(text, Conventions {})) == text.bytes
@@ -604,14 +601,16 @@ test "brief notes still protect a bracket of the writer's own" {
   expect_brief("We sign on 20 January 2027 [ [=]= Wednesday].")
 }
 
-const full_dates: [Str; 3] = ["15 March 2027", "2027-03-15", "15/3/2027"]
+const full_dates: [Str] = ["15 March 2027", "2027-03-15", "15/3/2027"]
 
 type Jumble = List<(WordNumber, Bool)> where it.size <= 40
 
 test "brief notes are the annotated ones, less some brackets that repeat a date" (words: Jumble) {
   var text = "# 2027-01-06\n"
   for (word, has_date) in words {
-    text.add(" {vocabulary[word]}{if has_date { " {full_dates[word % 3]}" } else { "" }}")
+    text.add(
+      " {vocabulary[word]}{if has_date { " {full_dates[word % full_dates.size]}" } else { "" }}"
+    )
   }
 
   whole = annotate(text, Conventions {}).utf8_lossy().split_text(" [=")

@@ -1,23 +1,8 @@
 // What a parsed phrase means is proved, so this tries the part that isn't: that each wording in
 // PHRASES.md is parsed as the right phrase, by itself and inside the others.
-import ./annotate { annotate }
 import ./calendar { Month, Weekday }
-import ./conventions { Conventions }
-import ./grammar
+import ./helpers { expect_parsed, last_label, meant, parsed }
 import ./phrases { Anchor, Chain, Count, Length, Phrase, Step, Unit }
-import ./tokens
-
-fn parsed(line: Str) -> List<(Text, Phrase)> {
-  all = tokens.split(line, 0)
-  grammar.find(all).map(found => {
-    (copy line[all[found.start].start..all[found.end - 1].end], found.phrase)
-  })
-}
-
-// Expects all of the words to be one phrase.
-fn expect_parsed(words: Str, anchor: Anchor, steps: List<Step> = []) {
-  expect parsed("by {words}.") == [(copy words, Phrase { chain: Chain { anchor, steps } })]
-}
 
 fn length(count: Count, unit: Unit) -> Length { Length { least: count, most: count, unit } }
 
@@ -207,12 +192,11 @@ fn expect_possessive(inner: Inner, outers: [Outer], ending: Str) {
   }
 
   event = if own is some((own_words, own_kind)) and own_kind != :day { own_words } else { none }
-  meant = event else words
+  kept = event else words
   line = "by {words}{ending} launch."
-  expect parsed(line) == [("{meant}{ending}", parsed("by {meant}.")[0].1)]
-  expect annotate("# 2027-01-06\n{line}", Conventions {}).utf8_lossy().cut_last('=').1
-      is some(label)
-    and (label.contains("starting point only") == (event is not none) or label.starts_with(" !"))
+  expect parsed(line) == [("{kept}{ending}", meant("by {kept}.")[0])]
+  label = last_label(line)
+  expect label.contains("starting point only") == (event is not none) or label.starts_with("!")
 }
 
 test "nothing is counted from a possessive that's longer than a day, in any form" {
@@ -295,9 +279,6 @@ test "no name is counted from the note if it's of a period that repeats or has n
 
   expect parsed("tell them on Friday of the following changes").size == 1
 }
-
-// The phrases alone, to compare two wordings.
-fn meant(line: Str) -> List<Phrase> { parsed(line).map(found => found.1) }
 
 // Every form that gives this kind of days, alone or around a day.
 fn forms_of(kind: Kind) -> List<Text> {

@@ -1,21 +1,5 @@
-import ./conventions { Conventions }
-import ./readings
+import ./helpers { expect_meaning, found }
 import ./tokens
-
-// The phrases in a line that was written on Wednesday 6 January 2027, each with its readings.
-fn found(line: Str) -> Text {
-  all = tokens.split(line, 0)
-  heading = Phrase { chain: Chain { anchor: :iso(2027, 1, 6) } }
-  find(all)
-    .map(each_found => {
-      words = line[all[each_found.start].start..all[each_found.end - 1].end]
-      "{words} = {readings.resolve(each_found.phrase, :whole, heading, Conventions { direction: [:ahead, :recent] }.choices()).label()}"
-    })
-    .join("; ")
-}
-
-// Expects "by WORDS." to have just that phrase.
-fn expect_meaning(words: Str, label: Str) { expect found("by {words}.") == "{words} = {label}" }
 
 test "days" {
   expect_meaning("this afternoon", "Wed 2027-01-06")

@@ -275,7 +275,7 @@ test "a title that ends in a weekday begins a note just where any other title do
   expect notes_begun("{title}{each("Thursday", "Friday")}{rest}") == notes_begun("Leeds{rest}")
 }
 
-test "a title that ends in a number begins a note where it did, counted from the first day" {
+test "a title that ends in a number begins a note where any other does, from the first day" {
   title = each("Offsite:", "Plans for", "Sync, from")
   expect notes_begun("{title} 15 - 17 March 2027") == notes_begun("Leeds - 15 March 2027")
   expect notes_begun("{title} 15 or 17 March 2027") == notes_begun("Leeds 15 March 2027")

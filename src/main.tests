@@ -24,30 +24,33 @@ test "list merges its files" with scenarios {
   })
 }
 
-// What annotate puts in the brackets of a phrase that was written on Wednesday 6 January 2027.
-fn label(options: Str, phrase: Str) -> Text {
-  output = run_command("annotate {options}", input: "# 2027-01-06\nby {phrase}").stdout
-  output.trim_prefix("# 2027-01-06\nby {phrase} [= ").trim_suffix("]")
+// Expects the command to give this label to a phrase that was written on Wednesday 6 January 2027.
+fn expect_label(options: Str, phrase: Str, label: Str) {
+  input = "# 2027-01-06\nby {phrase}"
+  expect run_command("annotate {options}", input: input).stdout == "{input} [= {label}]"
 }
 
 test "each option settles its convention" with scenarios {
   with_files([], () => {
-    expect label("--next calendar", "next Friday") == "Fri 2027-01-15"
-    expect label("--week-start sunday", "next week") == "Sun 2027-01-10 to Sat 2027-01-16"
-    expect label("--week-edges work", "EOW") == "Fri 2027-01-08"
-    expect label("--date-order mdy", "3/4") == "Thu 2027-03-04"
-    expect label("--date-order mdy", "13/4") == "! no such date"
-    expect label("--same-day week-away", "Wednesday") == "Wed 2027-01-13"
-    expect label("--direction behind", "Friday") == "Fri 2027-01-01"
-    expect label("--year-start april --year-name end", "end of Q1 2028") == "Wed 2027-06-30"
+    expect_label("--next calendar", "next Friday", "Fri 2027-01-15")
+    expect_label("--week-start sunday", "next week", "Sun 2027-01-10 to Sat 2027-01-16")
+    expect_label("--week-edges work", "EOW", "Fri 2027-01-08")
+    expect_label("--date-order mdy", "3/4", "Thu 2027-03-04")
+    expect_label("--date-order mdy", "13/4", "! no such date")
+    expect_label("--same-day week-away", "Wednesday", "Wed 2027-01-13")
+    expect_label("--direction behind", "Friday", "Fri 2027-01-01")
+    expect_label("--year-start april --year-name end", "end of Q1 2028", "Wed 2027-06-30")
     expect run_command("list --next sometimes").exit_code == 2
   })
 }
 
 test "a repeated option allows both readings" with scenarios {
   with_files([], () => {
-    expect label("--year-start january --year-start february", "end of next quarter")
-      == "Fri 2027-04-30 or Wed 2027-06-30"
+    expect_label(
+      "--year-start january --year-start february",
+      "end of next quarter",
+      "Fri 2027-04-30 or Wed 2027-06-30",
+    )
   })
 }
 
@@ -77,7 +80,7 @@ test "--brief works with the conventions" with scenarios {
       == CommandResult { stdout: input.replace("Friday", "Friday [= Fri 2027-01-15]") }
     expect run_command("annotate --brief --date-order dmy", input: "by 3/4/2027")
       == CommandResult { stdout: "by 3/4/2027" }
-    expect label("--brief --date-order mdy", "15/3/2027") == "! no such date"
+    expect_label("--brief --date-order mdy", "15/3/2027", "! no such date")
   })
 }
 

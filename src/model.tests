@@ -7,7 +7,7 @@ import ./listing
 data Page { year: Int, month: Int, day: Int, weekday: Int }  // Monday is 0.
 data Days { first: Page, last: Page }
 
-const weekday_names: [Str; 7] = [
+const weekday_names: [Str] = [
   "Monday", "Tuesday", "Wednesday", "Thursday", "Friday", "Saturday", "Sunday",
 ]
 
@@ -51,7 +51,7 @@ fn Page.label(self) -> Text { "{weekday_names[@weekday].first_bytes(3)} {@iso()}
 fn one(page: Page) -> Days { Days { first: page, last: page } }
 
 type Small = Int where 1 <= it <= 3
-type WeekdayNumber = Int where 0 <= it <= 6
+type WeekdayNumber = Int where 0 <= it < weekday_names.size
 type DayNumber = Int where 1 <= it <= 28
 type Period = week | month | quarter
 
@@ -336,7 +336,7 @@ test "a nested phrase means the same at the end of a range as by itself" (
     == "{text} [= Mon 1900-01-01 to {last.last_bytes(14)}]"
 }
 
-const month_names: [Str; 12] = [
+const month_names: [Str] = [
   "January", "February", "March", "April", "May", "June", "July", "August", "September", "October",
   "November", "December",
 ]
@@ -359,7 +359,7 @@ test "a range needn't give the year of its start" (age: Age, stay: Stay, is_in_f
 }
 
 // A and B stand for weekdays, X and Y for two days in a row, and M for their month.
-const weekday_wordings: [Str; 13] = [
+const weekday_wordings: [Str] = [
   "<A>, <X> <M> 2028",
   "<A> <M> <X>, 2028",
   "<a>. <M> <X>, 2028",
@@ -375,7 +375,7 @@ const weekday_wordings: [Str; 13] = [
   "<X>-<Y> <M> 2028 (<a>-<b>)",
 ]
 
-type MonthNumber = Int where 1 <= it <= 12
+type MonthNumber = Int where 1 <= it <= month_names.size
 
 test "each weekday beside a date is checked against its own day, whatever word comes before" (
   month: MonthNumber,

@@ -1,12 +1,11 @@
 // Draws the words between a verb and a phrase, and expects the date that's behind just when the
 // tense is past. The tables are written from the rule in PHRASES.md.
-import ./annotate { annotate }
+import ./helpers { last_label }
 
 // What "15 November" and "15 September" get on 6 January tells the three tenses apart.
 fn tense_of(words: Str) -> Tense {
-  looks_back = ["November", "September"].map(month => {
-    annotate("# 2027-01-06\n{words} 15 {month}.", Conventions {}).contains(" 2026-")
-  })
+  looks_back =
+    ["November", "September"].map(month => { last_label("{words} 15 {month}.").contains(" 2026-") })
 
   if looks_back[1] { :past } else if looks_back[0] { :unclear } else { :future }
 }
@@ -75,7 +74,7 @@ test "common irregular verbs are in the past tense, before the phrase or after i
     """
   for verb in verbs.words() {
     expect tense_of("We {verb} it on") == :past
-    expect annotate("# 2027-01-06\nOn Monday we {verb} it", Conventions {}).contains("2027-01-04")
+    expect last_label("On Monday we {verb} it").contains("2027-01-04")
   }
 }
 

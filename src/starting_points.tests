@@ -4,6 +4,7 @@ import ./agenda { Query }
 import ./annotate { annotate }
 import ./calendar
 import ./conventions { Conventions }
+import ./helpers { annotated, last_label }
 import ./listing
 
 // None of these makes a length that can be read.
@@ -15,7 +16,7 @@ table Amount | text: Str        | counts: Bool {
   each       | "each"           | false
 }
 
-const times: [Str; 37] = [
+const times: [Str] = [
   "minute", "minutes", "hour", "hours", "day", "days", "night", "nights", "morning", "mornings",
   "afternoon", "afternoons", "evening", "evenings", "week", "weeks", "wk", "wks", "weekend",
   "weekends", "fortnight", "fortnights", "month", "months", "quarter", "quarters", "year", "years",
@@ -23,10 +24,10 @@ const times: [Str; 37] = [
   "Sundays",
 ]
 
-const others: [Str; 5] = ["boxes", "seconds", "weekdays", "weekly", "hourss"]
+const others: [Str] = ["boxes", "seconds", "weekdays", "weekly", "hourss"]
 
-type TimeNumber = Int where 0 <= it < 37
-type OtherNumber = Int where 0 <= it < 5
+type TimeNumber = Int where 0 <= it < times.size
+type OtherNumber = Int where 0 <= it < others.size
 
 table Bracketed | text: Str {
   afternoon     | "this afternoon"
@@ -91,17 +92,17 @@ test "a starting point is never shown as certain, and nothing else gets its warn
   }
 
   text.add("{start.text}.")
-  annotated = annotate(text, Conventions {}).utf8_lossy()
+  output = annotate(text, Conventions {}).utf8_lossy()
 
   is_warned = subject is :time(amount, _)
     and amount.counts
     and tail.counts
     and link.counts
     and start != :undated
-  expect annotated.contains("starting point") == is_warned
+  expect output.contains("starting point") == is_warned
 
   label = "{start.label}{if is_warned { " (! starting point only)" } else { "" }}"
-  expect annotated.ends_with("{start.text} [= {label}].")
+  expect output.ends_with("{start.text} [= {label}].")
 
   last = listing.entries("notes", text, Conventions {}).last_items(1)
   mark = if start.is_certain and not is_warned { " " } else { "?" }
@@ -111,8 +112,8 @@ test "a starting point is never shown as certain, and nothing else gets its warn
 test "any period can be counted from any \"next\" or \"last\"" {
   period = each("week", "weekend", "month", "quarter", "year")
   start = "{each("after next", "before last")} {each("Friday", "week", "March")}"
-  annotated = annotate("# 2027-01-06\nhalf a {period} {start}", Conventions {}).utf8_lossy()
-  expect annotated.contains("{start} [= ") and annotated.ends_with(" (! starting point only)]")
+  line = annotated("half a {period} {start}")
+  expect line.contains("{start} [= ") and line.ends_with(" (! starting point only)]")
 }
 
 // Expects the bracket and the mark of a starting point, whatever else the line has.
@@ -126,26 +127,21 @@ fn expect_only_start(before: Str, start: Str, label: Str, after: Str) {
     .starts_with("Check:\n? {label} (! starting point only)\n")
 }
 
-const amounts: [Str; 21] = [
+const amounts: [Str] = [
   "$500", "US$1,200.50", "$5k", "$5 million", "$500-600", "**£40**", "£1.5m", "£40-50", "€ 9,99",
   "500€", "an hour", "half an hour", "one day", "two sessions", "Twenty-five calls", "forty calls",
   "a hundred calls", "2-3 check-ins", "1,000 units", "7.5 hrs", "20 hrs",
 ]
 
-const periods: [Str; 6] = ["day", "week", "fortnight", "month", "quarter", "year"]
+const periods: [Str] = ["day", "week", "fortnight", "month", "quarter", "year"]
 
-type PeriodNumber = Int where 0 <= it < 6
+type PeriodNumber = Int where 0 <= it < periods.size
 
 test "what follows an amount's rate is only a starting point" (period: PeriodNumber, start: Start) {
   if start == :undated { return }
   for amount in amounts {
     expect_only_start("give {amount} a {periods[period]} from", start.text, start.label, ".")
   }
-}
-
-// The label of the last phrase in a promise.
-fn last_label(words: Str) -> Text {
-  annotate("# 2027-01-06\nWe will {words}", Conventions {}).utf8_lossy().cut_last('=').1 else ""
 }
 
 test "a length is still counted after a time of day, or anything else that's no amount" {
@@ -175,12 +171,13 @@ test "a length is still counted after a time of day, or anything else that's no 
     "in £",
   )
   length = "a {each(periods)} from 15 March"
-  expect last_label("go {words} {length}") == last_label("go {length}")
+  expect last_label("We will go {words} {length}") == last_label("We will go {length}")
 }
 
 test "after an amount, only those periods before \"from\" are rates" {
   length = each("two weeks from", "a few days from", "a week after", "a week on", "in a week from")
-  expect last_label("pay {each(amounts)} {length} Monday") == last_label("pay {length} Monday")
+  expect last_label("We will pay {each(amounts)} {length} Monday")
+    == last_label("We will pay {length} Monday")
 }
 
 table Event | text: Str            | rest: Str     | label: Str {
