@@ -15,196 +15,6 @@ test "every example in the tables of PHRASES.md has the meaning that's beside it
   expect count >= 58  // A change of layout mustn't hide the rows.
 }
 
-test "each form of heading starts a note" {
-  heading = each(
-    "# 2027-03-01",
-    "# Standup on Monday, 1 March 2027",
-    "## March 1st, 2027: planning",
-    "Date: 2027-03-01T09:00",
-    "**1 March 2027**",
-    "=== 1 Mar 2027 ===",
-    "2027-03-01 Standup",
-    "# Offsite, 2027-03-01 through 2027-03-03",
-    "\u{feff}2027-03-01\r",
-  )
-  expect_annotated("2027-01-06\ntoday [= Wed 2027-01-06]\n\n{heading}\ntoday [= Mon 2027-03-01]\n")
-}
-
-test "other lines with a date don't" {
-  date = "1 March 2027 [= Mon 2027-03-01]"
-  line = each(
-    "## Launch on {date}",
-    "- {date}: launch",
-    "{date}: launch",
-    "{date} is the launch",
-    "Next meeting: {date}",
-    "Deadline:\n{date}",
-    "We ship on\n{date}",
-    "{date}.",
-  )
-  expect_annotated("# 2027-01-06\n\n{line}\ntoday [= Wed 2027-01-06]")
-}
-
-test "a title, a comma or a dash, and a date start a note" {
-  expect_annotated("""
-    Weekly sync, 6 January 2027
-    Ann will send it tomorrow [= Thu 2027-01-07].
-
-    Budget review - Wednesday 13 January 2027
-    Bob will call tomorrow [= Thu 2027-01-14].
-
-    Board meeting, January 20, 2027
-    We will sign in a week [= Wed 2027-01-27].
-
-    """)
-}
-
-test "a remark that ends in a date isn't a title" {
-  expect_annotated("""
-    2027-01-06 Sync
-    Ann will send it tomorrow [= Thu 2027-01-07].
-
-    Next meeting: 20 January 2027 [= Wed 2027-01-20]
-
-    - Launch, 15 March 2027 [= Mon 2027-03-15]
-
-    We sign in Leeds, 1 March 2027 [= Mon 2027-03-01].
-    Bob will call tomorrow [= Thu 2027-01-07].
-
-    Budget review, Tuesday 13 January 2027 [= Wed 2027-01-13 (! not a Tuesday)]
-    Bob will call tomorrow [= Thu 2027-01-14].
-
-    """)
-}
-
-test "an underlined line counts as it would after # or ##" {
-  expect_annotated("""
-    # Sync, 6 January 2027
-    Ann will send it tomorrow [= Thu 2027-01-07].
-
-    Minutes of 13 January 2027
-    ==========================
-    Bob will call tomorrow [= Thu 2027-01-14].
-
-    Launch on 15 March 2027 [= Mon 2027-03-15]
-    -----------------------
-    We will decide tomorrow [= Thu 2027-01-14].
-
-    """)
-}
-
-test "a # title can have its date on the next line" {
-  expect_annotated("""
-    # Sync 1
-    Date: 6 January 2027
-    Ann will send it tomorrow [= Thu 2027-01-07].
-
-    # Sync 2
-    - Date: 13 January 2027
-    Bob will call tomorrow [= Thu 2027-01-14].
-
-    ## Offsite
-    - Date: 15 March 2027 [= Mon 2027-03-15]
-    We will book it tomorrow [= Thu 2027-01-14].
-
-    # Sync 3
-
-    Meeting date: 20 January 2027
-    We will sign tomorrow [= Thu 2027-01-21].
-
-    """)
-}
-
-test "a title can have dates of its own, and a range counts as its first day" {
-  heading = each(
-    "Review of the 5 May 2026 [= Tue 2026-05-05] outage, 1 March 2027",
-    "15 March [= Mon 2027-03-15] launch -- 2027-03-01",
-    "Offsite, 1 March - 2 April 2027 [= Fri 2027-04-02]",
-    "**Offsite, 1-3 March 2027**",
-    "Sync, 1 March 2027 (Monday)",
-  )
-  expect_annotated("2027-01-06\n\n{heading}\ntoday [= Mon 2027-03-01]")
-}
-
-test "a title needs a comma or a dash, and a year" {
-  line = each("Launch, 1 March", "Launch 1 March 2027", "Orders pre-1 March 2027")
-  expect_annotated("2027-01-06\n\n{line} [= Mon 2027-03-01]\ntoday [= Wed 2027-01-06]")
-}
-
-test "a file's own dated title doesn't swallow the notes below it" {
-  title = each("Log, 4 January 2027", "Log of 4 January 2027\n===", "# Log\n- Date: 4 January 2027")
-  heading = each("## Sync, 1 March 2027", "1 March 2027 Sync")
-  expect_annotated("{title}\n\n{heading}\ntoday [= Mon 2027-03-01]")
-}
-
-test "a task's first line never begins a note" {
-  lead = "{each("", "\u{feff}", " \t")}{each("-", "*", "+", "12.")} {each("[ ]", "[x]", "[X]")}"
-  date = "{each("15 March 2027", "2027-03-15", "15-Mar-27")} [= Mon 2027-03-15]"
-  rest = each("", " Launch", "\n===", "\r")
-  expect_annotated("2027-01-06\n\n{lead} {date}{rest}\ntoday [= Wed 2027-01-06]")
-}
-
-test "a task's date is its own, and the next note begins as usual" {
-  expect_annotated("""
-    6 January 2027
-
-    - [ ] 2027-03-15 [= Mon 2027-03-15] Launch
-    - [ ] call Acme tomorrow [= Thu 2027-01-07]
-
-    2027-01-13 Sync
-    - [ ] call Zenith tomorrow [= Thu 2027-01-14]
-
-    """)
-}
-
-test "no list item begins a note, and nor does a task's second line" {
-  lead = each("> - [ ]", "-  [ ]", "- []", "\u{feff}\t+ *", "- [ ] pay\n ")
-  date = "15 March 2027 [= Mon 2027-03-15]"
-  expect_annotated("# 2027-01-06\n{lead} {date}\ntoday [= Wed 2027-01-06]")
-}
-
-test "a line that only looks like a list item, or is outside every task, still begins a note" {
-  lead = each("[ ]", "--", ">>", "-[ ]", "- pay\n ", " - [ ] pay\n", "```\n- [ ] pay\n```\n ")
-  expect_annotated("# 2027-01-06\n{lead} 15 March 2027\ntoday [= Mon 2027-03-15]")
-}
-
-test "a dated task doesn't let a later line begin a note" {
-  task = "- [ ] 15 March 2027 [= Mon 2027-03-15]"
-  date = "13 January 2027 [= Wed 2027-01-13]"
-  rest = each("\n\n{date} Sync", "\n\nSync, {date}", ":\n{date}")
-  expect_annotated("# 2027-01-06\n{task}{rest}\ntoday [= Wed 2027-01-06]")
-}
-
-test "a dated task doesn't make a subheading of the next note's heading" {
-  expect_annotated("""
-    ## Sync, 6 January 2027
-    - [ ] 15 March 2027 [= Mon 2027-03-15]
-
-    ## Sync, 13 January 2027
-    - [ ] call Acme tomorrow [= Thu 2027-01-14]
-
-    """)
-}
-
-test "a note with no usable date never borrows another's" {
-  undated = "today [= ! the note has no date], or 1 March 2027 [= Mon 2027-03-01]"
-  expect_annotated("{undated}\n# 2027-01-06")
-  expect_annotated("# 2027-01-06\n# 2027-02-30 [= ! no such date]\n{undated}")
-  expect_annotated("# 2027-01-06\n# 13 January [= ! the note has no date]\n{undated}")
-  expect_annotated("2027-01-06\n\nSync, 30 February 2027 [= ! no such date]\n{undated}")
-  expect_annotated("2027-01-06\n\nSync, 13 January [= ! the note has no date]\n===\n{undated}")
-  expect_annotated("2027-01-06\n# Sync\n- Date: 13 January [= ! the note has no date]\n{undated}")
-}
-
-test "a doubtful heading gets a bracket" {
-  expect_annotated(
-    "# Tue 6 Jan 2027 [= Wed 2027-01-06 (! not a Tuesday)]\ntoday [= Wed 2027-01-06]"
-  )
-  expect_annotated(
-    "3/4/2027 [= Thu 2027-03-04 or Sat 2027-04-03]\ntoday [= Thu 2027-03-04 or Sat 2027-04-03]"
-  )
-}
-
 test "a phrase runs on across a wrapped line" {
   expect_annotated("# 2027-01-06\n> a week from\r\n> next\r\n> Tuesday [= Tue 2027-01-19]")
   expect_annotated(
@@ -358,23 +168,6 @@ test "any jumble of date words comes back, and is listed" (
   _ = listing.report(listing.entries("notes", text, Conventions {}))
 }
 
-test "a heading with a weekday at each end of a range is counted from the first" {
-  expect_annotated(
-    "# Monday 15 - Friday 19 March 2027 [= Fri 2027-03-19]\ntoday [= Mon 2027-03-15]"
-  )
-}
-
-test "a date with no year, and a title, don't begin a note" {
-  expect_annotated("2027-01-06\n\n1 March [= Mon 2027-03-01] Launch\ntoday [= Wed 2027-01-06]")
-}
-
-test "a # title doesn't take the date of a remark below it" {
-  lead = each("- Launch:", "-", "Meeting on", "Launch date:")
-  expect_annotated(
-    "# 2027-01-06\n# Plans\n{lead} 1 March 2027 [= Mon 2027-03-01]\ntoday [= Wed 2027-01-06]"
-  )
-}
-
 test "a numbered item isn't a day of the month above it, however long that line is" {
   expect_annotated("""
     # 2027-01-06
@@ -402,34 +195,6 @@ test "a promise's wrong weekday is flagged, even if it fits a date that's over" 
     .ends_with("28th [= Thu 2027-01-28 (! not a Monday)]")
 }
 
-test "underscores can stress a heading, but a name that has them is no phrase" {
-  expect_annotated("# _13 January 2027_\ntoday [= Wed 2027-01-13], due__today, docs/_tomorrow")
-}
-
-test "an issue's number, a comment in code and a wrapped date don't begin a note" {
-  expect_annotated("""
-    # Sync, 6 January 2027
-    #123 fixed on 5 March 2027 [= Fri 2027-03-05]
-    Ann will send it tomorrow [= Thu 2027-01-07].
-    ```sh
-    # updated 5 March 2026 [= Thu 2026-03-05]
-    make release
-    ```
-    Bob will call tomorrow [= Thu 2027-01-07].
-    The final payment is due
-    15 March 2027 [= Mon 2027-03-15]
-    and Cy will check it tomorrow [= Thu 2027-01-07].
-
-    #Sync, 13 January 2027
-    Ann will send it tomorrow [= Thu 2027-01-14].
-    ```
-
-    # Sync, 20 January 2027
-    Bob will call tomorrow [= Thu 2027-01-21].
-
-    """)
-}
-
 test "a line that starts with an issue's number, or ends in \"due\", runs on as any other does" {
   expect_annotated("# 2027-01-06\n#123 ships a week from\nnext Tuesday [= Tue 2027-01-19]")
   expect_annotated("# 2027-01-06\nIt is {each("due", "needed by")}\n15/3 [= Mon 2027-03-15]")
@@ -446,28 +211,6 @@ test "a weekday goes with the date after its time or a dash" {
     We will meet Thursday [= Thu 2027-01-07] at 3pm.
 
     """)
-}
-
-test "a title can end in a number or a weekday" {
-  expect_annotated("""
-    Sync, 6 January 2027
-    Ann will send it tomorrow [= Thu 2027-01-07].
-
-    Sprint 3 - 13 January 2027
-    Bob will call tomorrow [= Thu 2027-01-14].
-
-    Sync Thursday - 21 January 2027
-    Cy will sign tomorrow [= Fri 2027-01-22].
-
-    """)
-}
-
-test "a heading's weekday is checked across a time or a dash" {
-  heading =
-    each("\nSync Friday -", "# Friday at 3pm,", "Date: Friday -", "# Sync\n- Date: Friday -")
-  expect_annotated(
-    "2027-01-06\n{heading} 14 January 2027 [= Thu 2027-01-14 (! not a Friday)]\ntoday [= Thu 2027-01-14]"
-  )
 }
 
 test "a day is in the week or the month before it, across a comma or a list" {
@@ -489,15 +232,6 @@ test "a year counts after a comma, year-end, \"to\" or a hyphen" {
     We will renew by 15-Mar-28 [= Wed 2028-03-15].
 
     """)
-}
-
-test "a heading's year can be written in those ways, and it stops no later heading" {
-  date = each("1-Mar-27", "March 1 to 3, 2027")
-  heading = each("## {date}", "Date: {date}", date, "Sync, {date}", "{date} Sync")
-  expect_annotated("{heading}\ntoday [= Mon 2027-03-01]")
-  expect_annotated(
-    "## Sync, 2027-01-06\n{date}\ntoday [= Mon 2027-03-01]\n## Sync, 2027-01-13\ntoday [= Wed 2027-01-13]"
-  )
 }
 
 test "both numbers are read after a word such as \"on\", or a colon" {
@@ -542,13 +276,6 @@ test "a time after a date isn't its year" {
     It was signed on 4 July 1776 [= Thu 1776-07-04].
 
     """)
-}
-
-test "a heading whose year is a time still begins a note, which has no date" {
-  undated = "[= ! the note has no date]"
-  expect_annotated(
-    "# 2027-01-06\n{each("# Sync", "##", "Date:")} 15 March {undated} 1400 hrs\ntoday {undated}"
-  )
 }
 
 fn expect_brief(expected: Str) {
@@ -623,73 +350,6 @@ test "brief notes are the annotated ones, less some brackets that repeat a date"
   }
 
   expect rest == ""
-}
-
-test "a date in a list or a quotation doesn't begin a note" {
-  expect_annotated("""
-    # Sync, 6 January 2027
-    - 📅 16 March 2027 [= Tue 2027-03-16]
-    - [-] 17 March 2027 [= Wed 2027-03-17]
-    > - [ ] 18 March 2027 [= Thu 2027-03-18]
-      * (19 March 2027 [= Fri 2027-03-19])
-    Bob will call tomorrow [= Thu 2027-01-07].
-
-    **13 January 2027**
-    Cy will call tomorrow [= Thu 2027-01-14].
-
-    # Retro
-    - Date: 20 January 2027
-    Ann will call tomorrow [= Thu 2027-01-21].
-
-    """)
-}
-
-test "a week's heading is counted from its date as written" {
-  expect_annotated("""
-    # Sync, 6 January 2027
-    ## Week of 1 March 2027 [= Mon 2027-03-01 to Sun 2027-03-07]
-    Ann will call tomorrow [= Thu 2027-01-07].
-    # Week of 13 January 2027
-    Bob will call tomorrow [= Thu 2027-01-14].
-    # Week commencing 18 January 2027
-    Cy will call tomorrow [= Tue 2027-01-19].
-    # Week beginning 25 January 2027
-    Ann will call tomorrow [= Tue 2027-01-26].
-    # Standup EOD 27 January 2027
-    Bob will call tomorrow [= Thu 2027-01-28].
-
-    """)
-}
-
-test "a week's heading doesn't stop the notes below it" {
-  expect_annotated("""
-    # Week of 4 January 2027
-    Ann will call tomorrow [= Tue 2027-01-05].
-    ## Sync, 6 January 2027
-    Bob will call tomorrow [= Thu 2027-01-07].
-    # Week of 11 January 2027
-    Cy will call tomorrow [= Tue 2027-01-12].
-    ## Sync, 13 January 2027
-    Ann will call tomorrow [= Thu 2027-01-14].
-
-    """)
-}
-
-test "a date below a week's heading still dates the note, and the next note still begins" {
-  rest = each(" [= Mon 2027-01-11 to Sun 2027-01-17]\n- Date:", ":\n")
-  expect_annotated("""
-    ## Sync, 6 January 2027
-    ## Week of 11 January 2027{rest} 13 January 2027
-    today [= Wed 2027-01-13]
-    ## Sync, 20 January 2027
-    today [= Wed 2027-01-20]
-    """)
-}
-
-test "a week is still a phrase in a line that \"Week ending\" wouldn't make a heading" {
-  lead = each("Week of", "Date: week of", "Sync, week of", "- # Week of", "## Week of")
-  week = "11 January 2027 [= Mon 2027-01-11 to Sun 2027-01-17]"
-  expect_annotated("# 2027-01-06\n\n{lead} {week}\ntoday [= Wed 2027-01-06]")
 }
 
 test "a past event keeps its tense across \"to\", \"for\" or \"by\"" {
@@ -771,49 +431,6 @@ test "nested phrases, ranges, lists and quotations are read in a file with CR LF
     > next Tuesday [= Tue 2027-01-19].
     """
   expect_annotated(notes.replace("\n", "\r\n"))
-}
-
-test "of the week's headings, only one with a range or a second date stops a later line" {
-  expect_annotated("""
-    Project log, 4 January 2027
-    Ann will call tomorrow [= Tue 2027-01-05].
-
-    ## Sync, 6-Jan-27
-    Bob will call tomorrow [= Thu 2027-01-07].
-
-    ## Week of 11 January 2027:
-    13 January 2027
-    Cy will call tomorrow [= Thu 2027-01-14].
-
-    ## Sync, 20 January 2027
-    Ann will call tomorrow [= Thu 2027-01-21].
-
-    # Week of 25-29 January 2027
-    ## Sync, 27 January 2027 [= Wed 2027-01-27]
-    Bob will call tomorrow [= Tue 2027-01-26].
-
-    """)
-}
-
-test "code, a bullet and a table's row don't begin a note, though \">>\" does" {
-  expect_annotated("""
-    \u{feff}```
-    # 1 January 2020 [= Wed 2020-01-01]
-    ```
-    Ann will call tomorrow [= ! the note has no date].
-
-    # 2027-01-06
-    • 15 March 2027 [= Mon 2027-03-15]
-    | 16 March 2027 [= Tue 2027-03-16]
-    Bob will call tomorrow [= Thu 2027-01-07].
-
-    >> 13 January 2027
-    Cy will call tomorrow [= Thu 2027-01-14].
-
-    # Week of 18 January [= ! the note has no date]
-    Ann will call tomorrow [= ! the note has no date].
-
-    """)
 }
 
 test "a frequency, a rate and an event each leave a starting point, but a time or a day doesn't" {

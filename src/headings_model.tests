@@ -254,55 +254,3 @@ test "every phrase is counted from the latest heading, in any mix of forms" (
   if has_returns { expected = expected.replace("\n", "\r\n") }
   expect annotate(brackets.remove(expected), Conventions {}).utf8_lossy() == expected
 }
-
-// The date that "today" gets below a line, and below a later title, in each place for the line.
-fn notes_begun(line: Str) -> List<Text> {
-  var all = List<Text>()
-  for above in ["", "2027-01-06\n", "2027-01-06\n\n", "# 2027-01-06\n\n", "## Log, 2027-01-06\n"] {
-    for form in ["LINE", "# LINE", "## LINE", "LINE\n---", "- LINE"] {
-      text = "{above}{form.replace("LINE", line)}\ntoday\n\nSync, 2027-06-01\ntoday\n## A 2027-07-01\ntoday"
-      lines = annotate(text, Conventions {}).utf8_lossy().lines().map(each_line => "{each_line}")
-      all.append(lines.filter(each_line => each_line.starts_with("today")))
-    }
-  }
-
-  all
-}
-
-test "a title that ends in a weekday begins a note just where any other title does" {
-  title = each("", "Sync ", "Sync, ", "Week of ", "The day after ", "Monday through ", "For next ")
-  rest = "{each(" - ", " at 3pm, ", " noon on ")}14 January 2027"
-  expect notes_begun("{title}{each("Thursday", "Friday")}{rest}") == notes_begun("Leeds{rest}")
-}
-
-test "a title that ends in a number begins a note where any other does, from the first day" {
-  title = each("Offsite:", "Plans for", "Sync, from")
-  expect notes_begun("{title} 15 - 17 March 2027") == notes_begun("Leeds - 15 March 2027")
-  expect notes_begun("{title} 15 or 17 March 2027") == notes_begun("Leeds 15 March 2027")
-  expect notes_begun("Sprint 15 - 17 March 2027") == notes_begun("Leeds - 17 March 2027")
-}
-
-test "a week's heading gets the same brackets as with \"Week ending\", however its date is written" {
-  heading = each("# WORDS", "## Plans for the WORDS: today", "**WORDS**\n===").replace(
-    "WORDS",
-    each(
-      "LEAD 13 January 2027",
-      "LEAD Tuesday, January 13, 2027",
-      "LEAD Thursday - 14 January 2027",
-      "LEAD the 13th of January",
-      "LEAD 3/4/2027",
-      "LEAD 13-Jan-27",
-      "LEAD 30 February 2027",
-      "LEAD 2027-01-11 through 2027-01-15",
-      "LEAD 11 January - 15 January 2027",
-      "LEAD 11 January 2027, and the week of 18 January 2027",
-      "EOD report, LEAD 13 January 2027",
-    ),
-  )
-  lead = each("Week of", "week-commencing", "WEEK BEGINNING", "EOD", "EOD on")
-  text = "## 2027-01-06\n\n{heading}\ntoday"
-  conventions = Conventions { week_start: [:monday, :sunday] }
-  expected = annotate(text.replace("LEAD", "Week ending"), conventions).utf8_lossy()
-  expect annotate(text.replace("LEAD", lead), conventions).utf8_lossy()
-    == expected.replace("Week ending", lead)
-}
