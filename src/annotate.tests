@@ -78,72 +78,6 @@ test "a direction that the user gives is used whatever the tense" {
     .ends_with("Monday [= Mon 2027-01-04]")
 }
 
-test "a phrase after a length that wasn't read is only a starting point" {
-  expect_annotated("""
-    # 2027-01-06
-    We will file 48 hours before next Tuesday [= Tue 2027-01-12 (! starting point only)].
-    We will pay two and a half weeks from Friday [= Fri 2027-01-08 (! starting point only)].
-    We will ship two sprints after next Friday [= Fri 2027-01-08 or Fri 2027-01-15 (! starting point only)].
-    We will call a week or so after Thursday the 15th [= Fri 2027-01-15 (! not a Thursday) (! starting point only)].
-    We will meet two Fridays from today [= Wed 2027-01-06 (! starting point only)].
-    We will pack the night before 30 February [= ! no such date].
-
-    """)
-}
-
-test "a phrase that's read whole, or follows a repeat or another phrase, isn't a starting point" {
-  expect_annotated("""
-    # 2027-01-06
-    We will pay two weeks prior to 15 March [= Mon 2027-03-01].
-    We will report every week from Monday [= Mon 2027-01-11].
-    We will rehearse this afternoon [= Wed 2027-01-06] before Friday [= Fri 2027-01-08].
-    We will decide after Friday [= Fri 2027-01-08].
-
-    """)
-}
-
-test "a length doesn't reach into another paragraph, item, sentence or title" {
-  words = each(
-    "It took 3 days\n\nafter",
-    "It took 3 days\nAfter",
-    "It takes 3 days. After",
-    "- 3 days\n- after",
-    "1. 3 days\n2. after",
-    "## 3 days\nafter",
-    "# 2027-01-06, 3 days\nafter",
-  )
-  expect_annotated("# 2027-01-06\n{words} 15 March 2027 [= Mon 2027-03-15].")
-}
-
-test "only the phrase straight after a length is a starting point" {
-  friday = "Friday [= Fri 2027-01-08 (! starting point only)]"
-  expect_annotated(
-    "# 2027-01-06\n> **48 HOURS**\n> prior to *{friday}*, or today [= Wed 2027-01-06]"
-  )
-  expect_annotated(
-    "# 2027-01-06\nIn a week [= Wed 2027-01-13] or so after Friday [= Fri 2027-01-08]"
-  )
-}
-
-test "a date after \"following\" and its weekday is a starting point" {
-  date = each("Friday the 15th", "Friday, 15 January")
-  expect_annotated(
-    "# 2027-01-06\n48 hours following {date} [= Fri 2027-01-15 (! starting point only)]"
-  )
-}
-
-test "the \"next\" of \"next Friday\" isn't read as part of the week after next" {
-  expect_annotated(
-    "# 2027-01-06\n{each("1.5", "half a")} week after next Friday [= Fri 2027-01-08 or Fri 2027-01-15 (! starting point only)]"
-  )
-}
-
-test "a heading's date can be a starting point" {
-  expect_annotated(
-    "# The night before 6 Jan 2027 [= Wed 2027-01-06 (! starting point only)]\ntoday [= Wed 2027-01-06]"
-  )
-}
-
 const vocabulary: [Str] = [
   "the", "a", "of", "in", "on", "by", "from", "after", "before", "ago", "within", "between", "and",
   "or", "to", "through", "next", "last", "this", "end", "mid", "early", "first", "second", "day",
@@ -179,12 +113,6 @@ test "a numbered item isn't a day of the month above it, however long that line 
 test "a date that was moved to isn't in the past tense" {
   sentence = each("Moved to", "Planned for", "Missed deadline:")
   expect_annotated("# 2027-01-06\n{sentence} Monday [= Mon 2027-01-11]")
-}
-
-test "a length makes only one starting point, even if another phrase comes straight after" {
-  expect_annotated(
-    "# 2027-01-06\n48 hours before tomorrow [= Thu 2027-01-07 (! starting point only)] EOM [= Sun 2027-01-31]"
-  )
 }
 
 test "a promise's wrong weekday is flagged, even if it fits a date that's over" {
@@ -369,56 +297,6 @@ test "a past event keeps its tense across \"to\", \"for\" or \"by\"" {
     """)
 }
 
-test "a rate isn't counted as a length" {
-  expect_annotated("""
-    # Sync, 6 January 2027
-    The fee will be $500 a month from 1 March [= Mon 2027-03-01 (! starting point only)].
-    We will pay £40 a day from Monday [= Mon 2027-01-11 (! starting point only)].
-    Ann will work from home one day a week from Monday [= Mon 2027-01-11 (! starting point only)].
-    We will run two sessions a week from 1 March [= Mon 2027-03-01 (! starting point only)].
-    Bob will train an hour a day from Monday [= Mon 2027-01-11 (! starting point only)].
-    We will meet at 3 pm a week from Monday [= Mon 2027-01-18].
-    We will ship phase 2 a week from Monday [= Mon 2027-01-18].
-    We will pay $500 two weeks from Monday [= Mon 2027-01-25].
-
-    """)
-}
-
-test "a date after a rate and \"the\" is a starting point, if a length could be counted from it" {
-  days = "Thu 2027-04-01 to Wed 2027-06-30 (! starting point only)"
-  expect_annotated("# 2027-01-06\nWe will pay $500 a month from the next quarter [= {days}].")
-}
-
-test "a rate's date doesn't make a heading of its line" {
-  date = "1 March 2027 [= Mon 2027-03-01 (! starting point only)]"
-  expect_annotated("# 2027-01-06\n# Rent of $500 a month from {date}\ntoday [= Wed 2027-01-06]")
-}
-
-test "nothing is counted from an event in a period" {
-  expect_annotated("""
-    # Sync, 6 January 2027
-    We will send the pack two days before next month's [= Mon 2027-02-01 to Sun 2027-02-28 (! starting point only)] launch.
-    We will debrief the day after next week's [= Mon 2027-01-11 to Sun 2027-01-17 (! starting point only)] review.
-    We will rest on the Friday after next month's [= Mon 2027-02-01 to Sun 2027-02-28 (! starting point only)] launch.
-    We will print it the day before Friday's [= Thu 2027-01-07] demo.
-    We will hire two days before next month [= Sat 2027-01-30].
-    We will plan next month's [= Mon 2027-02-01 to Sun 2027-02-28] launch.
-
-    """)
-}
-
-test "a range doesn't end on a day that's counted from an event" {
-  week = "next week's [= Mon 2027-01-11 to Sun 2027-01-17 (! starting point only)]"
-  expect_annotated(
-    "# 2027-01-06\nWe will rest Friday [= Fri 2027-01-08] through the day before {week} review."
-  )
-}
-
-test "an event's days don't make a heading of their line" {
-  days = "15-17 March 2027's [= Mon 2027-03-15 to Wed 2027-03-17 (! starting point only)]"
-  expect_annotated("# 2027-01-06\n# The day before {days} offsite\ntoday [= Wed 2027-01-06]")
-}
-
 test "nested phrases, ranges, lists and quotations are read in a file with CR LF" {
   notes = """
     # 2027-01-06
@@ -431,16 +309,4 @@ test "nested phrases, ranges, lists and quotations are read in a file with CR LF
     > next Tuesday [= Tue 2027-01-19].
     """
   expect_annotated(notes.replace("\n", "\r\n"))
-}
-
-test "a frequency, a rate and an event each leave a starting point, but a time or a day doesn't" {
-  expect_annotated("""
-    # 2027-01-06
-    We will meet twice a week from Monday [= Mon 2027-01-11 (! starting point only)].
-    We will pay $500 a month from the next quarter [= Thu 2027-04-01 to Wed 2027-06-30 (! starting point only)].
-    We will meet at 9 GMT a week from Monday [= Mon 2027-01-18].
-    We will rest a week from next month's [= Mon 2027-02-01 to Sun 2027-02-28 (! starting point only)] launch.
-    We will fly two days before the start of next month's [= Sat 2027-01-30] conference.
-
-    """)
 }

@@ -1,7 +1,7 @@
 // What a parsed phrase means is proved, so this tries the part that isn't: that each wording in
 // PHRASES.md is parsed as the right phrase, by itself and inside the others.
 import ./calendar { Month, Weekday }
-import ./helpers { expect_parsed, last_label, meant, parsed }
+import ./helpers { expect_parsed, meant, parsed }
 import ./phrases { Anchor, Chain, Count, Length, Phrase, Step, Unit }
 
 fn length(count: Count, unit: Unit) -> Length { Length { least: count, most: count, unit } }
@@ -74,47 +74,47 @@ test "every kind of length" {
 }
 
 // What kind of days a form gives, which decides the forms that can go around it.
-type Kind = day | week | month | year | other
+pub type Kind = day | week | month | year | other
 
-table Inner   | words: Str             | kind: Kind | anchor: Anchor                 | steps: List<Step> {
-  tonight     | "tonight"              | :day       | :days_away(0)                  | []
-  morning     | "this morning"         | :day       | :days_away(0)                  | []
-  cob         | "COB"                  | :day       | :days_away(0)                  | []
-  yesterday   | "yesterday"            | :day       | :days_away(-1)                 | []
-  friday      | "Friday"               | :day       | :weekday(:friday, none)        | []
-  this_friday | "this Friday"          | :day       | :weekday(:friday, :this)       | []
-  past_friday | "this past Friday"     | :day       | :weekday(:friday, :last)       | []
-  coming      | "this coming Friday"   | :day       | :days_away(0)                  | [:beyond(1, :weekday(:friday), :after)]
-  fifteenth   | "the 15th"             | :day       | :day_of_month(15)              | []
-  date        | "15 March"             | :day       | :month(:march, none)           | [:days_in(15, 15)]
-  full_date   | "March 15, 2028"       | :day       | :year(2028)                    | [:month_in(:march), :days_in(15, 15)]
-  dotted      | "15.3.2027"            | :day       | :numeric(15, 3, 2027)          | []
-  checked     | "Monday the 15th"      | :day       | :day_of_month(15)              | [:check(:monday, none)]
-  eow         | "EOW"                  | :day       | :periods_away(:week, 0)        | [:part(:end)]
-  eoq         | "EOQ"                  | :day       | :periods_away(:quarter, 0)     | [:part(:end)]
-  quarter_end | "quarter-end"          | :day       | :periods_away(:quarter, 0)     | [:part(:end)]
-  eoy         | "EOY"                  | :day       | :periods_away(:year, 0)        | [:part(:end)]
-  fiscal_end  | "fiscal year end"      | :day       | :periods_away(:fiscal_year, 0) | [:part(:end)]
-  this_time   | "this time last month" | :day       | :days_away(0)                  | [:shift(length(1, :month), :before)]
-  this_week   | "this week"            | :week      | :periods_away(:week, 0)        | []
-  before_last | "the week before last" | :week      | :periods_away(:week, -1)       | [:beyond(1, :period(:week), :before)]
-  this_month  | "this month"           | :month     | :periods_away(:month, 0)       | []
-  march       | "March"                | :month     | :month(:march, none)           | []
-  this_march  | "this March"           | :month     | :month(:march, :this)          | []
-  march_2028  | "March 2028"           | :month     | :year(2028)                    | [:month_in(:march)]
-  this_year   | "this year"            | :year      | :periods_away(:year, 0)        | []
-  fiscal_year | "this fiscal year"     | :year      | :periods_away(:fiscal_year, 0) | []
-  quarter     | "this quarter"         | :other     | :periods_away(:quarter, 0)     | []
-  q3          | "Q3 FY28"              | :other     | :year(2028)                    | [:quarter_in(3)]
-  third       | "the third quarter"    | :other     | :quarter(3)                    | []
-  midweek     | "midweek"              | :other     | :periods_away(:week, 0)        | [:part(:mid)]
-  weekend     | "the weekend"          | :other     | :weekend(none)                 | []
+pub table Inner | words: Str             | kind: Kind | anchor: Anchor                 | steps: List<Step> {
+  tonight       | "tonight"              | :day       | :days_away(0)                  | []
+  morning       | "this morning"         | :day       | :days_away(0)                  | []
+  cob           | "COB"                  | :day       | :days_away(0)                  | []
+  yesterday     | "yesterday"            | :day       | :days_away(-1)                 | []
+  friday        | "Friday"               | :day       | :weekday(:friday, none)        | []
+  this_friday   | "this Friday"          | :day       | :weekday(:friday, :this)       | []
+  past_friday   | "this past Friday"     | :day       | :weekday(:friday, :last)       | []
+  coming        | "this coming Friday"   | :day       | :days_away(0)                  | [:beyond(1, :weekday(:friday), :after)]
+  fifteenth     | "the 15th"             | :day       | :day_of_month(15)              | []
+  date          | "15 March"             | :day       | :month(:march, none)           | [:days_in(15, 15)]
+  full_date     | "March 15, 2028"       | :day       | :year(2028)                    | [:month_in(:march), :days_in(15, 15)]
+  dotted        | "15.3.2027"            | :day       | :numeric(15, 3, 2027)          | []
+  checked       | "Monday the 15th"      | :day       | :day_of_month(15)              | [:check(:monday, none)]
+  eow           | "EOW"                  | :day       | :periods_away(:week, 0)        | [:part(:end)]
+  eoq           | "EOQ"                  | :day       | :periods_away(:quarter, 0)     | [:part(:end)]
+  quarter_end   | "quarter-end"          | :day       | :periods_away(:quarter, 0)     | [:part(:end)]
+  eoy           | "EOY"                  | :day       | :periods_away(:year, 0)        | [:part(:end)]
+  fiscal_end    | "fiscal year end"      | :day       | :periods_away(:fiscal_year, 0) | [:part(:end)]
+  this_time     | "this time last month" | :day       | :days_away(0)                  | [:shift(length(1, :month), :before)]
+  this_week     | "this week"            | :week      | :periods_away(:week, 0)        | []
+  before_last   | "the week before last" | :week      | :periods_away(:week, -1)       | [:beyond(1, :period(:week), :before)]
+  this_month    | "this month"           | :month     | :periods_away(:month, 0)       | []
+  march         | "March"                | :month     | :month(:march, none)           | []
+  this_march    | "this March"           | :month     | :month(:march, :this)          | []
+  march_2028    | "March 2028"           | :month     | :year(2028)                    | [:month_in(:march)]
+  this_year     | "this year"            | :year      | :periods_away(:year, 0)        | []
+  fiscal_year   | "this fiscal year"     | :year      | :periods_away(:fiscal_year, 0) | []
+  quarter       | "this quarter"         | :other     | :periods_away(:quarter, 0)     | []
+  q3            | "Q3 FY28"              | :other     | :year(2028)                    | [:quarter_in(3)]
+  third         | "the third quarter"    | :other     | :quarter(3)                    | []
+  midweek       | "midweek"              | :other     | :periods_away(:week, 0)        | [:part(:mid)]
+  weekend       | "the weekend"          | :other     | :weekend(none)                 | []
 }
 
 // What a form needs inside it.
-type Need = anything | several_days | kind(Kind)
+pub type Need = anything | several_days | kind(Kind)
 
-table Outer      | words: Str                     | need: Need    | kind: Kind | step: Step {
+pub table Outer  | words: Str                     | need: Need    | kind: Kind | step: Step {
   from           | "2 months from"                | :anything     | :day       | :slide(length(2, :month))
   after          | "2 days after"                 | :anything     | :day       | :shift(length(2, :day), :after)
   before         | "2 years before"               | :anything     | :day       | :shift(length(2, :year), :before)
@@ -150,7 +150,7 @@ table Outer      | words: Str                     | need: Need    | kind: Kind |
   q2             | "Q2 of"                        | :kind(:year)  | :other     | :quarter_in(2)
 }
 
-fn Outer.can_go_around(self, kind: Kind) -> Bool {
+pub fn Outer.can_go_around(self, kind: Kind) -> Bool {
   match @need {
     :anything => true
     :several_days => kind != :day
@@ -179,36 +179,6 @@ test "every form, alone and inside every other" {
 }
 
 test "forms nest to any depth" (inner: Inner, outers: List<Outer>) { expect_nested(inner, outers) }
-
-// Puts the forms around a possessive. Its own phrase is all that's inside the first one to count.
-fn expect_possessive(inner: Inner, outers: [Outer], ending: Str) {
-  var words = "{inner.words}", kind = inner.kind, own: (Text, Kind)? = none
-  for outer in outers {
-    if not outer.can_go_around(kind) { continue }
-    counts = outer.step is :shift(_, _) | :slide(_) | :within(_, _) | :beyond(_, _, _)
-    if counts and own is none { own = (words, kind) }
-    words = "{outer.words} {words}"
-    kind = outer.kind
-  }
-
-  event = if own is some((own_words, own_kind)) and own_kind != :day { own_words } else { none }
-  kept = event else words
-  line = "by {words}{ending} launch."
-  expect parsed(line) == [("{kept}{ending}", meant("by {kept}.")[0])]
-  label = last_label(line)
-  expect label.contains("starting point only") == (event is not none) or label.starts_with("!")
-}
-
-test "nothing is counted from a possessive that's longer than a day, in any form" {
-  for inner in Inner.all {
-    expect_possessive(inner, [], "'s")
-    for outer in Outer.all { expect_possessive(inner, [outer], "'s") }
-  }
-}
-
-test "nor is it at any depth" (inner: Inner, outers: List<Outer>, is_curly: Bool) {
-  expect_possessive(inner, outers, if is_curly { "’S" } else { "'s" })
-}
 
 test "a phrase is read the same after an amount, and with emphasis" {
   for inner in Inner.all {

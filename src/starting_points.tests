@@ -1,11 +1,92 @@
-// Draws the words before a phrase, and expects a warning in both outputs just when they make it a
-// starting point. The tables are written from PHRASES.md.
+// The starting points that follow a length. rates.tests and events.tests have the other two kinds.
 import ./agenda { Query }
 import ./annotate { annotate }
 import ./calendar
 import ./conventions { Conventions }
-import ./helpers { annotated, last_label }
+import ./helpers { annotated, expect_annotated }
 import ./listing
+
+test "a phrase after a length that wasn't read is only a starting point" {
+  expect_annotated("""
+    # 2027-01-06
+    We will file 48 hours before next Tuesday [= Tue 2027-01-12 (! starting point only)].
+    We will pay two and a half weeks from Friday [= Fri 2027-01-08 (! starting point only)].
+    We will ship two sprints after next Friday [= Fri 2027-01-08 or Fri 2027-01-15 (! starting point only)].
+    We will call a week or so after Thursday the 15th [= Fri 2027-01-15 (! not a Thursday) (! starting point only)].
+    We will meet two Fridays from today [= Wed 2027-01-06 (! starting point only)].
+    We will pack the night before 30 February [= ! no such date].
+
+    """)
+}
+
+test "a phrase that's read whole, or follows a repeat or another phrase, isn't a starting point" {
+  expect_annotated("""
+    # 2027-01-06
+    We will pay two weeks prior to 15 March [= Mon 2027-03-01].
+    We will report every week from Monday [= Mon 2027-01-11].
+    We will rehearse this afternoon [= Wed 2027-01-06] before Friday [= Fri 2027-01-08].
+    We will decide after Friday [= Fri 2027-01-08].
+
+    """)
+}
+
+test "a length doesn't reach into another paragraph, item, sentence or title" {
+  words = each(
+    "It took 3 days\n\nafter",
+    "It took 3 days\nAfter",
+    "It takes 3 days. After",
+    "- 3 days\n- after",
+    "1. 3 days\n2. after",
+    "## 3 days\nafter",
+    "# 2027-01-06, 3 days\nafter",
+  )
+  expect_annotated("# 2027-01-06\n{words} 15 March 2027 [= Mon 2027-03-15].")
+}
+
+test "only the phrase straight after a length is a starting point" {
+  friday = "Friday [= Fri 2027-01-08 (! starting point only)]"
+  expect_annotated(
+    "# 2027-01-06\n> **48 HOURS**\n> prior to *{friday}*, or today [= Wed 2027-01-06]"
+  )
+  expect_annotated(
+    "# 2027-01-06\nIn a week [= Wed 2027-01-13] or so after Friday [= Fri 2027-01-08]"
+  )
+}
+
+test "a length makes only one starting point, even if another phrase comes straight after" {
+  expect_annotated(
+    "# 2027-01-06\n48 hours before tomorrow [= Thu 2027-01-07 (! starting point only)] EOM [= Sun 2027-01-31]"
+  )
+}
+
+test "a date after \"following\" and its weekday is a starting point" {
+  date = each("Friday the 15th", "Friday, 15 January")
+  expect_annotated(
+    "# 2027-01-06\n48 hours following {date} [= Fri 2027-01-15 (! starting point only)]"
+  )
+}
+
+test "the \"next\" of \"next Friday\" isn't read as part of the week after next" {
+  expect_annotated(
+    "# 2027-01-06\n{each("1.5", "half a")} week after next Friday [= Fri 2027-01-08 or Fri 2027-01-15 (! starting point only)]"
+  )
+}
+
+test "any period can be counted from any \"next\" or \"last\"" {
+  period = each("week", "weekend", "month", "quarter", "year")
+  start = "{each("after next", "before last")} {each("Friday", "week", "March")}"
+  line = annotated("half a {period} {start}")
+  expect line.contains("{start} [= ") and line.ends_with(" (! starting point only)]")
+}
+
+test "a heading's date can be a starting point" {
+  expect_annotated(
+    "# The night before 6 Jan 2027 [= Wed 2027-01-06 (! starting point only)]\ntoday [= Wed 2027-01-06]"
+  )
+}
+
+// The next test draws the words before a phrase, and expects a warning in both outputs just when
+// they make it a starting point. Its tables are written from PHRASES.md.
 
 // None of these makes a length that can be read.
 table Amount | text: Str        | counts: Bool {
@@ -66,14 +147,14 @@ table Link  | text: Str   | counts: Bool {
   apart     | "after, on" | false
 }
 
-table Start | text: Str            | label: Str                          | is_certain: Bool {
-  day       | "next Tuesday"       | "Tue 2027-01-12"                    | true
-  date      | "15 March"           | "Mon 2027-03-15"                    | true
-  nested    | "a week from Friday" | "Fri 2027-01-15"                    | true
-  range     | "Q3"                 | "Thu 2027-07-01 to Thu 2027-09-30"  | true
-  two       | "next Friday"        | "Fri 2027-01-08 or Fri 2027-01-15"  | false
-  clash     | "2027-01-15 Thu"     | "Fri 2027-01-15 (! not a Thursday)" | false
-  undated   | "30 February"        | "! no such date"                    | false
+pub table Start | text: Str            | label: Str                          | is_certain: Bool {
+  day           | "next Tuesday"       | "Tue 2027-01-12"                    | true
+  date          | "15 March"           | "Mon 2027-03-15"                    | true
+  nested        | "a week from Friday" | "Fri 2027-01-15"                    | true
+  range         | "Q3"                 | "Thu 2027-07-01 to Thu 2027-09-30"  | true
+  two           | "next Friday"        | "Fri 2027-01-08 or Fri 2027-01-15"  | false
+  clash         | "2027-01-15 Thu"     | "Fri 2027-01-15 (! not a Thursday)" | false
+  undated       | "30 February"        | "! no such date"                    | false
 }
 
 type Place = Int where 0 <= it <= 12
@@ -109,15 +190,8 @@ test "a starting point is never shown as certain, and nothing else gets its warn
   expect listing.report(last).starts_with("{mark} {label}\n")
 }
 
-test "any period can be counted from any \"next\" or \"last\"" {
-  period = each("week", "weekend", "month", "quarter", "year")
-  start = "{each("after next", "before last")} {each("Friday", "week", "March")}"
-  line = annotated("half a {period} {start}")
-  expect line.contains("{start} [= ") and line.ends_with(" (! starting point only)]")
-}
-
 // Expects the bracket and the mark of a starting point, whatever else the line has.
-fn expect_only_start(before: Str, start: Str, label: Str, after: Str) {
+pub fn expect_only_start(before: Str, start: Str, label: Str, after: Str) {
   text = "# 2027-01-06\n- [ ] We will {before} {start}{after}"
   expect annotate(text, Conventions {}, is_brief: true).utf8_lossy()
     == "# 2027-01-06\n- [ ] We will {before} {start} [= {label} (! starting point only)]{after}"
@@ -125,80 +199,4 @@ fn expect_only_start(before: Str, start: Str, label: Str, after: Str) {
   late = Query { window: calendar.only(calendar.day_from(2099, 1, 1)), who: [] }
   expect agenda.report(agenda.entries("notes", text, Conventions {}), late)
     .starts_with("Check:\n? {label} (! starting point only)\n")
-}
-
-const amounts: [Str] = [
-  "$500", "US$1,200.50", "$5k", "$5 million", "$500-600", "**£40**", "£1.5m", "£40-50", "€ 9,99",
-  "500€", "an hour", "half an hour", "one day", "two sessions", "Twenty-five calls", "forty calls",
-  "a hundred calls", "2-3 check-ins", "1,000 units", "7.5 hrs", "20 hrs",
-]
-
-const periods: [Str] = ["day", "week", "fortnight", "month", "quarter", "year"]
-
-type PeriodNumber = Int where 0 <= it < periods.size
-
-test "what follows an amount's rate is only a starting point" (period: PeriodNumber, start: Start) {
-  if start == :undated { return }
-  for amount in amounts {
-    expect_only_start("give {amount} a {periods[period]} from", start.text, start.label, ".")
-  }
-}
-
-test "a length is still counted after a time of day, or anything else that's no amount" {
-  words = each(
-    "at 3 pm",
-    "at three PM",
-    "at 10-11 am",
-    "at 3.30 p.m",
-    "at 3 o’clock",
-    "at 12 noon",
-    "at 9 sharp",
-    "at 9 GMT",
-    "at 1400 hrs",
-    "at ten thirty",
-    "at ten forty-five",
-    "at 10:30 latest",
-    "in room 4 3pm",
-    "phase 2",
-    "500",
-    "a call",
-    "the 2nd draft",
-    "two more calls",
-    "#12 first",
-    "$HOME",
-    "to the 16.3.2027 demo",
-    "$500,",
-    "in £",
-  )
-  length = "a {each(periods)} from 15 March"
-  expect last_label("We will go {words} {length}") == last_label("We will go {length}")
-}
-
-test "after an amount, only those periods before \"from\" are rates" {
-  length = each("two weeks from", "a few days from", "a week after", "a week on", "in a week from")
-  expect last_label("We will pay {each(amounts)} {length} Monday")
-    == last_label("We will pay {length} Monday")
-}
-
-table Event | text: Str            | rest: Str     | label: Str {
-  month     | "next month's"       | " launch"     | "Mon 2027-02-01 to Sun 2027-02-28"
-  named     | "March 2028’s"       | " launch"     | "Wed 2028-03-01 to Fri 2028-03-31"
-  days      | "15-17 March's"      | " offsite"    | "Mon 2027-03-15 to Wed 2027-03-17"
-  plural    | "the next two weeks" | "' trial"     | "Wed 2027-01-06 to Wed 2027-01-20"
-  stressed  | "**next week"        | "**'s review" | "Mon 2027-01-11 to Sun 2027-01-17"
-  narrowed  | "next week's Friday" | " demo"       | "Fri 2027-01-15"
-}
-
-test "an event's period is only a starting point, whatever is counted from it" {
-  event = each(Event.all)
-  counted = each(
-    "48 hours before",
-    "two days before",
-    "a week from",
-    "3 working days ahead of",
-    "the Friday following",
-    "within 3 days of",
-    "the end of the week after",
-  )
-  expect_only_start("send it {counted}", event.text, event.label, event.rest)
 }
