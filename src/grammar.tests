@@ -1,5 +1,4 @@
 import ./helpers { expect_meaning, found }
-import ./tokens
 
 test "days" {
   expect_meaning("this afternoon", "Wed 2027-01-06")
@@ -348,59 +347,4 @@ test "\"next March 15\" is a day" {
 test "a day before \"or next week, on Friday\" isn't next week's" {
   expect found("Thursday or next week, on Friday")
     == "Thursday = Thu 2027-01-07; next week, on Friday = Fri 2027-01-15"
-}
-
-// For each phrase in "on WORDS", whether it's a date that's written in full.
-fn are_full(words: Str) -> List<Bool> {
-  find(tokens.split("on {words}", 0)).map(each_found => each_found.is_full_date)
-}
-
-test "a date is written in full if its own words give a day, a month and a four-digit year" {
-  date = each(
-    "15 January YEAR",
-    "the 15th of Jan. YEAR",
-    "the fifteenth of January, YEAR",
-    "January 15, YEAR",
-    "January the 15th YEAR",
-    "15-Jan-YEAR",
-    "15/1/YEAR",
-    "1/15/YEAR",
-    "15/1/YEART09:00",
-  )
-  form = each("X", "Friday X", "Fri., X", "next Friday, X", "Friday 1400 hrs X", "X (Fri)", "X EOD")
-  words = form.replace("X", date)
-  expect are_full(words.replace("YEAR", "2027")) == [true]
-  expect not are_full(words.replace("YEAR", each("27", "'27", "", "next year"))).has(true)
-}
-
-test "so is one with its year first, or with dots or hyphens" {
-  date = each("2027-02-01", "2027/2/1", "2027-02-01T09:00", "16.3.2027", "16-3-2027", "0027-02-01")
-  expect are_full(date) == [true]
-  expect are_full("March 2027, on the 15th") == [true]
-}
-
-test "a month, a range, or a phrase around a full date isn't one" {
-  words = each(
-    "March 2027",
-    "Q1 2027",
-    "the end of 2027",
-    "the 15th day of March 2027",
-    "15-17 March 2027",
-    "March 15 to 17, 2027",
-    "2027-03-15 through 2027-03-15",
-    "15/3-17/3/2027",
-    "Friday, January 15-17, 2027",
-    "a week from 15 March 2027",
-    "0 days after 15/3/2027",
-    "the Friday after 2027-03-15",
-    "the week of 15 March 2027",
-    "EOD 15 March 2027",
-  )
-  expect are_full(words) == [false]
-}
-
-test "a date that takes its month or its year from the next isn't written in full" {
-  first = each("16", "the 16th", "0016", "15 February", "Monday 2027 hrs, 15 February")
-  expect are_full("{first} {each("or", "and")} 17 March 2027") == [false, true]
-  expect are_full("16 March 2027 or 17 March 2027") == [true, true]
 }

@@ -1,6 +1,69 @@
-// Draws the words between a verb and a phrase, and expects the date that's behind just when the
-// tense is past. The tables are written from the rule in PHRASES.md.
-import ./helpers { last_label }
+import ./annotate { annotate }
+import ./helpers { expect_annotated, last_label }
+
+test "a sentence in the past tense also gets the date that's behind" {
+  sentence = each("We met on ###.", "On ### we shipped", "It was due by ###", "Down since ###")
+  expect_annotated(
+    "# 2027-01-06\n" + sentence.replace("###", "Monday [= Mon 2027-01-04 or Mon 2027-01-11]")
+  )
+}
+
+test "a past event keeps its tense across \"to\", \"for\" or \"by\"" {
+  expect_annotated("""
+    # Sync, 6 January 2027
+    We sent the invoice to Bob on Monday [= Mon 2027-01-04 or Mon 2027-01-11].
+    I spoke to them on Monday [= Mon 2027-01-04 or Mon 2027-01-11].
+    We paid for the venue on 15 September [= Tue 2026-09-15 or Wed 2027-09-15].
+    Approved by the board on 15 December [= Tue 2026-12-15 or Wed 2027-12-15].
+    We bought the licence on Monday [= Mon 2027-01-04 or Mon 2027-01-11].
+    We lost the client on Monday [= Mon 2027-01-04 or Mon 2027-01-11].
+    Ann promised to call on Monday [= Mon 2027-01-11].
+    We moved the launch to Monday [= Mon 2027-01-11].
+    We asked for the report by Monday [= Mon 2027-01-11].
+    Send the invoice to Bob on Monday [= Mon 2027-01-11].
+
+    """)
+}
+
+test "a date that was moved to isn't in the past tense" {
+  sentence = each("Moved to", "Planned for", "Missed deadline:")
+  expect_annotated("# 2027-01-06\n{sentence} Monday [= Mon 2027-01-11]")
+}
+
+test "a promise only gets the date that's ahead" {
+  sentence = each(
+    "We met. Ship by ###",
+    "We'll send the revised plan on ###",
+    "Postponed until ###",
+    "Due by ###",
+  )
+  expect_annotated("# 2027-01-06\n" + sentence.replace("###", "20 December [= Mon 2027-12-20]"))
+}
+
+test "with no tense, a month that has just ended is offered too" {
+  sentence = each("The invoice of ###", "Due ###", "Moved to ###", "We'll send the figures for ###")
+  expect_annotated(
+    "# 2027-01-06\n" + sentence.replace("###", "20 December [= Sun 2026-12-20 or Mon 2027-12-20]")
+  )
+}
+
+test "for, from and of also offer a month that has just ended, even in a promise" {
+  sentence = each("We will be open from", "We must pay for", "Ship by the morning of")
+  expect_annotated("# 2027-01-06\n{sentence} 3 October [= Sat 2026-10-03 or Sun 2027-10-03]")
+  expect_annotated("# 2027-01-06\n{sentence} 3 September [= Fri 2027-09-03]")
+}
+
+test "another sentence's tense doesn't count" {
+  expect_annotated("# 2027-01-06\nWe met. Ship on Monday [= Mon 2027-01-11]. It was agreed.")
+}
+
+test "a direction that the user gives is used whatever the tense" {
+  expect annotate("# 2027-01-06\nIt will be Monday", Conventions { direction: [:behind] })
+    .ends_with("Monday [= Mon 2027-01-04]")
+}
+
+// The rest draw or list the words between a verb and a phrase, and expect the date that's behind
+// just when the tense is past. The tables are written from the rule in PHRASES.md.
 
 // What "15 November" and "15 September" get on 6 January tells the three tenses apart.
 fn tense_of(words: Str) -> Tense {
