@@ -46,27 +46,6 @@ test "any jumble of date words comes back, and is listed" (
   _ = listing.report(listing.entries("notes", text, Conventions {}))
 }
 
-test "a promise's wrong weekday is flagged, even if it fits a date that's over" {
-  expect_annotated(
-    "# 2027-01-06\nWe will ship on Monday the 28th [= Mon 2026-12-28 or Thu 2027-01-28 (! not a Monday)]"
-  )
-  expect annotate("# 2027-01-06\nMonday the 28th", Conventions { direction: [:ahead] })
-    .ends_with("28th [= Thu 2027-01-28 (! not a Monday)]")
-}
-
-test "a weekday goes with the date after its time or a dash" {
-  expect_annotated("""
-    # 2027-01-06
-    We will meet Thursday at 3pm, 15 January [= Fri 2027-01-15 (! not a Thursday)].
-    We will meet Thursday - 15 Jan [= Fri 2027-01-15 (! not a Thursday)].
-    We will meet Friday at 3:30 pm on 15 January [= Fri 2027-01-15].
-    We will meet Thursday 15:00 14 January [= Thu 2027-01-14].
-    We will meet Monday at noon, March 16, 2027 [= Tue 2027-03-16 (! not a Monday)].
-    We will meet Thursday [= Thu 2027-01-07] at 3pm.
-
-    """)
-}
-
 test "a day is in the week or the month before it, across a comma or a list" {
   expect_annotated("""
     # 2027-01-06

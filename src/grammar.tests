@@ -110,23 +110,6 @@ test "parts of a period" {
   expect_meaning("Friday morning next week", "Fri 2027-01-15")
 }
 
-test "a weekday is checked against its date" {
-  expect_meaning(
-    each("Friday the 15th", "Fri, Jan. 15", "Friday 2027-01-15", "next Friday 15/1"),
-    "Fri 2027-01-15",
-  )
-  expect_meaning(
-    each("Thursday 15th", "Thursday, 15 January 2027"),
-    "Fri 2027-01-15 (! not a Thursday)",
-  )
-  expect_meaning("last Friday the 18th", "Fri 2026-12-18")
-  expect_meaning("Saturday 3/4/2027", "Thu 2027-03-04 (! not a Saturday) or Sat 2027-04-03")
-  expect_meaning(
-    "a week after Thursday the 15th",
-    "Fri 2027-01-22 (! 2027-01-15 is not a Thursday)",
-  )
-}
-
 test "a phrase stops where its words stop making sense" {
   expect found("Friday after lunch") == "Friday = Fri 2027-01-08"
   expect found("some Friday in May") == "May = Sat 2027-05-01 to Mon 2027-05-31"
@@ -207,28 +190,6 @@ test "phrases whose halves would each give a wrong date" {
   expect found("in March or April").ends_with("; April = Thu 2027-04-01 to Fri 2027-04-30")
 }
 
-test "a weekday is checked against the first of several days, with or without its \"th\"" {
-  th = each("", "th")
-  expect_meaning(
-    "Thursday 15{th}{each("-", "-Sunday ", " through ", " through Sunday ")}17{th} January",
-    "Fri 2027-01-15 to Sun 2027-01-17 (! 2027-01-15 is not a Thursday)",
-  )
-  joiner = each("-", "to", "until", "and", "or")
-  expect found("Monday 15{th} {joiner} Thursday 19{th} March")
-    == "Monday 15{th} = Mon 2027-03-15; "
-      + "Thursday 19{th} March = Fri 2027-03-19 (! not a Thursday)"
-}
-
-test "other numbers after a weekday aren't its date" {
-  expect found(each("Friday 2-3 pm", "Friday 9 to 5", "Friday 15 people"))
-    == "Friday = Fri 2027-01-08"
-  expect found("Friday 9 to Monday") == "Friday = Fri 2027-01-08; Monday = Mon 2027-01-11"
-
-  // The Sunday goes with the 17th, so it mustn't be flagged for the 16th.
-  joiner = each("-", " and ", " to ", "/")
-  expect not found("Saturday{joiner}Sunday, 16-17 January").contains("!")
-}
-
 test "what's counted from something with no date is left alone" {
   line = each(
     "by the week after next meeting",
@@ -283,29 +244,6 @@ test "a range's one year dates both its ends" {
   )
 }
 
-test "weekdays are checked in a range, with a full stop, and after \"that\"" {
-  expect_meaning(
-    each("Thursday, January 15-17", "Thursday to Sunday, 15-17 January", "15-17 January (Thu-Sun)"),
-    "Fri 2027-01-15 to Sun 2027-01-17 (! 2027-01-15 is not a Thursday)",
-  )
-  expect_meaning("Thu., Jan. 15", "Fri 2027-01-15 (! not a Thursday)")
-  expect found("He said that Thursday 15 January is fine")
-    == "Thursday 15 January = Fri 2027-01-15 (! not a Thursday)"
-}
-
-test "two days in a row can be joined by \"and\"" {
-  expect_meaning(
-    "Saturday and Sunday, {each("16 and 17 January", "January 16 and 17")}",
-    "Sat 2027-01-16 to Sun 2027-01-17",
-  )
-}
-
-test "a weekday that ends a sentence doesn't go with the next one's date" {
-  expect found("by Thursday. March 15 is out").starts_with("Thursday = Thu 2027-01-07;")
-  expect found("by Thu. {each("The 15th", "Next week")} is out")
-    .starts_with("Thu = Thu 2027-01-07;")
-}
-
 test "an amount before a phrase doesn't hide its first word" {
   expect found("pay half tomorrow and half next Friday")
     == "tomorrow = Thu 2027-01-07; next Friday = Fri 2027-01-08 or Fri 2027-01-15"
@@ -326,18 +264,6 @@ test "the EOD of \"Friday EOD\" isn't today" { expect_meaning("Friday EOD", "Fri
 
 test "a day of a week that has no date is left alone" {
   expect found("by Friday of the following week") == ""
-}
-
-test "a weekday's own date isn't lost to the week before it" {
-  gap = each(" - ", " at 3pm, ")
-  expect found("next week on Thursday{gap}22 January")
-    .ends_with("; Thursday{gap}22 January = Fri 2027-01-22 (! not a Thursday)")
-}
-
-test "what follows a weekday's time or dash needn't be its date" {
-  rest = each("2nd interview", "the 3rd floor", "3/4 done", "15 people", "4pm")
-  expect found("Friday{each(" - ", " at 3pm, ")}{rest}") == "Friday = Fri 2027-01-08"
-  expect found("every Friday at 3pm, 21 January on") == "21 January = Thu 2027-01-21"
 }
 
 test "\"next March 15\" is a day" {

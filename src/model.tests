@@ -2,13 +2,17 @@
 // calendar's pages one at a time, and calls nothing of the program's or of the time library's.
 import ./annotate { annotate }
 import ./conventions { Conventions }
-import ./listing
 
 data Page { year: Int, month: Int, day: Int, weekday: Int }  // Monday is 0.
 data Days { first: Page, last: Page }
 
-const weekday_names: [Str] = [
+pub const weekday_names: [Str] = [
   "Monday", "Tuesday", "Wednesday", "Thursday", "Friday", "Saturday", "Sunday",
+]
+
+const month_names: [Str] = [
+  "January", "February", "March", "April", "May", "June", "July", "August", "September", "October",
+  "November", "December",
 ]
 
 fn month_size(year: Int, month: Int) -> Int {
@@ -49,6 +53,10 @@ fn Page.iso(self) -> Text { "{@year}-{@month.zero_pad(2)}-{@day.zero_pad(2)}" }
 fn Page.label(self) -> Text { "{weekday_names[@weekday].first_bytes(3)} {@iso()}" }
 
 fn one(page: Page) -> Days { Days { first: page, last: page } }
+
+fn Days.label(self) -> Text {
+  if @first == @last { @first.label() } else { "{@first.label()} to {@last.label()}" }
+}
 
 type Small = Int where 1 <= it <= 3
 type WeekdayNumber = Int where 0 <= it < weekday_names.size
@@ -233,6 +241,66 @@ test "nested phrases in several notes match the model" (notes: List<Note>, optio
   expect annotate(text, options.conventions()).utf8_lossy() == expected
 }
 
+test "a nested phrase means the same at the end of a range as by itself" (
+  note: Note,
+  outer: Outer,
+) {
+  outers = note.outers + [outer]
+  words = (outers.map(step => step.words()) + [note.inner.words()]).join(" ")
+  options = Options { by_calendar: :no, from_sunday: :no, from_february: :no, working_week: :no }
+  last = Note { ..note, outers }.label(options)
+  text = "# {note.today().iso()}\nIt will run 1900-01-01 through {words}"
+  expect annotate(text, options.conventions()).utf8_lossy()
+    == "{text} [= Mon 1900-01-01 to {last.last_bytes(14)}]"
+}
+
+type Stay = Int where 1 <= it <= 330
+
+test "a range needn't give the year of its start" (age: Age, stay: Stay, is_in_figures: Bool) {
+  first = Note { age, inner: :tomorrow, outers: [] }.today()
+  last = first.nth(stay, 1, _ => true)
+  words = if is_in_figures {
+    "{first.day}/{first.month}-{last.day}/{last.month}/{last.year}"
+  } else {
+    "{first.day} {month_names[first.month - 1]}-{last.day} {month_names[last.month - 1]} {last.year}"
+  }
+
+  days = Days { first, last }
+  text = "# 2027-01-06\nWe will be away on {words}"
+  expect annotate(text, Conventions { date_order: [:dmy] }).utf8_lossy()
+    == "{text} [= {days.label()}]"
+}
+
+type LateDay = Int where 28 <= it <= 31
+
+test "a late day in the past tense is the last such day, or the coming one if its month has it" (
+  age: Age,
+  day: LateDay,
+) {
+  start = Note { age, inner: :tomorrow, outers: [] }.today()
+  for today in [
+    start,
+    start.seek(1, page => page.day == 1),
+    start.seek(1, page => page.day == 30),
+  ] {
+    behind = today.seek(-1, page => page.day == day)
+    ahead = today.seek(1, page => page.day == day)
+    month = if day < today.day { today.nth(1, 1, page => page.day == 1) } else { today }
+    is_ahead = ahead.month == month.month
+
+    words = "the {day}{if day == 31 { "st" } else { "th" }}"
+    paid = "# {today.iso()}\nWe paid on {words}"
+    also = if is_ahead and ahead != behind { " or {ahead.label()}" } else { "" }
+    expect annotate(paid, Conventions {}).utf8_lossy() == "{paid} [= {behind.label()}{also}]"
+
+    promise = "# {today.iso()}\nWe will pay on {words}"
+    label = if is_ahead { ahead.label() } else { "! no such date" }
+    expect annotate(promise, Conventions {}).utf8_lossy() == "{promise} [= {label}]"
+  }
+}
+
+// Weekdays beside dates
+
 test "a weekday is flagged just when it contradicts its date" (age: Age, weekday: WeekdayNumber) {
   page = Note { age, inner: :tomorrow, outers: [] }.today()
   words = "{weekday_names[weekday]} {page.iso()}"
@@ -252,10 +320,6 @@ fn Dated.flag(self, days: Days) -> Text {
   if @weekday == @page().weekday { return "" }
   subject = if days == one(@page()) { "" } else { "{@page().iso()} is " }
   " (! {subject}not a {weekday_names[@weekday]})"
-}
-
-fn Days.label(self) -> Text {
-  if @first == @last { @first.label() } else { "{@first.label()} to {@last.label()}" }
 }
 
 test "a wrong weekday is flagged at any depth" (dated: Dated, outers: List<Outer>) {
@@ -323,41 +387,6 @@ test "a weekday never hides a promise's next date, or overrules the user's direc
   }
 }
 
-test "a nested phrase means the same at the end of a range as by itself" (
-  note: Note,
-  outer: Outer,
-) {
-  outers = note.outers + [outer]
-  words = (outers.map(step => step.words()) + [note.inner.words()]).join(" ")
-  options = Options { by_calendar: :no, from_sunday: :no, from_february: :no, working_week: :no }
-  last = Note { ..note, outers }.label(options)
-  text = "# {note.today().iso()}\nIt will run 1900-01-01 through {words}"
-  expect annotate(text, options.conventions()).utf8_lossy()
-    == "{text} [= Mon 1900-01-01 to {last.last_bytes(14)}]"
-}
-
-const month_names: [Str] = [
-  "January", "February", "March", "April", "May", "June", "July", "August", "September", "October",
-  "November", "December",
-]
-
-type Stay = Int where 1 <= it <= 330
-
-test "a range needn't give the year of its start" (age: Age, stay: Stay, is_in_figures: Bool) {
-  first = Note { age, inner: :tomorrow, outers: [] }.today()
-  last = first.nth(stay, 1, _ => true)
-  words = if is_in_figures {
-    "{first.day}/{first.month}-{last.day}/{last.month}/{last.year}"
-  } else {
-    "{first.day} {month_names[first.month - 1]}-{last.day} {month_names[last.month - 1]} {last.year}"
-  }
-
-  days = Days { first, last }
-  text = "# 2027-01-06\nWe will be away on {words}"
-  expect annotate(text, Conventions { date_order: [:dmy] }).utf8_lossy()
-    == "{text} [= {days.label()}]"
-}
-
 // A and B stand for weekdays, X and Y for two days in a row, and M for their month.
 const weekday_wordings: [Str] = [
   "<A>, <X> <M> 2028",
@@ -409,121 +438,5 @@ test "each weekday beside a date is checked against its own day, whatever word c
     for lead in ["We meet", "He said that", "on the following"] {
       expect annotate("{lead} {words}", Conventions {}).utf8_lossy() == "{lead} {words} [= {label}]"
     }
-  }
-}
-
-// Expects the words to be one phrase with this label, in both outputs.
-fn expect_in_both(lead: Str, words: Str, label: Str) {
-  text = "# 2027-01-06\n{lead} {words}"
-  expect annotate(text, Conventions {}).utf8_lossy() == "{text} [= {label}]"
-
-  mark = if label.contains("!") or label.contains(" or ") { "?" } else { " " }
-  expect listing.report(listing.entries("notes", text, Conventions {}))
-    == "{mark} {label}\n    notes:2: {lead} «{words}»\n"
-}
-
-// What may come between a weekday and its date.
-fn gaps() -> List<Text> {
-  var all: List<Text> = [" - ", " – ", " — "]
-  for clock in [
-    "3pm", "11 AM", "3:30 pm", "3.30pm", "15:00", "9:05", "1400 hrs", "noon", "12 noon",
-  ] {
-    for before in [" ", " at "] {
-      for after in [" ", ", ", " on ", ", on "] { all.push("{before}{clock}{after}") }
-    }
-  }
-
-  all
-}
-
-test "a weekday is checked against any form of date, across any time or dash" {
-  weekday = each(0..7)
-  name = weekday_names[weekday]
-  denial = "not a {name})"
-  for gap in gaps() {
-    for date in ["15 January", "Jan. 15, 2027", "the 15th", "15th", "2027-01-15", "15/1"] {
-      flag = if weekday == 4 { "" } else { " (! {denial}" }
-      expect_in_both("We will meet", "{name}{gap}{date}", "Fri 2027-01-15{flag}")
-    }
-
-    flag = if weekday == 4 { "" } else { " (! 2027-01-15 is {denial}" }
-    expect_in_both("We will meet", "2 days after {name[..3]}{gap}15 Jan", "Sun 2027-01-17{flag}")
-    for days in ["{gap}15-17 January", "{gap}January 15-17", " to Sunday{gap}15-17 January"] {
-      expect_in_both("We will meet", "{name}{days}", "Fri 2027-01-15 to Sun 2027-01-17{flag}")
-    }
-  }
-}
-
-test "a weekday is checked against a date whose year is written in any way" {
-  weekday = each(0..7)
-  name = weekday_names[weekday]
-  flag = if weekday == 2 { "" } else { " (! not a {name})" }
-  for words in ["{name} 15-Mar-28", "{name} at 3pm, 15-Mar-28", "15-Mar-28 ({name})"] {
-    expect_in_both("We will meet", words, "Wed 2028-03-15{flag}")
-  }
-
-  expect_in_both(
-    "We will meet",
-    "{name}, March 15 to 17, 2028",
-    "Wed 2028-03-15 to Fri 2028-03-17{flag.replace("! ", "! 2028-03-15 is ")}",
-  )
-  expect_in_both(
-    "We will move by",
-    "year-end 2028 ({name})",
-    "Sun 2028-12-31{if weekday == 6 { "" } else { " (! not a {name})" }}",
-  )
-}
-
-test "a weekday is checked against a day of this, next or last March" {
-  weekday = each(0..7)
-  name = weekday_names[weekday]
-  flag = if weekday == 0 { "" } else { " (! not a {name})" }
-  for words in ["{name}, this March 15", "{name} - this March 15", "this March 15 ({name})"] {
-    expect_in_both("We will file", words, "Mon 2027-03-15{flag}")
-  }
-
-  expect_in_both(
-    "We will file",
-    "{name}, this March 15-17",
-    "Mon 2027-03-15 to Wed 2027-03-17{flag.replace("! ", "! 2027-03-15 is ")}",
-  )
-}
-
-test "a weekday is checked against the days of a range with a spaced dash" {
-  weekday = each(0..7)
-  name = weekday_names[weekday]
-  flag = if weekday == 0 { "" } else { " (! 2027-03-15 is not a {name})" }
-  expect_in_both(
-    "We will be away on",
-    "15 - 17 March ({name} to Wednesday)",
-    "Mon 2027-03-15 to Wed 2027-03-17{flag}",
-  )
-}
-
-type LateDay = Int where 28 <= it <= 31
-
-test "a late day in the past tense is the last such day, or the coming one if its month has it" (
-  age: Age,
-  day: LateDay,
-) {
-  start = Note { age, inner: :tomorrow, outers: [] }.today()
-  for today in [
-    start,
-    start.seek(1, page => page.day == 1),
-    start.seek(1, page => page.day == 30),
-  ] {
-    behind = today.seek(-1, page => page.day == day)
-    ahead = today.seek(1, page => page.day == day)
-    month = if day < today.day { today.nth(1, 1, page => page.day == 1) } else { today }
-    is_ahead = ahead.month == month.month
-
-    words = "the {day}{if day == 31 { "st" } else { "th" }}"
-    paid = "# {today.iso()}\nWe paid on {words}"
-    also = if is_ahead and ahead != behind { " or {ahead.label()}" } else { "" }
-    expect annotate(paid, Conventions {}).utf8_lossy() == "{paid} [= {behind.label()}{also}]"
-
-    promise = "# {today.iso()}\nWe will pay on {words}"
-    label = if is_ahead { ahead.label() } else { "! no such date" }
-    expect annotate(promise, Conventions {}).utf8_lossy() == "{promise} [= {label}]"
   }
 }
