@@ -56,17 +56,6 @@ test "a day is in the week or the month before it, across a comma or a list" {
     """)
 }
 
-test "a year counts after a comma, year-end, \"to\" or a hyphen" {
-  expect_annotated("""
-    # 2027-01-06
-    We will hire in Q3, 2028 [= Sat 2028-07-01 to Sat 2028-09-30].
-    We will move by year-end 2028 [= Sun 2028-12-31].
-    We will meet March 15 to 17, 2028 [= Wed 2028-03-15 to Fri 2028-03-17].
-    We will renew by 15-Mar-28 [= Wed 2028-03-15].
-
-    """)
-}
-
 test "both numbers are read after a word such as \"on\", or a colon" {
   expect_annotated("""
     # 2027-01-06
@@ -85,28 +74,6 @@ test "a weekday of a week that's only named is left alone" {
     # 2027-01-06
     We will rest on the Friday of launch week.
     We will rest on the Friday of next week [= Fri 2027-01-15].
-
-    """)
-}
-
-test "looking back, a day skips a month that's too short" {
-  expect_annotated("""
-    # 1 March 2027
-    We paid on the 30th [= Sat 2027-01-30 or Tue 2027-03-30].
-    # 1 May 2027
-    We paid on the 31st [= Wed 2027-03-31 or Mon 2027-05-31].
-    # 10 April 2027
-    We will pay by the 31st [= ! no such date].
-
-    """)
-}
-
-test "a time after a date isn't its year" {
-  expect_annotated("""
-    # 6 January 2027
-    We will start on 15 March [= Mon 2027-03-15] 1400 hrs.
-    We will stop on 15 March [= Mon 2027-03-15] 2000 hrs.
-    It was signed on 4 July 1776 [= Thu 1776-07-04].
 
     """)
 }

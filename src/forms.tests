@@ -4,74 +4,7 @@ import ./calendar { Month, Weekday }
 import ./helpers { expect_parsed, meant, parsed }
 import ./phrases { Anchor, Chain, Count, Length, Phrase, Step, Unit }
 
-fn length(count: Count, unit: Unit) -> Length { Length { least: count, most: count, unit } }
-
-const today = Anchor.days_away(0)
-
-test "every number up to ninety-nine can be in words" {
-  units = ["", "one", "two", "three", "four", "five", "six", "seven", "eight", "nine"]
-  teens = "ten eleven twelve thirteen fourteen fifteen sixteen seventeen eighteen nineteen"
-  tens = "twenty thirty forty fifty sixty seventy eighty ninety"
-  var names: List<Text> = units[1..].map(name => "{name}") + teens.words().map(name => "{name}")
-  joiner = each("-", " ")
-  for ten in tens.words() {
-    for unit in units {
-      names.push(if unit == "" { "{ten}" } else { "{ten}{joiner}{unit}" })
-    }
-  }
-
-  expect names.size == 99
-  for at, name in names {
-    expect_parsed("in {name} days", today, [:slide(length(at + 1, :day))])
-  }
-}
-
-test "every day of a month can be in words" {
-  units = "first second third fourth fifth sixth seventh eighth ninth"
-  teens = "tenth eleventh twelfth thirteenth fourteenth fifteenth sixteenth seventeenth eighteenth"
-  twenties = units.words().map(unit => "twenty-{unit}").join(" ")
-  names = "{units} {teens} nineteenth twentieth {twenties} thirtieth thirty-first"
-  for at, name in names.words().list() {
-    expect_parsed("the {name} of May", :month(:may, none), [:days_in(at + 1, at + 1)])
-  }
-}
-
-test "every name of a month or a weekday, long or short" {
-  months = "January February March April May June July August September October November December"
-  for at, name in months.words().list() {
-    for words in [name, name[..3]] {
-      expect_parsed("2 {words}", :month(Month.all[at], none), [:days_in(2, 2)])
-    }
-  }
-
-  for at, name in "Monday Tuesday Wednesday Thursday Friday Saturday Sunday".words().list() {
-    for words in [name, name[..3]] { expect_parsed(words, :weekday(Weekday.all[at], none)) }
-  }
-}
-
-test "every kind of length" {
-  (words, meant) = each(
-    ("a couple of days", length(2, :day)),
-    ("3 working days", length(3, :working_day)),
-    ("3 business days", length(3, :working_day)),
-    ("3 weeks", length(3, :week)),
-    ("3 fortnights", length(3, :fortnight)),
-    ("3 months", length(3, :month)),
-    ("3 quarters", length(3, :quarter)),
-    ("3 years", length(3, :year)),
-    ("a few weeks", Length { least: 2, most: 5, unit: :week }),
-  )
-  expect_parsed("in {words}", today, [:slide(meant)])
-  expect_parsed("{words} from now", today, [:slide(meant)])
-  expect_parsed("{words} ago", today, [:shift(meant, :before)])
-  for lead in ["within", "the next"] {
-    expect_parsed("{lead} {words}", today, [:within(meant, :after)])
-  }
-
-  for lead in ["the last", "the past"] {
-    expect_parsed("{lead} {words}", today, [:within(meant, :before)])
-  }
-}
+pub fn length(count: Count, unit: Unit) -> Length { Length { least: count, most: count, unit } }
 
 // What kind of days a form gives, which decides the forms that can go around it.
 pub type Kind = day | week | month | year | other
@@ -198,34 +131,6 @@ test "a phrase that can't repeat is read the same after \"each\" or \"any\"" {
   expect parsed("pay {each("$5 each", "any")} {words}") == parsed("pay it {words}")
 }
 
-test "every form that takes a length takes one of two parts" {
-  for large in Unit.all {
-    for small in Unit.all[..Int(large)] {
-      words = "2 {large.name}s and 3 {small.name}s".replace("_", " ")
-      parts = [length(2, large), length(3, small)]
-      for form in ["in #", "# from today"] {
-        expect_parsed(form.replace("#", words), today, parts.map(part => Step.slide(part)))
-      }
-
-      for form in ["# ago", "# before today"] {
-        expect_parsed(form.replace("#", words), today, parts.map(part => Step.shift(part, :before)))
-      }
-
-      for form in ["within #", "the next #", "within # of today"] {
-        expect_parsed(form.replace("#", words), today, parts.map(part => Step.within(part, :after)))
-      }
-
-      for form in ["the past #", "the last #", "within # before today"] {
-        expect_parsed(
-          form.replace("#", words),
-          today,
-          parts.map(part => Step.within(part, :before)),
-        )
-      }
-    }
-  }
-}
-
 test "the end of the day after any day is still that day" {
   for inner in Inner.all.filter(form => form.kind == :day and form != :cob) {
     for end in ["EOD", "by COB", "at close of business", "end of day", "by the end of the day"] {
@@ -250,8 +155,10 @@ test "no name is counted from the note if it's of a period that repeats or has n
   expect parsed("tell them on Friday of the following changes").size == 1
 }
 
+pub type EarlyDay = Int where 1 <= it <= 29  // Two days later is still a day of a month.
+
 // Every form that gives this kind of days, alone or around a day.
-fn forms_of(kind: Kind) -> List<Text> {
+pub fn forms_of(kind: Kind) -> List<Text> {
   around = Outer.all.filter(form => form.kind == kind and form.need is :anything | :kind(:day))
   Inner.all.filter(form => form.kind == kind).map(form => "{form.words}")
     + around.map(form => "{form.words} 15 March")
@@ -291,73 +198,6 @@ test "a day that says more of itself isn't put in the week or the month before i
 
   expect meant("by Monday next week or Friday") == meant("by Monday next week. By Friday")
   expect meant("by next week, Friday") == meant("by next week. By Friday")
-}
-
-type ShortYear = Int where 0 <= it <= 99
-type EarlyDay = Int where 1 <= it <= 29
-
-test "each way of writing a year gives that year, inside any form" (
-  short: ShortYear,
-  month: Month,
-  day: EarlyDay,
-) {
-  year = 2000 + short
-  name = month.name.upper_ascii()
-  wordings = [
-    ("Q{day % 4 + 1}, {year}", "Q{day % 4 + 1} {year}"),
-    ("the third quarter, {year}", "Q3 {year}"),
-    ("year-end {year}", "the end of {year}"),
-    ("EOY {year}", "the end of {year}"),
-    ("{name} {day} to {day + 2}, {year}", "{name} {day}-{day + 2}, {year}"),
-    ("{name} {day}th to {day + 2}th {year}", "{name} {day}-{day + 2}, {year}"),
-    ("{name} {day} to {day + 2}", "{name} {day}-{day + 2}"),
-    ("{day}-{name[..3]}-{short.zero_pad(2)}", "{day} {name} {year}"),
-    ("{day.zero_pad(2)}-{name}-{short.zero_pad(2)}", "{day} {name} {year}"),
-  ]
-
-  for (words, plain) in wordings {
-    expect parsed("by {words}.").map(found => found.0) == [copy words]
-    for outer in Outer.all.filter(form => form.need == :anything) {
-      expect meant("by {outer.words} {words}.") == meant("by {outer.words} {plain}.")
-    }
-  }
-}
-
-test "a number that's something else isn't taken for a year or a last day" {
-  (words, rest) = each(
-    ("Q3", ", 1500 units"),
-    ("Q3", ", 2000 people"),
-    ("Q3", ", next year"),
-    ("Q4", ", 2028-Q1"),
-    ("year-end", " 2000 users"),
-    ("March 15", " to 20 people"),
-    ("March 15", " to 20 customers"),
-    ("March 15", " to 17 April"),
-    ("March 5", " to 6 pm"),
-    ("15-Mar", " 28"),
-  )
-  expect parsed("by {words}{rest}.")[0] == parsed("by {words}.")[0]
-  expect meant("by 15-Mar-28-Mar") == meant("by 15 March through 28 March")
-  expect meant("by 2028-Mar-15") == []
-}
-
-test "days mean the same after this, next or last month by name as before it" (
-  month: Month,
-  day: EarlyDay,
-) {
-  for which in ["this", "next", "last"] {
-    named = "{which} {month.name.upper_ascii()}"
-    for days in ["{day}", "{day}th", "the {day}th", "{day}-{day + 1}"] {
-      before = "the {days.trim_prefix("the ")} of {named}"
-      expect meant("by {named} {days}.") == meant("by {before}.")
-      expect meant("by a week from {named} {days}.") == meant("by a week from {before}.")
-    }
-
-    // These numbers belong to what follows them.
-    for rest in ["{day} people", "{day} June 2028"] {
-      expect meant("by {named} {rest}") == meant("by {named}. {rest}")
-    }
-  }
 }
 
 test "two numbers are both read after each word that leads into them, and after no other" (
@@ -418,29 +258,6 @@ test "a weekday is still read before a known week, or other words" {
 
   for rest in ["the new launch week", "launch weekend", "plans, week 2", "the past week's sales"] {
     expect parsed("tell them on Friday of {rest}")[0].0 == "Friday"
-  }
-}
-
-type FourDigits = Int where 0 <= it <= 9999
-
-test "four digits after a day and a month are its year, unless \"hrs\" follows" (
-  number: FourDigits,
-) {
-  unit = each("hrs", "HRS")
-  for written in [number, 2000] {
-    digits = written.zero_pad(4)
-    year = Anchor.year(written)
-    for date in ["15 March", "the 15th of March", "March 15", "Monday, Mar. 15", "15-17 March"] {
-      for gap in [" ", ", "] {
-        expect parsed("by {date}{gap}{digits} {unit}.") == parsed("by {date}.")
-        expect meant("by {date}{gap}{digits} sharp.").last()?.chain.anchor == year
-        expect meant("by {date}{gap}{digits} 1400 hrs.") == meant("by {date}{gap}{digits}.")
-      }
-    }
-
-    // Straight after a month, a number below 100 is its day.
-    expect meant("by March {digits} hrs")[0].chain.anchor
-      == if written < 100 { Anchor.month(:march, none) } else { year }
   }
 }
 

@@ -1,47 +1,5 @@
 import ./helpers { expect_meaning, found }
 
-test "days" {
-  expect_meaning("this afternoon", "Wed 2027-01-06")
-  expect_meaning("tomorrow", "Thu 2027-01-07")
-  expect_meaning("last night", "Tue 2027-01-05")
-  expect_meaning("Friday", "Fri 2027-01-08")
-  expect_meaning("Wed", "Wed 2027-01-06 or Wed 2027-01-13")
-  expect_meaning("next Friday", "Fri 2027-01-08 or Fri 2027-01-15")
-  expect_meaning("last Monday", "Mon 2026-12-28 or Mon 2027-01-04")
-  expect_meaning("this coming Monday", "Mon 2027-01-11")
-  expect_meaning("the 15th", "Fri 2027-01-15")
-  expect_meaning("the twenty-first", "Thu 2027-01-21")
-}
-
-test "dates" {
-  expect_meaning("2027-03-15", "Mon 2027-03-15")
-  expect_meaning("3/4", "Thu 2027-03-04 or Sat 2027-04-03")
-  expect_meaning("March 15", "Mon 2027-03-15")
-  expect_meaning("Mar. 15-17", "Mon 2027-03-15 to Wed 2027-03-17")
-  expect_meaning("December the 20th", "Sun 2026-12-20 or Mon 2027-12-20")
-  expect_meaning("February 30", "! no such date")
-  expect found("the March 15 release") == "March 15 = Mon 2027-03-15"
-  expect found("in March 15 people left") == "March = Mon 2027-03-01 to Wed 2027-03-31"
-}
-
-test "periods" {
-  expect_meaning("next week's", "Mon 2027-01-11 to Sun 2027-01-17")
-  expect_meaning("this weekend", "Sat 2027-01-09 to Sun 2027-01-10")
-  expect_meaning("last year", "Thu 2026-01-01 to Thu 2026-12-31")
-  expect_meaning("May", "Sat 2027-05-01 to Mon 2027-05-31")
-  expect_meaning("Q3", "Thu 2027-07-01 to Thu 2027-09-30")
-}
-
-test "lengths from the note" {
-  expect_meaning("in two weeks' time", "Wed 2027-01-20")
-  expect_meaning("in a month and three days", "Tue 2027-02-09")
-  expect_meaning("in 2-3 days", "Fri 2027-01-08 to Sat 2027-01-09")
-  expect_meaning("3 working days ago", "Fri 2027-01-01")
-  expect_meaning("within a fortnight", "Wed 2027-01-06 to Wed 2027-01-20")
-  expect_meaning("the past two days", "Mon 2027-01-04 to Wed 2027-01-06")
-  expect_meaning("in 999999999 years", "! outside the years 0 to 9999")
-}
-
 test "words that only look like dates" {
   line = each(
     "Jan and April may go, and we sat in the sun",
@@ -67,47 +25,6 @@ test "the spec's phrases" {
   expect_meaning("a week from next Tuesday", "Tue 2027-01-19")
   expect_meaning("end of next quarter", "Wed 2027-06-30")
   expect_meaning("the Friday after the 15th", "Fri 2027-01-22")
-}
-
-test "dates with a month's name" {
-  words = each(
-    "15 March",
-    "the 15th of March",
-    "15-Mar-2027",
-    "March 15th, 2027",
-    "15 Mar '27",
-    "the fifteenth of March this year",
-  )
-  expect_meaning(words, "Mon 2027-03-15")
-  expect_meaning("4 July 1776", "Thu 1776-07-04")
-  expect_meaning("15 to 17 March 2028", "Wed 2028-03-15 to Fri 2028-03-17")
-  expect_meaning("the 31st of next month", "! no such date")
-  expect found("on 15 March 10 of us met") == "15 March = Mon 2027-03-15"
-}
-
-test "counting from another phrase" {
-  expect_meaning("the day after tomorrow", "Fri 2027-01-08")
-  expect_meaning("two weeks and a day from now", "Thu 2027-01-21")
-  expect_meaning("a week on Friday", "Fri 2027-01-15")
-  expect_meaning("within 3 days of the 15th", "Fri 2027-01-15 to Mon 2027-01-18")
-  expect_meaning("the second Monday before Q3", "Mon 2027-06-21")
-  expect_meaning("the weekend after the 15th", "Sat 2027-01-16 to Sun 2027-01-17")
-  expect_meaning("the week after next", "Mon 2027-01-18 to Sun 2027-01-24")
-  expect_meaning("the Friday after next", "Fri 2027-01-15 or Fri 2027-01-22")
-  expect_meaning("3 working days before the last Friday of the month after next", "Tue 2027-03-23")
-}
-
-test "parts of a period" {
-  expect_meaning("the end of the week", "Fri 2027-01-08 or Sun 2027-01-10")
-  expect_meaning("mid-February", "Wed 2027-02-10 to Fri 2027-02-19")
-  expect_meaning("early next week", "Mon 2027-01-11 to Tue 2027-01-12")
-  expect_meaning("the first half of 2028", "Sat 2028-01-01 to Fri 2028-06-30")
-  expect_meaning("the first quarter of next year", "Sat 2028-01-01 to Fri 2028-03-31")
-  expect_meaning("end Q2 FY28", "Fri 2028-06-30")
-  expect_meaning("the second-to-last working day of May", "Fri 2027-05-28")
-  expect_meaning("the last week of April", "Sat 2027-04-24 to Fri 2027-04-30")
-  expect_meaning("Thursday of the week of 15 March", "Thu 2027-03-18")
-  expect_meaning("Friday morning next week", "Fri 2027-01-15")
 }
 
 test "a phrase stops where its words stop making sense" {
@@ -161,20 +78,6 @@ test "a list shares its week, month or year" {
     == "Friday = Fri 2027-01-08; Monday next week = Mon 2027-01-11"
   expect found("the 1st, the 8th and the 15th of March 2028")
     == "the 1st = Wed 2028-03-01; the 8th = Wed 2028-03-08; the 15th of March 2028 = Wed 2028-03-15"
-}
-
-test "office shorthand" {
-  expect_meaning(each("EOD", "close of business", "the end of the day"), "Wed 2027-01-06")
-  expect_meaning(each("EOD Friday", "end of day on Friday"), "Fri 2027-01-08")
-  expect_meaning(each("EOM", "month-end", "end of month"), "Sun 2027-01-31")
-  expect_meaning("a week before year end", "Fri 2027-12-24")
-  expect_meaning("2028-Q2", "Sat 2028-04-01 to Fri 2028-06-30")
-}
-
-test "a period can roll from the note" {
-  expect found("over the next week") == "the next week = Wed 2027-01-06 to Wed 2027-01-13"
-  expect_meaning("within the next month", "Wed 2027-01-06 to Sat 2027-02-06")
-  expect_meaning("the past week", "Wed 2026-12-30 to Wed 2027-01-06")
 }
 
 test "phrases whose halves would each give a wrong date" {
@@ -254,20 +157,10 @@ test "underscores around a phrase don't hide its first word" {
   expect found("ship _next Friday_") == "next Friday = Fri 2027-01-08 or Fri 2027-01-15"
 }
 
-test "\"within\" takes all of its length" {
-  expect_meaning("within two weeks and three days", "Wed 2027-01-06 to Sat 2027-01-23")
-  expect found("within a week and a half") == ""
-  expect found("within 3 days and a week later we sign").starts_with("within 3 days = ")
-}
-
 test "the EOD of \"Friday EOD\" isn't today" { expect_meaning("Friday EOD", "Fri 2027-01-08") }
 
 test "a day of a week that has no date is left alone" {
   expect found("by Friday of the following week") == ""
-}
-
-test "\"next March 15\" is a day" {
-  expect_meaning("next March 15", "Mon 2027-03-15 or Wed 2028-03-15")
 }
 
 test "a day before \"or next week, on Friday\" isn't next week's" {
