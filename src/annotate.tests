@@ -46,38 +46,6 @@ test "any jumble of date words comes back, and is listed" (
   _ = listing.report(listing.entries("notes", text, Conventions {}))
 }
 
-test "a day is in the week or the month before it, across a comma or a list" {
-  expect_annotated("""
-    # 2027-01-06
-    We will ship next week, on Friday [= Fri 2027-01-15].
-    We will pay next month, on the 15th [= Mon 2027-02-15].
-    We will call next week on Monday [= Mon 2027-01-11] or Friday [= Fri 2027-01-15].
-
-    """)
-}
-
-test "both numbers are read after a word such as \"on\", or a colon" {
-  expect_annotated("""
-    # 2027-01-06
-    We will meet on 16 [= Tue 2027-03-16] or 17 March [= Wed 2027-03-17].
-    We will train on 16 [= Tue 2027-03-16] and 17 March [= Wed 2027-03-17].
-    We will be away from 15 - 17 March [= Mon 2027-03-15 to Wed 2027-03-17].
-    Offsite: 15 - 17 March [= Mon 2027-03-15 to Wed 2027-03-17]
-    We will ship in 2 - 3 weeks [= Wed 2027-01-20 to Wed 2027-01-27].
-    Sprint 3 - 17 March [= Wed 2027-03-17]
-
-    """)
-}
-
-test "a weekday of a week that's only named is left alone" {
-  expect_annotated("""
-    # 2027-01-06
-    We will rest on the Friday of launch week.
-    We will rest on the Friday of next week [= Fri 2027-01-15].
-
-    """)
-}
-
 test "nested phrases, ranges, lists and quotations are read in a file with CR LF" {
   notes = """
     # 2027-01-06

@@ -1,8 +1,8 @@
 // What a parsed phrase means is proved, so this tries the part that isn't: that each wording in
-// PHRASES.md is parsed as the right phrase, by itself and inside the others.
-import ./calendar { Month, Weekday }
-import ./helpers { expect_parsed, meant, parsed }
-import ./phrases { Anchor, Chain, Count, Length, Phrase, Step, Unit }
+// PHRASES.md is parsed as the right phrase, by itself and inside the others. Other tests use
+// its tables of forms too.
+import ./helpers { expect_parsed }
+import ./phrases { Anchor, Count, Length, Step, Unit }
 
 pub fn length(count: Count, unit: Unit) -> Length { Length { least: count, most: count, unit } }
 
@@ -113,48 +113,6 @@ test "every form, alone and inside every other" {
 
 test "forms nest to any depth" (inner: Inner, outers: List<Outer>) { expect_nested(inner, outers) }
 
-test "a phrase is read the same after an amount, and with emphasis" {
-  for inner in Inner.all {
-    meant = Phrase { chain: Chain { anchor: inner.anchor, steps: inner.steps } }
-    for marks in ["*", "**", "_", "__", "**_"] {
-      expect parsed("by {marks}{inner.words}{marks}.").map(found => found.1) == [meant]
-    }
-
-    for amount in ["half", "two hundred", "ten thousand"] {
-      expect parsed("pay {amount} {inner.words}.") == parsed("pay it {inner.words}.")
-    }
-  }
-}
-
-test "a phrase that can't repeat is read the same after \"each\" or \"any\"" {
-  words = each("tomorrow", "yesterday", "next Friday", "this month", "in 2 days", "within a week")
-  expect parsed("pay {each("$5 each", "any")} {words}") == parsed("pay it {words}")
-}
-
-test "the end of the day after any day is still that day" {
-  for inner in Inner.all.filter(form => form.kind == :day and form != :cob) {
-    for end in ["EOD", "by COB", "at close of business", "end of day", "by the end of the day"] {
-      expect_parsed("{inner.words} {end}", inner.anchor, inner.steps)
-    }
-
-    // Unless it has a day of its own.
-    expect parsed("by {inner.words} EOD Monday").map(found => found.0)
-      == ["{inner.words}", "EOD Monday"]
-  }
-}
-
-test "no name is counted from the note if it's of a period that repeats or has no date" {
-  for inner in Inner.all.filter(form => form.anchor.is_floating()) {
-    for which in ["each", "every", "that", "the following", "the previous", "the same"] {
-      for period in ["week", "month", "quarter", "year", "fiscal year"] {
-        expect parsed("by {inner.words} of {which} {period}") == []
-      }
-    }
-  }
-
-  expect parsed("tell them on Friday of the following changes").size == 1
-}
-
 pub type EarlyDay = Int where 1 <= it <= 29  // Two days later is still a day of a month.
 
 // Every form that gives this kind of days, alone or around a day.
@@ -162,117 +120,4 @@ pub fn forms_of(kind: Kind) -> List<Text> {
   around = Outer.all.filter(form => form.kind == kind and form.need is :anything | :kind(:day))
   Inner.all.filter(form => form.kind == kind).map(form => "{form.words}")
     + around.map(form => "{form.words} 15 March")
-}
-
-test "a day means the same after its week or its month as before it" {
-  for on in [" on", ", on"] {
-    for month in forms_of(:month) {
-      expect meant("by {month}{on} the 15th.") == meant("by the 15th of {month}.")
-    }
-
-    for week in forms_of(:week) {
-      for first in Weekday.all {
-        one = meant("by {first.title} of {week}.")
-        expect meant("by {week}{on} {first.title}.") == one
-        for second in Weekday.all {
-          two = one + meant("by {second.title} of {week}.")
-          expect meant("by {week}{on} {first.title} or {second.title}.") == two
-          expect meant("by {week}{on} {first.title}, {second.title} and Sunday.")
-            == two + meant("by Sunday of {week}.")
-        }
-      }
-    }
-  }
-}
-
-test "a day that says more of itself isn't put in the week or the month before it" {
-  for day in ["Friday next week", "Friday 22 January", "Friday after the 15th"] {
-    for lead in ["this week, on", "this week on Monday or"] {
-      expect meant("by {lead} {day}.") == meant("by {lead}") + meant("by {day}.")
-    }
-  }
-
-  for day in ["the 15th March", "the 15th of March", "the 15th next month"] {
-    expect meant("by this month, on {day}.") == meant("by this month") + meant("by {day}.")
-  }
-
-  expect meant("by Monday next week or Friday") == meant("by Monday next week. By Friday")
-  expect meant("by next week, Friday") == meant("by next week. By Friday")
-}
-
-test "two numbers are both read after each word that leads into them, and after no other" (
-  month: Month,
-  day: EarlyDay,
-) {
-  for date in [
-    "{day + 2} {month.name.upper_ascii()}",
-    "{day + 2} {month.name[..3].upper_ascii()} 2028",
-  ] {
-    for lead in ["on", "By", "from", "for", "in", "within", "Offsite:", "**Due:**"] {
-      for joiner in ["or", "and"] {
-        expect meant("{lead} {day} {joiner} {date}")
-          == meant("by the {day}th {joiner} the {date.replace_first(" ", "th of ")}")
-      }
-
-      for dash in ["-", "–"] {
-        for rest in [date[..], "{day + 2} weeks", "{day + 2} working days after Friday"] {
-          expect meant("{lead} {day} {dash} {rest}") == meant("{lead} {day}-{rest}")
-        }
-      }
-    }
-
-    expect meant("Offsite: {day}th - {date}") == meant("Offsite: {day}-{date}")
-    for lead in ["Sprint", "", "room 4:", "on room", "in,"] {
-      for joiner in ["-", "or", "and"] {
-        expect meant("{lead} {day} {joiner} {date}") == meant(date)
-      }
-
-      expect meant("{lead} {day} - {day + 2} weeks ago") == meant("{day + 2} weeks ago")
-    }
-  }
-}
-
-test "the first of two numbers is never counted from the note" {
-  expect meant("on 17 {each("or", "-")} 16 March") == meant("16 March")
-  expect meant("on 16 or 17 March of each year") == []
-  expect meant("on 16 or 17 sites") == []
-}
-
-test "a weekday is never counted from the note if it's of a week with a name of one or two words" {
-  weekday = each(Weekday.all)
-  names = ["launch", "the", "Ann's", "go-live", "3rd", "#12", "café"]
-  for first in names {
-    for week in ["{first} week"] + names.map(second => "{first} {second} week") {
-      for lead in ["on", "on the", "this", "next", "2 days after", "by EOD", "next week, on"] {
-        found = meant("{lead} {weekday.title} of {week}.")
-        expect not found.any(phrase => phrase.chain.anchor is :weekday(_, _))
-      }
-    }
-  }
-}
-
-test "a weekday is still read before a known week, or other words" {
-  for week in forms_of(:week) + ["next week", "the next week", "this coming week"] {
-    expect meant("on the Friday of {week}")[0].chain.steps.last() == Step.weekday_in(:friday)
-  }
-
-  for rest in ["the new launch week", "launch weekend", "plans, week 2", "the past week's sales"] {
-    expect parsed("tell them on Friday of {rest}")[0].0 == "Friday"
-  }
-}
-
-test "a name isn't put in a week or a month that's written before its own day" {
-  for joiner in [" or", " and", ",", " to"] {
-    for on in [" on", ", on"] {
-      for (name, kind, day) in [
-        ("Monday", Kind.week, "Friday"),
-        ("the 8th", Kind.month, "the 15th"),
-      ] {
-        for period in forms_of(kind) {
-          expect meant("by {name}{joiner} {period}{on} {day}")[0]
-            == meant("by {name}{joiner} {period}")[0]
-        }
-      }
-    }
-  }
 }
