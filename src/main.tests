@@ -5,23 +5,11 @@ fn with_files(files: [(Str, Str)], scene: fn()) {
   scenarios.run(main, autostart: false, files: files.map(x => (x.0, x.1.bytes)), scene)
 }
 
-test "annotate prints the notes with their dates" with scenarios {
-  with_files([("notes", "# 2027-01-06\nShip at the end of next quarter.\n")], () => {
-    expect run_command("annotate notes") == CommandResult {
-      stdout: "# 2027-01-06\nShip at the end of next quarter [= Wed 2027-06-30].\n",
-    }
-  })
-}
-
-test "list merges its files" with scenarios {
-  with_files([("a", "# 2027-01-06\nnext month"), ("b", "# 2027-01-20\n\ntomorrow")], () => {
-    expect run_command("list a b") == CommandResult {
-      stdout: "  Thu 2027-01-21\n    b:3: «tomorrow»\n  Mon 2027-02-01 to Sun 2027-02-28\n    a:2: «next month»\n",
-    }
-
-    expect run_command("list", input: "no dates") == CommandResult {}
-    expect run_command("list a x").exit_code == 2
-  })
+// What a command that has to be refused says, when it's given a task.
+fn refusal(command: Str) -> Text {
+  refused = run_command(command, input: "# 2027-01-06\n- [ ] pay by Friday\n")
+  expect refused.exit_code == 2 and refused.stdout == "" and refused.stderr.count("\n") == 1
+  refused.stderr
 }
 
 // Expects the command to give this label to a phrase that was written on Wednesday 6 January 2027.
@@ -30,27 +18,13 @@ fn expect_label(options: Str, phrase: Str, label: Str) {
   expect run_command("annotate {options}", input: input).stdout == "{input} [= {label}]"
 }
 
-test "each option settles its convention" with scenarios {
-  with_files([], () => {
-    expect_label("--next calendar", "next Friday", "Fri 2027-01-15")
-    expect_label("--week-start sunday", "next week", "Sun 2027-01-10 to Sat 2027-01-16")
-    expect_label("--week-edges work", "EOW", "Fri 2027-01-08")
-    expect_label("--date-order mdy", "3/4", "Thu 2027-03-04")
-    expect_label("--date-order mdy", "13/4", "! no such date")
-    expect_label("--same-day week-away", "Wednesday", "Wed 2027-01-13")
-    expect_label("--direction behind", "Friday", "Fri 2027-01-01")
-    expect_label("--year-start april --year-name end", "end of Q1 2028", "Wed 2027-06-30")
-    expect run_command("list --next sometimes").exit_code == 2
-  })
-}
+// annotate and strip
 
-test "a repeated option allows both readings" with scenarios {
-  with_files([], () => {
-    expect_label(
-      "--year-start january --year-start february",
-      "end of next quarter",
-      "Fri 2027-04-30 or Wed 2027-06-30",
-    )
+test "annotate prints the notes with their dates" with scenarios {
+  with_files([("notes", "# 2027-01-06\nShip at the end of next quarter.\n")], () => {
+    expect run_command("annotate notes") == CommandResult {
+      stdout: "# 2027-01-06\nShip at the end of next quarter [= Wed 2027-06-30].\n",
+    }
   })
 }
 
@@ -58,6 +32,24 @@ test "annotating notes again gives a warning" with scenarios {
   with_files([], () => {
     again = run_command("annotate", input: "a [= b]")
     expect again.exit_code == 0 and again.stderr.contains("strip them first")
+  })
+}
+
+test "a bracket of the writer's own is protected, with a warning, and comes back" with scenarios {
+  input = "# 2027-01-06\nSet x [= 3] by tomorrow.\n"
+  annotated = "# 2027-01-06\nSet x [ [=]= 3] by tomorrow [= Thu 2027-01-07].\n"
+  with_files([("notes.md", annotated)], () => {
+    run = run_command("annotate", input: input)
+    expect run.exit_code == 0 and run.stdout == annotated and run.stderr.contains("strip")
+    expect run_command("strip notes.md") == CommandResult { stdout: input }
+  })
+}
+
+test "strip reads a file or standard input" with scenarios {
+  with_files([("notes", "today [= Wed 2027-01-06].\r\n")], () => {
+    expect run_command("strip notes") == CommandResult { stdout: "today.\r\n" }
+    expect run_command("strip", input: "a [= b]") == CommandResult { stdout: "a" }
+    expect run_command("strip -", input: "") == CommandResult {}
   })
 }
 
@@ -96,21 +88,49 @@ test "only annotate has --brief, which takes no value and is in the help" with s
   })
 }
 
-test "strip reads a file or standard input" with scenarios {
-  with_files([("notes", "today [= Wed 2027-01-06].\r\n")], () => {
-    expect run_command("strip notes") == CommandResult { stdout: "today.\r\n" }
-    expect run_command("strip", input: "a [= b]") == CommandResult { stdout: "a" }
-    expect run_command("strip -", input: "") == CommandResult {}
+// list
+
+test "list merges its files" with scenarios {
+  with_files([("a", "# 2027-01-06\nnext month"), ("b", "# 2027-01-20\n\ntomorrow")], () => {
+    expect run_command("list a b") == CommandResult {
+      stdout: "  Thu 2027-01-21\n    b:3: «tomorrow»\n  Mon 2027-02-01 to Sun 2027-02-28\n    a:2: «next month»\n",
+    }
+
+    expect run_command("list", input: "no dates") == CommandResult {}
+    expect run_command("list a x").exit_code == 2
   })
 }
 
-test "a missing file or a wrong command exits with 2" with scenarios {
-  with_files([], () => {
-    expect run_command("strip x")
-      == CommandResult { exit_code: 2, stderr: "datephrases: \"x\": no such file or folder\n" }
-    expect run_command("resolve").exit_code == 2
+test "list reads annotated files afresh, and keeps ties in the order of the files" with scenarios {
+  b = """
+    # 2027-01-13
+    - Bob will pay on Friday [= Fri 2027-01-15].
+    - Cy will pay on 30 February 2027.
+
+    """
+  a = """
+    # 2027-01-06
+    Ann is away. She will call in two days.
+    She left on Monday.
+
+    """
+  stdout = """
+      Mon 2027-01-04
+        a.md:3: She left on «Monday».
+      Fri 2027-01-08
+        b.md:2: Bob will pay on «Friday».
+      Fri 2027-01-08
+        a.md:2: She will call «in two days».
+    ? ! no such date
+        b.md:3: Cy will pay on «30 February 2027».
+
+    """
+  with_files([("b.md", b), ("a.md", a)], () => {
+    expect run_command("list --direction behind b.md a.md") == CommandResult { stdout }
   })
 }
+
+// due
 
 test "due shows its groups in order, and counts the rest" with scenarios {
   notes = """
@@ -185,6 +205,32 @@ test "due's window includes both of its ends" with scenarios {
   })
 }
 
+test "due always ends with its counts, even at the ends of the calendar" with scenarios {
+  with_files([], () => {
+    for window in ["0000-01-01", "9999-12-31", "2027-01-11 --until 2027-01-11"] {
+      expect run_command("due --on {window}", input: "")
+        == CommandResult { stdout: "Not shown: 0 done, 0 not yours, 0 on other days.\n" }
+    }
+
+    expect run_command("due --on 9999-12-28", input: "Pay by 9999-12-31.").stdout
+      .starts_with("Due:")
+  })
+}
+
+test "due refuses a missing, bad or backward window, and names the option" with scenarios {
+  with_files([], () => {
+    expect refusal("due").contains("--on")
+    expect refusal("due --until 2027-01-11").contains("--on")
+    expect refusal("due --on 2027-01-11 --until 2027-01-10").contains("--until")
+    for date in ["2027-02-30", "2027-1-11", "11/01/2027", "today", "2027-01-11T09:00", ""] {
+      expect refusal("due --on={date}").contains("--on")
+      expect refusal("due --on 2027-01-11 --until={date}").contains("--until")
+    }
+
+    expect refusal("due --on 2027-01-11 - x") == refusal("list - x")
+  })
+}
+
 test "due follows nested tasks, and finds none in a code block" with scenarios {
   notes = """
     # 2027-01-06
@@ -247,6 +293,36 @@ test "a dated task doesn't hide the overdue ones below it" with scenarios {
     """
   with_files([], () => {
     expect run_command("due --on 2027-01-11 --until 2027-03-31", input: notes)
+      == CommandResult { stdout }
+  })
+}
+
+test "a date in a list, or on a task's second line, doesn't hide an overdue task" with scenarios {
+  notes = """
+    # Sync, 6 January 2027
+    - [[2027-04-01]]
+    - [ ] @bob sign the lease
+      15 March 2027
+    - [ ] 20 March 2027
+
+    2027-05-03 Launch party
+    - [ ] @ann pay by Friday
+
+    """
+  stdout = """
+    Overdue:
+      Fri 2027-01-08
+        -:8: [ ] @ann pay by «Friday»
+
+    Due:
+      Mon 2027-03-15
+        -:4: «15 March 2027»
+
+    Not shown: 0 done, 0 not yours, 3 on other days.
+
+    """
+  with_files([], () => {
+    expect run_command("due --on 2027-01-11 --until 2027-03-15", input: notes)
       == CommandResult { stdout }
   })
 }
@@ -322,6 +398,35 @@ test "due asks me to check what it can't date" with scenarios {
   })
 }
 
+test "a task that's dated by an event or a rate has to be checked" with scenarios {
+  notes = """
+    # Sync, 20 January 2027
+    - [ ] Send the pack two days before next month's launch
+    - [ ] Pay $500 a month from 1 March
+
+    # Week of 4 January 2027
+    - [ ] Pay Acme by Friday
+
+    """
+  stdout = """
+    Overdue:
+      Fri 2027-01-08
+        -:6: [ ] Pay Acme by «Friday»
+
+    Check:
+    ? Mon 2027-02-01 to Sun 2027-02-28 (! starting point only)
+        -:2: [ ] Send the pack two days before «next month's» launch
+    ? Mon 2027-03-01 (! starting point only)
+        -:3: [ ] Pay $500 a month from «1 March»
+
+    Not shown: 0 done, 0 not yours, 0 on other days.
+
+    """
+  with_files([], () => {
+    expect run_command("due --on 2027-02-01", input: notes) == CommandResult { stdout }
+  })
+}
+
 test "due takes several files, annotated or not, and conventions" with scenarios {
   b = """
     # 2027-01-06
@@ -358,105 +463,29 @@ test "due takes several files, annotated or not, and conventions" with scenarios
   })
 }
 
-// What a command that has to be refused says, when it's given a task.
-fn refusal(command: Str) -> Text {
-  refused = run_command(command, input: "# 2027-01-06\n- [ ] pay by Friday\n")
-  expect refused.exit_code == 2 and refused.stdout == "" and refused.stderr.count("\n") == 1
-  refused.stderr
-}
+// Any command
 
-test "due refuses a missing, bad or backward window, and names the option" with scenarios {
+test "each option settles its convention" with scenarios {
   with_files([], () => {
-    expect refusal("due").contains("--on")
-    expect refusal("due --until 2027-01-11").contains("--on")
-    expect refusal("due --on 2027-01-11 --until 2027-01-10").contains("--until")
-    for date in ["2027-02-30", "2027-1-11", "11/01/2027", "today", "2027-01-11T09:00", ""] {
-      expect refusal("due --on={date}").contains("--on")
-      expect refusal("due --on 2027-01-11 --until={date}").contains("--until")
-    }
-
-    expect refusal("due --on 2027-01-11 - x") == refusal("list - x")
+    expect_label("--next calendar", "next Friday", "Fri 2027-01-15")
+    expect_label("--week-start sunday", "next week", "Sun 2027-01-10 to Sat 2027-01-16")
+    expect_label("--week-edges work", "EOW", "Fri 2027-01-08")
+    expect_label("--date-order mdy", "3/4", "Thu 2027-03-04")
+    expect_label("--date-order mdy", "13/4", "! no such date")
+    expect_label("--same-day week-away", "Wednesday", "Wed 2027-01-13")
+    expect_label("--direction behind", "Friday", "Fri 2027-01-01")
+    expect_label("--year-start april --year-name end", "end of Q1 2028", "Wed 2027-06-30")
+    expect run_command("list --next sometimes").exit_code == 2
   })
 }
 
-test "due always ends with its counts, even at the ends of the calendar" with scenarios {
+test "a repeated option allows both readings" with scenarios {
   with_files([], () => {
-    for window in ["0000-01-01", "9999-12-31", "2027-01-11 --until 2027-01-11"] {
-      expect run_command("due --on {window}", input: "")
-        == CommandResult { stdout: "Not shown: 0 done, 0 not yours, 0 on other days.\n" }
-    }
-
-    expect run_command("due --on 9999-12-28", input: "Pay by 9999-12-31.").stdout
-      .starts_with("Due:")
-  })
-}
-
-test "a date in a list, or on a task's second line, doesn't hide an overdue task" with scenarios {
-  notes = """
-    # Sync, 6 January 2027
-    - [[2027-04-01]]
-    - [ ] @bob sign the lease
-      15 March 2027
-    - [ ] 20 March 2027
-
-    2027-05-03 Launch party
-    - [ ] @ann pay by Friday
-
-    """
-  stdout = """
-    Overdue:
-      Fri 2027-01-08
-        -:8: [ ] @ann pay by «Friday»
-
-    Due:
-      Mon 2027-03-15
-        -:4: «15 March 2027»
-
-    Not shown: 0 done, 0 not yours, 3 on other days.
-
-    """
-  with_files([], () => {
-    expect run_command("due --on 2027-01-11 --until 2027-03-15", input: notes)
-      == CommandResult { stdout }
-  })
-}
-
-test "a task that's dated by an event or a rate has to be checked" with scenarios {
-  notes = """
-    # Sync, 20 January 2027
-    - [ ] Send the pack two days before next month's launch
-    - [ ] Pay $500 a month from 1 March
-
-    # Week of 4 January 2027
-    - [ ] Pay Acme by Friday
-
-    """
-  stdout = """
-    Overdue:
-      Fri 2027-01-08
-        -:6: [ ] Pay Acme by «Friday»
-
-    Check:
-    ? Mon 2027-02-01 to Sun 2027-02-28 (! starting point only)
-        -:2: [ ] Send the pack two days before «next month's» launch
-    ? Mon 2027-03-01 (! starting point only)
-        -:3: [ ] Pay $500 a month from «1 March»
-
-    Not shown: 0 done, 0 not yours, 0 on other days.
-
-    """
-  with_files([], () => {
-    expect run_command("due --on 2027-02-01", input: notes) == CommandResult { stdout }
-  })
-}
-
-test "a bracket of the writer's own is protected, with a warning, and comes back" with scenarios {
-  input = "# 2027-01-06\nSet x [= 3] by tomorrow.\n"
-  annotated = "# 2027-01-06\nSet x [ [=]= 3] by tomorrow [= Thu 2027-01-07].\n"
-  with_files([("notes.md", annotated)], () => {
-    run = run_command("annotate", input: input)
-    expect run.exit_code == 0 and run.stdout == annotated and run.stderr.contains("strip")
-    expect run_command("strip notes.md") == CommandResult { stdout: input }
+    expect_label(
+      "--year-start january --year-start february",
+      "end of next quarter",
+      "Fri 2027-04-30 or Wed 2027-06-30",
+    )
   })
 }
 
@@ -477,31 +506,10 @@ test "several conventions can be given at once" with scenarios {
   })
 }
 
-test "list reads annotated files afresh, and keeps ties in the order of the files" with scenarios {
-  b = """
-    # 2027-01-13
-    - Bob will pay on Friday [= Fri 2027-01-15].
-    - Cy will pay on 30 February 2027.
-
-    """
-  a = """
-    # 2027-01-06
-    Ann is away. She will call in two days.
-    She left on Monday.
-
-    """
-  stdout = """
-      Mon 2027-01-04
-        a.md:3: She left on «Monday».
-      Fri 2027-01-08
-        b.md:2: Bob will pay on «Friday».
-      Fri 2027-01-08
-        a.md:2: She will call «in two days».
-    ? ! no such date
-        b.md:3: Cy will pay on «30 February 2027».
-
-    """
-  with_files([("b.md", b), ("a.md", a)], () => {
-    expect run_command("list --direction behind b.md a.md") == CommandResult { stdout }
+test "a missing file or a wrong command exits with 2" with scenarios {
+  with_files([], () => {
+    expect run_command("strip x")
+      == CommandResult { exit_code: 2, stderr: "datephrases: \"x\": no such file or folder\n" }
+    expect run_command("resolve").exit_code == 2
   })
 }
