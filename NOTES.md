@@ -14,10 +14,10 @@
    window.
 7. Nothing is under `Overdue:` unless it's open and late on every reading that my conventions allow,
    and a starting point never is.
-8. A line begins a note just if it has one of the documented forms of heading, and no heading above
-   stops it. No list item, line inside a task or line in a code block begins one, or lets a later
-   line do so by having a date. A `#` straight before a digit isn't a heading's mark, and a date
-   alone below a word such as "due" is part of that sentence.
+8. No list item, no line inside a task and no line in a code block begins a note, or lets a later
+   line begin one. Any other line begins one just if it has a form in HEADINGS.md, and no heading
+   above stops it. A `#` straight before a digit isn't a heading's mark, and a date alone below a word
+   such as "due" is part of that sentence.
 9. The outputs agree. In `due`, each phrase has the label and mark that `list` gives it, whatever
    `--on` is, and whether or not my notes are annotated. Each bracket that `--brief` prints has the
    same label, in the same place, as without it, and the rest of the text is the same.
@@ -41,30 +41,6 @@
   the launch", the Friday is checked against 15 March.
 - Phrases inside a ` [=` bracket of the writer's own get no bracket, and aren't listed.
 - A phrase with no date gets `!` and the reason, and comes last in the list.
-- Text above the first heading, or under a heading whose date is impossible or has no year, has no
-  date. Only full dates are resolved there. A `#` line with no date doesn't begin a note, unless
-  its date is on the next line with text. The note then begins at the title.
-- Where a heading needs a blank line above it, a line of marks alone, such as `---`, will do. Nor is
-  that a line with text. A `#` line keeps its own depth if it's underlined.
-- An underlined title, or one above `- Date:`, doesn't stop `2027-03-15 Launch` or `## Launch on 15
-  March 2027` from beginning a note. `2027-01-06 Sync` is a date and a title even if it's
-  underlined, so "Minutes of 13 January 2027" above `---` is only a subheading below it.
-- `##4` is no more a heading's mark than `#4` is. Indented backticks don't open or close a code
-  block, and a `#` title doesn't take its date from a line that's in one.
-- A weekday before a dash or a time counts as part of a line's title, in deciding whether that's a
-  heading, and is still checked. So "Thursday at 3pm, 14 January 2027" isn't a date alone on its
-  line. After `Date:` it's a date. A line that's only a heading for that, or for a year such as
-  that of "6-Jan-27" or "March 15 to 17, 2028", never stops another line from beginning a note.
-- A "Week of" heading whose date has no year begins a note with no date, and a doubtful one's bracket
-  is for the date, not the week. One with two dates is counted from the first, and one above `- Date:`
-  takes that line's date. "COB" and "End of day" don't work as "EOD" does there.
-- A heading's own date gets a bracket, and a place in the list, only if it's doubtful. If its weekday
-  is wrong, or it's only a starting point, the note is counted from the date, and its phrases aren't
-  marked for that.
-- "Offsite: 15 - 17 March 2027" is a title, a dash and a date. Its note is counted from the 15th.
-- "## 15 March 1400 hrs" begins a note, as it would with a year, but that note has no date.
-- If a heading has several dates, or a range, the note is counted from the first. But in a title, a
-  comma or a dash, and a date, it's counted from the date or range that ends the line.
 - A phrase runs on to the next line if its line ends in a word such as "from" or "next", if the next
   starts with one such as "of", or if it's long enough to have been wrapped (50 bytes). A blank
   line or a bullet always ends it.
@@ -79,7 +55,7 @@
   gets just the month, as a starting point. All of a possessive's phrase decides whether it's longer
   than a day, so "the day before the week of Friday's demo" is only a starting point too.
 - After an amount's rate, "the next quarter" is a starting point in spite of its "the", and "now" gets
-  no bracket. `# Rent of $500 a month from 1 March 2027` is no heading.
+  no bracket.
 - After "Q3," or "year-end", a number is only a year from 1900 to 2099, and not before a word such
   as "people". "March 15 to 17" is a range unless a word that could be a noun follows, as in "to 17
   customers".
@@ -90,9 +66,6 @@
   at most 16 words or marks on each side of a phrase.
 - A task is indented by spaces and tabs, and has exactly one space before its box. Anything may
   follow the box. So `> - [ ]` and `1) [ ]` begin no task, and a line between indented backticks can.
-- A list item doesn't begin a note even if it's underlined. For that rule, it's indented by spaces and
-  tabs, and its mark needs a space after it. So `>> 15 March 2027` can begin a note, and so can an
-  underlined numbered line that's no task, or a line that's indented under a bullet with no box.
 - A task with no phrase has all of its first line quoted, however long that is.
 - A phrase in a task goes under `Check:` if any one of its readings has a wrong weekday.
 - Any white space, such as a tab, will do before an owner's `@`. Punctuation and symbols are dropped

@@ -90,9 +90,6 @@ space, and `[ ]` (open) or `[x]` or `[X]` (done). None begins in a code block. A
 following lines that are blank or indented further. A tab counts as four spaces. Tasks nest, and one
 inside a done task is done. A phrase belongs to the innermost task in which it starts.
 
-No line of a task [begins a note](#headings). In `- [ ] 15 March 2027`, the date is the task's own
-phrase, and so it is on the task's second line.
-
 **Owners.** A task's owners are the words on its first line that start with `@` after a space, less
 any punctuation at their ends. A task with none takes those of the task it's in. `--who` can be
 repeated, ignores case, and may have the `@`.
@@ -111,49 +108,13 @@ own. Each goes by the first rule that fits:
 Each group is in `list`'s order, and tasks with no phrase come last. Empty groups are left out.
 
 ## Headings
-A file can hold many notes. One begins at each of these lines, whose date has to have a year:
+A file can hold many notes, each under a heading that has its date, with a year. These all work:
+`# Weekly sync, 6 January 2027`, `Date: 2027-01-06`, and `6 January 2027` alone on its line.
+[HEADINGS.md](HEADINGS.md) has the other forms, and the fine print.
 
-- `# Weekly sync, 6 January 2027`: a Markdown heading with a date in it. One that's deeper than the
-  current note's heading only counts if it starts with its date. A `#` straight before a digit, as
-  in `#123`, isn't a heading's mark.
-- `Date: 2027-01-06`
-- `6 January 2027`: a date alone on its line, unless the line above leads into it, by ending in a
-  colon or in a word such as "by" or "due".
-- `2027-01-06 Weekly sync`: a date and a title, at the top or after a blank line. This doesn't count
-  while the current note has a `#` or `Date:` heading.
-
-If a line is none of those, these begin a note too:
-
-- `Budget review, 13 January 2027`: a title, a comma or a dash, and a date that ends the line. The
-  date may have its weekday. It counts where a date and a title does, so a bullet, a numbered item, a
-  line that ends in a full stop and "Next meeting: 20 January 2027" don't.
-- A line with a date, at the top or after a blank line, that's underlined by three or more `=` or
-  `-`. It counts as it would after `#` (for `=`) or `##` (for `-`).
-- A `#` title of any depth with no date, whose next line with text is `- Date:`, `* Date:` or
-  `Meeting date:`, and a date. It counts as it would if the title ended in that date. Elsewhere
-  those lines are ordinary text.
-
-A heading of the second list never stops a line of the first from beginning a note.
-
-In a `#` or an underlined heading, "Week of", "Week commencing", "Week beginning" or "EOD" before the
-date is just part of the title, as "Week ending" is. So `# Week of 13 January 2027` is counted from the
-13th. Such a heading never stops a later line from beginning a note, unless it has a range or a second
-date.
-
-No line in a code block begins a note, though its phrases get brackets. A block runs from a line
-that starts with three backticks to the next such line, if there is one.
-
-Nor does any line of a [task](#whats-due), or a list item, which is a line that starts, after any
-indentation, with `-`, `*`, `+` or `>` and a space. So `- [[2027-03-15]]` is ordinary text. A `- Date:`
-line can still give the title above it a date.
-
-**Under a heading that isn't recognized, the dates can be wrong, with no warning.** No rule can tell
-every heading from a remark. Such a line is taken for ordinary text, so the phrases below it are
-counted from the last heading that was recognized, and they get no `?` for that. If there's none
-above, they get "the note has no date". A remark that looks like a heading, such as
-"Launch, 15 March 2027" after a blank line, can begin a note in the same way. To check, look at what
-`annotate` prints without `--brief`: a recognized heading's date has no bracket, unless it's doubtful.
-To mend a missed one, put `# ` before it.
+**Under a heading that isn't recognized, the dates can be wrong, with no warning,** because they're
+counted from the heading before it. To check, look at what `annotate` prints: a recognized heading's
+date has no bracket, unless it's doubtful. To mend a missed heading, put `# ` before it.
 
 ## Conventions
 Give these to `annotate`, `list` or `due`. Repeat an option to allow several readings, as in
@@ -194,19 +155,14 @@ Each of these can give a wrong date with no `?`.
 - **Misread words.** A number, a name or a verb beside a date can be taken for part of it, as in "Phase
   2 March 15", "in March 5000 units" and "will last March through May". A day can take its week or its
   year from the wrong place. [PHRASES.md](PHRASES.md#misread-phrases) lists those that are known.
-- **False headings.** These can begin a note: a sentence that starts with a tag, as `#ops will move on
-  15 March 2027` does, a wrapped date below "planned for", a `Date:` line under `## Next meeting`, and a
-  `#` comment inside `~~~` or indented backticks, unless it's in a task.
-- **Missed headings.** A dated `##` line is only a subheading below a `Date:` line. A line that starts
-  with inline code in three backticks opens a code block, which hides the headings in it.
-- **Dates in figures.** A heading such as `# Sync, 13/4/2027` settles the order of "5/6" in its note.
+- **Headings.** A heading can be missed, and a remark can be taken for one.
+  [HEADINGS.md](HEADINGS.md#known-limits) lists the cases that are known.
 - **What's overdue.** Every phrase in a task is taken for a deadline, even "what we agreed last week" or
   a date that's struck out. "Before March" is only late once March is over.
 - **Owners.** `(@ann)` and `**@ann**` aren't Ann. `--who ann,bob` is one name, and an empty `--who`
   matches nobody.
 - **Other kinds of file.** Nothing is found in a UTF-16 file. Lines end in LF or CR LF, so a file with
-  only CRs is read as one line, and its headings after the first aren't recognized. `strip` still
-  restores it exactly.
+  only CRs is read as one line. `strip` still restores it exactly.
 
 ## How far to trust it
 In short, reading the English is tested, and most of what follows from it is proved. The proofs take

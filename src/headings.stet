@@ -1,4 +1,4 @@
-// Decides which lines begin a note. README.md gives the rules for users.
+// Decides which lines begin a note. HEADINGS.md gives the rules for users.
 //
 // A line begins one if it has a form of heading, and no heading above stops that form. The forms
 // are in heading_forms.stet, and this file says which headings stop which.

@@ -1,5 +1,5 @@
 // Draws files that mix every form of heading with remarks that look like them, and compares
-// annotate with a model of README.md's rules. The model knows each line's form without reading it.
+// annotate with a model of HEADINGS.md. The model knows each line's form without reading it.
 import ./annotate { annotate }
 import ./brackets
 import ./conventions { Conventions }
@@ -159,8 +159,8 @@ fn as_hash(depth: Int, current: Rank) -> Rank? {
   if depth <= current.depth { marked(depth) } else { none }
 }
 
-// The rank of a block that's a heading by README.md's first list.
-fn Block.first_list(self, current: Rank) -> Rank? {
+// The rank of a block that's a heading in one of the main forms.
+fn Block.main_rank(self, current: Rank) -> Rank? {
   if @wrapping == :code { return none }
   match @form {
     :hash(depth) => as_hash(depth, current)
@@ -172,7 +172,7 @@ fn Block.first_list(self, current: Rank) -> Rank? {
   }
 }
 
-fn Block.second_list(self, current: Rank) -> Rank? {
+fn Block.fallback_rank(self, current: Rank) -> Rank? {
   if @wrapping == :code { return none }
   if @form is :title_over_date(depth, _) { return as_hash(depth, current) }
   if not @is_after_blank { return none }
@@ -186,21 +186,21 @@ fn Block.second_list(self, current: Rank) -> Rank? {
   }
 }
 
-// The ranks of the latest heading, and of the latest with none of the second list above it.
-data Ranks { current: Rank = top, without_second_list: Rank = top }
+// The ranks of the latest heading, and of the latest that counts with no fallback form above it.
+data Ranks { current: Rank = top, without_fallbacks: Rank = top }
 
 data Begun { rank: Rank, is_regardless: Bool }
 
 fn Ranks.begun_by(self, block: Block) -> Begun? {
-  // A heading of the first list counts wherever it would with none of the second list above it.
-  regardless = block.first_list(@without_second_list)
-  rank = try (regardless else block.first_list(@current) else block.second_list(@current))
+  // A heading in a main form counts wherever it would with no fallback form above it.
+  regardless = block.main_rank(@without_fallbacks)
+  rank = try (regardless else block.main_rank(@current) else block.fallback_rank(@current))
   Begun { rank, is_regardless: regardless is not none }
 }
 
 fn Ranks.begin(edit self, note: Begun) {
   @current = note.rank
-  if note.is_regardless { @without_second_list = note.rank }
+  if note.is_regardless { @without_fallbacks = note.rank }
 }
 
 // A week's heading begins a note where one with any other title would, but it gets no rank.
