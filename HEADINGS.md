@@ -64,7 +64,7 @@ A heading can stop a later line from beginning a note, as `# 2027-01-06` stops `
   a space, even if it's underlined. So `- [[2027-03-15]]` is ordinary text, though a `- Date:` line can
   give the title above it a date. `>> 15 March 2027` isn't an item, and nor is an underlined numbered
   line that's no task, or a line that's indented under a bullet with no box.
-- **Any line of a [task](README.md#whats-due).** In `- [ ] 15 March 2027`, the date is the task's own phrase,
+- **Any line of a [task](DUE.md#tasks).** In `- [ ] 15 March 2027`, the date is the task's own phrase,
   and so it is on the task's second line.
 - **A line in a code block,** though its phrases get brackets. A block runs from a line that starts
   with three backticks to the next such line, if there is one. Indented backticks don't open or close

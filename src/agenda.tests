@@ -121,7 +121,7 @@ type Items = List<Item> where it.size <= 12
 type On = Int where 6 <= it <= 19
 type ExtraDays = Int where 0 <= it <= 8
 
-// The seven rules that README.md gives for an entry, day by day.
+// The seven rules that DUE.md gives for an entry, day by day.
 fn Item.title(self, on: Int, until: Int, is_for_ann: Bool) -> Str {
   readings =
     @words.readings.map(((first, last)) => List.filled_by(last - first + 1, i => first + i))

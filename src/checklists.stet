@@ -1,4 +1,4 @@
-// Finds a file's tasks, their owners and their lines. README.md gives the rules for users.
+// Finds a file's tasks, their owners and their lines. DUE.md gives the rules for users.
 import system
 import unicode
 import ./bullets { indentation }

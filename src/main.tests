@@ -513,3 +513,19 @@ test "a missing file or a wrong command exits with 2" with scenarios {
     expect run_command("resolve").exit_code == 2
   })
 }
+
+const readme: [u8] = embed "../README.md"
+
+test "each example in README.md runs as shown" with scenarios {
+  blocks = readme.utf8_lossy().split_text("```")
+  [notes] =
+    blocks.filter_map(block => block.strip_prefix("markdown\n")) else panic("it has one file")
+  sessions = blocks.filter_map(block => block.strip_prefix("console\n$ datephrases "))
+  expect sessions.size == 3
+  with_files([("notes.md", notes)], () => {
+    for session in sessions {
+      (command, some(stdout)) = session.cut('\n') else panic("a command has its output")
+      expect run_command(command) == CommandResult { stdout }
+    }
+  })
+}
