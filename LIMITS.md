@@ -26,8 +26,8 @@ Each of these can give a wrong date with no `?`.
 - **Misread words.** A number, a name or a verb beside a date can be taken for part of it, as in "Phase
   2 March 15", "in March 5000 units" and "will last March through May". A day can take its week or its
   year from the wrong place. If a quantity is taken for a year, as in "15 March 2500 units", `--brief`
-  drops the bracket that would show it.
-  [PHRASES.md](PHRASES.md#misread-phrases) lists those that are known.
+  drops the bracket that would show it. [PHRASES.md](PHRASES.md#misread-phrases) lists the misreadings
+  that are known.
 - **Headings.** A heading can be missed, and a remark can be taken for one.
   [HEADINGS.md](HEADINGS.md#known-limits) lists the cases that are known.
 - **What's overdue.** Every phrase in a task is taken for a deadline, even "what we agreed last week" or

@@ -185,7 +185,8 @@ hour", or a number and one word that aren't a time of day.
 
 Nothing is counted before or after a possessive whose phrase is longer than a day, since the event
 could be on any day of it. The possessive alone is read, as a starting point. That goes for the forms
-with "before", "after", "from" and "within", and for any others around them.
+with "before", "after", "from" and "within", and for any others around them. So "a week from
+next month's launch" gets just the month, and so does "within 3 days of" it.
 
 | Example | Meaning |
 |-|-|

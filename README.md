@@ -153,20 +153,21 @@ wrong with no `?`, and `due` can hide a late task.** [LIMITS.md](LIMITS.md) has 
   order of their earliest readings. One has `?` just when it has no date, several readings or a wrong
   weekday, or is a starting point.
 - **What's due.** Each of `list`'s entries, and each task that has no phrase, is shown once or counted
-  once, by [the seven rules](DUE.md#entries). A phrase has the two lines that `list` gives it, whatever `--on`
-  is. Nothing is under `Overdue:` unless its task is open and every reading is late. No entry of an
-  open task of yours is hidden if any reading is late or in the window.
+  once, by [the seven rules](DUE.md#entries). A phrase has the two lines that `list` gives it,
+  whatever `--on` is. Nothing is under `Overdue:` unless its task is open and every reading is late. No
+  entry of an open task of yours is hidden if any reading is late or in the window.
 
 **Only tested:**
-- **Lines.** Recognizing a heading, a code block, a list item or a task, and picking out a heading's
-  date. That a week's heading stops no later one. Which lines a task takes in, whether it's done, whose
-  it is, and matching a name's spelling.
-- **Phrases.** That every line is searched for them, where each begins and ends, and which form it
-  has. Its tense, its weekday, whether it's a starting point or a full date, and the week, month or
-  year that it takes from the rest of a range or a list.
-- **Input and output.** Reading the options, writing a date as YYYY-MM-DD, and the reason given for
-  having no date. Showing a heading's own date if it's doubtful. The list's quotations, file names and
-  order of ties. The titles of `due`'s groups, and getting the same report from annotated notes.
+- **Lines.** Tests check that a heading, a code block, a list item or a task is recognized, which date
+  a heading has, and which later lines it stops. They check which lines a task takes in, whether it's
+  done and whose it is, and that a name's spellings match.
+- **Phrases.** Tests check that every line is searched, where each phrase begins and ends, and which
+  form it has. They check its tense, its weekday, whether it's a starting point or a full date, and the
+  week, month or year that it takes from the rest of a range or a list.
+- **Input and output.** Tests check how the options are read, how a date is written as YYYY-MM-DD, the
+  reason that's given for having no date, and that a heading's own date is shown if it's doubtful. They
+  check the list's quotations, file names and order of ties, the titles of `due`'s groups, and that
+  annotated notes give the same report.
 
 Each example that PHRASES.md's tables give a meaning for is tried, and so are its forms inside each
 other. The main nested forms are compared with an independent day-by-day model, on generated notes,
