@@ -120,6 +120,10 @@ pub fn scan(text: [u8], conventions: Conventions) -> Scan uses nothing {
 
   scanner.end_passage()
   prove are_apart(scanner.findings, offset)
+  prove every finding in scanner.findings {
+    finding.basis.tense.allows_just(finding.basis.choices, conventions)
+  }
+
   Scan { findings: scanner.findings, checklist }
 }
 
@@ -131,6 +135,8 @@ fn Scanner.add_heading_line(edit self, words: [Token]) {
 
 // Joins a line of `size` bytes to the passage, or begins a new passage with it.
 fn Scanner.add_line(edit self, words: [Token], size: Int) {
+  claim @has_read(old @passage, old self)
+  claim every token in @passage { (old @passage).has(token) or words.has(token) }
   claim every start: Int, end: Int {
     if start <= end
         and come_in_turn(old @findings, old @passage, start)
