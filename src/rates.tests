@@ -1,4 +1,4 @@
-import ./helpers { expect_annotated, last_label }
+import ./helpers { annotated, expect_annotated, last_label }
 import ./starting_points { Start, expect_only_start }
 
 test "a rate isn't counted as a length" {
@@ -77,13 +77,14 @@ test "a length is still counted after a time of day, or anything else that's no 
     "in £",
   )
   length = "a {each(periods)} from 15 March"
-  expect last_label("We will go {words} {length}") == last_label("We will go {length}")
+  label = last_label("We will go {length}")
+  expect annotated("We will go {words} {length}").ends_with(" [= {label}]")
 }
 
 test "after an amount, only those periods before \"from\" are rates" {
   length = each("two weeks from", "a few days from", "a week after", "a week on", "in a week from")
-  expect last_label("We will pay {each(amounts)} {length} Monday")
-    == last_label("We will pay {length} Monday")
+  label = last_label("We will pay {length} Monday")
+  expect annotated("We will pay {each(amounts)} {length} Monday").ends_with(" [= {label}]")
 }
 
 test "a rate's date doesn't make a heading of its line" {
